@@ -1,0 +1,45 @@
+# Notes
+
+## Open questions
+The brief leaves these open. Each says what the app does today.
+- **Does rewording a settled task take away its size?** Yes, even for a typo, since the size came from cards played on the old wording. The wording is the title and the details.
+- **What if every card is unsure?** There's no size to take, so the task needs another round.
+- **Can one card settle a task?** Yes, if the rest are unsure or weren't played. The facilitator is warned before revealing without everyone's card.
+- **Must every highest and lowest voter explain?** All are asked, and the next round waits for one from each end. So that an absent person can't stall the team, a facilitator can excuse them.
+- **Does a small task fit if a larger one above it doesn't?** No. The queue's order is its priority, so the line is drawn at the first settled task that goes over. The queue points out the ones below that would fit if they were moved up.
+
+## Rules that must always hold
+1. Nobody sees another person's card before the reveal, not even a facilitator or the site's admin. The team sees only who has played.
+2. A card played on a task's old wording never counts.
+3. A task settles at the larger size when all its cards lie within one step on the scale, ignoring unsure ones. Nobody can give it a size in any other way.
+4. Nobody plays a card for someone else, and each person has one card in a round.
+5. A reveal shows exactly the cards that were played in that round, and they never change afterward.
+6. When the cards are far apart, the same wording isn't voted on again until both ends have been heard or excused. Nobody writes an explanation in someone else's name.
+7. The tasks that are shown to fit are all settled, and never add up to more than the capacity.
+8. Only a team's own people see or change anything of it.
+9. Only a facilitator changes the team, its queue or its sprints, or reveals cards.
+10. A team always has a facilitator, and its scale never changes.
+
+## Other rules
+### Who may do what
+- A visitor can only sign in or create an account.
+- Anyone with an account can start a team, and is its first facilitator. They join another team by its invitation link.
+- A member sees the team's queue, rounds, sprints and people. They play, change or take back their own card, explain it when asked, switch to watching, and leave.
+- A facilitator is a member who also queues, rewords, orders and removes tasks, reveals cards, starts rounds, states the capacity, plans sprints, manages the people and the link, and can delete the team.
+- Someone who is watching plays no cards, and isn't waited for. A facilitator can be watching.
+- The site's staff and admins manage accounts. That gives them nothing in any team.
+
+### Teams
+- Only facilitators see the invitation link. It's replaced whenever someone leaves or is removed, so that they can't come back by it.
+- When someone leaves or starts watching, their face-down cards are thrown away unseen. Their revealed cards stay.
+
+### Rounds
+- Any queued task that's waiting for cards takes them, so people can play ahead of the meeting. The task "on the table" is the one that everyone's screen follows.
+- A reveal needs at least one card.
+- Rewording throws away the face-down cards unseen, and starts a new round at once. Saving the same words changes nothing.
+- A facilitator can have a settled task estimated again. It has no size until it settles again.
+
+### The queue and sprints
+- A queue holds up to 200 tasks. A capacity is 0 to 9,999 points.
+- A task with no size takes up no capacity.
+- Planning a sprint moves the tasks that fit out of the queue. They can't be changed unless they're put back, at the top of the queue and with their size. A sprint with no tasks left is removed.
