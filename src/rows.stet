@@ -1,0 +1,17 @@
+// The rows that the server saves. A form shows the message that follows each `where`.
+import ../share/scale { Scale }
+
+pub type UserName = Text
+  where not it.is_blank() and it.char_count() <= 100, "Enter a name of up to 100 characters."
+
+// ## Teams
+
+pub type TeamName = Text
+  where not it.is_blank() and it.char_count() <= 60, "Enter a name of up to 60 characters."
+
+// How many points the team expects to finish in two weeks.
+pub type Capacity = Int where 0 <= it <= 9_999, "Enter a whole number from 0 to 9,999."
+
+pub data Team { name: TeamName, scale: Scale, capacity: Capacity }
+
+pub data Member { is_facilitator: Bool }

@@ -1,0 +1,40 @@
+// Starting a team, and its settings.
+import server/backend { Tx, User }
+import ../share/scale { Scale }
+import ./access { Viewer }
+import ./rows { Member, Team }
+import ./state { State }
+
+pub type TeamName = rows.TeamName
+pub type Capacity = rows.Capacity
+
+pub data Summary { key id: Text, name: TeamName, scale: Scale, people: Int, is_facilitator: Bool }
+
+fn summary_for(db: State, viewer: Viewer) -> Summary {
+  Summary {
+    id: viewer.team_id,
+    name: viewer.team.name,
+    scale: viewer.team.scale,
+    people: db.members.count_under(viewer.team_id),
+    is_facilitator: viewer.member.is_facilitator,
+  }
+}
+
+export query mine(user: User, db: State) -> List<Summary> {
+  access.memberships(db, user).map(viewer => summary_for(db, viewer))
+}
+
+// Returns the new team's id.
+export mutation create(
+  user: User,
+  edit db: State,
+  edit tx: Tx,
+  name: TeamName,
+  scale: Scale,
+  capacity: Capacity,
+) -> Text {
+  team_id = tx.new_id()
+  db.teams.insert(team_id, Team { name, scale, capacity })
+  db.members.insert((team_id, user.id), Member { is_facilitator: true })
+  team_id
+}
