@@ -24,7 +24,37 @@ pub fn viewer(db: State, user: User, team_id: Str) -> Viewer {
   Viewer { id: user.id, member, team_id, team }
 }
 
+pub fn facilitator(db: State, user: User, team_id: Str) -> Viewer {
+  found = viewer(db, user, team_id)
+  found.check_facilitates()
+  found
+}
+
+fn Viewer.check_facilitates(self) {
+  if not @member.is_facilitator { fail calls.forbidden("Only a facilitator can do that.") }
+}
+
+// ## People
+
 // The user, as each of their teams knows them.
 pub fn memberships(db: State, user: User) -> List<Viewer> {
   db.members.all_with_key(it => it.user, user.id).keys().map(key => viewer(db, user, key.0))
+}
+
+// Anyone may change their own place in a team, and a facilitator may change anyone's.
+pub fn member_to_change(db: State, asker: Viewer, person_id: Str) -> Member {
+  if person_id != asker.id { asker.check_facilitates() }
+  db.members.get((asker.team_id, person_id))
+    else fail calls.not_found("That person is no longer in the team.")
+}
+
+pub fn Viewer.invitation_code(self) -> Text? {
+  if @member.is_facilitator { @team.invitation_code } else { none }
+}
+
+// Returns the team's id and name, which is all that a link shows before it's accepted.
+pub fn inviting_team(db: State, code: Str) -> (Text, Text) {
+  (team_id, team) = db.teams.find(it => it.invitation_code, code)
+    else fail calls.not_found("That invitation link doesn't work any more. Ask for a new one.")
+  (team_id, team.name)
 }

@@ -13,6 +13,8 @@ test "each route keeps users apart" with scenarios {
   access_test.run(play, set_up_users, [
     :shared("/_calls/account/join"),
     :shared("/_calls/reset/*"),
+    // An invitation works for whoever has its link.
+    :shared_input("/_calls/membership/invitation /_calls/membership/accept", "code"),
   ])
 }
 

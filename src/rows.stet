@@ -12,6 +12,7 @@ pub type TeamName = Text
 // How many points the team expects to finish in two weeks.
 pub type Capacity = Int where 0 <= it <= 9_999, "Enter a whole number from 0 to 9,999."
 
-pub data Team { name: TeamName, scale: Scale, capacity: Capacity }
+pub data Team { name: TeamName, scale: Scale, capacity: Capacity, invitation_code: Text }
 
-pub data Member { is_facilitator: Bool }
+// Someone who is watching plays no cards, and isn't waited for.
+pub data Member { is_facilitator: Bool, is_watching: Bool = false }

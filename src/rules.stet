@@ -1,5 +1,6 @@
 // What each of the rules in `State.rules` means. Each compares the State before a change with the
 // State after it, and `actor` is whoever made the change.
+import ./rows { Team }
 import ./state { State }
 
 fn facilitates(db: State, actor: Str, team_id: Str) -> Bool {
@@ -8,9 +9,21 @@ fn facilitates(db: State, actor: Str, team_id: Str) -> Bool {
 
 // ## Teams
 
+// The one exception is the link, which is replaced when a member leaves.
 pub fn facilitator_changes_team(before: State, after: State, actor: Str) -> Bool {
-  after.teams.all_changes(before.teams, (team_id, old_team, _) => {
-    old_team is none or facilitates(before, actor, team_id)
+  after.teams.all_changes(before.teams, (team_id, old_team, new_team) => {
+    previous = old_team else return true
+    if facilitates(before, actor, team_id) { return true }
+    new_team is some(team)
+      and Team { ..team, invitation_code: previous.invitation_code } == previous
+  })
+}
+
+pub fn facilitator_changes_members(before: State, after: State, actor: Str) -> Bool {
+  after.members.all_changes(before.members, ((team_id, person_id), _, member) => {
+    is_new_team = not before.teams.has(team_id)
+    facilitates(before, actor, team_id)
+      or (person_id == actor and (is_new_team or member?.is_facilitator != true))
   })
 }
 

@@ -10,10 +10,18 @@ import ./rules
 pub type State {
   // By user id. Show these to others, and not email addresses.
   pub names: store.Table<Text, UserName> = store.Table(),
-  pub teams: store.Table<Text, Team> = store.Table(),
+  pub teams: store.Table<Text, Team, store.InMemory, TeamIndexes> = store.Table(),
 
   // By team and user.
   pub members: store.Table<(Text, Text), Member, store.InMemory, MemberIndexes> = store.Table(),
+}
+
+pub data TeamIndexes { invitation_code: store.Index<Text> }
+
+pub TeamIndexes is store.Indexes<Text, Team> {
+  fn add_keys(edit self, _id: Text, team: Team) {
+    @invitation_code.add_unique(team.invitation_code)
+  }
 }
 
 pub data MemberIndexes { user: store.Index<Text>, facilitated: store.Index<Text> }
@@ -67,6 +75,12 @@ pub State is saved_state.Stored {
 
     kept_scale = tx.keeps_rule("a team's scale never changes", rules.scale_is_fixed(before, after))
     proved require kept_scale
+
+    kept_members = tx.keeps_rule(
+      "only a facilitator promotes anyone, or changes someone else",
+      rules.facilitator_changes_members(before, after, actor),
+    )
+    proved require kept_members
 
     tx.guard_rule(
       "a team always has a facilitator",

@@ -1,7 +1,7 @@
 // These tests break each rule in `State.rules` on purpose. The mutations never do, so nothing else
 // would notice if a rule were weakened or removed.
 
-const owls = Team { name: "Owls", scale: :fibonacci, capacity: 20 }
+const owls = Team { name: "Owls", scale: :fibonacci, capacity: 20, invitation_code: "hoot" }
 const facilitator = Member { is_facilitator: true }
 const plain_member = Member { is_facilitator: false }
 
@@ -38,6 +38,15 @@ test "only a facilitator changes a team" {
 test "a team's scale never changes" {
   in_shirts = Team { ..owls, scale: :shirts }
   expect broken(sample(), "ann", db => db.teams.put("owls", in_shirts)).contains("scale")
+}
+
+test "only a facilitator promotes anyone, or changes someone else" {
+  expect broken(sample(), "ann", db => db.members.put(("owls", "bo"), facilitator)) == ""
+  expect broken(sample(), "di", db => db.members.put(("owls", "di"), plain_member)) == ""
+  climber = each("bo", "di")
+  expect broken(sample(), climber, db => db.members.put(("owls", climber), facilitator))
+    .contains("promotes")
+  expect broken(sample(), "di", db => db.members.remove(("owls", "bo"))).contains("promotes")
 }
 
 test "a team always has a facilitator" {

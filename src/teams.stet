@@ -34,7 +34,7 @@ export mutation create(
   capacity: Capacity,
 ) -> Text {
   team_id = tx.new_id()
-  db.teams.insert(team_id, Team { name, scale, capacity })
+  db.teams.insert(team_id, Team { name, scale, capacity, invitation_code: tx.new_id() })
   db.members.insert((team_id, user.id), Member { is_facilitator: true })
   team_id
 }

@@ -1,0 +1,29 @@
+// The team that most scenes begin with.
+import server/scenarios { TestClient }
+import ./account { joined }
+import ./membership
+import ./teams
+
+// Ann facilitates the Owls, who have a capacity of 20 on the Fibonacci scale.
+pub data Crew { team_id: Text, ann: TestClient, bo: TestClient, cy: TestClient }
+
+pub fn owls() -> Crew {
+  ann = joined("Ann")
+  team_id = ann.send(Server.teams.create("Owls", :fibonacci, 20))
+  crew = Crew { team_id, ann, bo: joined("Bo"), cy: joined("Cy") }
+  _ = crew.bo.send(Server.membership.accept(crew.code()))
+  _ = crew.cy.send(Server.membership.accept(crew.code()))
+  crew
+}
+
+pub fn Crew.code(self) -> Text {
+  @ann.send(Server.membership.roster(@team_id)).invitation_code else panic("Ann facilitates")
+}
+
+pub fn Crew.id_of(self, name: Str) -> Text {
+  people = @ann.send(Server.membership.roster(@team_id)).people
+  people.first_where(person => person.name == name)?.id else panic("they aren't in the team")
+}
+
+// The address of one of the team's screens.
+pub fn Crew.path(self, rest: Str = "") -> Text { "/teams/{@team_id}{rest}" }

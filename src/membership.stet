@@ -1,0 +1,86 @@
+// Who is in a team: joining by its link, changing what someone does in it, and leaving.
+import server/backend { Tx, User }
+import ./access
+import ./account
+import ./rows { Member, Team }
+import ./state { State }
+
+pub data Teammate { key id: Text, name: Text, is_facilitator: Bool, is_watching: Bool, is_me: Bool }
+
+// `invitation_code` is none for anyone but a facilitator.
+pub data Roster { people: List<Teammate>, invitation_code: Text? }
+
+export query roster(user: User, db: State, team_id: Text) -> Roster {
+  viewer = access.viewer(db, user, team_id)
+  Roster { people: teammates(db, viewer), invitation_code: viewer.invitation_code() }
+}
+
+// Everyone in the viewer's team, in the order of their names.
+pub fn teammates(db: State, viewer: access.Viewer) -> List<Teammate> {
+  people = db.members.all().under(viewer.team_id).to_list().map((((_, id), member)) => Teammate {
+    id,
+    name: account.name_of(db, id),
+    is_facilitator: member.is_facilitator,
+    is_watching: member.is_watching,
+    is_me: id == viewer.id,
+  })
+
+  people.sorted_by(person => person.name.lower_ascii())
+}
+
+// ## Invitations
+
+pub data Invitation { team_name: Text, is_accepted: Bool }
+
+export query invitation(user: User, db: State, code: Text) -> Invitation {
+  (team_id, team_name) = access.inviting_team(db, code)
+  Invitation { team_name, is_accepted: db.members.has((team_id, user.id)) }
+}
+
+// Returns the team's id. Someone who is in it already stays as they are.
+export mutation accept(user: User, edit db: State, code: Text) -> Text {
+  (team_id, _) = access.inviting_team(db, code)
+  if not db.members.has((team_id, user.id)) {
+    db.members.insert((team_id, user.id), Member { is_facilitator: false })
+  }
+
+  team_id
+}
+
+export mutation replace_link(user: User, edit db: State, edit tx: Tx, team_id: Text) {
+  viewer = access.facilitator(db, user, team_id)
+  db.teams.put(team_id, Team { ..viewer.team, invitation_code: tx.new_id() })
+}
+
+// ## Changing and removing people
+// `State.rules` refuses any of these that would leave the team with no facilitator.
+
+export mutation set_facilitator(
+  user: User,
+  edit db: State,
+  team_id: Text,
+  person_id: Text,
+  is_facilitator: Bool,
+) {
+  member = access.member_to_change(db, access.facilitator(db, user, team_id), person_id)
+  db.members.put((team_id, person_id), Member { ..member, is_facilitator })
+}
+
+export mutation set_watching(
+  user: User,
+  edit db: State,
+  team_id: Text,
+  person_id: Text,
+  is_watching: Bool,
+) {
+  member = access.member_to_change(db, access.viewer(db, user, team_id), person_id)
+  db.members.put((team_id, person_id), Member { ..member, is_watching })
+}
+
+// People leave by removing themselves. The link is replaced, so that they can't come back by it.
+export mutation remove(user: User, edit db: State, edit tx: Tx, team_id: Text, person_id: Text) {
+  viewer = access.viewer(db, user, team_id)
+  _ = access.member_to_change(db, viewer, person_id)
+  db.members.remove((team_id, person_id))
+  db.teams.put(team_id, Team { ..viewer.team, invitation_code: tx.new_id() })
+}

@@ -1,0 +1,74 @@
+import tasks
+import server/scenarios
+import ./account { joined, signed_in }
+import ./crew { owls }
+import ./main { play }
+
+with scenarios
+
+test "only a facilitator sees the link, and an old one lets nobody in" {
+  play(() => {
+    crew = owls()
+    expect crew.bo.send(Server.membership.roster(crew.team_id)).invitation_code is none
+    expect crew.bo.send(Server.membership.replace_link(crew.team_id)) fails e
+      and e.kind is :forbidden
+
+    (old_code, di) = (crew.code(), joined("Di"))
+    crew.ann.send(Server.membership.replace_link(crew.team_id))
+    expect di.send(Server.membership.accept(old_code)) fails e and e.message.contains("new one")
+    expect di.send(Server.membership.accept(crew.code())) == crew.team_id
+  })
+}
+
+test "a facilitator who opens their own link stays one" {
+  play(() => {
+    crew = owls()
+    _ = crew.ann.send(Server.membership.accept(crew.code()))
+    expect crew.ann.send(Server.membership.roster(crew.team_id)).people[0].is_facilitator
+  })
+}
+
+test "someone who was removed is a stranger, as the site's admin is" {
+  play(() => {
+    crew = owls()
+    code = crew.code()
+    crew.ann.send(Server.membership.remove(crew.team_id, crew.id_of("Bo")))
+    expect crew.bo.send(Server.membership.accept(code)) fails e and e.kind is :not_found
+    for stranger in [copy crew.bo, signed_in("admin")] {
+      expect stranger.send(Server.membership.roster(crew.team_id)) fails e and e.kind is :not_found
+    }
+  })
+}
+
+test "a member can watch or leave, but can't promote themselves or change anyone else" {
+  play(() => {
+    crew = owls()
+    (team_id, bo_id, cy_id) = (crew.team_id, crew.id_of("Bo"), crew.id_of("Cy"))
+    for call in [
+      Server.membership.set_facilitator(team_id, bo_id, true),
+      Server.membership.set_watching(team_id, cy_id, true),
+      Server.membership.remove(team_id, cy_id),
+    ] {
+      expect crew.bo.send(call) fails e and e.message == "Only a facilitator can do that."
+    }
+
+    crew.bo.send(Server.membership.set_watching(team_id, bo_id, true))
+    crew.cy.send(Server.membership.remove(team_id, cy_id))
+    people = crew.ann.send(Server.membership.roster(team_id)).people
+    expect people.map(it => "{it.name} {it.is_watching}") == ["Ann false", "Bo true"]
+  })
+}
+
+test "when two facilitators step down at once, one has to stay" {
+  play(() => {
+    crew = owls()
+    crew.ann.send(Server.membership.set_facilitator(crew.team_id, crew.id_of("Bo"), true))
+    both = [(copy crew.ann, crew.id_of("Ann")), (copy crew.bo, crew.id_of("Bo"))]
+    replies = tasks.map_index(2, i => {
+      both[i].0.post_call(Server.membership.set_facilitator(crew.team_id, both[i].1, false))
+    })
+
+    expect replies.count(reply => reply.status() == 200) == 1
+    expect replies.count(reply => reply.contains("A team needs a facilitator.")) == 1
+  })
+}
