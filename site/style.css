@@ -13,6 +13,9 @@
 /* An avatar and a name. */
 .person { display: inline-flex; align-items: center; gap: .5rem; color: inherit; text-decoration: none }
 
+.brand { min-width: 0 }
+.team-name { max-width: 40vw; overflow: hidden; text-overflow: ellipsis; white-space: nowrap }
+
 .sign-in { width: 100%; max-width: 24rem; margin-inline: auto }
 .signed-out { visibility: hidden }
 .sign-in-again { width: 26rem; border: 0; background: none; box-shadow: none }

@@ -1,6 +1,7 @@
 import tasks
-import server/scenarios
-import ./account { joined, signed_in }
+import test_tabs { css, open_tab }
+import server/scenarios { wait }
+import ./account { join_by_form, joined, signed_in }
 import ./crew { owls }
 import ./main { play }
 
@@ -70,5 +71,48 @@ test "when two facilitators step down at once, one has to stay" {
 
     expect replies.count(reply => reply.status() == 200) == 1
     expect replies.count(reply => reply.contains("A team needs a facilitator.")) == 1
+  })
+}
+
+// ## Through the page
+
+test "a visitor follows a copied link, signs up, and appears in the team" with test_tabs {
+  play(() => {
+    crew = owls()
+    ann = crew.ann.open_tab(crew.path("/people"))
+    ann.click("Replace it…")
+    ann.click("Replace")
+    ann.click("Copy the link")
+    expect (ann.copied() else "").ends_with("/join/{crew.code()}")
+
+    al = open_tab("/join/{crew.code()}", browser: "Al's")
+    join_by_form(al, "Al")
+    expect al.texts(css("h1")) == ["Owls"]
+    al.click("Join the team")
+    expect al.address().starts_with(crew.path())
+    wait(2s)
+    expect ann.is_visible("4 people") and ann.texts(css(".teammate"))[0].starts_with("Al")
+  })
+}
+
+test "a facilitator renames the team, hands it over and leaves" with test_tabs {
+  play(() => {
+    crew = owls()
+    (ann, bo) = (crew.ann.open_tab(crew.path("/people")), crew.bo.open_tab(crew.path("/people")))
+    for hidden in ["Options for Cy", "Copy the link", "Rename"] { expect not bo.is_visible(hidden) }
+    ann.type("Team name", "Larks")
+    for step in ["Rename", "Options for Ann", "Leave…", "Leave"] { ann.click(step) }
+    expect ann.has_text(css("body"), "A team needs a facilitator. Make someone else one first.")
+
+    for step in ["Options for Bo", "Make a facilitator", "Options for Cy", "Only watch"] {
+      ann.click(step)
+    }
+
+    for step in ["Options for Ann", "Leave…", "Leave"] { ann.click(step) }
+    wait(2s)
+    expect ann.address() == "/"
+    expect bo.texts(css(".brand")) == ["Larks"]
+    expect bo.texts(css(".teammate small"))
+      == ["Facilitator · plays cards", "Member · only watches"]
   })
 }

@@ -1,4 +1,5 @@
 // Starting a team, and its settings.
+import calls { Edit }
 import server/backend { Tx, User }
 import ../share/scale { Scale }
 import ./access { Viewer }
@@ -24,6 +25,10 @@ export query mine(user: User, db: State) -> List<Summary> {
   access.memberships(db, user).map(viewer => summary_for(db, viewer))
 }
 
+export query summary(user: User, db: State, team_id: Text) -> Summary {
+  summary_for(db, access.viewer(db, user, team_id))
+}
+
 // Returns the new team's id.
 export mutation create(
   user: User,
@@ -37,4 +42,16 @@ export mutation create(
   db.teams.insert(team_id, Team { name, scale, capacity, invitation_code: tx.new_id() })
   db.members.insert((team_id, user.id), Member { is_facilitator: true })
   team_id
+}
+
+export mutation rename(
+  user: User,
+  edit db: State,
+  team_id: Text,
+  change: Edit<TeamName>,
+) -> TeamName {
+  team = access.facilitator(db, user, team_id).team
+  name = change.over(team.name)
+  db.teams.put(team_id, Team { ..team, name })
+  name
 }

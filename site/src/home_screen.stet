@@ -1,4 +1,5 @@
 // The first screen lists the user's teams, and starts new ones.
+import router
 import ../../share/scale { Scale }
 import ../../src/teams { Summary }
 import ./layout { Field, UserLayout }
@@ -21,19 +22,19 @@ view Home() at "/" in UserLayout {
 }
 
 view TeamTile(team: Summary) {
-  <div class="card team-tile">
+  <a class="card team-tile" href="/teams/{team.id}/people">
     <h2>{team.name}</h2>
     <p class="muted">"{team.people.with_noun("person", "people")} · {team.scale.title}"</p>
     if team.is_facilitator { <span class="badge primary">"You facilitate"</span> }
-  </div>
+  </a>
 }
 
 view NewTeamForm() {
   // allow(unchecked-edit): this only adds a team, and the scale that starts out chosen is a default.
   <form
     on.submit={
-      _ = await Server.teams.create(form)
-      form.reset()
+      team_id = await Server.teams.create(form)
+      router.push("/teams/{team_id}/people")
     }
   >
     <Field label="Team name" name="name" required autocomplete="off"/>
