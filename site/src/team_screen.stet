@@ -77,7 +77,11 @@ view TeammateMenu(team_id: Text, person: Teammate, may_manage: Bool) {
 }
 
 view InvitationLink(team_id: Text, code: Str) {
-  live link: Text = "{window.origin}/join/{code}"
+  var origin = ""
+  live link: Text = "{@origin}/join/{code}"
+
+  // The server draws this screen too, and has no window to ask.
+  task find_origin { @origin = window.origin }
 
   action copy_link() {
     skip if running
