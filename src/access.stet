@@ -2,7 +2,7 @@
 // with that.
 import calls
 import server/backend { User }
-import ./rows { Member, Team }
+import ./rows { Member, Task, Team }
 import ./state { State }
 
 // One of a team's own people. Only this module can make one, so an export can't skip the check.
@@ -57,4 +57,17 @@ pub fn inviting_team(db: State, code: Str) -> (Text, Text) {
   (team_id, team) = db.teams.find(it => it.invitation_code, code)
     else fail calls.not_found("That invitation link doesn't work any more. Ask for a new one.")
   (team_id, team.name)
+}
+
+// ## Tasks
+
+pub fn task(db: State, asker: Viewer, number: Int) -> Task {
+  db.tasks.get((asker.team_id, number)) else fail calls.not_found("That task has been removed.")
+}
+
+// A task can only be changed or voted on while it's in the queue.
+pub fn queued_task(db: State, asker: Viewer, number: Int) -> Task {
+  found = task(db, asker, number)
+  if not asker.team.queue.has(number) { fail calls.invalid("That task is no longer in the queue.") }
+  found
 }

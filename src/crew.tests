@@ -2,6 +2,7 @@
 import server/scenarios { TestClient }
 import ./account { joined }
 import ./membership
+import ./queue { Queue }
 import ./teams
 
 // Ann facilitates the Owls, who have a capacity of 20 on the Fibonacci scale.
@@ -27,3 +28,7 @@ pub fn Crew.id_of(self, name: Str) -> Text {
 
 // The address of one of the team's screens.
 pub fn Crew.path(self, rest: Str = "") -> Text { "/teams/{@team_id}{rest}" }
+
+pub fn Crew.add(self, titles: Str) { @ann.send(Server.queue.add(@team_id, titles)) }
+
+pub fn Crew.queue(self) -> Queue { @ann.send(Server.queue.show(@team_id)) }

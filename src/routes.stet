@@ -5,6 +5,7 @@ import ./account
 import ./account_mail
 import ./membership
 import ./people
+import ./queue
 import ./reset
 import ./state { database }
 import ./teams
@@ -21,6 +22,7 @@ pub fn add(edit router: backend.Router) {
   account.add_routes(edit router)
   membership.add_routes(edit router)
   people.add_routes(edit router)
+  queue.add_routes(edit router)
   reset.add_routes(edit router)
   teams.add_routes(edit router)
   backend.add_sign_out(edit router, database)

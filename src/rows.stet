@@ -12,7 +12,28 @@ pub type TeamName = Text
 // How many points the team expects to finish in two weeks.
 pub type Capacity = Int where 0 <= it <= 9_999, "Enter a whole number from 0 to 9,999."
 
-pub data Team { name: TeamName, scale: Scale, capacity: Capacity, invitation_code: Text }
+pub const max_queue_size = 200
+
+pub data Team {
+  name: TeamName,
+  scale: Scale,
+  capacity: Capacity,
+  invitation_code: Text,
+  queue: List<Int> = [],  // The tasks' numbers, with the most important first.
+  on_table: Int? = none,  // The task that everyone's screen follows.
+  tasks_added: Size = 0,  // Tasks are numbered by this, so a number is never used twice.
+}
 
 // Someone who is watching plays no cards, and isn't waited for.
 pub data Member { is_facilitator: Bool, is_watching: Bool = false }
+
+// ## Tasks
+
+pub type Title = Text
+  where not it.is_blank() and it.char_count() <= 140, "Enter a title of up to 140 characters."
+
+pub type Details = Text where it.char_count() <= 2_000, "Keep the details to 2,000 characters."
+
+pub data Wording { title: Title, details: Details = "" }
+
+pub data Task { wording: Wording }

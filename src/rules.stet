@@ -38,3 +38,9 @@ pub fn team_keeps_facilitator(before: State, after: State) -> Bool {
     not after.teams.has(team_id) or after.members.count_by(it => it.facilitated, team_id) > 0
   })
 }
+
+// ## Tasks
+
+pub fn facilitator_changes_tasks(before: State, after: State, actor: Str) -> Bool {
+  after.tasks.all_changes(before.tasks, ((team_id, _), _, _) => facilitates(before, actor, team_id))
+}

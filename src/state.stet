@@ -4,7 +4,7 @@ import server/members
 import server/saved_state
 import server/store
 import ./roles { Role }
-import ./rows { Member, Team, UserName }
+import ./rows { Member, Task, Team, UserName }
 import ./rules
 
 pub type State {
@@ -14,6 +14,9 @@ pub type State {
 
   // By team and user.
   pub members: store.Table<(Text, Text), Member, store.InMemory, MemberIndexes> = store.Table(),
+
+  // By team and number.
+  pub tasks: store.Table<(Text, Int), Task> = store.Table(),
 }
 
 pub data TeamIndexes { invitation_code: store.Index<Text> }
@@ -58,7 +61,7 @@ pub State is saved_state.Stored {
   // nothing is saved. `stet prove` shows that no mutation can break one that's `proved`.
   fn rules(before: State, after: State, edit tx: saved_state.Tx) {
     // A new table won't compile until it's listed here. Give it a rule, or write `name: _`.
-    State { names, teams: _, members: _ } = after
+    State { names, teams: _, members: _, tasks: _ } = after
     actor = copy tx.user_id
 
     only_own_name = names.all_changes(before.names, (member_id, _, _) => member_id == actor)
@@ -87,5 +90,11 @@ pub State is saved_state.Stored {
       rules.team_keeps_facilitator(before, after),
       message: "A team needs a facilitator. Make someone else one first.",
     )
+
+    kept_tasks = tx.keeps_rule(
+      "only a facilitator changes a task",
+      rules.facilitator_changes_tasks(before, after, actor),
+    )
+    proved require kept_tasks
   }
 }

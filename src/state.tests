@@ -4,13 +4,15 @@
 const owls = Team { name: "Owls", scale: :fibonacci, capacity: 20, invitation_code: "hoot" }
 const facilitator = Member { is_facilitator: true }
 const plain_member = Member { is_facilitator: false }
+const search = Task { wording: rows.Wording { title: "Search" } }
 
-// Ann facilitates the Owls, and Bo is a member.
+// Ann facilitates the Owls, who have one task, and Bo is a member.
 fn sample() -> State {
   var db = State {}
   db.teams.insert("owls", owls)
   db.members.insert(("owls", "ann"), facilitator)
   db.members.insert(("owls", "bo"), plain_member)
+  db.tasks.insert(("owls", 1), search)
   db
 }
 
@@ -53,4 +55,10 @@ test "a team always has a facilitator" {
   expect broken(sample(), "ann", db => db.members.remove(("owls", "ann"))).contains("needs a")
   expect broken(sample(), "ann", db => db.members.put(("owls", "ann"), plain_member))
     .contains("needs a")
+}
+
+test "only a facilitator changes a task" {
+  expect broken(sample(), "ann", db => db.tasks.put(("owls", 2), search)) == ""
+  expect broken(sample(), "bo", db => db.tasks.put(("owls", 2), search)).contains("changes a task")
+  expect broken(sample(), "bo", db => db.tasks.remove(("owls", 1))).contains("changes a task")
 }

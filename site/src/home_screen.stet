@@ -22,7 +22,7 @@ view Home() at "/" in UserLayout {
 }
 
 view TeamTile(team: Summary) {
-  <a class="card team-tile" href="/teams/{team.id}/people">
+  <a class="card team-tile" href="/teams/{team.id}">
     <h2>{team.name}</h2>
     <p class="muted">"{team.people.with_noun("person", "people")} · {team.scale.title}"</p>
     if team.is_facilitator { <span class="badge primary">"You facilitate"</span> }
@@ -34,7 +34,7 @@ view NewTeamForm() {
   <form
     on.submit={
       team_id = await Server.teams.create(form)
-      router.push("/teams/{team_id}/people")
+      router.push("/teams/{team_id}")
     }
   >
     <Field label="Team name" name="name" required autocomplete="off"/>

@@ -20,7 +20,7 @@ view JoinTeam(code: Text) at "/join/{code}" in UserLayout {
       class="primary"
       on.click={
         team_id = await Server.membership.accept(code)
-        router.replace("/teams/{team_id}/people")
+        router.replace("/teams/{team_id}")
       }
     >
       if @invitation.is_accepted { "Go to the team" } else { "Join the team" }

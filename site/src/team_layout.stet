@@ -21,6 +21,10 @@ pub view TeamLayout(team_id: Text, children: view()) at "/teams/{team_id}" in La
         <span class="team-name">{@team.name}</span>
       </a>
       <nav>
+        <a href="/teams/{team_id}" aria-current={if @section == "tasks" { "page" }}>
+          <Icon name={icons.gallery_horizontal_end}/>
+          "Estimate"
+        </a>
         <a href="/teams/{team_id}/people" aria-current={if @section == "people" { "page" }}>
           <Icon name={icons.users}/>
           "Team"

@@ -1,0 +1,79 @@
+// The queue, which a facilitator adds to and puts in order.
+import extra/sortable { Sortable }
+import ../../src/queue { Entry, Queue }
+import ../../src/teams { Summary }
+
+pub view QueuePanel(team: Summary, queued: Queue) {
+  <aside class="card stack" aria-label="Queue">
+    <h2>"Queue"</h2>
+    if queued.entries.is_empty() {
+      <p class="empty">"The queue is empty."</p>
+    } else if team.is_facilitator {
+      <MovableEntries team={team} queued={queued}/>
+    } else {
+      <ul class="entries">
+        for entry in queued.entries { <li><EntryRow queued={queued} entry={entry}/></li> }
+      </ul>
+    }
+    if team.is_facilitator { <NewTasksForm team_id={team.id}/> }
+  </aside>
+}
+
+view MovableEntries(team: Summary, queued: Queue) {
+  // A row stays where it was dropped while the move is being saved.
+  fn with_pending_moves() -> List<Entry> {
+    var entries = copy queued.entries
+    for call in Server.queue.move.pending {
+      from = entries.find_where(entry => entry.number == call.args.number) else continue
+      moved = entries.remove(from)
+      to = entries.find_where(entry => entry.number == call.args.ahead_of) else entries.size
+      entries.insert(to, moved)
+    }
+
+    entries
+  }
+
+  <Sortable
+    class="entries"
+    label="Queued tasks"
+    items={with_pending_moves()}
+    id={entry => entry.number}
+    name={entry => entry.title}
+    by_handle_only
+    on.move={Server.queue.move(team.id, value.id, value.before)}
+  >
+    view row(entry) { <EntryRow queued={queued} entry={entry}/> }
+  </Sortable>
+}
+
+view EntryRow(queued: Queue, entry: Entry) {
+  <div class="entry">
+    <span class="entry-title">{entry.title}</span>
+    if queued.on_table == entry.number { <span class="badge primary">"On the table"</span> }
+  </div>
+}
+
+view NewTasksForm(team_id: Text) {
+  var titles = ""
+
+  action add() {
+    skip if running
+
+    sent = copy @titles
+    await Server.queue.add(team_id, sent)
+
+    // They may have begun the next title meanwhile.
+    @titles = Text(@titles.strip_prefix(sent) else @titles)
+  }
+
+  <form class="new-tasks" on.submit={add()}>
+    <textarea
+      aria-label="New tasks"
+      placeholder="Add a task, or paste a list"
+      rows="1"
+      value={edit @titles}
+      on.keydown.enter.prevent={add()}
+    ></textarea>
+    <button>"Add"</button>
+  </form>
+}

@@ -1,0 +1,77 @@
+// A team's tasks in order of priority, and which of them is on the table.
+import calls
+import unicode
+import server/backend { User }
+import ./access { Viewer }
+import ./rows { Task, Team, Title, Wording, max_queue_size }
+import ./state { State }
+
+pub data Entry { key number: Int, title: Text }
+
+pub data Queue { entries: List<Entry>, on_table: Int? }
+
+export query show(user: User, db: State, team_id: Text) -> Queue {
+  viewer = access.viewer(db, user, team_id)
+  Queue { entries: entries(db, viewer), on_table: viewer.team.on_table }
+}
+
+fn entries(db: State, viewer: Viewer) -> List<Entry> {
+  viewer.team.queue.map(number => Entry {
+    number,
+    title: access.task(db, viewer, number).wording.title,
+  })
+}
+
+// Queues a task for each line. If the table is empty, the first of them goes on it.
+export mutation add(user: User, edit db: State, team_id: Text, titles: Text) {
+  var team = access.facilitator(db, user, team_id).team
+  new_titles = read_titles(titles)
+  check_room(team, new_titles.size)
+  for title in new_titles {
+    team.tasks_added += 1
+    db.tasks.insert((team_id, team.tasks_added), Task { wording: Wording { title } })
+    team.queue.push(team.tasks_added)
+    if team.on_table is none { team.on_table = team.tasks_added }
+  }
+
+  db.teams.put(team_id, team)
+}
+
+fn read_titles(text: Str) -> List<Title> {
+  var titles = List<Title>()
+  for line in text.lines() {
+    words = unicode.trim(line)
+    if words.is_empty() { continue }
+    titles.push(Title.of(words) else fail calls.invalid("Keep each title to 140 characters."))
+  }
+
+  if titles.is_empty() { fail calls.invalid("Enter a task's title.") }
+  titles
+}
+
+pub fn check_room(team: Team, more_tasks: Size) {
+  if team.queue.size + more_tasks > max_queue_size {
+    fail calls.invalid("A queue holds up to {max_queue_size} tasks. Plan or remove some first.")
+  }
+}
+
+// Puts a task just ahead of another, or at the end if `ahead_of` is none.
+export mutation move(user: User, edit db: State, team_id: Text, number: Int, ahead_of: Int?) {
+  viewer = access.facilitator(db, user, team_id)
+  _ = access.queued_task(db, viewer, number)
+  var queue = viewer.team.queue.filter(other => other != number)
+  place = if ahead_of is some(next) {
+    queue.find(next) else fail calls.invalid("The queue has just changed. Please try again.")
+  } else {
+    queue.size
+  }
+
+  queue.insert(place, number)
+  db.teams.put(team_id, Team { ..viewer.team, queue })
+}
+
+export mutation put_on_table(user: User, edit db: State, team_id: Text, number: Int) {
+  viewer = access.facilitator(db, user, team_id)
+  _ = access.queued_task(db, viewer, number)
+  db.teams.put(team_id, Team { ..viewer.team, on_table: number })
+}
