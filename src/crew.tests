@@ -1,9 +1,12 @@
 // The team that most scenes begin with.
+import calls { Edit }
 import server/scenarios { TestClient }
 import ./account { joined }
 import ./membership
 import ./queue { Queue }
+import ./room { TaskView }
 import ./teams
+import ./wording { Wording }
 
 // Ann facilitates the Owls, who have a capacity of 20 on the Fibonacci scale.
 pub data Crew { team_id: Text, ann: TestClient, bo: TestClient, cy: TestClient }
@@ -32,3 +35,13 @@ pub fn Crew.path(self, rest: Str = "") -> Text { "/teams/{@team_id}{rest}" }
 pub fn Crew.add(self, titles: Str) { @ann.send(Server.queue.add(@team_id, titles)) }
 
 pub fn Crew.queue(self) -> Queue { @ann.send(Server.queue.show(@team_id)) }
+
+// A task as Ann sees it.
+pub fn Crew.task(self, number: Int) -> TaskView {
+  @ann.send(Server.room.task(@team_id, number)) else panic("there's no such task")
+}
+
+pub fn Crew.reword(self, number: Int, title: Str) {
+  edited = Edit.of(@task(number).wording, Wording { title })
+  _ = @ann.send(Server.wording.change(@team_id, number, edited))
+}

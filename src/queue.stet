@@ -75,3 +75,11 @@ export mutation put_on_table(user: User, edit db: State, team_id: Text, number: 
   _ = access.queued_task(db, viewer, number)
   db.teams.put(team_id, Team { ..viewer.team, on_table: number })
 }
+
+// The team as it is once these tasks have left its queue.
+pub fn team_without(viewer: Viewer, leaving: [Int]) -> Team {
+  var team = copy viewer.team
+  team.queue.retain(number => not leaving.has(number))
+  if team.on_table is some(number) and leaving.has(number) { team.on_table = team.queue.first() }
+  team
+}

@@ -7,8 +7,10 @@ import ./membership
 import ./people
 import ./queue
 import ./reset
+import ./room
 import ./state { database }
 import ./teams
+import ./wording
 
 // To keep one user from filling the server, add `calls_per_tenant` (`stet doc OVERLOAD`).
 pub fn config() -> http.Config {
@@ -24,7 +26,9 @@ pub fn add(edit router: backend.Router) {
   people.add_routes(edit router)
   queue.add_routes(edit router)
   reset.add_routes(edit router)
+  room.add_routes(edit router)
   teams.add_routes(edit router)
+  wording.add_routes(edit router)
   backend.add_sign_out(edit router, database)
   router.background(() => account_mail.send_codes(database))
   router.background(() => account_mail.send_links(database))

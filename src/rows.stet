@@ -36,4 +36,5 @@ pub type Details = Text where it.char_count() <= 2_000, "Keep the details to 2,0
 
 pub data Wording { title: Title, details: Details = "" }
 
-pub data Task { wording: Wording }
+// `round` goes up at each revote, and whenever the wording changes.
+pub data Task { wording: Wording, round: Size = 1 }

@@ -44,3 +44,11 @@ pub fn team_keeps_facilitator(before: State, after: State) -> Bool {
 pub fn facilitator_changes_tasks(before: State, after: State, actor: Str) -> Bool {
   after.tasks.all_changes(before.tasks, ((team_id, _), _, _) => facilitates(before, actor, team_id))
 }
+
+// A task never goes back to an earlier round either, so each round has just one wording.
+pub fn wording_begins_round(before: State, after: State) -> Bool {
+  after.tasks.all_changes(before.tasks, (_, old_task, new_task) => {
+    (some(was), some(now)) = (old_task, new_task) else return true
+    now.round > was.round or (now.round == was.round and now.wording == was.wording)
+  })
+}

@@ -96,5 +96,9 @@ pub State is saved_state.Stored {
       rules.facilitator_changes_tasks(before, after, actor),
     )
     proved require kept_tasks
+
+    kept_wording =
+      tx.keeps_rule("new wording begins a new round", rules.wording_begins_round(before, after))
+    proved require kept_wording
   }
 }

@@ -62,3 +62,11 @@ test "only a facilitator changes a task" {
   expect broken(sample(), "bo", db => db.tasks.put(("owls", 2), search)).contains("changes a task")
   expect broken(sample(), "bo", db => db.tasks.remove(("owls", 1))).contains("changes a task")
 }
+
+test "new wording begins a new round" {
+  reworded = Task { wording: rows.Wording { title: "Search", details: "With typos" } }
+  expect broken(sample(), "ann", db => db.tasks.put(("owls", 1), Task { ..reworded, round: 2 }))
+    == ""
+  bad = each(reworded, Task { ..search, round: 0 })
+  expect broken(sample(), "ann", db => db.tasks.put(("owls", 1), bad)).contains("new wording")
+}

@@ -3,23 +3,26 @@ import extra/sortable { Sortable }
 import ../../src/queue { Entry, Queue }
 import ../../src/teams { Summary }
 
-pub view QueuePanel(team: Summary, queued: Queue) {
+// `open` is the task that's shown beside it.
+pub view QueuePanel(team: Summary, queued: Queue, open: Int?) {
   <aside class="card stack" aria-label="Queue">
     <h2>"Queue"</h2>
     if queued.entries.is_empty() {
       <p class="empty">"The queue is empty."</p>
     } else if team.is_facilitator {
-      <MovableEntries team={team} queued={queued}/>
+      <MovableEntries team={team} queued={queued} open={open}/>
     } else {
       <ul class="entries">
-        for entry in queued.entries { <li><EntryRow queued={queued} entry={entry}/></li> }
+        for entry in queued.entries {
+          <li><EntryRow team={team} queued={queued} entry={entry} open={open}/></li>
+        }
       </ul>
     }
     if team.is_facilitator { <NewTasksForm team_id={team.id}/> }
   </aside>
 }
 
-view MovableEntries(team: Summary, queued: Queue) {
+view MovableEntries(team: Summary, queued: Queue, open: Int?) {
   // A row stays where it was dropped while the move is being saved.
   fn with_pending_moves() -> List<Entry> {
     var entries = copy queued.entries
@@ -42,15 +45,26 @@ view MovableEntries(team: Summary, queued: Queue) {
     by_handle_only
     on.move={Server.queue.move(team.id, value.id, value.before)}
   >
-    view row(entry) { <EntryRow queued={queued} entry={entry}/> }
+    view row(entry) {
+      <EntryRow team={team} queued={queued} entry={entry} open={open}/>
+    }
   </Sortable>
 }
 
-view EntryRow(queued: Queue, entry: Entry) {
-  <div class="entry">
+view EntryRow(team: Summary, queued: Queue, entry: Entry, open: Int?) {
+  live is_on_table = queued.on_table == entry.number
+
+  // The task on the table has the plain address, so that the screen goes on following the table.
+  live address: Href = if @is_on_table {
+    "/teams/{team.id}"
+  } else {
+    "/teams/{team.id}?task={entry.number}"
+  }
+
+  <a class="entry" href={@address} aria-current={if open == entry.number { "true" }}>
     <span class="entry-title">{entry.title}</span>
-    if queued.on_table == entry.number { <span class="badge primary">"On the table"</span> }
-  </div>
+    if @is_on_table { <span class="badge primary end">"On the table"</span> }
+  </a>
 }
 
 view NewTasksForm(team_id: Text) {

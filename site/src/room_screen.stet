@@ -1,14 +1,42 @@
 // The screen where a team estimates, with one task beside the queue.
+import icons { Icon }
 import ../../src/queue
-import ../../src/teams
+import ../../src/room
+import ../../src/teams { Summary }
 import ./queue_panel { QueuePanel }
+import ./task_panel { TaskPanel }
 import ./team_layout { TeamLayout }
 
-view Room(team_id: Text) at "/teams/{team_id}" in TeamLayout {
+// With no `task` in the address, the screen follows whichever one is on the table.
+view Room(team_id: Text, task: Int? = none) at "/teams/{team_id}" in TeamLayout {
   live team = await Server.teams.summary(team_id)
   live queued = await Server.queue.show(team_id)
+  live shown = await Server.room.task(team_id, task)
 
   <main class="room">
-    <QueuePanel team={@team} queued={@queued}/>
+    if @shown is some(shown) {
+      <TaskPanel key={shown.id.task} team={@team} queued={@queued} shown={shown}/>
+    } else if task is not none {
+      <div class="empty bare-table">
+        <h1>"That task has been removed"</h1>
+        <a href="/teams/{team_id}">"Back to the table"</a>
+      </div>
+    } else {
+      <BareTable team={@team}/>
+    }
+    <QueuePanel team={@team} queued={@queued} open={@shown?.id.task}/>
   </main>
+}
+
+view BareTable(team: Summary) {
+  <div class="empty bare-table">
+    <Icon name={icons.spade}/>
+    <h1>"Nothing is on the table"</h1>
+    if team.is_facilitator {
+      <p>"Add tasks to the queue, and everyone plays a hidden card on each."</p>
+      <a class="button" href="/teams/{team.id}/people">"Invite your team"</a>
+    } else {
+      <p>"A task will appear here as soon as your facilitator brings one."</p>
+    }
+  </div>
 }

@@ -1,0 +1,36 @@
+// Rewording a task, and removing one.
+import calls { Edit, Seen }
+import server/backend { User }
+import ./access
+import ./queue
+import ./room { RoundId }
+import ./rows { Task }
+import ./state { State }
+
+pub type Wording = rows.Wording
+
+// New words begin a new round, so nothing that was played on the old ones counts.
+export mutation change(
+  user: User,
+  edit db: State,
+  team_id: Text,
+  number: Int,
+  edited: Edit<Wording>,
+) -> Wording {
+  task = access.queued_task(db, access.facilitator(db, user, team_id), number)
+  wording = edited.over(task.wording)
+  if wording != task.wording {
+    db.tasks.put((team_id, number), Task { wording, round: task.round + 1 })
+  }
+
+  wording
+}
+
+export mutation remove_task(user: User, edit db: State, seen: Seen<RoundId>) {
+  RoundId { team_id, task: number, .. } = seen.value
+  viewer = access.facilitator(db, user, team_id)
+  task = access.queued_task(db, viewer, number)
+  seen.check_unchanged(RoundId { team_id, task: number, round: task.round })
+  db.teams.put(team_id, queue.team_without(viewer, [number]))
+  db.tasks.remove((team_id, number))
+}

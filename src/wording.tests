@@ -1,0 +1,49 @@
+import test_tabs { css }
+import server/scenarios { wait }
+import ./crew { owls }
+import ./main { play }
+
+with scenarios
+
+test "a member can't reword or remove a task, and nor can a screen that's out of date" {
+  play(() => {
+    crew = owls()
+    crew.add("Search")
+    seen = crew.task(1)
+    rewording =
+      Server.wording.change(crew.team_id, 1, Edit.of(seen.wording, Wording { title: "X" }))
+    removal = Server.wording.remove_task(Seen.of(seen.id))
+    expect crew.bo.send(rewording) fails e and e.kind is :forbidden
+    expect crew.bo.send(removal) fails e and e.kind is :forbidden
+
+    crew.reword(1, "Fuzzy search")
+    expect crew.ann.send(rewording) fails e and e.code == "changed_elsewhere"
+    expect crew.ann.send(removal) fails e and e.code == "changed_elsewhere"
+  })
+}
+
+test "everyone's screen follows the table as a task is reworded and removed" with test_tabs {
+  play(() => {
+    crew = owls()
+    crew.add("Search\nExport")
+    (ann, bo) = (crew.ann.open_tab(crew.path()), crew.bo.open_tab(crew.path()))
+    cy = crew.cy.open_tab(crew.path("?task=2"))
+    ann.click(css(".entry-title", text: "Export"))
+    expect ann.texts(css("h1")) == ["Export"] and bo.texts(css("h1")) == ["Search"]
+    expect not cy.is_visible("Reword") and not cy.is_visible("Put it on the table")
+
+    ann.click("Put it on the table")
+    ann.click("Reword")
+    ann.type("Title", "Export to CSV")
+    ann.type("Details", "One row for each order")
+    ann.click("Save")
+    wait(2s)
+    expect bo.texts(css("h1")) == ["Export to CSV"] and bo.is_visible("One row for each order")
+
+    ann.click("Remove this task")
+    ann.click("Remove")
+    wait(2s)
+    expect bo.texts(css("h1")) == ["Search"] and bo.texts(css(".entry-title")) == ["Search"]
+    expect cy.is_visible("That task has been removed")
+  })
+}
