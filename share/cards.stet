@@ -1,5 +1,5 @@
 // The cards that people play, and what a round's cards decide.
-import ./scale { Step }
+import ./scale { Scale, Step }
 
 pub type Card = size(Step) | unsure
 
@@ -7,6 +7,10 @@ pub type Verdict = settled(Step) | split(low: Step, high: Step) | all_unsure
 
 pub fn Card.step(self) -> Step? {
   if self is :size(step) { step } else { none }
+}
+
+pub fn Card.label(self, scale: Scale) -> Text {
+  if self is :size(step) { scale.label(step) } else { "Unsure" }
 }
 
 // A task settles at the larger size when all its cards lie within one step, ignoring unsure ones.

@@ -2,6 +2,8 @@
 // with that.
 import calls
 import server/backend { User }
+import server/private_rows { Private }
+import ../share/cards { Card }
 import ./rows { Member, Task, Team }
 import ./state { State }
 
@@ -27,6 +29,15 @@ pub fn viewer(db: State, user: User, team_id: Str) -> Viewer {
 pub fn facilitator(db: State, user: User, team_id: Str) -> Viewer {
   found = viewer(db, user, team_id)
   found.check_facilitates()
+  found
+}
+
+pub fn player(db: State, user: User, team_id: Str) -> Viewer {
+  found = viewer(db, user, team_id)
+  if found.member.is_watching {
+    fail calls.forbidden("You're only watching, so you can't play a card.")
+  }
+
   found
 }
 
@@ -70,4 +81,13 @@ pub fn queued_task(db: State, asker: Viewer, number: Int) -> Task {
   found = task(db, asker, number)
   if not asker.team.queue.has(number) { fail calls.invalid("That task is no longer in the queue.") }
   found
+}
+
+// ## Cards
+
+// Returns none if the card is someone else's, whatever the user's role is.
+pub fn own_card(user: User, stored: Private<Card>) -> Card? {
+  claim (result is not none) == (stored.owner == user.id)
+
+  stored.read(private_rows.read_as(user.id))
 }

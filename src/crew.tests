@@ -1,10 +1,12 @@
 // The team that most scenes begin with.
-import calls { Edit }
+import calls { Edit, Seen }
 import server/scenarios { TestClient }
+import ../share/cards { Card }
 import ./account { joined }
 import ./membership
 import ./queue { Queue }
 import ./room { TaskView }
+import ./rounds
 import ./teams
 import ./wording { Wording }
 
@@ -44,4 +46,15 @@ pub fn Crew.task(self, number: Int) -> TaskView {
 pub fn Crew.reword(self, number: Int, title: Str) {
   edited = Edit.of(@task(number).wording, Wording { title })
   _ = @ann.send(Server.wording.change(@team_id, number, edited))
+}
+
+// Ann plays the first of these cards, Bo the second and Cy the third.
+pub fn Crew.play(self, number: Int, played: [Card]) {
+  (players, seen) = ([copy @ann, copy @bo, copy @cy], Seen.of(@task(number).id))
+  for i, card in played { players[i].send(Server.rounds.play(seen, card)) }
+}
+
+// The names of those whose cards are face down.
+pub fn Crew.played(self, number: Int) -> List<Text> {
+  @task(number).seats.filter(seat => seat.has_played).map(seat => seat.name)
 }

@@ -1,6 +1,8 @@
 // What one person is shown of a task.
 import server/backend { User }
-import ./access
+import ../share/cards { Card }
+import ./access { Viewer }
+import ./membership
 import ./rows { Wording }
 import ./state { State }
 
@@ -8,7 +10,21 @@ import ./state { State }
 // was meant for one round can land in a later one.
 pub data RoundId { team_id: Text, task: Int, round: Int }
 
-pub data TaskView { id: RoundId, wording: Wording, is_queued: Bool }
+pub fn RoundId.card_key(self, player_id: Str) -> (Text, Int, Int, Text) {
+  (@team_id, @task, @round, player_id)
+}
+
+// Someone who plays cards. This is all that others learn of their card until the reveal.
+pub data Seat { key id: Text, name: Text, has_played: Bool }
+
+pub data TaskView {
+  id: RoundId,
+  wording: Wording,
+  is_queued: Bool,
+  was_reworded: Bool,
+  seats: List<Seat>,
+  my_card: Card?,
+}
 
 // With no number, this gives the task that's on the table. It's none if there's no such task.
 export query task(user: User, db: State, team_id: Text, number: Int?) -> TaskView? {
@@ -16,5 +32,25 @@ export query task(user: User, db: State, team_id: Text, number: Int?) -> TaskVie
   shown = number else try viewer.team.on_table
   saved = try db.tasks.get((team_id, shown))
   id = RoundId { team_id, task: shown, round: saved.round }
-  TaskView { id, wording: saved.wording, is_queued: viewer.team.queue.has(shown) }
+  TaskView {
+    id,
+    wording: saved.wording,
+    is_queued: viewer.team.queue.has(shown),
+    was_reworded: saved.was_reworded,
+    seats: seats(db, viewer, id),
+    my_card: my_card(db, user, id),
+  }
+}
+
+fn seats(db: State, viewer: Viewer, id: RoundId) -> List<Seat> {
+  players = membership.teammates(db, viewer).filter(person => not person.is_watching)
+  players.map(player => Seat {
+    id: player.id,
+    name: player.name,
+    has_played: db.cards.has(id.card_key(player.id)),
+  })
+}
+
+fn my_card(db: State, user: User, id: RoundId) -> Card? {
+  access.own_card(user, try db.cards.get(id.card_key(user.id)))
 }

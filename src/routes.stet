@@ -8,6 +8,7 @@ import ./people
 import ./queue
 import ./reset
 import ./room
+import ./rounds
 import ./state { database }
 import ./teams
 import ./wording
@@ -27,6 +28,7 @@ pub fn add(edit router: backend.Router) {
   queue.add_routes(edit router)
   reset.add_routes(edit router)
   room.add_routes(edit router)
+  rounds.add_routes(edit router)
   teams.add_routes(edit router)
   wording.add_routes(edit router)
   backend.add_sign_out(edit router, database)

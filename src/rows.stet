@@ -36,5 +36,6 @@ pub type Details = Text where it.char_count() <= 2_000, "Keep the details to 2,0
 
 pub data Wording { title: Title, details: Details = "" }
 
-// `round` goes up at each revote, and whenever the wording changes.
-pub data Task { wording: Wording, round: Size = 1 }
+// `round` goes up at each revote, and whenever the wording changes. `was_reworded` says that this
+// round began with a rewording that cost someone their card.
+pub data Task { wording: Wording, round: Size = 1, was_reworded: Bool = false }

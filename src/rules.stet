@@ -52,3 +52,21 @@ pub fn wording_begins_round(before: State, after: State) -> Bool {
     now.round > was.round or (now.round == was.round and now.wording == was.wording)
   })
 }
+
+// ## Cards
+
+// A facilitator may throw cards away, as a rewording does, but can't play or alter one.
+pub fn cards_are_own(before: State, after: State, actor: Str) -> Bool {
+  after.cards.all_changes(before.cards, ((team_id, _, _, player), _, new_card) => {
+    card = new_card else return player == actor or facilitates(before, actor, team_id)
+    player == actor
+      and card.owner == actor
+      and before.members.get((team_id, actor))?.is_watching == false
+  })
+}
+
+pub fn cards_go_in_open_round(before: State, after: State) -> Bool {
+  after.cards.all_changes(before.cards, ((team_id, number, round, _), _, card) => {
+    card is none or before.tasks.get((team_id, number))?.round == round
+  })
+}

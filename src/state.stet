@@ -1,8 +1,10 @@
 // What the server saves, and the rules that it follows. Rows are held in memory, and each change is
 // synced to a log on disk before the reply is sent.
 import server/members
+import server/private_rows { Private }
 import server/saved_state
 import server/store
+import ../share/cards { Card }
 import ./roles { Role }
 import ./rows { Member, Task, Team, UserName }
 import ./rules
@@ -17,6 +19,9 @@ pub type State {
 
   // By team and number.
   pub tasks: store.Table<(Text, Int), Task> = store.Table(),
+
+  // The cards that are face down, by team, task, round and player. Each is its player's alone.
+  pub cards: store.Table<(Text, Int, Int, Text), Private<Card>> = store.Table(),
 }
 
 pub data TeamIndexes { invitation_code: store.Index<Text> }
@@ -61,7 +66,7 @@ pub State is saved_state.Stored {
   // nothing is saved. `stet prove` shows that no mutation can break one that's `proved`.
   fn rules(before: State, after: State, edit tx: saved_state.Tx) {
     // A new table won't compile until it's listed here. Give it a rule, or write `name: _`.
-    State { names, teams: _, members: _, tasks: _ } = after
+    State { names, teams: _, members: _, tasks: _, cards: _ } = after
     actor = copy tx.user_id
 
     only_own_name = names.all_changes(before.names, (member_id, _, _) => member_id == actor)
@@ -100,5 +105,15 @@ pub State is saved_state.Stored {
     kept_wording =
       tx.keeps_rule("new wording begins a new round", rules.wording_begins_round(before, after))
     proved require kept_wording
+
+    kept_own_cards =
+      tx.keeps_rule("people play only their own cards", rules.cards_are_own(before, after, actor))
+    proved require kept_own_cards
+
+    kept_open_round = tx.keeps_rule(
+      "a card goes only in the open round",
+      rules.cards_go_in_open_round(before, after),
+    )
+    proved require kept_open_round
   }
 }

@@ -70,3 +70,22 @@ test "new wording begins a new round" {
   bad = each(reworded, Task { ..search, round: 0 })
   expect broken(sample(), "ann", db => db.tasks.put(("owls", 1), bad)).contains("new wording")
 }
+
+fn put_card(edit db: State, player: Str, card: Card, round: Int = 1) {
+  db.cards.put(("owls", 1, round, player), Private(player, card))
+}
+
+test "people play only their own cards" {
+  var before = sample()
+  put_card(edit before, "ann", :size(1))
+  expect broken(before, "bo", db => put_card(edit db, "bo", :unsure)) == ""
+  expect broken(before, "ann", db => put_card(edit db, "bo", :unsure)).contains("own cards")
+  expect broken(before, "mal", db => put_card(edit db, "mal", :unsure)).contains("own cards")
+  expect broken(before, "bo", db => db.cards.remove(("owls", 1, 1, "ann"))).contains("own cards")
+}
+
+test "a card goes only in the open round" {
+  round = each(0, 2)
+  expect broken(sample(), "bo", db => put_card(edit db, "bo", :unsure, round: round))
+    .contains("open round")
+}

@@ -9,7 +9,14 @@ import ./state { State }
 pub type TeamName = rows.TeamName
 pub type Capacity = rows.Capacity
 
-pub data Summary { key id: Text, name: TeamName, scale: Scale, people: Int, is_facilitator: Bool }
+pub data Summary {
+  key id: Text,
+  name: TeamName,
+  scale: Scale,
+  people: Int,
+  is_facilitator: Bool,
+  is_watching: Bool,
+}
 
 fn summary_for(db: State, viewer: Viewer) -> Summary {
   Summary {
@@ -18,6 +25,7 @@ fn summary_for(db: State, viewer: Viewer) -> Summary {
     scale: viewer.team.scale,
     people: db.members.count_under(viewer.team_id),
     is_facilitator: viewer.member.is_facilitator,
+    is_watching: viewer.member.is_watching,
   }
 }
 

@@ -1,0 +1,36 @@
+// The cards that the user chooses from.
+import calls
+import ../../share/cards { Card }
+import ../../share/scale { step_count }
+import ../../src/room { TaskView }
+import ../../src/rounds
+import ../../src/teams { Summary }
+
+pub view Hand(team: Summary, shown: TaskView) {
+  // If the wording changes as they reach for a card, their first press is stopped.
+  live decision = calls.deciding_on(shown.id)
+  live choices = List.filled_by(step_count, step => Card.size(step)) + [Card.unsure]
+
+  <div class="hand" role="group" aria-label="Your cards">
+    for i, card in @choices key i {
+      is_played = shown.my_card == card
+      label = card.label(team.scale)
+      <button
+        class="plain"
+        class.unsure={card is :unsure}
+        aria-label="Play {label}"
+        aria-pressed={is_played}
+        on.click={await Server.rounds.play(@decision.seen, if is_played { none } else { card })}
+      >
+        {label}
+      </button>
+    }
+  </div>
+  <p class="muted hint">
+    if shown.my_card is none {
+      "Pick a card. Nobody else sees it until the reveal."
+    } else {
+      "Your card is face down. Pick another to change it, or press it again to take it back."
+    }
+  </p>
+}

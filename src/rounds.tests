@@ -1,0 +1,87 @@
+import test_tabs { css }
+import server/scenarios { kill, start, wait }
+import ./crew { owls }
+import ./main
+import ./membership
+
+with scenarios
+
+test "a card that arrives after a rewording is refused, even if the words were changed back" {
+  main.play(() => {
+    crew = owls()
+    crew.add("Search")
+    late_card = Server.rounds.play(Seen.of(crew.task(1).id), :size(2))
+    crew.reword(1, "Fuzzy search")
+    expect crew.bo.send(late_card) fails e and e.message.contains("didn't count")
+    crew.reword(1, "Search")
+    expect crew.bo.send(late_card) fails e and e.message.contains("didn't count")
+    expect crew.played(1).is_empty()
+  })
+}
+
+test "cards outlast a restart, and a save of the same words" {
+  main.play(() => {
+    crew = owls()
+    crew.add("Search")
+    crew.play(1, [:size(1), :unsure])
+    kill()
+    start([])
+    crew.reword(1, "Search")
+    expect crew.played(1) == ["Ann", "Bo"] and crew.task(1).my_card == :size(1)
+  })
+}
+
+test "someone who starts watching or leaves takes their cards with them" {
+  main.play(() => {
+    crew = owls()
+    crew.add("Search")
+    crew.play(1, [:size(1), :size(5), :size(6)])
+    crew.bo.send(Server.membership.set_watching(crew.team_id, crew.id_of("Bo"), true))
+    crew.ann.send(Server.membership.remove(crew.team_id, crew.id_of("Cy")))
+    card = Server.rounds.play(Seen.of(crew.task(1).id), :size(2))
+    expect crew.bo.send(card) fails e and e.message.contains("only watching")
+    expect crew.cy.send(card) fails e and e.kind is :not_found
+
+    _ = crew.cy.send(Server.membership.accept(crew.code()))
+    crew.bo.send(Server.membership.set_watching(crew.team_id, crew.id_of("Bo"), false))
+    expect crew.played(1) == ["Ann"]
+  })
+}
+
+// ## Through the page
+
+test "a member plays, changes and takes back a card that nobody else sees" with test_tabs {
+  main.play(() => {
+    crew = owls()
+    crew.add("Search")
+    (ann, bo) = (crew.ann.open_tab(crew.path()), crew.bo.open_tab(crew.path()))
+    bo.click("Play 3")
+    bo.click("Play 13")
+    wait(2s)
+    expect bo.texts(css(".hand [aria-pressed=true]")) == ["13"]
+    expect ann.texts(css(".hand [aria-pressed=true]")).is_empty()
+    expect ann.texts(css(".seat small")) == ["Thinking", "Played", "Thinking"]
+    expect ann.is_visible("1 of 3 cards played") and not ann.has_text(css(".felt"), "13")
+
+    bo.click("Play 13")
+    wait(2s)
+    expect ann.is_visible("0 of 3 cards played")
+  })
+}
+
+test "a rewording clears the cards, and overtakes one that's on its way" with test_tabs {
+  main.play(() => {
+    crew = owls()
+    crew.add("Search")
+    crew.play(1, [:size(1)])
+    bo = crew.bo.open_tab(crew.path())
+    bo.set_network(:late_request(3s))
+    bo.click("Play 5")
+    crew.reword(1, "Fuzzy search")
+    bo.set_network(:ok)
+    wait(5s)
+    expect bo.has_text(css("body"), "The task has been reworded, so that didn't count.")
+    expect bo.has_text(css(".alert"), "reworded") and bo.is_visible("0 of 3 cards played")
+    expect bo.texts(css(".hand [aria-pressed=true]")).is_empty()
+  })
+}
