@@ -1,7 +1,9 @@
 // The cards that people play, and what a round's cards decide.
-import ./scale { Scale, Step }
+import ./scale { Scale, Step, step_count }
 
 pub type Card = size(Step) | unsure
+
+pub const deck = List.filled_by(step_count, step => Card.size(step)) + [Card.unsure]
 
 pub type Verdict = settled(Step) | split(low: Step, high: Step) | all_unsure
 
@@ -43,6 +45,11 @@ pub fn verdict(cards: [Card]) -> Verdict {
   low = steps.min() else return :all_unsure
   high = steps.max() else return :all_unsure
   if high - low <= 1 { :settled(high) } else { :split(low, high) }
+}
+
+// Whether those who played this card are asked to explain it.
+pub fn Verdict.asks_about(self, card: Card) -> Bool {
+  self is :split(low, high) and (card == :size(low) or card == :size(high))
 }
 
 expect verdict([:size(2), :size(2)]) == :settled(2)

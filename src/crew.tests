@@ -2,6 +2,7 @@
 import calls { Edit, Seen }
 import server/scenarios { TestClient }
 import ../share/cards { Card }
+import ../share/scale { Step }
 import ./account { joined }
 import ./membership
 import ./queue { Queue }
@@ -58,3 +59,12 @@ pub fn Crew.play(self, number: Int, played: [Card]) {
 pub fn Crew.played(self, number: Int) -> List<Text> {
   @task(number).seats.filter(seat => seat.has_played).map(seat => seat.name)
 }
+
+// Plays these cards, and reveals them.
+pub fn Crew.round(self, number: Int, played: [Card]) {
+  @play(number, played)
+  @ann.send(Server.rounds.reveal_cards(Seen.of(@task(number).id)))
+}
+
+// Each queued task's step on the scale.
+pub fn Crew.sizes(self) -> List<Step?> { @queue().entries.map(entry => entry.size) }

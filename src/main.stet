@@ -14,11 +14,12 @@ import server/private_rows
 import server/saved_state
 import ./access
 import ./people
+import ./rounds
 import ./routes
 import ./state { database }
 
 // Nothing else can look at a face-down card.
-claim never uses private_rows.read_as except [access.own_card]
+claim never uses private_rows.read_as except [access.own_card, rounds.reveal_cards]
 
 fn main() {
   system.private_file_modes()  // so that this machine's other users can't read what it saves

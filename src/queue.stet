@@ -2,11 +2,12 @@
 import calls
 import unicode
 import server/backend { User }
+import ../share/scale { Step }
 import ./access { Viewer }
 import ./rows { Task, Team, Title, Wording, max_queue_size }
 import ./state { State }
 
-pub data Entry { key number: Int, title: Text }
+pub data Entry { key number: Int, title: Text, size: Step? }
 
 pub data Queue { entries: List<Entry>, on_table: Int? }
 
@@ -19,6 +20,7 @@ fn entries(db: State, viewer: Viewer) -> List<Entry> {
   viewer.team.queue.map(number => Entry {
     number,
     title: access.task(db, viewer, number).wording.title,
+    size: db.size_of(viewer.team_id, number),
   })
 }
 
@@ -28,6 +30,10 @@ export mutation add(user: User, edit db: State, team_id: Text, titles: Text) {
   new_titles = read_titles(titles)
   check_room(team, new_titles.size)
   for title in new_titles {
+    invariant every key: (Text, Int) {
+      if (old db).tasks.has(key) { db.tasks.has(key) }
+    }
+
     team.tasks_added += 1
     db.tasks.insert((team_id, team.tasks_added), Task { wording: Wording { title } })
     team.queue.push(team.tasks_added)
@@ -77,9 +83,12 @@ export mutation put_on_table(user: User, edit db: State, team_id: Text, number: 
 }
 
 // The team as it is once these tasks have left its queue.
-pub fn team_without(viewer: Viewer, leaving: [Int]) -> Team {
+pub fn team_without(db: State, viewer: Viewer, leaving: [Int]) -> Team {
   var team = copy viewer.team
   team.queue.retain(number => not leaving.has(number))
-  if team.on_table is some(number) and leaving.has(number) { team.on_table = team.queue.first() }
+  if team.on_table is some(number) and leaving.has(number) {
+    team.on_table = team.queue.first_where(next => db.size_of(viewer.team_id, next) is none)
+  }
+
   team
 }

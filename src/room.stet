@@ -1,7 +1,8 @@
 // What one person is shown of a task.
 import server/backend { User }
-import ../share/cards { Card }
+import ../share/cards { Card, Verdict }
 import ./access { Viewer }
+import ./account
 import ./membership
 import ./rows { Wording }
 import ./state { State }
@@ -10,12 +11,18 @@ import ./state { State }
 // was meant for one round can land in a later one.
 pub data RoundId { team_id: Text, task: Int, round: Int }
 
+pub fn RoundId.key(self) -> (Text, Int, Int) { (@team_id, @task, @round) }
+
 pub fn RoundId.card_key(self, player_id: Str) -> (Text, Int, Int, Text) {
   (@team_id, @task, @round, player_id)
 }
 
 // Someone who plays cards. This is all that others learn of their card until the reveal.
 pub data Seat { key id: Text, name: Text, has_played: Bool }
+
+pub data ShownVote { key player_id: Text, name: Text, card: Card }
+
+pub data Revealed { key round: Int, wording: Wording, votes: List<ShownVote>, verdict: Verdict }
 
 pub data TaskView {
   id: RoundId,
@@ -24,6 +31,7 @@ pub data TaskView {
   was_reworded: Bool,
   seats: List<Seat>,
   my_card: Card?,
+  revealed: Revealed?,  // This is none while the cards are face down.
 }
 
 // With no number, this gives the task that's on the table. It's none if there's no such task.
@@ -39,6 +47,7 @@ export query task(user: User, db: State, team_id: Text, number: Int?) -> TaskVie
     was_reworded: saved.was_reworded,
     seats: seats(db, viewer, id),
     my_card: my_card(db, user, id),
+    revealed: revealed(db, id),
   }
 }
 
@@ -53,4 +62,15 @@ fn seats(db: State, viewer: Viewer, id: RoundId) -> List<Seat> {
 
 fn my_card(db: State, user: User, id: RoundId) -> Card? {
   access.own_card(user, try db.cards.get(id.card_key(user.id)))
+}
+
+fn revealed(db: State, id: RoundId) -> Revealed? {
+  saved = try db.reveals.get(id.key())
+  votes = saved.votes.map(vote => ShownVote {
+    player_id: vote.player_id,
+    name: account.name_of(db, vote.player_id),
+    card: vote.card,
+  })
+
+  Revealed { round: id.round, wording: saved.wording, votes, verdict: saved.verdict() }
 }

@@ -5,27 +5,48 @@ import server/private_rows { Private }
 import ../share/cards { Card }
 import ./access { Viewer }
 import ./room { RoundId }
-import ./rows { Task }
+import ./rows { Reveal, Task, Vote }
 import ./state { State }
 
 // Returns the task, unless it has moved on from the round that the caller was looking at.
-fn task_in_round(db: State, viewer: Viewer, id: RoundId) -> Task {
-  task = access.queued_task(db, viewer, id.task)
-  if task.round == id.round { return task }
-  if task.was_reworded {
-    fail calls.invalid("The task has been reworded, so that didn't count. Please read it again.")
+fn task_as_seen(db: State, viewer: Viewer, seen: Seen<RoundId>) -> Task {
+  task = access.queued_task(db, viewer, seen.value.task)
+  message = if task.was_reworded {
+    "The task has been reworded, so that didn't count. Please read it again."
+  } else {
+    "The task has changed, so that didn't count. Please look at it again."
   }
 
-  fail calls.invalid("The task has begun a new round, so that didn't count. Please look again.")
+  seen.check_unchanged(RoundId { ..seen.value, round: task.round }, message: message)
+  task
+}
+
+fn check_face_down(db: State, id: RoundId) {
+  if db.reveals.has(id.key()) { fail calls.invalid("The cards have already been revealed.") }
 }
 
 // A second card takes the place of the first, and none takes it back.
 export mutation play(user: User, edit db: State, seen: Seen<RoundId>, card: Card?) {
   id = seen.value
-  task = task_in_round(db, access.player(db, user, id.team_id), id)
-  seen.check_unchanged(RoundId { ..id, round: task.round })
+  _ = task_as_seen(db, access.player(db, user, id.team_id), seen)
+  check_face_down(db, id)
   match card {
     some(played) => db.cards.put(id.card_key(user.id), Private(user.id, played))
     none => db.cards.remove(id.card_key(user.id))
   }
+}
+
+// This is the only code that may read other people's cards, as main.stet claims.
+export mutation reveal_cards(user: User, edit db: State, seen: Seen<RoundId>) {
+  id = seen.value
+  task = task_as_seen(db, access.facilitator(db, user, id.team_id), seen)
+  check_face_down(db, id)
+  votes = db.cards.all().under(id.key()).values().map(hidden => Vote {
+    player_id: hidden.owner,
+    card: hidden.read(private_rows.read_as(hidden.owner)) else never,
+  })
+
+  if votes.is_empty() { fail calls.invalid("Nobody has played a card yet.") }
+  db.reveals.insert(id.key(), Reveal { wording: task.wording, votes })
+  _ = db.cards.remove_range(:under(id.key()))
 }

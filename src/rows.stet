@@ -1,4 +1,5 @@
 // The rows that the server saves. A form shows the message that follows each `where`.
+import ../share/cards { Card, Verdict }
 import ../share/scale { Scale }
 
 pub type UserName = Text
@@ -39,3 +40,12 @@ pub data Wording { title: Title, details: Details = "" }
 // `round` goes up at each revote, and whenever the wording changes. `was_reworded` says that this
 // round began with a rewording that cost someone their card.
 pub data Task { wording: Wording, round: Size = 1, was_reworded: Bool = false }
+
+// ## Rounds
+
+pub data Vote { player_id: Text, card: Card }
+
+// A round whose cards are face up, with the wording that they were played on.
+pub data Reveal { wording: Wording, votes: List<Vote> }
+
+pub fn Reveal.verdict(self) -> Verdict { cards.verdict(@votes.map(vote => vote.card)) }

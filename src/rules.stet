@@ -1,5 +1,6 @@
 // What each of the rules in `State.rules` means. Each compares the State before a change with the
 // State after it, and `actor` is whoever made the change.
+import server/private_rows { Private }
 import ./rows { Team }
 import ./state { State }
 
@@ -67,6 +68,31 @@ pub fn cards_are_own(before: State, after: State, actor: Str) -> Bool {
 
 pub fn cards_go_in_open_round(before: State, after: State) -> Bool {
   after.cards.all_changes(before.cards, ((team_id, number, round, _), _, card) => {
-    card is none or before.tasks.get((team_id, number))?.round == round
+    card is none
+      or (before.tasks.get((team_id, number))?.round == round
+        and not before.reveals.has((team_id, number, round)))
+  })
+}
+
+// ## Reveals
+
+// A reveal is never edited, and is only removed along with its task.
+pub fn reveal_is_final(before: State, after: State, actor: Str) -> Bool {
+  after.reveals.all_changes(before.reveals, ((team_id, number, round), old_reveal, new_reveal) => {
+    revealed = new_reveal else return not after.tasks.has((team_id, number))
+    task = before.tasks.get((team_id, number)) else return false
+    old_reveal is none
+      and facilitates(before, actor, team_id)
+      and task.round == round
+      and task.wording == revealed.wording
+  })
+}
+
+// This compares the cards while they're still wrapped, so it needs no right to read them.
+pub fn reveal_is_exact(before: State, after: State) -> Bool {
+  after.reveals.all_changes(before.reveals, (key, _, new_reveal) => {
+    revealed = new_reveal else return true
+    played = before.cards.all().under(key).values()
+    played == revealed.votes.map(vote => Private(vote.player_id, vote.card))
   })
 }

@@ -5,8 +5,9 @@ import server/private_rows { Private }
 import server/saved_state
 import server/store
 import ../share/cards { Card }
+import ../share/scale { Step }
 import ./roles { Role }
-import ./rows { Member, Task, Team, UserName }
+import ./rows { Member, Reveal, Task, Team, UserName }
 import ./rules
 
 pub type State {
@@ -22,6 +23,16 @@ pub type State {
 
   // The cards that are face down, by team, task, round and player. Each is its player's alone.
   pub cards: store.Table<(Text, Int, Int, Text), Private<Card>> = store.Table(),
+
+  // By team, task and round.
+  pub reveals: store.Table<(Text, Int, Int), Reveal> = store.Table(),
+}
+
+// A size isn't saved, so nobody can set one. It's whatever the task's present round settled on.
+pub fn State.size_of(self, team_id: Str, number: Int) -> Step? {
+  task = try @tasks.get((team_id, number))
+  revealed = try @reveals.get((team_id, number, task.round))
+  if revealed.verdict() is :settled(step) { step } else { none }
 }
 
 pub data TeamIndexes { invitation_code: store.Index<Text> }
@@ -66,7 +77,7 @@ pub State is saved_state.Stored {
   // nothing is saved. `stet prove` shows that no mutation can break one that's `proved`.
   fn rules(before: State, after: State, edit tx: saved_state.Tx) {
     // A new table won't compile until it's listed here. Give it a rule, or write `name: _`.
-    State { names, teams: _, members: _, tasks: _, cards: _ } = after
+    State { names, teams: _, members: _, tasks: _, cards: _, reveals: _ } = after
     actor = copy tx.user_id
 
     only_own_name = names.all_changes(before.names, (member_id, _, _) => member_id == actor)
@@ -115,5 +126,13 @@ pub State is saved_state.Stored {
       rules.cards_go_in_open_round(before, after),
     )
     proved require kept_open_round
+
+    kept_reveals = tx.keeps_rule(
+      "a facilitator reveals the open round, once and for all",
+      rules.reveal_is_final(before, after, actor),
+    )
+    proved require kept_reveals
+
+    tx.guard_rule("a reveal shows exactly what was played", rules.reveal_is_exact(before, after))
   }
 }

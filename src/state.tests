@@ -89,3 +89,33 @@ test "a card goes only in the open round" {
   expect broken(sample(), "bo", db => put_card(edit db, "bo", :unsure, round: round))
     .contains("open round")
 }
+
+// Reveals that Ann played the smallest size, and Bo this one.
+fn put_reveal(edit db: State, bos_step: Step, wording: rows.Wording = search.wording) {
+  votes: List<rows.Vote> = [
+    rows.Vote { player_id: "ann", card: :size(0) },
+    rows.Vote { player_id: "bo", card: :size(bos_step) },
+  ]
+
+  db.reveals.put(("owls", 1, 1), Reveal { wording, votes })
+}
+
+test "a facilitator reveals exactly what was played, on the wording that it was played on" {
+  var before = sample()
+  put_card(edit before, "ann", :size(0))
+  put_card(edit before, "bo", :size(4))
+  expect broken(before, "ann", db => put_reveal(edit db, 4)) == ""
+  expect broken(before, "ann", db => put_reveal(edit db, 1)).contains("exactly")
+  expect broken(before, "bo", db => put_reveal(edit db, 4)).contains("a facilitator reveals")
+
+  other = rows.Wording { title: "Export" }
+  expect broken(before, "ann", db => put_reveal(edit db, 4, other)).contains("the open round")
+}
+
+test "nothing about a round's cards changes once they're revealed" {
+  var before = sample()
+  put_reveal(edit before, 4)
+  expect broken(before, "ann", db => put_reveal(edit db, 1)).contains("once and for all")
+  expect broken(before, "ann", db => db.reveals.remove(("owls", 1, 1))).contains("once and for all")
+  expect broken(before, "bo", db => put_card(edit db, "bo", :unsure)).contains("open round")
+}

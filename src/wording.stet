@@ -20,7 +20,9 @@ export mutation change(
   task = access.queued_task(db, access.facilitator(db, user, team_id), number)
   wording = edited.over(task.wording)
   if wording != task.wording {
-    was_reworded = task.was_reworded or db.cards.count_under((team_id, number)) > 0
+    was_reworded = task.was_reworded
+      or db.cards.count_under((team_id, number)) > 0
+      or db.reveals.has((team_id, number, task.round))
     db.tasks.put((team_id, number), Task { wording, round: task.round + 1, was_reworded })
     _ = db.cards.remove_range(:under((team_id, number)))
   }
@@ -33,7 +35,8 @@ export mutation remove_task(user: User, edit db: State, seen: Seen<RoundId>) {
   viewer = access.facilitator(db, user, team_id)
   task = access.queued_task(db, viewer, number)
   seen.check_unchanged(RoundId { team_id, task: number, round: task.round })
-  db.teams.put(team_id, queue.team_without(viewer, [number]))
+  db.teams.put(team_id, queue.team_without(db, viewer, [number]))
   db.tasks.remove((team_id, number))
+  _ = db.reveals.remove_range(:under((team_id, number)))
   _ = db.cards.remove_range(:under((team_id, number)))
 }

@@ -1,7 +1,6 @@
 // The cards that the user chooses from.
 import calls
-import ../../share/cards { Card }
-import ../../share/scale { step_count }
+import ../../share/cards { deck }
 import ../../src/room { TaskView }
 import ../../src/rounds
 import ../../src/teams { Summary }
@@ -9,10 +8,9 @@ import ../../src/teams { Summary }
 pub view Hand(team: Summary, shown: TaskView) {
   // If the wording changes as they reach for a card, their first press is stopped.
   live decision = calls.deciding_on(shown.id)
-  live choices = List.filled_by(step_count, step => Card.size(step)) + [Card.unsure]
 
   <div class="hand" role="group" aria-label="Your cards">
-    for i, card in @choices key i {
+    for i, card in deck key i {
       is_played = shown.my_card == card
       label = card.label(team.scale)
       <button

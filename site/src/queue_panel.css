@@ -5,6 +5,7 @@
 .entry:hover { background: var(--muted) }
 .entry[aria-current] { background: var(--tint) }
 .entry-title { display: block; font-weight: 500; line-height: 1.3; overflow-wrap: anywhere }
+.unsized { border-style: dashed; color: var(--muted-foreground); background: none }
 
 .new-tasks { display: grid; grid-template-columns: minmax(0, 1fr) auto; gap: .5rem; align-items: start }
 .new-tasks textarea { min-height: 0; max-height: 14rem; resize: none }

@@ -62,6 +62,9 @@ view EntryRow(team: Summary, queued: Queue, entry: Entry, open: Int?) {
   }
 
   <a class="entry" href={@address} aria-current={if open == entry.number { "true" }}>
+    <span class="size-chip" class.unsized={entry.size is none}>
+      if entry.size is some(step) { {team.scale.label(step)} } else { "–" }
+    </span>
     <span class="entry-title">{entry.title}</span>
     if @is_on_table { <span class="badge primary end">"On the table"</span> }
   </a>

@@ -1,17 +1,28 @@
 // One task, and its rounds.
+import calls { Seen }
 import router
+import widgets/dialog
 import ../../src/queue { Queue }
 import ../../src/room { TaskView }
+import ../../src/rounds
 import ../../src/teams { Summary }
 import ./felt { FaceDownCards }
 import ./hand { Hand }
+import ./outcome { Outcome }
 import ./task_heading { TaskHeading }
 
 pub view TaskPanel(team: Summary, queued: Queue, shown: TaskView) {
+  live next =
+    queued.entries.first_where(it => it.size is none and it.number != shown.id.task)?.number
+
   <article class="stack" tabindex="-1">
     if queued.on_table != shown.id.task { <AwayFromTable team={team} shown={shown}/> }
     <TaskHeading shown={shown} may_edit={team.is_facilitator and shown.is_queued}/>
-    <OpenRound team={team} shown={shown}/>
+    if shown.revealed is some(revealed) {
+      <Outcome team={team} revealed={revealed} next={@next}/>
+    } else {
+      <OpenRound team={team} shown={shown}/>
+    }
   </article>
 }
 
@@ -37,7 +48,9 @@ view OpenRound(team: Summary, shown: TaskView) {
   if shown.was_reworded {
     <p class="alert warning">"This task was reworded, so the earlier cards no longer count."</p>
   }
-  <FaceDownCards seats={shown.seats}></FaceDownCards>
+  <FaceDownCards seats={shown.seats}>
+    if team.is_facilitator { <RevealButton shown={shown}/> }
+  </FaceDownCards>
   if team.is_watching {
     <p class="muted">
       "You're only watching. You can change that under "
@@ -47,4 +60,25 @@ view OpenRound(team: Summary, shown: TaskView) {
   } else {
     <Hand team={team} shown={shown}/>
   }
+}
+
+view RevealButton(shown: TaskView) {
+  live waiting = shown.seats.filter(seat => not seat.has_played).map(seat => seat.name)
+
+  action turn_over() {
+    skip if running
+
+    seen = Seen.of(shown.id)
+    if not @waiting.is_empty() {
+      detail: Text = "Still to play: {@waiting.join(", ")}."
+      question = "Reveal without everyone's card?"
+      if not await dialog.confirm(question, detail: detail, accept: "Reveal anyway") { return }
+    }
+
+    await Server.rounds.reveal_cards(seen)
+  }
+
+  <button disabled={@waiting.size == shown.seats.size} on.click={turn_over()}>
+    "Reveal the cards"
+  </button>
 }

@@ -1,0 +1,83 @@
+// What people are shown before and after a reveal.
+import calls { Seen }
+import test_tabs { css }
+import server/scenarios { wait }
+import ./crew { owls }
+import ./main { play }
+import ./rounds
+
+with scenarios
+
+test "close cards settle at the larger size, and the team moves on" with test_tabs {
+  play(() => {
+    crew = owls()
+    crew.add("Search\nExport\nLogin")
+    crew.round(2, [:size(0)])
+    crew.play(1, [:size(3), :size(4), :unsure])
+    (ann, bo) = (crew.ann.open_tab(crew.path()), crew.bo.open_tab(crew.path()))
+    expect not bo.is_visible("Reveal the cards")
+    ann.click("Reveal the cards")
+    wait(2s)
+    expect bo.is_visible("Settled at 8") and not bo.is_visible("Next task")
+    expect bo.has_text(css(".outcome"), "the larger size stands")
+    expect bo.texts(css(".pile .name")) == ["Ann", "Bo", "Cy"]
+    expect bo.texts(css(".pile .face")) == ["5", "8", "?"]
+    expect bo.texts(css(".pile.chosen .name")) == ["Bo"]
+    expect bo.texts(css(".entry .size-chip")) == ["8", "1", "–"]
+
+    ann.click("Next task")
+    wait(2s)
+    expect bo.texts(css("h1")) == ["Login"]
+  })
+}
+
+test "a facilitator is asked before revealing early, and unsure cards settle nothing"
+    with test_tabs {
+  play(() => {
+    crew = owls()
+    crew.add("Search")
+    ann = crew.ann.open_tab(crew.path())
+    expect ann.is_disabled("Reveal the cards")
+    ann.click("Play Unsure")
+    ann.click("Reveal the cards")
+    expect ann.is_visible("Still to play: Bo, Cy.")
+    ann.click("Reveal anyway")
+    expect ann.is_visible("Every card was unsure") and crew.sizes() == [none]
+  })
+}
+
+test "a reveal takes a facilitator and a card, and then closes the round" {
+  play(() => {
+    crew = owls()
+    crew.add("Search")
+    seen = Seen.of(crew.task(1).id)
+    revealing = Server.rounds.reveal_cards(seen)
+    expect crew.ann.send(revealing) fails e and e.message == "Nobody has played a card yet."
+    crew.play(1, [:size(2)])
+    expect crew.bo.send(revealing) fails e and e.kind is :forbidden
+    crew.ann.send(revealing)
+    for call in [revealing, Server.rounds.play(seen, :size(6)), Server.rounds.play(seen, none)] {
+      expect crew.ann.send(call) fails e and e.message.contains("already been revealed")
+    }
+
+    expect crew.sizes() == [2]
+  })
+}
+
+test "a rewording takes away the size, and cards that were face down are never shown" {
+  play(() => {
+    crew = owls()
+    crew.add("Search")
+    crew.round(1, [:size(2), :size(2)])
+    crew.reword(1, "Fuzzy search")
+    expect crew.sizes() == [none] and crew.task(1).was_reworded
+
+    crew.play(1, [:size(6), :size(6), :size(6)])
+    late_reveal = Server.rounds.reveal_cards(Seen.of(crew.task(1).id))
+    crew.reword(1, "Exact search")
+    crew.play(1, [:size(0)])
+    expect crew.ann.send(late_reveal) fails e and e.message.contains("reworded")
+    crew.round(1, [])
+    expect crew.sizes() == [0] and crew.task(1).revealed?.votes.size == 1
+  })
+}
