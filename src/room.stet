@@ -7,6 +7,8 @@ import ./membership
 import ./rows { Wording }
 import ./state { State }
 
+pub type Explanation = rows.Explanation
+
 // Names one round of a task. A page sends this back with what its user does, so that nothing that
 // was meant for one round can land in a later one.
 pub data RoundId { team_id: Text, task: Int, round: Int }
@@ -20,9 +22,21 @@ pub fn RoundId.card_key(self, player_id: Str) -> (Text, Int, Int, Text) {
 // Someone who plays cards. This is all that others learn of their card until the reveal.
 pub data Seat { key id: Text, name: Text, has_played: Bool }
 
-pub data ShownVote { key player_id: Text, name: Text, card: Card }
+pub data ShownVote {
+  key player_id: Text,
+  name: Text,
+  card: Card,
+  is_mine: Bool,
+  explanation: Explanation?,
+}
 
-pub data Revealed { key round: Int, wording: Wording, votes: List<ShownVote>, verdict: Verdict }
+pub data Revealed {
+  key round: Int,
+  wording: Wording,
+  votes: List<ShownVote>,
+  verdict: Verdict,
+  may_revote: Bool,
+}
 
 pub data TaskView {
   id: RoundId,
@@ -47,7 +61,7 @@ export query task(user: User, db: State, team_id: Text, number: Int?) -> TaskVie
     was_reworded: saved.was_reworded,
     seats: seats(db, viewer, id),
     my_card: my_card(db, user, id),
-    revealed: revealed(db, id),
+    revealed: revealed(db, viewer, id),
   }
 }
 
@@ -64,13 +78,21 @@ fn my_card(db: State, user: User, id: RoundId) -> Card? {
   access.own_card(user, try db.cards.get(id.card_key(user.id)))
 }
 
-fn revealed(db: State, id: RoundId) -> Revealed? {
+fn revealed(db: State, viewer: Viewer, id: RoundId) -> Revealed? {
   saved = try db.reveals.get(id.key())
   votes = saved.votes.map(vote => ShownVote {
     player_id: vote.player_id,
     name: account.name_of(db, vote.player_id),
     card: vote.card,
+    is_mine: vote.player_id == viewer.id,
+    explanation: db.explanations.get(id.card_key(vote.player_id)),
   })
 
-  Revealed { round: id.round, wording: saved.wording, votes, verdict: saved.verdict() }
+  Revealed {
+    round: id.round,
+    wording: saved.wording,
+    votes,
+    verdict: saved.verdict(),
+    may_revote: db.may_revote(id.team_id, id.task, id.round),
+  }
 }

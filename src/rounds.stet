@@ -9,7 +9,7 @@ import ./rows { Reveal, Task, Vote }
 import ./state { State }
 
 // Returns the task, unless it has moved on from the round that the caller was looking at.
-fn task_as_seen(db: State, viewer: Viewer, seen: Seen<RoundId>) -> Task {
+pub fn task_as_seen(db: State, viewer: Viewer, seen: Seen<RoundId>) -> Task {
   task = access.queued_task(db, viewer, seen.value.task)
   message = if task.was_reworded {
     "The task has been reworded, so that didn't count. Please read it again."

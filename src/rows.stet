@@ -49,3 +49,8 @@ pub data Vote { player_id: Text, card: Card }
 pub data Reveal { wording: Wording, votes: List<Vote> }
 
 pub fn Reveal.verdict(self) -> Verdict { cards.verdict(@votes.map(vote => vote.card)) }
+
+pub type Reason = Text
+  where not it.is_blank() and it.char_count() <= 500, "Give your reason in up to 500 characters."
+
+pub type Explanation = written(Reason) | spoken | excused

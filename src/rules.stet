@@ -96,3 +96,23 @@ pub fn reveal_is_exact(before: State, after: State) -> Bool {
     played == revealed.votes.map(vote => Private(vote.player_id, vote.card))
   })
 }
+
+// ## Explanations
+
+pub fn reasons_are_own(before: State, after: State, actor: Str) -> Bool {
+  after.explanations.all_changes(before.explanations, ((team_id, _, _, player), _, explanation) => {
+    if explanation is some(:written(_)) {
+      player == actor
+    } else {
+      facilitates(before, actor, team_id)
+    }
+  })
+}
+
+pub fn revote_waits(before: State, after: State) -> Bool {
+  after.tasks.all_changes(before.tasks, ((team_id, number), old_task, new_task) => {
+    (some(was), some(now)) = (old_task, new_task) else return true
+    is_revote = now.round != was.round and now.wording == was.wording
+    not is_revote or before.may_revote(team_id, number, was.round)
+  })
+}

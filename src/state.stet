@@ -7,7 +7,7 @@ import server/store
 import ../share/cards { Card }
 import ../share/scale { Step }
 import ./roles { Role }
-import ./rows { Member, Reveal, Task, Team, UserName }
+import ./rows { Explanation, Member, Reveal, Task, Team, UserName }
 import ./rules
 
 pub type State {
@@ -26,6 +26,9 @@ pub type State {
 
   // By team, task and round.
   pub reveals: store.Table<(Text, Int, Int), Reveal> = store.Table(),
+
+  // Each has the same key as the card that it explains.
+  pub explanations: store.Table<(Text, Int, Int, Text), Explanation> = store.Table(),
 }
 
 // A size isn't saved, so nobody can set one. It's whatever the task's present round settled on.
@@ -33,6 +36,14 @@ pub fn State.size_of(self, team_id: Str, number: Int) -> Step? {
   task = try @tasks.get((team_id, number))
   revealed = try @reveals.get((team_id, number, task.round))
   if revealed.verdict() is :settled(step) { step } else { none }
+}
+
+// Whether a round is over. One that was split isn't, until someone at each end has been heard.
+pub fn State.may_revote(self, team_id: Str, number: Int, round: Int) -> Bool {
+  revealed = @reveals.get((team_id, number, round)) else return false
+  :split(low, high) = revealed.verdict() else return true
+  heard = revealed.votes.filter(vote => @explanations.has((team_id, number, round, vote.player_id)))
+  heard.any(vote => vote.card == :size(low)) and heard.any(vote => vote.card == :size(high))
 }
 
 pub data TeamIndexes { invitation_code: store.Index<Text> }
@@ -77,7 +88,7 @@ pub State is saved_state.Stored {
   // nothing is saved. `stet prove` shows that no mutation can break one that's `proved`.
   fn rules(before: State, after: State, edit tx: saved_state.Tx) {
     // A new table won't compile until it's listed here. Give it a rule, or write `name: _`.
-    State { names, teams: _, members: _, tasks: _, cards: _, reveals: _ } = after
+    State { names, teams: _, members: _, tasks: _, cards: _, reveals: _, explanations: _ } = after
     actor = copy tx.user_id
 
     only_own_name = names.all_changes(before.names, (member_id, _, _) => member_id == actor)
@@ -134,5 +145,15 @@ pub State is saved_state.Stored {
     proved require kept_reveals
 
     tx.guard_rule("a reveal shows exactly what was played", rules.reveal_is_exact(before, after))
+
+    kept_own_words = tx.keeps_rule(
+      "people write only their own reasons",
+      rules.reasons_are_own(before, after, actor),
+    )
+    proved require kept_own_words
+
+    kept_hearing =
+      tx.keeps_rule("both ends are heard before a revote", rules.revote_waits(before, after))
+    proved require kept_hearing
   }
 }

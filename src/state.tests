@@ -119,3 +119,24 @@ test "nothing about a round's cards changes once they're revealed" {
   expect broken(before, "ann", db => db.reveals.remove(("owls", 1, 1))).contains("once and for all")
   expect broken(before, "bo", db => put_card(edit db, "bo", :unsure)).contains("open round")
 }
+
+test "people write only their own reasons" {
+  bos_key = ("owls", 1, 1, "bo")
+  expect broken(sample(), "bo", db => db.explanations.put(bos_key, :written("Hard"))) == ""
+  expect broken(sample(), "ann", db => db.explanations.put(bos_key, :written("Easy")))
+    .contains("own reasons")
+  expect broken(sample(), "bo", db => db.explanations.put(bos_key, :excused))
+    .contains("own reasons")
+}
+
+test "both ends are heard before a revote" {
+  var before = sample()
+  put_reveal(edit before, 4)
+  again = Task { ..search, round: 2 }
+  for player in ["ann", "bo"] {
+    expect broken(before, "ann", db => db.tasks.put(("owls", 1), again)).contains("both ends")
+    before.explanations.put(("owls", 1, 1, player), :spoken)
+  }
+
+  expect broken(before, "ann", db => db.tasks.put(("owls", 1), again)) == ""
+}

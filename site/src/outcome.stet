@@ -1,36 +1,74 @@
 // What a reveal decided, and what the team does next.
+import calls { Seen }
 import router
+import widgets/dialog
 import ../../share/cards { Verdict }
 import ../../share/scale { Scale }
+import ../../src/explaining
 import ../../src/queue
-import ../../src/room { Revealed }
+import ../../src/room { Revealed, RoundId, TaskView }
 import ../../src/teams { Summary }
+import ./explanations { OneEnd }
 import ./felt { FaceUpCards }
 
 // `next` is the task to go on to, if any other still has no size.
-pub view Outcome(team: Summary, revealed: Revealed, next: Int?) {
-  live is_settled = revealed.verdict is :settled(_)
-
+pub view Outcome(team: Summary, shown: TaskView, revealed: Revealed, next: Int?) {
   <FaceUpCards scale={team.scale} revealed={revealed}/>
   <div class="card stack outcome">
     <hgroup role="status">
-      <h2 class.success={@is_settled}>{headline(team.scale, revealed.verdict)}</h2>
+      <h2 class.success={revealed.verdict is :settled(_)}>
+        {headline(team.scale, revealed.verdict)}
+      </h2>
       <p>{reasoning(revealed)}</p>
     </hgroup>
-    if team.is_facilitator {
-      <div class="row">
-        if next is some(number) {
-          <button
-            class.primary={@is_settled}
-            on.click={
-              await Server.queue.put_on_table(team.id, number)
-              router.replace("/teams/{team.id}")
-            }
-          >
-            "Next task"
-          </button>
-        }
+    if revealed.verdict is :split(low, high) {
+      <div class="columns" style.--gap="1rem">
+        <OneEnd label="Lowest" team={team} id={shown.id} revealed={revealed} step={low}/>
+        <OneEnd label="Highest" team={team} id={shown.id} revealed={revealed} step={high}/>
       </div>
+    }
+    if team.is_facilitator and shown.is_queued {
+      <NextSteps id={shown.id} revealed={revealed} next={next}/>
+    }
+  </div>
+}
+
+view NextSteps(id: RoundId, revealed: Revealed, next: Int?) {
+  live is_settled = revealed.verdict is :settled(_)
+
+  action revote() {
+    skip if running
+
+    seen = Seen.of(id)
+    if @is_settled {
+      detail = "It will have no size until another round settles it."
+      if not await dialog.confirm("Reopen this task?", detail: detail, accept: "Estimate again") {
+        return
+      }
+    }
+
+    await Server.explaining.start_next_round(seen)
+  }
+
+  <div class="row">
+    if not @is_settled {
+      <button class="primary" disabled={not revealed.may_revote} on.click={revote()}>
+        "Start another round"
+      </button>
+    }
+    if next is some(number) {
+      <button
+        class={if @is_settled { "primary" } else { "ghost" }}
+        on.click={
+          await Server.queue.put_on_table(id.team_id, number)
+          router.replace("/teams/{id.team_id}")
+        }
+      >
+        "Next task"
+      </button>
+    }
+    if @is_settled {
+      <button class="ghost" on.click={revote()}>"Estimate again…"</button>
     }
   </div>
 }

@@ -19,7 +19,7 @@ pub view TaskPanel(team: Summary, queued: Queue, shown: TaskView) {
     if queued.on_table != shown.id.task { <AwayFromTable team={team} shown={shown}/> }
     <TaskHeading shown={shown} may_edit={team.is_facilitator and shown.is_queued}/>
     if shown.revealed is some(revealed) {
-      <Outcome team={team} revealed={revealed} next={@next}/>
+      <Outcome team={team} shown={shown} revealed={revealed} next={@next}/>
     } else {
       <OpenRound team={team} shown={shown}/>
     }

@@ -1,0 +1,5 @@
+.one-end { display: grid; gap: .75rem; align-content: start; align-self: stretch; padding: .9rem 1rem; border-radius: var(--radius); background: color-mix(in oklab, #fcc849 13%, var(--card)) }
+.voice { display: grid; gap: .4rem; outline: none; overflow-wrap: anywhere }
+.voice p { white-space: pre-wrap }
+form { gap: .5rem }
+form button { justify-self: start; align-self: start }

@@ -1,0 +1,53 @@
+// Hearing from both ends of a split round, and starting the next.
+import calls { Seen }
+import server/backend { User }
+import ./access
+import ./room { RoundId }
+import ./rounds { task_as_seen }
+import ./rows { Explanation, Task }
+import ./state { State }
+
+pub type Reason = rows.Reason
+
+export mutation explain(user: User, edit db: State, seen: Seen<RoundId>, reason: Reason) {
+  id = seen.value
+  _ = task_as_seen(db, access.viewer(db, user, id.team_id), seen)
+  if not is_asked(db, id, user.id) {
+    fail calls.forbidden("Only the highest and lowest voters are asked to explain.")
+  }
+
+  db.explanations.put(id.card_key(user.id), :written(reason))
+}
+
+// A facilitator notes that someone has spoken, or else excuses them. What they wrote is kept.
+export mutation mark_heard(
+  user: User,
+  edit db: State,
+  seen: Seen<RoundId>,
+  player_id: Text,
+  is_excused: Bool,
+) {
+  id = seen.value
+  _ = task_as_seen(db, access.facilitator(db, user, id.team_id), seen)
+  if not is_asked(db, id, player_id) { fail calls.invalid("That person wasn't asked to explain.") }
+  if db.explanations.get(id.card_key(player_id)) is some(:written(_)) { return }
+  mark: Explanation = if is_excused { :excused } else { :spoken }
+  db.explanations.put(id.card_key(player_id), mark)
+}
+
+fn is_asked(db: State, id: RoundId, player_id: Str) -> Bool {
+  revealed = db.reveals.get(id.key()) else return false
+  verdict = revealed.verdict()
+  revealed.votes.any(vote => vote.player_id == player_id and verdict.asks_about(vote.card))
+}
+
+export mutation start_next_round(user: User, edit db: State, seen: Seen<RoundId>) {
+  id = seen.value
+  task = task_as_seen(db, access.facilitator(db, user, id.team_id), seen)
+  if not db.reveals.has(id.key()) { fail calls.invalid("Reveal this round's cards first.") }
+  if not db.may_revote(id.team_id, id.task, task.round) {
+    fail calls.invalid("First hear from one of the highest voters, and one of the lowest.")
+  }
+
+  db.tasks.put((id.team_id, id.task), Task { wording: task.wording, round: task.round + 1 })
+}
