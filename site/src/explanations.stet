@@ -1,6 +1,6 @@
 // The lowest and highest voters of a split round, and what they have to say.
 import avatar { Avatar }
-import calls { Seen }
+import calls
 import ../../share/scale { Step }
 import ../../src/explaining
 import ../../src/room { Explanation, Revealed, RoundId, ShownVote }
@@ -34,7 +34,9 @@ pub fn in_words(explanation: Explanation) -> Text {
 }
 
 view ReasonForm(id: RoundId) {
-  <form on.submit={await Server.explaining.explain(Seen.of(id), form)}>
+  live decision = calls.deciding_on(id)
+
+  <form on.submit={await Server.explaining.explain(@decision.seen, form)}>
     <textarea
       name="reason"
       aria-label="Your reason"
@@ -46,18 +48,20 @@ view ReasonForm(id: RoundId) {
 }
 
 view HeardButtons(id: RoundId, vote: ShownVote) {
+  live decision = calls.deciding_on(id)
+
   <div class="row">
     <button
       class="small"
       aria-label="{vote.name} said it aloud"
-      on.click={await Server.explaining.mark_heard(Seen.of(id), vote.player_id, false)}
+      on.click={await Server.explaining.mark_heard(@decision.seen, vote.player_id, false)}
     >
       "Said it aloud"
     </button>
     <button
       class="ghost small"
       aria-label="Excuse {vote.name}"
-      on.click={await Server.explaining.mark_heard(Seen.of(id), vote.player_id, true)}
+      on.click={await Server.explaining.mark_heard(@decision.seen, vote.player_id, true)}
     >
       "Excuse"
     </button>

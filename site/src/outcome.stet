@@ -1,5 +1,5 @@
 // What a reveal decided, and what the team does next.
-import calls { Seen }
+import calls
 import router
 import widgets/dialog
 import ../../share/cards { Verdict }
@@ -34,12 +34,12 @@ pub view Outcome(team: Summary, shown: TaskView, revealed: Revealed, next: Int?)
 }
 
 view NextSteps(id: RoundId, revealed: Revealed, next: Int?) {
+  live decision = calls.deciding_on(id)
   live is_settled = revealed.verdict is :settled(_)
 
   action revote() {
     skip if running
 
-    seen = Seen.of(id)
     if @is_settled {
       detail = "It will have no size until another round settles it."
       if not await dialog.confirm("Reopen this task?", detail: detail, accept: "Estimate again") {
@@ -47,7 +47,7 @@ view NextSteps(id: RoundId, revealed: Revealed, next: Int?) {
       }
     }
 
-    await Server.explaining.start_next_round(seen)
+    await Server.explaining.start_next_round(@decision.seen)
   }
 
   <div class="row">

@@ -1,5 +1,5 @@
 // One task, and its rounds.
-import calls { Seen }
+import calls
 import router
 import widgets/dialog
 import ../../src/queue { Queue }
@@ -63,19 +63,19 @@ view OpenRound(team: Summary, shown: TaskView) {
 }
 
 view RevealButton(shown: TaskView) {
+  live decision = calls.deciding_on(shown.id)
   live waiting = shown.seats.filter(seat => not seat.has_played).map(seat => seat.name)
 
   action turn_over() {
     skip if running
 
-    seen = Seen.of(shown.id)
     if not @waiting.is_empty() {
       detail: Text = "Still to play: {@waiting.join(", ")}."
       question = "Reveal without everyone's card?"
       if not await dialog.confirm(question, detail: detail, accept: "Reveal anyway") { return }
     }
 
-    await Server.rounds.reveal_cards(seen)
+    await Server.rounds.reveal_cards(@decision.seen)
   }
 
   <button disabled={@waiting.size == shown.seats.size} on.click={turn_over()}>
