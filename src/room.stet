@@ -1,6 +1,7 @@
 // What one person is shown of a task.
 import server/backend { User }
 import ../share/cards { Card, Verdict }
+import ../share/scale { step_count }
 import ./access { Viewer }
 import ./account
 import ./membership
@@ -45,7 +46,8 @@ pub data TaskView {
   was_reworded: Bool,
   seats: List<Seat>,
   my_card: Card?,
-  revealed: Revealed?,  // This is none while the cards are face down.
+  revealed: Revealed?,      // This is none while the cards are face down.
+  earlier: List<Revealed>,  // The latest comes first.
 }
 
 // With no number, this gives the task that's on the table. It's none if there's no such task.
@@ -62,6 +64,7 @@ export query task(user: User, db: State, team_id: Text, number: Int?) -> TaskVie
     seats: seats(db, viewer, id),
     my_card: my_card(db, user, id),
     revealed: revealed(db, viewer, id),
+    earlier: earlier_rounds(db, viewer, id),
   }
 }
 
@@ -80,7 +83,7 @@ fn my_card(db: State, user: User, id: RoundId) -> Card? {
 
 fn revealed(db: State, viewer: Viewer, id: RoundId) -> Revealed? {
   saved = try db.reveals.get(id.key())
-  votes = saved.votes.map(vote => ShownVote {
+  votes = saved.votes.sorted_by(vote => vote.card.step() else step_count).map(vote => ShownVote {
     player_id: vote.player_id,
     name: account.name_of(db, vote.player_id),
     card: vote.card,
@@ -95,4 +98,9 @@ fn revealed(db: State, viewer: Viewer, id: RoundId) -> Revealed? {
     verdict: saved.verdict(),
     may_revote: db.may_revote(id.team_id, id.task, id.round),
   }
+}
+
+fn earlier_rounds(db: State, viewer: Viewer, id: RoundId) -> List<Revealed> {
+  keys = db.reveals.all().under((id.team_id, id.task)).keys().filter(key => key != id.key())
+  keys.reversed().filter_map(((_, _, round)) => revealed(db, viewer, RoundId { ..id, round }))
 }

@@ -3,6 +3,7 @@ import calls { Seen }
 import test_tabs { css }
 import server/scenarios { wait }
 import ./crew { owls }
+import ./explaining
 import ./main { play }
 import ./rounds
 
@@ -79,5 +80,25 @@ test "a rewording takes away the size, and cards that were face down are never s
     expect crew.ann.send(late_reveal) fails e and e.message.contains("reworded")
     crew.round(1, [])
     expect crew.sizes() == [0] and crew.task(1).revealed?.votes.size == 1
+  })
+}
+
+test "earlier rounds show their cards, reasons and old wording, latest first" with test_tabs {
+  play(() => {
+    crew = owls()
+    crew.add("Search")
+    crew.round(1, [:size(5), :size(0)])
+    crew.bo.send(Server.explaining.explain(Seen.of(crew.task(1).id), "Titles only?"))
+    crew.reword(1, "Search by title")
+    crew.round(1, [:unsure])
+    crew.ann.send(Server.explaining.start_next_round(Seen.of(crew.task(1).id)))
+    crew.round(1, [:size(1)])
+
+    cy = crew.cy.open_tab(crew.path())
+    expect cy.texts(css(".earlier-round h3"))
+      == ["Every card was unsure", "Far apart, from 1 to 13"]
+    expect cy.texts(css(".earlier-round .person")) == ["Unsure Ann", "1 Bo", "13 Ann"]
+    expect cy.texts(css(".earlier-round p"))
+      == ["Played on an old wording: “Search”", "Bo: “Titles only?”"]
   })
 }

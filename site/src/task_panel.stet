@@ -6,6 +6,7 @@ import ../../src/queue { Queue }
 import ../../src/room { TaskView }
 import ../../src/rounds
 import ../../src/teams { Summary }
+import ./earlier_rounds { EarlierRounds }
 import ./felt { FaceDownCards }
 import ./hand { Hand }
 import ./outcome { Outcome }
@@ -23,6 +24,7 @@ pub view TaskPanel(team: Summary, queued: Queue, shown: TaskView) {
     } else {
       <OpenRound team={team} shown={shown}/>
     }
+    if not shown.earlier.is_empty() { <EarlierRounds scale={team.scale} shown={shown}/> }
   </article>
 }
 

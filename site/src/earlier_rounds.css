@@ -1,0 +1,3 @@
+section { margin-top: .5rem }
+.earlier-round { display: grid; gap: .5rem; padding-inline-start: 1rem; border-inline-start: 3px solid var(--border); overflow-wrap: anywhere }
+.earlier-round .row { gap: .4rem 1.1rem }
