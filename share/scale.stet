@@ -5,6 +5,9 @@ pub const step_count = 7
 // A place on a scale, counted from its smallest size.
 pub type Step = Int where 0 <= it < step_count, "That card isn't on the scale."
 
+// How much of the team's capacity a task takes up.
+pub type Points = Int where 1 <= it <= 64
+
 pub table Scale | title: Str {
   fibonacci     | "Fibonacci"
   doubling      | "Doubling"
@@ -15,8 +18,7 @@ const fibonacci_points = [1, 2, 3, 5, 8, 13, 21]
 const doubling_points = [1, 2, 4, 8, 16, 32, 64]
 const shirt_labels: List<Text> = ["XXS", "XS", "S", "M", "L", "XL", "XXL"]
 
-// How much of the team's capacity a task of this size takes up.
-pub fn Scale.points(self, step: Step) -> Int {
+pub fn Scale.points(self, step: Step) -> Points {
   match self {
     :fibonacci | :shirts => fibonacci_points[step]
     :doubling => doubling_points[step]

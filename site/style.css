@@ -4,6 +4,7 @@
 
 :root {
   --radius: 10px;
+  --fits: #15835a;
   --tint: color-mix(in oklab, var(--primary) 8%, var(--background));
 }
 

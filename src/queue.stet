@@ -2,26 +2,48 @@
 import calls
 import unicode
 import server/backend { User }
-import ../share/scale { Step }
+import ../share/fit { Fit }
+import ../share/scale { Points, Step }
 import ./access { Viewer }
-import ./rows { Task, Team, Title, Wording, max_queue_size }
+import ./rows { Capacity, Task, Team, Title, Wording, max_queue_size }
 import ./state { State }
 
-pub data Entry { key number: Int, title: Text, size: Step? }
-
-pub data Queue { entries: List<Entry>, on_table: Int? }
-
-export query show(user: User, db: State, team_id: Text) -> Queue {
-  viewer = access.viewer(db, user, team_id)
-  Queue { entries: entries(db, viewer), on_table: viewer.team.on_table }
+pub data Entry {
+  key number: Int,
+  title: Text,
+  size: Step?,
+  points: Points?,
+  fit: Fit,
+  is_revealed: Bool,
+  cards_played: Int,
 }
 
-fn entries(db: State, viewer: Viewer) -> List<Entry> {
-  viewer.team.queue.map(number => Entry {
+pub data Queue { entries: List<Entry>, on_table: Int?, capacity: Capacity, points_used: Int }
+
+export query show(user: User, db: State, team_id: Text) -> Queue {
+  for_viewer(db, access.viewer(db, user, team_id))
+}
+
+pub fn for_viewer(db: State, viewer: Viewer) -> Queue {
+  Team { on_table, capacity, .. } = viewer.team
+  var entries = viewer.team.queue.map(number => unfitted_entry(db, viewer, number))
+  fitting = fit.fit(entries.map(entry => entry.points), capacity)
+  for i, place in fitting.places { entries[i].fit = place }
+  Queue { entries, on_table, capacity, points_used: fitting.points_used }
+}
+
+fn unfitted_entry(db: State, viewer: Viewer, number: Int) -> Entry {
+  task = access.task(db, viewer, number)
+  size = db.size_of(viewer.team_id, number)
+  Entry {
     number,
-    title: access.task(db, viewer, number).wording.title,
-    size: db.size_of(viewer.team_id, number),
-  })
+    title: task.wording.title,
+    size,
+    points: size.map(step => viewer.team.scale.points(step)),
+    fit: :unsized,
+    is_revealed: db.reveals.has((viewer.team_id, number, task.round)),
+    cards_played: db.cards.count_under((viewer.team_id, number, task.round)),
+  }
 }
 
 // Queues a task for each line. If the table is empty, the first of them goes on it.

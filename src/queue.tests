@@ -1,7 +1,9 @@
+import calls { Edit }
 import test_tabs { css }
 import server/scenarios { wait }
 import ./crew { Crew, owls }
 import ./main { play }
+import ./teams
 
 with scenarios
 
@@ -43,6 +45,9 @@ test "a member can't change the queue" {
     ] {
       expect crew.bo.send(call) fails e and e.kind is :forbidden
     }
+
+    raising = Server.teams.set_capacity(crew.team_id, Edit.of(20, 99))
+    expect crew.bo.send(raising) fails e and e.kind is :forbidden
   })
 }
 
@@ -64,5 +69,39 @@ test "a facilitator pastes a list and reorders it, as a member watches" with tes
     for key in ["space", "up", "space"] { ann.press(key) }
     wait(2s)
     expect bo.texts(css(".entry-title")) == ["Search", "Login", "Export"]
+  })
+}
+
+test "the queue shows what fits, and follows the capacity" with test_tabs {
+  play(() => {
+    crew = owls()
+    crew.add("Thirteen\nSplit\nFive\nEight\nTwo\nBegun\nUntouched")
+    for (number, step) in [(1, 5), (3, 3), (4, 4), (5, 1)] { crew.round(number, [:size(step)]) }
+    crew.round(2, [:size(0), :size(6)])
+    crew.play(6, [:size(0), :size(0)])
+    (ann, bo) = (crew.ann.open_tab(crew.path()), crew.bo.open_tab(crew.path()))
+    expect bo.is_visible("18 of 20 points") and not bo.is_visible("Change capacity")
+    expect bo.is_visible("Fitting: 2 · Left out: 2 · To size: 3")
+    expect bo.texts(css(".entry small")) == [
+      "Fits",
+      "Needs another round",
+      "Fits",
+      "Doesn't fit",
+      "Would fit if moved up",
+      "2 cards played",
+      "No cards yet",
+    ]
+    expect bo.texts(css(".cut-line + a .entry-title")) == ["Eight"]
+    for (part, width) in [("[title=Thirteen]", 13), ("[title=Five]", 5), (".spare", 2)] {
+      expect bo.attribute(css(".meter {part}"), "style") == "flex-grow: {width};"
+    }
+
+    ann.click("Change capacity")
+    ann.type("Capacity in points", "26")
+    ann.click("Save")
+    wait(2s)
+    expect bo.is_visible("26 of 26 points") and bo.texts(css(".entry small"))[4] == "Doesn't fit"
+    expect bo.is_visible("Fitting: 3 · Left out: 1 · To size: 3")
+    expect bo.texts(css(".cut-line + a .entry-title")) == ["Two"]
   })
 }

@@ -63,3 +63,15 @@ export mutation rename(
   db.teams.put(team_id, Team { ..team, name })
   name
 }
+
+export mutation set_capacity(
+  user: User,
+  edit db: State,
+  team_id: Text,
+  change: Edit<Capacity>,
+) -> Capacity {
+  team = access.facilitator(db, user, team_id).team
+  capacity = change.over(team.capacity)
+  db.teams.put(team_id, Team { ..team, capacity })
+  capacity
+}

@@ -2,11 +2,14 @@
 import extra/sortable { Sortable }
 import ../../src/queue { Entry, Queue }
 import ../../src/teams { Summary }
+import ./capacity { CapacityMeter }
+import ./queue_entry { EntryRow }
 
 // `open` is the task that's shown beside it.
 pub view QueuePanel(team: Summary, queued: Queue, open: Int?) {
   <aside class="card stack" aria-label="Queue">
     <h2>"Queue"</h2>
+    <CapacityMeter team={team} queued={queued}/>
     if queued.entries.is_empty() {
       <p class="empty">"The queue is empty."</p>
     } else if team.is_facilitator {
@@ -49,25 +52,6 @@ view MovableEntries(team: Summary, queued: Queue, open: Int?) {
       <EntryRow team={team} queued={queued} entry={entry} open={open}/>
     }
   </Sortable>
-}
-
-view EntryRow(team: Summary, queued: Queue, entry: Entry, open: Int?) {
-  live is_on_table = queued.on_table == entry.number
-
-  // The task on the table has the plain address, so that the screen goes on following the table.
-  live address: Href = if @is_on_table {
-    "/teams/{team.id}"
-  } else {
-    "/teams/{team.id}?task={entry.number}"
-  }
-
-  <a class="entry" href={@address} aria-current={if open == entry.number { "true" }}>
-    <span class="size-chip" class.unsized={entry.size is none}>
-      if entry.size is some(step) { {team.scale.label(step)} } else { "–" }
-    </span>
-    <span class="entry-title">{entry.title}</span>
-    if @is_on_table { <span class="badge primary end">"On the table"</span> }
-  </a>
 }
 
 view NewTasksForm(team_id: Text) {

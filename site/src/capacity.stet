@@ -1,0 +1,58 @@
+// How much of the queue fits the team's capacity.
+import editing { Draft }
+import widgets/dialog
+import ../../src/queue { Queue }
+import ../../src/teams { Summary }
+import ./layout { Field }
+
+pub view CapacityMeter(team: Summary, queued: Queue) {
+  live fitting = queued.entries.filter(entry => entry.fit is :fits)
+  live settled = queued.entries.count(entry => entry.size is not none)
+  live unsized = queued.entries.size - @settled
+  var is_editing = false
+
+  <div class="capacity">
+    <div class="row">
+      <p class="used">
+        <strong>"{queued.points_used}"</strong>" of {queued.capacity.with_noun("point", "points")}"
+      </p>
+      if team.is_facilitator {
+        <button class="ghost small end" on.click={@is_editing = true}>"Change capacity"</button>
+      }
+    </div>
+    <div class="meter" aria-hidden="true">
+      for entry in @fitting {
+        <span class="part" style.flex-grow="{entry.points else 0}" title={entry.title}></span>
+      }
+      <span class="spare" style.flex-grow="{queued.capacity - queued.points_used}"></span>
+    </div>
+    <p class="muted tally">
+      "Fitting: {@fitting.size} · Left out: {@settled - @fitting.size} · To size: {@unsized}"
+    </p>
+  </div>
+  if @is_editing {
+    <CapacityEditor team_id={team.id} queued={queued} on.close={@is_editing = false}/>
+  }
+}
+
+view CapacityEditor(team_id: Text, queued: Queue, on.close) {
+  var draft = Draft.of(queued.capacity)
+
+  <dialog.Dialog aria-label="The team's capacity" on.close={on.close()}>
+    <form
+      edits={edit @draft}
+      key={team_id}
+      on.submit={
+        await Server.teams.set_capacity(team_id, form)
+        on.close()
+      }
+    >
+      <h2>"How much can the team do in the next two weeks?"</h2>
+      <Field label="Capacity in points" inputmode="numeric" value={edit @draft} required autofocus/>
+      <footer>
+        <button type="button" on.click={on.close()}>"Cancel"</button>
+        <button class="primary">"Save"</button>
+      </footer>
+    </form>
+  </dialog.Dialog>
+}
