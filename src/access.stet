@@ -79,7 +79,10 @@ pub fn task(db: State, asker: Viewer, number: Int) -> Task {
 // A task can only be changed or voted on while it's in the queue.
 pub fn queued_task(db: State, asker: Viewer, number: Int) -> Task {
   found = task(db, asker, number)
-  if not asker.team.queue.has(number) { fail calls.invalid("That task is no longer in the queue.") }
+  if not asker.team.queue.has(number) {
+    fail calls.invalid("That task has been planned in a sprint, so it's no longer in the queue.")
+  }
+
   found
 }
 

@@ -10,6 +10,7 @@ import ./queue
 import ./reset
 import ./room
 import ./rounds
+import ./sprints
 import ./state { database }
 import ./teams
 import ./wording
@@ -31,6 +32,7 @@ pub fn add(edit router: backend.Router) {
   reset.add_routes(edit router)
   room.add_routes(edit router)
   rounds.add_routes(edit router)
+  sprints.add_routes(edit router)
   teams.add_routes(edit router)
   wording.add_routes(edit router)
   backend.add_sign_out(edit router, database)

@@ -54,3 +54,8 @@ pub type Reason = Text
   where not it.is_blank() and it.char_count() <= 500, "Give your reason in up to 500 characters."
 
 pub type Explanation = written(Reason) | spoken | excused
+
+// ## Sprints
+
+// The tasks that fitted, and the capacity that the team had at the time.
+pub data Sprint { planned_at: Moment, capacity: Capacity, tasks: List<Int> }

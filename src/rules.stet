@@ -116,3 +116,20 @@ pub fn revote_waits(before: State, after: State) -> Bool {
     not is_revote or before.may_revote(team_id, number, was.round)
   })
 }
+
+// ## Sprints
+
+pub fn facilitator_changes_sprints(before: State, after: State, actor: Str) -> Bool {
+  after.sprints.all_changes(
+    before.sprints,
+    ((team_id, _), _, _) => facilitates(before, actor, team_id),
+  )
+}
+
+// So a planned task keeps its wording and its size, for as long as its team exists.
+pub fn only_queued_tasks_change(before: State, after: State) -> Bool {
+  after.tasks.all_changes(before.tasks, ((team_id, number), old_task, _) => {
+    was_queued = before.teams.get(team_id) is some(team) and team.queue.has(number)
+    old_task is none or was_queued or not after.teams.has(team_id)
+  })
+}

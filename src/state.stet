@@ -7,7 +7,7 @@ import server/store
 import ../share/cards { Card }
 import ../share/scale { Step }
 import ./roles { Role }
-import ./rows { Explanation, Member, Reveal, Task, Team, UserName }
+import ./rows { Explanation, Member, Reveal, Sprint, Task, Team, UserName }
 import ./rules
 
 pub type State {
@@ -29,6 +29,9 @@ pub type State {
 
   // Each has the same key as the card that it explains.
   pub explanations: store.Table<(Text, Int, Int, Text), Explanation> = store.Table(),
+
+  // By team and number.
+  pub sprints: store.Table<(Text, Int), Sprint> = store.Table(),
 }
 
 // A size isn't saved, so nobody can set one. It's whatever the task's present round settled on.
@@ -88,7 +91,17 @@ pub State is saved_state.Stored {
   // nothing is saved. `stet prove` shows that no mutation can break one that's `proved`.
   fn rules(before: State, after: State, edit tx: saved_state.Tx) {
     // A new table won't compile until it's listed here. Give it a rule, or write `name: _`.
-    State { names, teams: _, members: _, tasks: _, cards: _, reveals: _, explanations: _ } = after
+    State {
+      names,
+      teams: _,
+      members: _,
+      tasks: _,
+      cards: _,
+      reveals: _,
+      explanations: _,
+      sprints: _,
+    } = after
+
     actor = copy tx.user_id
 
     only_own_name = names.all_changes(before.names, (member_id, _, _) => member_id == actor)
@@ -155,5 +168,15 @@ pub State is saved_state.Stored {
     kept_hearing =
       tx.keeps_rule("both ends are heard before a revote", rules.revote_waits(before, after))
     proved require kept_hearing
+
+    kept_sprints = tx.keeps_rule(
+      "only a facilitator changes a sprint",
+      rules.facilitator_changes_sprints(before, after, actor),
+    )
+    proved require kept_sprints
+
+    kept_plans =
+      tx.keeps_rule("only a queued task changes", rules.only_queued_tasks_change(before, after))
+    proved require kept_plans
   }
 }

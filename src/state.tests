@@ -1,7 +1,14 @@
 // These tests break each rule in `State.rules` on purpose. The mutations never do, so nothing else
 // would notice if a rule were weakened or removed.
 
-const owls = Team { name: "Owls", scale: :fibonacci, capacity: 20, invitation_code: "hoot" }
+const owls = Team {
+  name: "Owls",
+  scale: :fibonacci,
+  capacity: 20,
+  invitation_code: "hoot",
+  queue: [1],
+}
+
 const facilitator = Member { is_facilitator: true }
 const plain_member = Member { is_facilitator: false }
 const search = Task { wording: rows.Wording { title: "Search" } }
@@ -139,4 +146,14 @@ test "both ends are heard before a revote" {
   }
 
   expect broken(before, "ann", db => db.tasks.put(("owls", 1), again)) == ""
+}
+
+test "only a facilitator changes a sprint, and its tasks stay as they were" {
+  sprint = Sprint { planned_at: Moment.epoch(), capacity: 20, tasks: [1] }
+  expect broken(sample(), "ann", db => db.sprints.put(("owls", 1), sprint)) == ""
+  expect broken(sample(), "bo", db => db.sprints.put(("owls", 1), sprint)).contains("a sprint")
+
+  var planned = sample()
+  planned.teams.put("owls", Team { ..owls, queue: [] })
+  expect broken(planned, "ann", db => db.tasks.remove(("owls", 1))).contains("a queued task")
 }

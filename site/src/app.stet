@@ -10,6 +10,7 @@ import ./people_screen
 import ./reset_screens
 import ./room_screen
 import ./sign_in { SignInForm }
+import ./sprints_screen
 import ./team_screen
 
 // The page's settings, which an ordinary app leaves as they are.

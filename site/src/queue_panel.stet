@@ -3,12 +3,16 @@ import extra/sortable { Sortable }
 import ../../src/queue { Entry, Queue }
 import ../../src/teams { Summary }
 import ./capacity { CapacityMeter }
+import ./plan_button { PlanButton }
 import ./queue_entry { EntryRow }
 
 // `open` is the task that's shown beside it.
 pub view QueuePanel(team: Summary, queued: Queue, open: Int?) {
   <aside class="card stack" aria-label="Queue">
-    <h2>"Queue"</h2>
+    <div class="row">
+      <h2>"Queue"</h2>
+      if team.is_facilitator { <PlanButton team_id={team.id} queued={queued}/> }
+    </div>
     <CapacityMeter team={team} queued={queued}/>
     if queued.entries.is_empty() {
       <p class="empty">"The queue is empty."</p>

@@ -30,7 +30,13 @@ pub view TaskPanel(team: Summary, queued: Queue, shown: TaskView) {
 
 view AwayFromTable(team: Summary, shown: TaskView) {
   <div class="away row">
-    <p>"This task isn't on the table."</p>
+    <p>
+      if shown.is_queued {
+        "This task isn't on the table."
+      } else {
+        "This task has been planned in a sprint."
+      }
+    </p>
     <a class="end" href="/teams/{team.id}">"Back to the table"</a>
     if team.is_facilitator and shown.is_queued {
       <button

@@ -25,6 +25,10 @@ pub view TeamLayout(team_id: Text, children: view()) at "/teams/{team_id}" in La
           <Icon name={icons.gallery_horizontal_end}/>
           "Estimate"
         </a>
+        <a href="/teams/{team_id}/sprints" aria-current={if @section == "sprints" { "page" }}>
+          <Icon name={icons.flag}/>
+          "Sprints"
+        </a>
         <a href="/teams/{team_id}/people" aria-current={if @section == "people" { "page" }}>
           <Icon name={icons.users}/>
           "Team"

@@ -1,0 +1,99 @@
+// The sprints that a team has planned, one at a time.
+import csv
+import icons { Icon }
+import locale
+import extra/data_table
+import ../../src/sprints { PlannedTask, SprintView }
+import ../../src/teams { Summary }
+import ./team_layout { TeamLayout }
+
+view Sprints(team_id: Text, number: Int? = none) at "/teams/{team_id}/sprints" in TeamLayout {
+  live team = await Server.teams.summary(team_id)
+  live sprint = await Server.sprints.show(team_id, number)
+
+  <title>"The sprints of {@team.name}"</title>
+  <main class="flow narrow">
+    if @sprint is some(sprint) {
+      <SprintHeader team_id={team_id} sprint={sprint}/>
+      <dl class="stats">
+        <div><dt>"Tasks"</dt><dd>"{sprint.tasks.size}"</dd></div>
+        <div><dt>"Points"</dt><dd>"{sprint.tasks.sum(it => it.points)}"</dd></div>
+        <div><dt>"Capacity"</dt><dd>"{sprint.capacity}"</dd></div>
+      </dl>
+      <PlannedTasks team={@team} sprint={sprint}/>
+    } else {
+      <div class="empty">
+        <Icon name={icons.flag}/>
+        <h1>"No sprints yet"</h1>
+        <p>"Once tasks have sizes, a facilitator can plan the ones that fit as a sprint."</p>
+      </div>
+    }
+  </main>
+}
+
+view SprintHeader(team_id: Text, sprint: SprintView) {
+  <header>
+    <hgroup>
+      <h1>"Sprint {sprint.number}"</h1>
+      <p>"Planned {locale.date_time(sprint.planned_at)}"</p>
+    </hgroup>
+    if sprint.earlier is some(number) {
+      <a class="button ghost" href="/teams/{team_id}/sprints?number={number}">
+        <Icon name={icons.chevron_left}/>"Earlier"
+      </a>
+    }
+    if sprint.later is some(number) {
+      <a class="button ghost" href="/teams/{team_id}/sprints?number={number}">
+        "Later"<Icon name={icons.chevron_right}/>
+      </a>
+    }
+    <button on.click={download(sprint)}><Icon name={icons.download}/>"Download CSV"</button>
+  </header>
+}
+
+fn download(sprint: SprintView) {
+  var sheet = csv.Writer.for_people(',', [:general, :words])
+  sheet.write_row(["Task", "Title", "Size", "Points"])
+  for it in sprint.tasks {
+    sheet.write_row(["{it.number}", it.title, it.size, "{it.points}"])
+  }
+
+  text: Text = "\u{feff}{sheet.take_text()}"  // Excel needs this mark to read accents.
+  Files.download(Files.from_bytes("sprint-{sprint.number}.csv", "text/csv", text.bytes))
+}
+
+view PlannedTasks(team: Summary, sprint: SprintView) {
+  live table = data_table.table(sprint.tasks, it => "{it.number}", columns(team), is_paged: false)
+
+  <data_table.Table table={@table} label="Planned tasks" style.max-height="70vh">
+    view cell(planned, field) {
+      match field {
+        "title" => <a href="/teams/{team.id}?task={planned.number}">{planned.title}</a>
+        "size" => <span class="size-chip">{planned.size}</span>
+        "actions" => <PutBackButton team_id={team.id} sprint={sprint} planned={planned}/>
+        else => "{@table.cell_text(planned, field)}"
+      }
+    }
+  </data_table.Table>
+}
+
+fn columns(team: Summary) -> List<data_table.Column> {
+  var all: List<data_table.Column> = [
+    data_table.column("title", "Task", cell_class: "wrap"),
+    data_table.column("size", "Size", sortable: false),
+    data_table.column("points", "Points"),
+  ]
+
+  if team.is_facilitator { all.push(data_table.actions_column("Actions", width: 110)) }
+  all
+}
+
+view PutBackButton(team_id: Text, sprint: SprintView, planned: PlannedTask) {
+  <button
+    class="ghost small"
+    aria-label="Put {planned.title} back"
+    on.click={await Server.sprints.put_back(team_id, sprint.number, planned.number)}
+  >
+    "Put back"
+  </button>
+}

@@ -1,0 +1,90 @@
+// Taking the tasks that fit out of the queue, as the plan for two weeks.
+import calls { Seen }
+import fields
+import server/backend { Tx, User }
+import ./access { Viewer }
+import ./queue { Entry }
+import ./rows { Sprint, Team }
+import ./state { State }
+
+pub data PlannedTask { key number: Int, title: Text, size: Text, points: Int }
+
+pub PlannedTask is fields.Fields
+
+// `earlier` and `later` are the numbers of the sprints on either side.
+pub data SprintView {
+  number: Int,
+  planned_at: Moment,
+  capacity: Int,
+  tasks: List<PlannedTask>,
+  earlier: Int?,
+  later: Int?,
+}
+
+// Gives the latest sprint, unless `number` is another's.
+export query show(user: User, db: State, team_id: Text, number: Int?) -> SprintView? {
+  viewer = access.viewer(db, user, team_id)
+  numbers = sprint_numbers(db, viewer)
+  shown = numbers.first_where(it => it == number) else try numbers.last()
+  sprint = try db.sprints.get((team_id, shown))
+  SprintView {
+    number: shown,
+    planned_at: sprint.planned_at,
+    capacity: sprint.capacity,
+    tasks: sprint.tasks.map(task => planned_task(db, viewer, task)),
+    earlier: numbers.last_where(it => it < shown),
+    later: numbers.first_where(it => it > shown),
+  }
+}
+
+fn sprint_numbers(db: State, viewer: Viewer) -> List<Int> {
+  db.sprints.all().under(viewer.team_id).keys().map(key => key.1)
+}
+
+fn planned_task(db: State, viewer: Viewer, number: Int) -> PlannedTask {
+  step = db.size_of(viewer.team_id, number) else panic("a planned task keeps its size")
+  PlannedTask {
+    number,
+    title: access.task(db, viewer, number).wording.title,
+    size: viewer.team.scale.label(step),
+    points: viewer.team.scale.points(step),
+  }
+}
+
+// `seen` has the tasks that fitted on the facilitator's screen, so no others can be planned.
+export mutation plan(
+  user: User,
+  edit db: State,
+  edit tx: Tx,
+  team_id: Text,
+  seen: Seen<List<Entry>>,
+) {
+  viewer = access.facilitator(db, user, team_id)
+  fitting = queue.for_viewer(db, viewer).entries.filter(entry => entry.fit is :fits)
+  seen.check_unchanged(fitting, message: "The tasks that fit have changed. Please look again.")
+  if fitting.is_empty() { fail calls.invalid("No settled task fits the capacity yet.") }
+
+  tasks = fitting.map(entry => entry.number)
+  number = (sprint_numbers(db, viewer).last() else 0) + 1
+  db.sprints.insert((team_id, number), Sprint {
+    planned_at: tx.now,
+    capacity: viewer.team.capacity,
+    tasks,
+  })
+
+  db.teams.put(team_id, queue.team_without(db, viewer, tasks))
+}
+
+// Returns a task to the top of the queue, with its size.
+export mutation put_back(user: User, edit db: State, team_id: Text, sprint_number: Int, task: Int) {
+  var team = access.facilitator(db, user, team_id).team
+  key = (team_id, sprint_number)
+  is_gone = calls.invalid("That task is no longer in this sprint.")
+  var sprint = db.sprints.get(key) else fail is_gone
+  place = sprint.tasks.find(task) else fail is_gone
+  queue.check_room(team, 1)
+
+  team.queue.insert(0, sprint.tasks.remove(place))
+  db.teams.put(team_id, team)
+  if sprint.tasks.is_empty() { db.sprints.remove(key) } else { db.sprints.put(key, sprint) }
+}

@@ -1,0 +1,77 @@
+import test_tabs { css }
+import server/scenarios { wait }
+import ./crew { Crew, owls }
+import ./explaining
+import ./main { play }
+import ./wording
+
+with scenarios
+
+// Search and Login fit, with 13 and 5 points. Export has no size, and Billing's 8 don't fit.
+fn sized_crew() -> Crew {
+  crew = owls()
+  crew.add("Search\nExport\nLogin\nBilling")
+  for (number, step) in [(1, 5), (3, 3), (4, 4)] { crew.round(number, [:size(step)]) }
+  crew
+}
+
+fn planning(crew: Crew) -> calls.ExportCall<()> {
+  Server.sprints.plan(crew.team_id, Seen.of(crew.queue().entries.filter(it => it.fit is :fits)))
+}
+
+test "only a facilitator plans, and only the tasks that they saw" {
+  play(() => {
+    crew = sized_crew()
+    as_it_was = planning(crew)
+    expect crew.bo.send(as_it_was) fails e and e.kind is :forbidden
+    crew.round(2, [:size(0)])
+    expect crew.ann.send(as_it_was) fails e and e.message.contains("have changed")
+    for _ in 0..2 { crew.ann.send(planning(crew)) }
+    expect crew.ann.send(planning(crew)) fails e and e.message.starts_with("No settled task")
+  })
+}
+
+test "a planned task can't be changed until it's put back, which happens once" {
+  play(() => {
+    crew = sized_crew()
+    crew.ann.send(planning(crew))
+    seen = Seen.of(crew.task(1).id)
+    expect crew.reword(1, "Other") fails e and e.message.contains("planned")
+    for call in [Server.explaining.start_next_round(seen), Server.wording.remove_task(seen)] {
+      expect crew.ann.send(call) fails e and e.message.contains("planned")
+    }
+
+    putting_back = Server.sprints.put_back(crew.team_id, 1, 1)
+    expect crew.bo.send(putting_back) fails e and e.kind is :forbidden
+    crew.ann.send(putting_back)
+    expect crew.ann.send(putting_back) fails e and e.message.contains("no longer in this sprint")
+    expect crew.sizes() == [5, none, 4]
+  })
+}
+
+test "a team plans two sprints, reads them back, and undoes one" with test_tabs {
+  play(() => {
+    crew = sized_crew()
+    (ann, bo) = (crew.ann.open_tab(crew.path()), crew.bo.open_tab(crew.path()))
+    expect not bo.is_visible("Plan a sprint…")
+    bo.click("Sprints")
+    expect bo.is_visible("No sprints yet")
+    ann.click("Plan a sprint…")
+    expect ann.is_visible("Plan a sprint of 2 tasks and 18 points?")
+    expect ann.has_text(css("dialog"), "This passes over 1 task with no size.")
+    ann.click("Plan it")
+    wait(2s)
+    expect bo.texts(css("h1")) == ["Sprint 1"] and bo.texts(css(".stats dd")) == ["2", "18", "20"]
+    expect bo.texts(css("tbody a")) == ["Search", "Login"]
+    expect bo.texts(css("tbody .size-chip")) == ["13", "5"] and not bo.is_visible("Put Login back")
+    bo.click("Download CSV")
+    expect bo.downloads()[0].text().lines()[1..] == ["1,Search,13,13", "3,Login,5,5"]
+
+    ann.click("Estimate")
+    expect ann.texts(css("h1")) == ["Export"] and ann.is_visible("8 of 20 points")
+    for step in ["Plan a sprint…", "Plan it", "Earlier", "Later"] { ann.click(step) }
+    expect ann.texts(css("h1")) == ["Sprint 2"]
+    ann.click("Put Billing back")
+    expect ann.texts(css("h1")) == ["Sprint 1"] and not ann.is_visible("Later")
+  })
+}
