@@ -75,3 +75,18 @@ export mutation set_capacity(
   db.teams.put(team_id, Team { ..team, capacity })
   capacity
 }
+
+// The facilitator types the team's name, since this can't be undone.
+export mutation delete(user: User, edit db: State, team_id: Text, name: Text) {
+  if access.facilitator(db, user, team_id).team.name.trim() != name.trim() {
+    fail calls.invalid("That isn't the team's name.", field: "name")
+  }
+
+  db.teams.remove(team_id)
+  _ = db.members.remove_range(:under(team_id))
+  _ = db.tasks.remove_range(:under(team_id))
+  _ = db.cards.remove_range(:under(team_id))
+  _ = db.reveals.remove_range(:under(team_id))
+  _ = db.explanations.remove_range(:under(team_id))
+  _ = db.sprints.remove_range(:under(team_id))
+}
