@@ -1,0 +1,73 @@
+// What happens when several people act at once, or the server fails in the middle.
+import calls { Edit, Seen }
+import tasks
+import server/scenarios
+import ./crew { owls }
+import ./main { play }
+import ./rounds
+import ./wording { Wording }
+
+with scenarios
+
+test "when cards race a reveal, just those that were accepted are shown" {
+  set_time_limit(2m)
+  play(() => {
+    crew = owls()
+    crew.add("Search")
+    crew.play(1, [:size(2)])
+    seen = Seen.of(crew.task(1).id)
+    racers = [
+      (copy crew.bo, Server.rounds.play(seen, :size(6))),
+      (copy crew.ann, Server.rounds.reveal_cards(seen)),
+      (copy crew.cy, Server.rounds.play(seen, :size(3))),
+    ]
+
+    accepted = simulate(only: [], () => {
+      tasks.map_index(3, i => racers[i].0.post_call(racers[i].1).status() == 200)
+    })
+
+    names = (crew.task(1).revealed?.votes else []).map(vote => vote.name)
+    expect ["Bo", "Ann", "Cy"].map(name => names.has(name)) == accepted and accepted[1]
+    expect crew.sizes() == [if accepted[0] { none } else if accepted[2] { 3 } else { 2 }]
+  })
+}
+
+test "when a card races a rewording, it never counts" {
+  set_time_limit(2m)
+  play(() => {
+    crew = owls()
+    crew.add("Search")
+    task = crew.task(1)
+    edited = Edit.of(task.wording, Wording { title: "Search", details: "With typos" })
+    card = Server.rounds.play(Seen.of(task.id), :size(6))
+    rewording = Server.wording.change(crew.team_id, 1, edited)
+
+    simulate(only: [], () => {
+      _ = tasks.map_index(2, i => if i == 0 {
+        crew.bo.post_call(card)
+      } else {
+        crew.ann.post_call(rewording)
+      })
+    })
+
+    crew.round(1, [:size(1)])
+    expect crew.sizes() == [1]
+  })
+}
+
+test "a reveal happens whole or not at all, even if the server crashes or its disk fails" {
+  set_time_limit(2m)
+  play(() => {
+    crew = owls()
+    crew.add("Search")
+    crew.play(1, [:size(2), :size(3)])
+    revealing = Server.rounds.reveal_cards(Seen.of(crew.task(1).id))
+    _ = simulate(() => crew.ann.post_call(revealing))
+    if crew.task(1).revealed is none {
+      expect crew.played(1) == ["Ann", "Bo"]
+      crew.ann.send(revealing)
+    }
+
+    expect crew.sizes() == [3] and crew.task(1).revealed?.votes.size == 2
+  })
+}
