@@ -1,13 +1,22 @@
+import calls { Edit, Seen }
 import server/access_test { Customer }
 import server/scenarios { anonymous }
 import server/two_worlds
 import ./account { joined, signed_in }
+import ./crew { Crew, owls }
+import ./explaining
 import ./main { play }
+import ./membership
 import ./people { invited }
+import ./queue
+import ./room
+import ./rounds
+import ./sprints
+import ./teams
+import ./wording
 
 // This fails if a user can see or change what's another's, or use what's only for staff. It finds
-// each export by itself, so keep it when you replace the example. If the app is meant to share
-// something, list that here.
+// each export by itself.
 test "each route keeps users apart" with scenarios {
   set_time_limit(5m)
   access_test.run(play, set_up_users, [
@@ -19,8 +28,7 @@ test "each route keeps users apart" with scenarios {
 }
 
 // The test above lets a `:shared` route send anything. This one plays a scene twice, changing only
-// a secret, and fails if any route then sends an outsider something different. Copy it for each
-// thing that your app hides, such as a private title or a bid.
+// a secret, and fails if any route then sends an outsider something different.
 test "only staff can tell what a member's email address is" with scenarios {
   set_time_limit(5m)
   two_worlds.run(play, worlds => {
@@ -32,6 +40,39 @@ test "only staff can tell what a member's email address is" with scenarios {
       () => admin.post_call(Server.people.invite("Ann", "amy@example.com", :member)),
     )
   })
+}
+
+test "nobody can tell which card someone else has played" with scenarios {
+  set_time_limit(5m)
+  two_worlds.run(play, worlds => { _ = with_secret_card(edit worlds) }, except: [
+    "POST /_calls/rounds/reveal_cards",
+  ])
+}
+
+test "a card that a rewording threw away stays secret, even through a reveal" with scenarios {
+  set_time_limit(5m)
+  two_worlds.run(play, worlds => {
+    crew = with_secret_card(edit worlds)
+    crew.reword(1, "Fuzzy search")
+    crew.round(1, [:size(3)])
+  })
+}
+
+// Bo plays a small card in one world, and a large one in the other.
+fn with_secret_card(edit worlds: two_worlds.Worlds) -> Crew {
+  crew = owls()
+  crew.add("Search")
+  crew.play(1, [:size(1)])
+  seen = Seen.of(crew.task(1).id)
+  _ = worlds.secretly_either(
+    owner: crew.bo,
+    outsiders: [copy crew.ann, copy crew.cy, signed_in("admin")],
+    () => crew.bo.post_call(Server.rounds.play(seen, :size(1))),
+    () => crew.bo.post_call(Server.rounds.play(seen, :size(6))),
+  )
+
+  _ = crew.bo.send(Server.room.task(crew.team_id, 1))
+  crew
 }
 
 // List what a lower role may use after `except`, so that a route that's added later is refused too.
@@ -47,11 +88,56 @@ fn set_up_users(name: Str) -> Customer {
   expect signed_out.post("/_calls/sign_out", "").status() == 204
   ((clerk, _), (leaver, leaver_id)) =
     (invited("clerk-{name}", :staff), invited("left-{name}", :staff))
+  (member, removed) = (joined("member-{name}"), joined("removed-{name}"))
+  team_id = user.send(Server.teams.create(name, :fibonacci, 20))
+  crew = Crew { team_id, ann: user, bo: member, cy: removed }
+  use_every_feature(crew, name)
+  removal = Server.membership.remove(team_id, crew.id_of("removed-{name}"))
   Customer {
-    people: [user],
-    staff: [copy admin, copy clerk],  // They may see every user's data.
+    people: [copy user, copy member],
+    staff: [copy admin, copy clerk],  // They may see every user's account.
     staff_only: ["/_calls/people/*"],
-    refused: [(signed_out, "/_calls/account/my_name"), (clerk, only_for_admins)],
-    leavers: [(leaver, admin.new_call(Server.people.set_disabled(leaver_id, true)))],
+    refused: [
+      (signed_out, "/_calls/account/my_name"),
+      (clerk, only_for_admins),
+      (member, only_for_facilitators),
+    ],
+    leavers: [
+      (leaver, admin.new_call(Server.people.set_disabled(leaver_id, true))),
+      (removed, user.new_call(removal)),
+    ],
   }
+}
+
+const only_for_facilitators = """
+  /_calls/queue/* /_calls/wording/* /_calls/rounds/* /_calls/explaining/* /_calls/sprints/*
+  except /_calls/queue/show /_calls/rounds/play /_calls/explaining/explain /_calls/sprints/show
+  """
+
+// Leaves the team with a task at each stage, and shows the test calls that work.
+fn use_every_feature(crew: Crew, name: Str) {
+  Crew { team_id, ann, bo, cy } = crew
+  for newcomer in [copy bo, copy cy] { _ = newcomer.send(Server.membership.accept(crew.code())) }
+  member_id = crew.id_of("member-{name}")
+  ann.send(Server.membership.set_facilitator(team_id, member_id, false))
+  _ = ann.send(Server.teams.rename(team_id, Edit.of(name, name)))
+  _ = ann.send(Server.teams.set_capacity(team_id, Edit.of(20, 20)))
+
+  crew.add("{name} planned\n{name} settled\n{name} split\n{name} open\n{name} put back")
+  for number in [1, 5] { crew.round(number, [:size(1)]) }
+  ann.send(
+    Server.sprints.plan(team_id, Seen.of(crew.queue().entries.filter(it => it.fit is :fits)))
+  )
+  crew.round(2, [:size(1)])
+  crew.round(3, [:size(1), :size(5)])
+  split = Seen.of(crew.task(3).id)
+  ann.send(Server.explaining.explain(split, "{name}'s reason"))
+  ann.send(Server.explaining.mark_heard(split, member_id, false))
+  crew.reword(4, "{name} open")
+  crew.play(4, [:size(1)])
+  ann.send(Server.queue.move(team_id, 4, 2))
+  ann.send(Server.queue.put_on_table(team_id, 4))
+  ann.send(Server.sprints.put_back(team_id, 1, 5))
+  ann.send(Server.explaining.start_next_round(Seen.of(crew.task(5).id)))
+  ann.send(Server.teams.delete(ann.send(Server.teams.create(name, :shirts, 5)), name))
 }

@@ -1,5 +1,7 @@
 // What one person is shown of a task.
+import calls
 import server/backend { User }
+import server/private_rows { Private }
 import ../share/cards { Card, Verdict }
 import ../share/scale { step_count }
 import ./access { Viewer }
@@ -103,4 +105,30 @@ fn revealed(db: State, viewer: Viewer, id: RoundId) -> Revealed? {
 fn earlier_rounds(db: State, viewer: Viewer, id: RoundId) -> List<Revealed> {
   keys = db.reveals.all().under((id.team_id, id.task)).keys().filter(key => key != id.key())
   keys.reversed().filter_map(((_, _, round)) => revealed(db, viewer, RoundId { ..id, round }))
+}
+
+// Nothing calls this. Its proof shows that no task looks any different to a user, whichever card
+// someone else has face down.
+pub fn hides_cards(
+  edit db: State,
+  user: User,
+  team_id: Text,
+  number: Int?,
+  key: (Text, Int, Int, Text),
+  other_card: Card,
+) -> ProofOnly<Bool> fails nothing {
+  claim result
+
+  hidden = db.cards.get(key) else return proof_only(true)
+  if hidden.owner == user.id { return proof_only(true) }
+  before = reply_to(() => task(user, db, team_id, number))
+  db.cards.put(key, Private(hidden.owner, other_card))
+  after = reply_to(() => task(user, db, team_id, number))
+  proof_only(identical(before, after))
+}
+
+type Reply<T, E> = shown(T) | refused(E)
+
+fn reply_to<T, E>(ask: fn() -> T fails E) -> Reply<T, E> {
+  :shown(ask() catch refusal { return :refused(refusal) })
 }
