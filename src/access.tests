@@ -13,7 +13,6 @@ import ./room
 import ./rounds
 import ./sprints
 import ./teams
-import ./wording
 
 // This fails if a user can see or change what's another's, or use what's only for staff. It finds
 // each export by itself.

@@ -10,6 +10,8 @@ import ./state { State }
 
 // Returns the task, unless it has moved on from the round that the caller was looking at.
 pub fn task_as_seen(db: State, viewer: Viewer, seen: Seen<RoundId>) -> Task {
+  claim if succeeds { result.round == seen.value.round }
+
   task = access.queued_task(db, viewer, seen.value.task)
   message = if task.was_reworded {
     "The task has been reworded, so that didn't count. Please read it again."

@@ -15,7 +15,8 @@ pub fn facilitator_changes_team(before: State, after: State, actor: Str) -> Bool
   after.teams.all_changes(before.teams, (team_id, old_team, new_team) => {
     previous = old_team else return true
     if facilitates(before, actor, team_id) { return true }
-    new_team is some(team)
+    before.members.has((team_id, actor))
+      and new_team is some(team)
       and Team { ..team, invitation_code: previous.invitation_code } == previous
   })
 }

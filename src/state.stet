@@ -36,6 +36,13 @@ pub type State {
 
 // A size isn't saved, so nobody can set one. It's whatever the task's present round settled on.
 pub fn State.size_of(self, team_id: Str, number: Int) -> Step? {
+  claim if @is_valid() and result is some(size) {
+    @tasks.row((team_id, number)) is some(sized)
+      and @reveals.row((team_id, number, sized.round)) is some(deciding)
+      and deciding.wording == sized.wording
+      and deciding.verdict() == :settled(size)
+  }
+
   task = try @tasks.get((team_id, number))
   revealed = try @reveals.get((team_id, number, task.round))
   if revealed.verdict() is :settled(step) { step } else { none }
@@ -179,4 +186,28 @@ pub State is saved_state.Stored {
       tx.keeps_rule("only a queued task changes", rules.only_queued_tasks_change(before, after))
     proved require kept_plans
   }
+
+  // A release also tests this on the rows that it starts with.
+  fn invariants(before: State, after: State, edit checks: saved_state.Checks) {
+    are_in_step = after.reveals.all_changes(before.reveals, (key, _, new_reveal) => {
+      revealed = new_reveal else return true
+      after.is_in_step(key, revealed)
+    })
+
+    checks.guard_rule("a reveal that counts has its task's wording", are_in_step)
+    proved require if before.is_valid() and checks.have_passed() { after.is_valid() }
+  }
+}
+
+spec fn State.is_valid(self) -> Bool {
+  every key: (Text, Int, Int) {
+    if @reveals.row(key) is some(revealed) { @is_in_step(key, revealed) }
+  }
+}
+
+// A reveal is either of an earlier round, which gives no size, or was played on today's wording.
+fn State.is_in_step(self, key: (Text, Int, Int), revealed: Reveal) -> Bool {
+  (team_id, number, round) = key
+  task = @tasks.get((team_id, number)) else return false
+  round < task.round or (round == task.round and revealed.wording == task.wording)
 }

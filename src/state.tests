@@ -38,6 +38,9 @@ test "only staff can set someone else's name" {
 }
 
 test "only a facilitator changes a team" {
+  relinked = Team { ..owls, invitation_code: "known" }
+  expect broken(sample(), "mal", db => db.teams.put("owls", relinked)).contains("changes a team")
+
   larger = Team { ..owls, capacity: 99 }
   expect broken(sample(), "ann", db => db.teams.put("owls", larger)) == ""
   expect broken(sample(), each("bo", "mal"), db => db.teams.put("owls", larger))
