@@ -102,3 +102,16 @@ test "earlier rounds show their cards, reasons and old wording, latest first" wi
       == ["Played on an old wording: “Search”", "Bo: “Titles only?”"]
   })
 }
+
+test "Next task goes on down the queue before it returns to a skipped task" with test_tabs {
+  play(() => {
+    crew = owls()
+    crew.add("Search\nExport\nLogin")
+    for number in 1..=3 { crew.round(number, [:unsure]) }
+    ann = crew.ann.open_tab(crew.path())
+    for title in ["Export", "Login", "Search"] {
+      ann.click("Next task")
+      expect ann.has_text(css("h1"), title)
+    }
+  })
+}

@@ -13,8 +13,7 @@ import ./outcome { Outcome }
 import ./task_heading { TaskHeading }
 
 pub view TaskPanel(team: Summary, queued: Queue, shown: TaskView) {
-  live next =
-    queued.entries.first_where(it => it.size is none and it.number != shown.id.task)?.number
+  live next = next_unsized(queued, shown.id.task)
 
   <article class="stack" tabindex="-1">
     if queued.on_table != shown.id.task { <AwayFromTable team={team} shown={shown}/> }
@@ -26,6 +25,13 @@ pub view TaskPanel(team: Summary, queued: Queue, shown: TaskView) {
     }
     if not shown.earlier.is_empty() { <EarlierRounds scale={team.scale} shown={shown}/> }
   </article>
+}
+
+// Goes on down the queue before coming back to the tasks that were skipped.
+fn next_unsized(queued: Queue, number: Int) -> Int? {
+  place = try queued.entries.find_where(entry => entry.number == number)
+  others = queued.entries[place + 1..] + queued.entries[..place]
+  others.first_where(entry => entry.size is none)?.number
 }
 
 view AwayFromTable(team: Summary, shown: TaskView) {
