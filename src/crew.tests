@@ -2,7 +2,7 @@
 import calls { Edit, Seen }
 import server/scenarios { TestClient }
 import ../share/cards { Card }
-import ../share/scale { Step }
+import ../share/scale { Scale, Step }
 import ./account { joined }
 import ./membership
 import ./queue { Queue }
@@ -11,12 +11,12 @@ import ./rounds
 import ./teams
 import ./wording { Wording }
 
-// Ann facilitates the Owls, who have a capacity of 20 on the Fibonacci scale.
+// Ann facilitates the Owls, who have a capacity of 20.
 pub data Crew { team_id: Text, ann: TestClient, bo: TestClient, cy: TestClient }
 
-pub fn owls() -> Crew {
+pub fn owls(scale: Scale = :fibonacci) -> Crew {
   ann = joined("Ann")
-  team_id = ann.send(Server.teams.create("Owls", :fibonacci, 20))
+  team_id = ann.send(Server.teams.create("Owls", scale, 20))
   crew = Crew { team_id, ann, bo: joined("Bo"), cy: joined("Cy") }
   _ = crew.bo.send(Server.membership.accept(crew.code()))
   _ = crew.cy.send(Server.membership.accept(crew.code()))

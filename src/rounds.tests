@@ -85,3 +85,30 @@ test "a rewording clears the cards, and overtakes one that's on its way" with te
     expect bo.texts(css(".hand [aria-pressed=true]")).is_empty()
   })
 }
+
+test "a shared screen doesn't show its owner's card, and a watcher has no cards" with test_tabs {
+  main.play(() => {
+    crew = owls()
+    crew.add("Search")
+    crew.ann.send(Server.membership.set_watching(crew.team_id, crew.id_of("Cy"), true))
+    ann = crew.ann.open_tab(crew.path())
+    ann.click("Hide my card while I share this screen")
+    ann.click("Play 8")
+    expect ann.count(css(".hand [aria-pressed=true]")) == 0 and crew.task(1).my_card == :size(4)
+    expect ann.is_visible("1 of 2 cards played")
+    expect not crew.cy.open_tab(crew.path()).is_visible("Play 8")
+  })
+}
+
+test "a T-shirt size says how many points it takes up" with test_tabs {
+  main.play(() => {
+    crew = owls(:shirts)
+    crew.add("Search")
+    ann = crew.ann.open_tab(crew.path())
+    ann.click("Play L")
+    expect ann.texts(css(".hand [aria-pressed=true] small")) == ["8 points"]
+    crew.round(1, [])
+    wait(2s)
+    expect ann.is_visible("Settled at L") and ann.is_visible("8 of 20 points")
+  })
+}
