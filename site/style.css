@@ -4,8 +4,10 @@
 
 :root {
   --radius: 10px;
+  --felt: radial-gradient(ellipse at 50% 25%, #3d3a94, #1f1d55);
+  --gold: #fcc849;
   --fits: #15835a;
-  --tint: color-mix(in oklab, var(--primary) 8%, var(--background));
+  --tint: color-mix(in oklab, var(--primary-text) 11%, var(--card));
 }
 
 /* A size, drawn as a small card. */
@@ -13,6 +15,8 @@
 
 /* An avatar and a name. */
 .person { display: inline-flex; align-items: center; gap: .5rem; color: inherit; text-decoration: none }
+
+.flow > section { border-top: 1px solid var(--border) }
 
 .brand { min-width: 0 }
 .team-name { max-width: 40vw; overflow: hidden; text-overflow: ellipsis; white-space: nowrap }

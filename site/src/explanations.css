@@ -1,4 +1,5 @@
-.one-end { display: grid; gap: .75rem; align-content: start; align-self: stretch; padding: .9rem 1rem; border-radius: var(--radius); background: color-mix(in oklab, #fcc849 13%, var(--card)) }
+.one-end { display: grid; gap: .75rem; align-content: start; align-self: stretch; padding: .9rem 1rem; border-radius: var(--radius); background: color-mix(in oklab, var(--gold) 13%, var(--card)) }
+h3, p { margin: 0 }
 .voice { display: grid; gap: .4rem; outline: none; overflow-wrap: anywhere }
 .voice p { white-space: pre-wrap }
 form { gap: .5rem }

@@ -1,6 +1,6 @@
-.felt { display: grid; gap: 1.25rem; align-content: center; min-height: 15rem; padding: 1.5rem; border-radius: 1.5rem; color: #fff; background: radial-gradient(ellipse at 50% 25%, #3d3a94, #1f1d55); box-shadow: inset 0 0 0 6px #ffffff12 }
+.felt { display: grid; gap: 1.25rem; align-content: center; min-height: 15rem; padding: 1.5rem; border-radius: 1.5rem; color: #fff; background: var(--felt); box-shadow: inset 0 0 0 6px #ffffff12 }
 .caption { justify-content: center; --gap: 1rem; color: #dcdaff }
-.caption :global(button) { border: 0; color: #2a1d00; background: #fcc849; font-weight: 600 }
+.caption :global(button) { border: 0; color: #2a1d00; background: var(--gold); font-weight: 600 }
 
 ul, ol { margin: 0; padding: 0; list-style: none }
 li { margin: 0 }
@@ -14,7 +14,7 @@ li { margin: 0 }
 .gap { border: 2px dashed #ffffff55 }
 .back { border: 3px solid #fff; background: repeating-conic-gradient(from 45deg, #ee6a5b 0 25%, #d94f48 0 50%) center / 12px 12px; box-shadow: 0 4px 10px #0006 }
 .face { color: #1f1d55; background: #fff; box-shadow: 0 4px 10px #0006; font-size: 1.4rem; font-weight: 700 }
-.face abbr { text-decoration: none }
+abbr { text-decoration: none }
 
 .piles { display: flex; justify-content: center; align-items: start; gap: .3rem }
 .pile { display: grid; flex: 3 1 0; grid-template-columns: minmax(0, 1fr); justify-items: center; min-width: 0; max-width: 7.5rem }
@@ -23,7 +23,7 @@ li { margin: 0 }
 .pile .face { margin-bottom: .4rem }
 .pile .name { margin-top: .1rem }
 .chosen .face { color: #06371f; background: #7be3ad }
-.outlier .face { color: #2a1d00; background: #fcc849 }
+.outlier .face { color: #2a1d00; background: var(--gold) }
 
 @media (prefers-reduced-motion: no-preference) {
   .face { animation: turn-over .4s ease-out }
@@ -34,8 +34,9 @@ li { margin: 0 }
 @keyframes lay-down { from { opacity: 0; transform: translateY(1rem) rotate(-8deg) } }
 
 @media (max-width: 40rem) {
-  .felt { padding: 1.25rem .6rem }
-  .seat { width: 4.6rem }
+  .felt { min-height: 10rem; padding: 1.25rem .6rem }
+  .seat { width: 3.7rem }
+  .seat small { font-size: .7rem }
   .pile:has(.gap) { flex-grow: 1; font-size: .6rem }
   .face { font-size: 1rem }
   .name { font-size: .72rem }

@@ -4,3 +4,8 @@
 
 .new-tasks { display: grid; grid-template-columns: minmax(0, 1fr) auto; gap: .5rem; align-items: start }
 .new-tasks textarea { min-height: 0; max-height: 14rem; resize: none }
+
+/* A long queue scrolls by itself, so that the table and the capacity stay in view. */
+@media screen and (min-width: 62.01rem) {
+  .entries { max-height: max(16rem, 100dvh - 22rem); overflow-y: auto }
+}

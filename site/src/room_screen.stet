@@ -33,7 +33,7 @@ view BareTable(team: Summary) {
     <Icon name={icons.spade}/>
     <h1>"Nothing is on the table"</h1>
     if team.is_facilitator {
-      <p>"Add tasks to the queue, and everyone plays a hidden card on each."</p>
+      <p>"Add a task to the queue, or pick one from it, and everyone can play a hidden card."</p>
       <a class="button" href="/teams/{team.id}/people">"Invite your team"</a>
     } else {
       <p>"A task will appear here as soon as your facilitator brings one."</p>

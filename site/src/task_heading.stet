@@ -25,7 +25,7 @@ pub view TaskHeading(shown: TaskView, may_edit: Bool) {
 
   <header>
     <div class="row">
-      <p class="eyebrow">"Task {shown.id.task}"</p>
+      <p class="muted">"Task {shown.id.task}"</p>
       if may_edit {
         <button class="ghost small end" on.click={@is_editing = true}>
           <Icon name={icons.pencil}/>

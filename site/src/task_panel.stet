@@ -46,7 +46,7 @@ view AwayFromTable(team: Summary, shown: TaskView) {
     <a class="end" href="/teams/{team.id}">"Back to the table"</a>
     if team.is_facilitator and shown.is_queued {
       <button
-        class="small"
+        class="primary small"
         on.click={
           await Server.queue.put_on_table(team.id, shown.id.task)
           router.replace("/teams/{team.id}")

@@ -105,7 +105,7 @@ view InvitationLink(team_id: Text, code: Str) {
   <section>
     <h2>"Invite people"</h2>
     <p class="muted">"Anyone who has this link can join the team."</p>
-    <input aria-label="Invitation link" readonly value={@link}/>
+    <input aria-label="Invitation link" readonly value={@link} style.width="100%"/>
     <div class="row">
       <button class="primary" on.click={copy_link()}>
         <Icon name={icons.link}/>"Copy the link"
