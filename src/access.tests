@@ -87,6 +87,7 @@ fn set_up_users(name: Str) -> Customer {
   expect signed_out.post("/_calls/sign_out", "").status() == 204
   ((clerk, _), (leaver, leaver_id)) =
     (invited("clerk-{name}", :staff), invited("left-{name}", :staff))
+  admin.send(Server.people.invite(name, "asked-{name}@example.com", :member))
   (member, removed) = (joined("member-{name}"), joined("removed-{name}"))
   team_id = user.send(Server.teams.create(name, :fibonacci, 20))
   crew = Crew { team_id, ann: user, bo: member, cy: removed }

@@ -112,3 +112,17 @@ test "a T-shirt size says how many points it takes up" with test_tabs {
     expect ann.is_visible("Settled at L") and ann.is_visible("8 of 20 points")
   })
 }
+
+test "the first press after the wording changes on screen is stopped" with test_tabs {
+  main.play(() => {
+    crew = owls()
+    crew.add("Search")
+    bo = crew.bo.open_tab(crew.path())
+    crew.reword(1, "Fuzzy search")
+    wait(2s)
+    bo.click("Play 5")
+    expect crew.played(1).is_empty() and bo.has_text(css("body"), "has changed since")
+    bo.click("Play 5")
+    expect crew.played(1) == ["Bo"]
+  })
+}
