@@ -30,11 +30,16 @@ The brief leaves these open. Each says what the app does today.
 - The site's staff and admins manage accounts. That gives them nothing in any team.
 
 ### Teams
+- A team's scale is Fibonacci (1 to 21), doubling (1 to 64) or T-shirts (XXS to XXL, which count as the Fibonacci points).
+- Deleting a team removes all that it has, and takes typing its name.
 - Only facilitators see the invitation link. It's replaced whenever someone leaves or is removed, so that they can't come back by it.
 - When someone leaves or starts watching, their face-down cards are thrown away unseen. Their revealed cards stay.
 
 ### Rounds
 - Any queued task that's waiting for cards takes them, so people can play ahead of the meeting. The task "on the table" is the one that everyone's screen follows.
+- Someone who is sharing their screen can have it hide their own card, until they reload.
+- If a task is reworded on someone's screen, their next press of a card is stopped once, so that they read it first.
+- "Next task" goes to the next one down the queue that has no size, and then back to the top.
 - A reveal needs at least one card.
 - Rewording throws away the face-down cards unseen, and starts a new round at once. Saving the same words changes nothing.
 - A facilitator can have a settled task estimated again. It has no size until it settles again.
