@@ -1,8 +1,10 @@
+import calls { Edit }
 import test_tabs { css }
 import server/scenarios { wait }
 import ./crew { Crew, owls }
 import ./explaining
 import ./main { play }
+import ./teams
 import ./wording
 
 with scenarios
@@ -46,6 +48,15 @@ test "a planned task can't be changed until it's put back, which happens once" {
     crew.ann.send(putting_back)
     expect crew.ann.send(putting_back) fails e and e.message.contains("no longer in this sprint")
     expect crew.sizes() == [5, none, 4]
+  })
+}
+
+test "a sprint keeps the capacity that it was planned with" {
+  play(() => {
+    crew = sized_crew()
+    crew.ann.send(planning(crew))
+    _ = crew.ann.send(Server.teams.set_capacity(crew.team_id, Edit.of(20, 3)))
+    expect crew.bo.send(Server.sprints.show(crew.team_id, none))?.capacity == 20
   })
 }
 
