@@ -124,16 +124,17 @@ fn use_every_feature(crew: Crew, name: Str) {
   _ = ann.send(Server.teams.set_capacity(team_id, Edit.of(20, 20)))
 
   crew.add("{name} planned\n{name} settled\n{name} split\n{name} open\n{name} put back")
+  crew.play(3, [:size(1), :size(5)])
   for number in [1, 5] { crew.round(number, [:size(1)]) }
   ann.send(
     Server.sprints.plan(team_id, Seen.of(crew.queue().entries.filter(it => it.fit is :fits)))
   )
   crew.round(2, [:size(1)])
-  crew.round(3, [:size(1), :size(5)])
+  crew.round(3, [])
   split = Seen.of(crew.task(3).id)
   ann.send(Server.explaining.explain(split, "{name}'s reason"))
   ann.send(Server.explaining.mark_heard(split, member_id, false))
-  crew.reword(4, "{name} open")
+  crew.reword(4, "{name} reworded")
   crew.play(4, [:size(1)])
   ann.send(Server.queue.move(team_id, 4, 2))
   ann.send(Server.queue.put_on_table(team_id, 4))
