@@ -6,6 +6,7 @@ The brief leaves these open. Each says what the app does today.
 - **What if every card is unsure?** There's no size to take, so the task needs another round.
 - **Can one card settle a task?** Yes, if the rest are unsure or weren't played. The facilitator is warned before revealing without everyone's card.
 - **Must every highest and lowest voter explain?** All are asked, and the next round waits for one from each end. So that an absent person can't stall the team, a facilitator can excuse them.
+- **Does a rewording get round the explanations?** New words can be voted on at once, however small the change, and so can a new task with the same words. But a task can't go back to words whose cards were far apart until both ends have been heard or excused, which can still be done under "Earlier rounds".
 - **Does a small task fit if a larger one above it doesn't?** No. The queue's order is its priority, so the line is drawn at the first settled task that goes over. The queue points out the ones below that would fit if they were moved up.
 
 ## Rules that must always hold

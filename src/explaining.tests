@@ -49,6 +49,27 @@ test "only the ends explain, only after the reveal, and a mark doesn't erase the
   })
 }
 
+test "a split wording can't be brought back until both of its ends have been heard" {
+  play(() => {
+    crew = owls()
+    crew.add("A")
+    crew.round(1, [:size(0), :size(5)])
+    split = Seen.of(crew.task(1).id)
+    crew.reword(1, "A2")
+    if each(false, true) { crew.round(1, [:size(2)]) }
+    expect crew.reword(1, "A") fails e and e.message.contains("far apart")
+
+    crew.bo.send(Server.explaining.explain(split, "It needs an index."))
+    expect crew.reword(1, "A") fails e and e.message.contains("far apart")
+    crew.ann.send(Server.explaining.mark_heard(split, crew.id_of("Ann"), true))
+    crew.reword(1, "A")
+    crew.round(1, [:size(3)])
+    expect crew.sizes() == [3]
+    expect crew.bo.send(Server.explaining.explain(split, "I always said 5.")) fails e
+      and e.code == "changed_elsewhere"
+  })
+}
+
 test "a split round is explained and played again, until it settles" with test_tabs {
   play(() => {
     crew = owls()
@@ -77,5 +98,30 @@ test "a split round is explained and played again, until it settles" with test_t
     ann.click("Estimate again…")
     ann.click("Estimate again")
     expect crew.sizes() == [none]
+  })
+}
+
+test "an earlier round is heard on the page, and its words come back" with test_tabs {
+  play(() => {
+    crew = owls()
+    crew.add("A")
+    crew.round(1, [:size(0), :size(5)])
+    crew.reword(1, "A2")
+    (ann, bo) = (crew.ann.open_tab(crew.path()), crew.bo.open_tab(crew.path()))
+    ann.click("Reword")
+    ann.type("Title", "A")
+    ann.click("Save")
+    expect ann.has_text(css("dialog"), "First hear both ends, under Earlier rounds.")
+    ann.click("Cancel")
+
+    bo.click("Hear both ends")
+    bo.type("Your reason", "It needs an index.")
+    bo.click("Share")
+    for step in ["Hear both ends", "Ann said it aloud", "Reword"] { ann.click(step) }
+    ann.type("Title", "A")
+    ann.click("Save")
+    expect ann.texts(css("h1")) == ["A"] and not ann.is_visible("Hear both ends")
+    expect ann.texts(css(".earlier-round p"))
+      == ["Ann: Explained aloud", "Bo: “It needs an index.”"]
   })
 }

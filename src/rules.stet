@@ -110,11 +110,13 @@ pub fn reasons_are_own(before: State, after: State, actor: Str) -> Bool {
   })
 }
 
+// A rewording may cut a round short, but can't bring back words whose split wasn't heard.
 pub fn revote_waits(before: State, after: State) -> Bool {
   after.tasks.all_changes(before.tasks, ((team_id, number), old_task, new_task) => {
     (some(was), some(now)) = (old_task, new_task) else return true
-    is_revote = now.round != was.round and now.wording == was.wording
-    not is_revote or before.may_revote(team_id, number, was.round)
+    if now.round == was.round { return true }
+    (now.wording != was.wording or before.may_revote(team_id, number, was.round))
+      and before.may_vote_on(team_id, number, now.wording)
   })
 }
 

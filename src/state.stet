@@ -7,7 +7,7 @@ import server/store
 import ../share/cards { Card }
 import ../share/scale { Step }
 import ./roles { Role }
-import ./rows { Explanation, Member, Reveal, Sprint, Task, Team, UserName }
+import ./rows { Explanation, Member, Reveal, Sprint, Task, Team, UserName, Wording }
 import ./rules
 
 pub type State {
@@ -54,6 +54,13 @@ pub fn State.may_revote(self, team_id: Str, number: Int, round: Int) -> Bool {
   :split(low, high) = revealed.verdict() else return true
   heard = revealed.votes.filter(vote => @explanations.has((team_id, number, round, vote.player_id)))
   heard.any(vote => vote.card == :size(low)) and heard.any(vote => vote.card == :size(high))
+}
+
+// Whether every round that was revealed on this wording is over, however long ago it was played.
+pub fn State.may_vote_on(self, team_id: Str, number: Int, wording: Wording) -> Bool {
+  @reveals.keys_in(:under((team_id, number))).all(key => {
+    @reveals.get(key)?.wording != wording or @may_revote(team_id, number, key.2)
+  })
 }
 
 pub data TeamIndexes { invitation_code: store.Index<Text> }

@@ -12,6 +12,7 @@ const owls = Team {
 const facilitator = Member { is_facilitator: true }
 const plain_member = Member { is_facilitator: false }
 const search = Task { wording: rows.Wording { title: "Search" } }
+const fuzzy_search = Task { wording: rows.Wording { title: "Fuzzy search" }, round: 2 }
 
 // Ann facilitates the Owls, who have one task, and Bo is a member.
 fn sample() -> State {
@@ -139,10 +140,11 @@ test "people write only their own reasons" {
     .contains("own reasons")
 }
 
-test "both ends are heard before a revote" {
+test "both ends are heard before a revote, even if other words came between" {
   var before = sample()
   put_reveal(edit before, 4)
-  again = Task { ..search, round: 2 }
+  if each(false, true) { before.tasks.put(("owls", 1), fuzzy_search) }
+  again = Task { ..search, round: 3 }
   for player in ["ann", "bo"] {
     expect broken(before, "ann", db => db.tasks.put(("owls", 1), again)).contains("both ends")
     before.explanations.put(("owls", 1, 1, player), :spoken)

@@ -20,6 +20,12 @@ export mutation change(
   task = access.queued_task(db, access.facilitator(db, user, team_id), number)
   wording = edited.over(task.wording)
   if wording != task.wording {
+    if not db.may_vote_on(team_id, number, wording) {
+      fail calls.invalid(
+        "The cards on those words were far apart. First hear both ends, under Earlier rounds."
+      )
+    }
+
     was_reworded = task.was_reworded
       or db.cards.count_under((team_id, number)) > 0
       or db.reveals.has((team_id, number, task.round))

@@ -1,38 +1,44 @@
 // A task's earlier rounds, so that people have what was said in front of them as they play again.
-import ../../share/scale { Scale }
-import ../../src/room { Revealed, TaskView }
-import ./explanations { in_words }
+import ../../src/room { Revealed, RoundId, TaskView }
+import ../../src/teams { Summary }
+import ./explanations { BothEnds, in_words }
 import ./outcome { headline }
 
-pub view EarlierRounds(scale: Scale, shown: TaskView) {
+pub view EarlierRounds(team: Summary, shown: TaskView) {
   <section class="stack">
     <h2>"Earlier rounds"</h2>
     for revealed in shown.earlier {
-      <EarlierRound
-        scale={scale}
-        revealed={revealed}
-        is_reworded={revealed.wording != shown.wording}
-      />
+      <EarlierRound team={team} shown={shown} revealed={revealed}/>
     }
   </section>
 }
 
-view EarlierRound(scale: Scale, revealed: Revealed, is_reworded: Bool) {
-  <div class="earlier-round">
-    <h3>{headline(scale, revealed.verdict)}</h3>
-    if is_reworded {
+view EarlierRound(team: Summary, shown: TaskView, revealed: Revealed) {
+  var is_hearing = false
+
+  <div class="earlier-round" tabindex="-1">
+    <h3>{headline(team.scale, revealed.verdict)}</h3>
+    if revealed.wording != shown.wording {
       <p class="muted">"Played on an old wording: “{revealed.wording.title}”"</p>
     }
     <div class="row">
       for vote in revealed.votes {
         <span class="person">
-          <span class="size-chip">{vote.card.label(scale)}</span>" {vote.name}"
+          <span class="size-chip">{vote.card.label(team.scale)}</span>" {vote.name}"
         </span>
       }
     </div>
-    for vote in revealed.votes {
-      if vote.explanation is some(explanation) {
-        <p><strong>"{vote.name}: "</strong>{in_words(explanation)}</p>
+    is_waiting = shown.is_queued and not revealed.may_revote
+    if is_waiting and @is_hearing {
+      <BothEnds team={team} id={RoundId { ..shown.id, round: revealed.round }} revealed={revealed}/>
+    } else {
+      for vote in revealed.votes {
+        if vote.explanation is some(explanation) {
+          <p><strong>"{vote.name}: "</strong>{in_words(explanation)}</p>
+        }
+      }
+      if is_waiting {
+        <div><button class="small" on.click={@is_hearing = true}>"Hear both ends"</button></div>
       }
     }
   </div>

@@ -6,8 +6,18 @@ import ../../src/explaining
 import ../../src/room { Explanation, Revealed, RoundId, ShownVote }
 import ../../src/teams { Summary }
 
+// Draws nothing unless the round was split.
+pub view BothEnds(team: Summary, id: RoundId, revealed: Revealed) {
+  if revealed.verdict is :split(low, high) {
+    <div class="columns" style.--gap="1rem">
+      <OneEnd label="Lowest" team={team} id={id} revealed={revealed} step={low}/>
+      <OneEnd label="Highest" team={team} id={id} revealed={revealed} step={high}/>
+    </div>
+  }
+}
+
 // Everyone who played `step`, which is at one end of the round.
-pub view OneEnd(label: Str, team: Summary, id: RoundId, revealed: Revealed, step: Step) {
+view OneEnd(label: Str, team: Summary, id: RoundId, revealed: Revealed, step: Step) {
   <div class="one-end">
     <h3>"{label}: {team.scale.label(step)}"</h3>
     for vote in revealed.votes if vote.card == :size(step) {

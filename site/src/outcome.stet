@@ -8,7 +8,7 @@ import ../../src/explaining
 import ../../src/queue
 import ../../src/room { Revealed, RoundId, TaskView }
 import ../../src/teams { Summary }
-import ./explanations { OneEnd }
+import ./explanations { BothEnds }
 import ./felt { FaceUpCards }
 
 // `next` is the task to go on to, if any other still has no size.
@@ -21,12 +21,7 @@ pub view Outcome(team: Summary, shown: TaskView, revealed: Revealed, next: Int?)
       </h2>
       <p>{reasoning(revealed)}</p>
     </hgroup>
-    if revealed.verdict is :split(low, high) {
-      <div class="columns" style.--gap="1rem">
-        <OneEnd label="Lowest" team={team} id={shown.id} revealed={revealed} step={low}/>
-        <OneEnd label="Highest" team={team} id={shown.id} revealed={revealed} step={high}/>
-      </div>
-    }
+    <BothEnds team={team} id={shown.id} revealed={revealed}/>
     if team.is_facilitator and shown.is_queued {
       <NextSteps id={shown.id} revealed={revealed} next={next}/>
     }

@@ -23,7 +23,7 @@ pub view TaskPanel(team: Summary, queued: Queue, shown: TaskView) {
     } else {
       <OpenRound team={team} shown={shown}/>
     }
-    if not shown.earlier.is_empty() { <EarlierRounds scale={team.scale} shown={shown}/> }
+    if not shown.earlier.is_empty() { <EarlierRounds team={team} shown={shown}/> }
   </article>
 }
 
