@@ -44,6 +44,13 @@ fn check_can_be_heard(db: State, viewer: Viewer, seen: Seen<RoundId>) {
 }
 
 fn is_asked(db: State, id: RoundId, player_id: Str) -> Bool {
+  claim result
+    == (db.reveals.row(id.key()) is some(round)
+      and round.verdict() is :split(lowest, highest)
+      and any vote in round.votes {
+        vote.player_id == player_id and (vote.card == :size(lowest) or vote.card == :size(highest))
+      })
+
   revealed = db.reveals.get(id.key()) else return false
   verdict = revealed.verdict()
   revealed.votes.any(vote => vote.player_id == player_id and verdict.asks_about(vote.card))
@@ -53,7 +60,9 @@ export mutation start_next_round(user: User, edit db: State, seen: Seen<RoundId>
   id = seen.value
   task = task_as_seen(db, access.facilitator(db, user, id.team_id), seen)
   if not db.reveals.has(id.key()) { fail calls.invalid("Reveal this round's cards first.") }
-  if not db.may_vote_on(id.team_id, id.task, task.wording) {
+  is_heard = db.may_revote(id.team_id, id.task, task.round)
+    and db.may_vote_on(id.team_id, id.task, task.wording)
+  if not is_heard {
     fail calls.invalid("First hear from one of the highest voters, and one of the lowest.")
   }
 

@@ -1,6 +1,6 @@
 // The rows that the server saves. A form shows the message that follows each `where`.
 import ../share/cards { Card, Verdict }
-import ../share/scale { Scale }
+import ../share/scale { Scale, Step }
 
 pub type UserName = Text
   where not it.is_blank() and it.char_count() <= 100, "Enter a name of up to 100 characters."
@@ -48,7 +48,34 @@ pub data Vote { player_id: Text, card: Card }
 // A round whose cards are face up, with the wording that they were played on.
 pub data Reveal { wording: Wording, votes: List<Vote> }
 
-pub fn Reveal.verdict(self) -> Verdict { cards.verdict(@votes.map(vote => vote.card)) }
+pub fn Reveal.verdict(self) -> Verdict {
+  spec sizes_are_close = every one in @votes {
+    every other in @votes {
+      if one.card is :size(a) and other.card is :size(b) { a - b <= 1 }
+    }
+  }
+
+  // Everyone's card is counted, and no other.
+  claim match result {
+    :settled(size) => sizes_are_close and @has_size(size) and @is_within(0, size)
+    :split(low, high) => {
+      not sizes_are_close and @has_size(low) and @has_size(high) and @is_within(low, high)
+    }
+    :all_unsure => every vote in @votes { vote.card is :unsure }
+  }
+
+  cards.verdict(@votes.map(vote => vote.card))
+}
+
+spec fn Reveal.has_size(self, size: Step) -> Bool {
+  any vote in @votes { vote.card == :size(size) }
+}
+
+spec fn Reveal.is_within(self, low: Step, high: Step) -> Bool {
+  every vote in @votes {
+    if vote.card is :size(step) { low <= step <= high }
+  }
+}
 
 pub type Reason = Text
   where not it.is_blank() and it.char_count() <= 500, "Give your reason in up to 500 characters."

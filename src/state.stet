@@ -43,6 +43,12 @@ pub fn State.size_of(self, team_id: Str, number: Int) -> Step? {
       and deciding.verdict() == :settled(size)
   }
 
+  // A round that settled always gives its size.
+  claim if @tasks.row((team_id, number)) is some(sized)
+      and @reveals.row((team_id, number, sized.round))?.verdict() is some(:settled(size)) {
+    result == size
+  }
+
   task = try @tasks.get((team_id, number))
   revealed = try @reveals.get((team_id, number, task.round))
   if revealed.verdict() is :settled(step) { step } else { none }
@@ -50,14 +56,35 @@ pub fn State.size_of(self, team_id: Str, number: Int) -> Step? {
 
 // Whether a round is over. One that was split isn't, until someone at each end has been heard.
 pub fn State.may_revote(self, team_id: Str, number: Int, round: Int) -> Bool {
+  claim result == match @reveals.row((team_id, number, round))?.verdict() {
+    none => false
+    some(:split(lowest, highest)) => {
+      @was_heard(team_id, number, round, lowest) and @was_heard(team_id, number, round, highest)
+    }
+    some(_) => true
+  }
+
   revealed = @reveals.get((team_id, number, round)) else return false
   :split(low, high) = revealed.verdict() else return true
   heard = revealed.votes.filter(vote => @explanations.has((team_id, number, round, vote.player_id)))
   heard.any(vote => vote.card == :size(low)) and heard.any(vote => vote.card == :size(high))
 }
 
+// Whether someone who played this size has explained it, or been excused.
+spec fn State.was_heard(self, team_id: Str, number: Int, round: Int, size: Step) -> Bool {
+  @reveals.row((team_id, number, round)) is some(revealed) and any vote in revealed.votes {
+    vote.card == :size(size) and @explanations.has((team_id, number, round, vote.player_id))
+  }
+}
+
 // Whether every round that was revealed on this wording is over, however long ago it was played.
 pub fn State.may_vote_on(self, team_id: Str, number: Int, wording: Wording) -> Bool {
+  claim result == every round: Int {
+    if @reveals.row((team_id, number, round))?.wording == wording {
+      @may_revote(team_id, number, round)
+    }
+  }
+
   @reveals.keys_in(:under((team_id, number))).all(key => {
     @reveals.get(key)?.wording != wording or @may_revote(team_id, number, key.2)
   })
