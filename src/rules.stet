@@ -57,14 +57,27 @@ pub fn wording_begins_round(before: State, after: State) -> Bool {
 
 // ## Cards
 
-// A facilitator may throw cards away, as a rewording does, but can't play or alter one.
 pub fn cards_are_own(before: State, after: State, actor: Str) -> Bool {
-  after.cards.all_changes(before.cards, ((team_id, _, _, player), _, new_card) => {
-    card = new_card else return player == actor or facilitates(before, actor, team_id)
-    player == actor
-      and card.owner == actor
-      and before.members.get((team_id, actor))?.is_watching == false
+  after.cards.all_changes(before.cards, (key, _, new_card) => {
+    (team_id, _, _, player) = key
+    if new_card is some(card) {
+      player == actor
+        and card.owner == actor
+        and before.members.get((team_id, actor))?.is_watching == false
+    } else {
+      player == actor or (facilitates(before, actor, team_id) and is_spent(before, after, key))
+    }
   })
+}
+
+// Whether this change accounts for taking away someone else's card.
+fn is_spent(before: State, after: State, key: (Text, Int, Int, Text)) -> Bool {
+  (team_id, number, round, player) = key
+  task = after.tasks.get((team_id, number)) else return true
+  is_reworded = before.tasks.get((team_id, number))?.wording != task.wording
+  is_revealed = after.reveals.has((team_id, number, round))
+  still_plays = after.members.get((team_id, player))?.is_watching == false
+  is_reworded or is_revealed or not still_plays
 }
 
 pub fn cards_go_in_open_round(before: State, after: State) -> Bool {
@@ -100,12 +113,14 @@ pub fn reveal_is_exact(before: State, after: State) -> Bool {
 
 // ## Explanations
 
+// A facilitator only marks those who haven't written, and an explanation only goes with its task.
 pub fn reasons_are_own(before: State, after: State, actor: Str) -> Bool {
-  after.explanations.all_changes(before.explanations, ((team_id, _, _, player), _, explanation) => {
-    if explanation is some(:written(_)) {
-      player == actor
-    } else {
-      facilitates(before, actor, team_id)
+  after.explanations.all_changes(before.explanations, ((team_id, number, _, player), was, now) => {
+    match now {
+      some(:written(_)) => player == actor and before.members.has((team_id, actor))
+      some(:spoken | :excused) =>
+        facilitates(before, actor, team_id) and was is not some(:written(_))
+      none => facilitates(before, actor, team_id) and not after.tasks.has((team_id, number))
     }
   })
 }

@@ -95,6 +95,44 @@ test "people play only their own cards" {
   expect broken(before, "bo", db => db.cards.remove(("owls", 1, 1, "ann"))).contains("own cards")
 }
 
+test "a facilitator throws away someone's card only for a reason" {
+  var before = sample()
+  put_card(edit before, "bo", :size(4))
+  bos_card = ("owls", 1, 1, "bo")
+  expect broken(before, "bo", db => db.cards.remove(bos_card)) == ""
+  expect broken(before, "ann", db => db.cards.remove(bos_card)).contains("own cards")
+
+  // What happens to another person is no reason.
+  expect broken(before, "ann", db => {
+    db.cards.remove(bos_card)
+    db.members.put(("owls", "ann"), Member { ..facilitator, is_watching: true })
+  }).contains("own cards")
+
+  for reason in ThrowingReason.all {
+    expect broken(before, "ann", db => {
+      db.cards.remove(bos_card)
+      match reason {
+        :rewording => db.tasks.put(("owls", 1), fuzzy_search)
+        :removal => remove_search(edit db)
+        :watching => db.members.put(("owls", "bo"), Member { ..plain_member, is_watching: true })
+        :leaving => remove_bo(edit db)
+      }
+    }) == ""
+  }
+}
+
+type ThrowingReason = rewording | removal | watching | leaving
+
+fn remove_search(edit db: State) {
+  db.tasks.remove(("owls", 1))
+  db.teams.put("owls", Team { ..owls, queue: [] })
+}
+
+fn remove_bo(edit db: State) {
+  db.members.remove(("owls", "bo"))
+  db.teams.put("owls", Team { ..owls, invitation_code: "new" })
+}
+
 test "a card goes only in the open round" {
   round = each(0, 2)
   expect broken(sample(), "bo", db => put_card(edit db, "bo", :unsure, round: round))
@@ -138,6 +176,20 @@ test "people write only their own reasons" {
     .contains("own reasons")
   expect broken(sample(), "bo", db => db.explanations.put(bos_key, :excused))
     .contains("own reasons")
+}
+
+test "what someone wrote stays until they rewrite it, or its task is removed" {
+  bos_key = ("owls", 1, 1, "bo")
+  var before = sample()
+  before.explanations.put(bos_key, :written("Hard"))
+  expect broken(before, "bo", db => db.explanations.put(bos_key, :written("Very hard"))) == ""
+  mark: Explanation = each(:spoken, :excused)
+  expect broken(before, "ann", db => db.explanations.put(bos_key, mark)).contains("own reasons")
+  expect broken(before, "ann", db => db.explanations.remove(bos_key)).contains("own reasons")
+  expect broken(before, "ann", db => {
+    db.explanations.remove(bos_key)
+    remove_search(edit db)
+  }) == ""
 }
 
 test "both ends are heard before a revote, even if other words came between" {
