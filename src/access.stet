@@ -2,8 +2,6 @@
 // with that.
 import calls
 import server/backend { User }
-import server/private_rows { Private }
-import ../share/cards { Card }
 import ./rows { Member, Task, Team }
 import ./state { State }
 
@@ -84,13 +82,4 @@ pub fn queued_task(db: State, asker: Viewer, number: Int) -> Task {
   }
 
   found
-}
-
-// ## Cards
-
-// Returns none if the card is someone else's, whatever the user's role is.
-pub fn own_card(user: User, stored: Private<Card>) -> Card? {
-  claim (result is not none) == (stored.owner == user.id)
-
-  stored.read(private_rows.read_as(user.id))
 }

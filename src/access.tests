@@ -57,10 +57,12 @@ test "a card that a rewording threw away stays secret, even through a reveal" wi
   })
 }
 
-// Bo plays a small card in one world, and a large one in the other.
+// Bo plays a small card in one world, and a large one in the other. His card on a second task is
+// small in both, so that comparing the two would be noticed.
 fn with_secret_card(edit worlds: two_worlds.Worlds) -> Crew {
   crew = owls()
-  crew.add("Search")
+  crew.add("Search\nExport")
+  crew.play(2, [:size(1), :size(1)])
   crew.play(1, [:size(1)])
   seen = Seen.of(crew.task(1).id)
   _ = worlds.secretly_either(

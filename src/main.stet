@@ -12,14 +12,28 @@ import server/earlier_pages
 import server/http
 import server/private_rows
 import server/saved_state
-import ./access
 import ./people
+import ./privacy
 import ./rounds
 import ./routes
 import ./state { database }
 
-// Nothing else can look at a face-down card.
-claim never uses private_rows.read_as except [access.own_card, rounds.reveal_cards]
+// A face-down card is only opened for its owner, by the reveal, or by the rule that checks a
+// reveal.
+claim never uses private_rows.read_as except [
+  state.State.own_card,
+  rounds.reveal_cards,
+  state.State.rules,
+]
+
+claim never uses private_rows.Private.read_for_index
+
+// Only `play` can wrap a card, so nothing else can save a new one, or make a guess to compare.
+claim never uses private_rows.Private.new except [rounds.play]
+
+// Another file's export can't play a card for its caller, or try a reveal on a copy of the data.
+claim never uses rounds.play except [rounds.add_routes]
+claim never uses rounds.reveal_cards except [rounds.add_routes]
 
 fn main() {
   system.private_file_modes()  // so that this machine's other users can't read what it saves

@@ -75,7 +75,7 @@ export mutation set_watching(
 ) {
   member = access.member_to_change(db, access.viewer(db, user, team_id), person_id)
   db.members.put((team_id, person_id), Member { ..member, is_watching })
-  if is_watching { throw_away_cards(edit db, team_id, person_id) }
+  if is_watching { db.remove_player_cards(team_id, person_id) }
 }
 
 // People leave by removing themselves. The link is replaced, so that they can't come back by it.
@@ -83,12 +83,6 @@ export mutation remove(user: User, edit db: State, edit tx: Tx, team_id: Text, p
   viewer = access.viewer(db, user, team_id)
   _ = access.member_to_change(db, viewer, person_id)
   db.members.remove((team_id, person_id))
-  throw_away_cards(edit db, team_id, person_id)
+  db.remove_player_cards(team_id, person_id)
   db.teams.put(team_id, Team { ..viewer.team, invitation_code: tx.new_id() })
-}
-
-fn throw_away_cards(edit db: State, team_id: Str, person_id: Str) {
-  for (_, number, round, player_id) in db.cards.all().under(team_id).keys() {
-    if player_id == person_id { db.cards.remove((team_id, number, round, person_id)) }
-  }
 }

@@ -25,15 +25,18 @@ export query show(user: User, db: State, team_id: Text) -> Queue {
 }
 
 pub fn for_viewer(db: State, viewer: Viewer) -> Queue {
-  Team { on_table, capacity, .. } = viewer.team
-  var entries = viewer.team.queue.map(number => unfitted_entry(db, viewer, number))
+  fitted(viewer.team, viewer.team.queue.map(number => unfitted_entry(db, viewer, number)))
+}
+
+fn fitted(team: Team, take entries: List<Entry>) -> Queue {
+  Team { on_table, capacity, .. } = team
   fitting = fit.fit(entries.map(entry => entry.points), capacity)
   for i, place in fitting.places { entries[i].fit = place }
   Queue { entries, on_table, capacity, points_used: fitting.points_used }
 }
 
 fn unfitted_entry(db: State, viewer: Viewer, number: Int) -> Entry {
-  task = access.task(db, viewer, number)
+  task = db.tasks.get((viewer.team_id, number)) else panic("a queued task exists")
   size = db.size_of(viewer.team_id, number)
   Entry {
     number,
@@ -42,7 +45,7 @@ fn unfitted_entry(db: State, viewer: Viewer, number: Int) -> Entry {
     points: size.map(step => viewer.team.scale.points(step)),
     fit: :unsized,
     is_revealed: db.reveals.has((viewer.team_id, number, task.round)),
-    cards_played: db.cards.count_under((viewer.team_id, number, task.round)),
+    cards_played: db.cards_played(viewer.team_id, number, task.round),
   }
 }
 

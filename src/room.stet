@@ -1,14 +1,13 @@
 // What one person is shown of a task.
 import calls
 import server/backend { User }
-import server/private_rows { Private }
 import ../share/cards { Card, Verdict }
 import ../share/scale { step_count }
 import ./access { Viewer }
 import ./account
 import ./membership
 import ./rows { Wording }
-import ./state { State }
+import ./state { CardKey, State }
 
 pub type Explanation = rows.Explanation
 
@@ -18,9 +17,7 @@ pub data RoundId { team_id: Text, task: Int, round: Int }
 
 pub fn RoundId.key(self) -> (Text, Int, Int) { (@team_id, @task, @round) }
 
-pub fn RoundId.card_key(self, player_id: Str) -> (Text, Int, Int, Text) {
-  (@team_id, @task, @round, player_id)
-}
+pub fn RoundId.card_key(self, player_id: Str) -> CardKey { (@team_id, @task, @round, player_id) }
 
 // Someone who plays cards. This is all that others learn of their card until the reveal.
 pub data Seat { key id: Text, name: Text, has_played: Bool }
@@ -64,7 +61,7 @@ export query task(user: User, db: State, team_id: Text, number: Int?) -> TaskVie
     is_queued: viewer.team.queue.has(shown),
     was_reworded: saved.was_reworded,
     seats: seats(db, viewer, id),
-    my_card: my_card(db, user, id),
+    my_card: db.own_card(user, id.card_key(user.id)),
     revealed: revealed(db, viewer, id),
     earlier: earlier_rounds(db, viewer, id),
   }
@@ -75,12 +72,8 @@ fn seats(db: State, viewer: Viewer, id: RoundId) -> List<Seat> {
   players.map(player => Seat {
     id: player.id,
     name: player.name,
-    has_played: db.cards.has(id.card_key(player.id)),
+    has_played: db.has_card(id.card_key(player.id)),
   })
-}
-
-fn my_card(db: State, user: User, id: RoundId) -> Card? {
-  access.own_card(user, try db.cards.get(id.card_key(user.id)))
 }
 
 fn revealed(db: State, viewer: Viewer, id: RoundId) -> Revealed? {
@@ -105,30 +98,4 @@ fn revealed(db: State, viewer: Viewer, id: RoundId) -> Revealed? {
 fn earlier_rounds(db: State, viewer: Viewer, id: RoundId) -> List<Revealed> {
   keys = db.reveals.all().under((id.team_id, id.task)).keys().filter(key => key != id.key())
   keys.reversed().filter_map(((_, _, round)) => revealed(db, viewer, RoundId { ..id, round }))
-}
-
-// Nothing calls this. Its proof shows that no task looks any different to a user, whichever card
-// someone else has face down.
-pub fn hides_cards(
-  edit db: State,
-  user: User,
-  team_id: Text,
-  number: Int?,
-  key: (Text, Int, Int, Text),
-  other_card: Card,
-) -> ProofOnly<Bool> fails nothing {
-  claim result
-
-  hidden = db.cards.get(key) else return proof_only(true)
-  if hidden.owner == user.id { return proof_only(true) }
-  before = reply_to(() => task(user, db, team_id, number))
-  db.cards.put(key, Private(hidden.owner, other_card))
-  after = reply_to(() => task(user, db, team_id, number))
-  proof_only(identical(before, after))
-}
-
-type Reply<T, E> = shown(T) | refused(E)
-
-fn reply_to<T, E>(ask: fn() -> T fails E) -> Reply<T, E> {
-  :shown(ask() catch refusal { return :refused(refusal) })
 }

@@ -1,11 +1,10 @@
 // Playing a round.
 import calls { Seen }
 import server/backend { User }
-import server/private_rows { Private }
 import ../share/cards { Card }
 import ./access { Viewer }
 import ./room { RoundId }
-import ./rows { Reveal, Task, Vote }
+import ./rows { Reveal, Task }
 import ./state { State }
 
 // Returns the task, unless it has moved on from the round that the caller was looking at.
@@ -33,8 +32,8 @@ export mutation play(user: User, edit db: State, seen: Seen<RoundId>, card: Card
   _ = task_as_seen(db, access.player(db, user, id.team_id), seen)
   check_face_down(db, id)
   match card {
-    some(played) => db.cards.put(id.card_key(user.id), Private(user.id, played))
-    none => db.cards.remove(id.card_key(user.id))
+    some(played) => db.put_card(id.card_key(user.id), played)
+    none => db.remove_card(id.card_key(user.id))
   }
 }
 
@@ -43,12 +42,7 @@ export mutation reveal_cards(user: User, edit db: State, seen: Seen<RoundId>) {
   id = seen.value
   task = task_as_seen(db, access.facilitator(db, user, id.team_id), seen)
   check_face_down(db, id)
-  votes = db.cards.all().under(id.key()).values().map(hidden => Vote {
-    player_id: hidden.owner,
-    card: hidden.read(private_rows.read_as(hidden.owner)) else never,
-  })
-
+  votes = db.turn_over(id.key())
   if votes.is_empty() { fail calls.invalid("Nobody has played a card yet.") }
   db.reveals.insert(id.key(), Reveal { wording: task.wording, votes })
-  _ = db.cards.remove_range(:under(id.key()))
 }

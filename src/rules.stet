@@ -1,10 +1,9 @@
 // What each of the rules in `State.rules` means. Each compares the State before a change with the
-// State after it, and `actor` is whoever made the change.
-import server/private_rows { Private }
+// State after it, and `actor` is whoever made the change. Those on cards are in face_down.stet.
 import ./rows { Team }
 import ./state { State }
 
-fn facilitates(db: State, actor: Str, team_id: Str) -> Bool {
+pub fn facilitates(db: State, actor: Str, team_id: Str) -> Bool {
   db.members.get((team_id, actor))?.is_facilitator == true
 }
 
@@ -55,39 +54,6 @@ pub fn wording_begins_round(before: State, after: State) -> Bool {
   })
 }
 
-// ## Cards
-
-pub fn cards_are_own(before: State, after: State, actor: Str) -> Bool {
-  after.cards.all_changes(before.cards, (key, _, new_card) => {
-    (team_id, _, _, player) = key
-    if new_card is some(card) {
-      player == actor
-        and card.owner == actor
-        and before.members.get((team_id, actor))?.is_watching == false
-    } else {
-      player == actor or (facilitates(before, actor, team_id) and is_spent(before, after, key))
-    }
-  })
-}
-
-// Whether this change accounts for taking away someone else's card.
-fn is_spent(before: State, after: State, key: (Text, Int, Int, Text)) -> Bool {
-  (team_id, number, round, player) = key
-  task = after.tasks.get((team_id, number)) else return true
-  is_reworded = before.tasks.get((team_id, number))?.wording != task.wording
-  is_revealed = after.reveals.has((team_id, number, round))
-  still_plays = after.members.get((team_id, player))?.is_watching == false
-  is_reworded or is_revealed or not still_plays
-}
-
-pub fn cards_go_in_open_round(before: State, after: State) -> Bool {
-  after.cards.all_changes(before.cards, ((team_id, number, round, _), _, card) => {
-    card is none
-      or (before.tasks.get((team_id, number))?.round == round
-        and not before.reveals.has((team_id, number, round)))
-  })
-}
-
 // ## Reveals
 
 // A reveal is never edited, and is only removed along with its task.
@@ -99,15 +65,6 @@ pub fn reveal_is_final(before: State, after: State, actor: Str) -> Bool {
       and facilitates(before, actor, team_id)
       and task.round == round
       and task.wording == revealed.wording
-  })
-}
-
-// This compares the cards while they're still wrapped, so it needs no right to read them.
-pub fn reveal_is_exact(before: State, after: State) -> Bool {
-  after.reveals.all_changes(before.reveals, (key, _, new_reveal) => {
-    revealed = new_reveal else return true
-    played = before.cards.all().under(key).values()
-    played == revealed.votes.map(vote => Private(vote.player_id, vote.card))
   })
 }
 

@@ -1,5 +1,8 @@
 // What the server saves, and the rules that it follows. Rows are held in memory, and each change is
 // synced to a log on disk before the reply is sent.
+part face_down
+
+import server/backend { User }
 import server/members
 import server/private_rows { Private }
 import server/saved_state
@@ -7,7 +10,7 @@ import server/store
 import ../share/cards { Card }
 import ../share/scale { Step }
 import ./roles { Role }
-import ./rows { Explanation, Member, Reveal, Sprint, Task, Team, UserName, Wording }
+import ./rows { Explanation, Member, Reveal, Sprint, Task, Team, UserName, Vote, Wording }
 import ./rules
 
 pub type State {
@@ -21,8 +24,8 @@ pub type State {
   // By team and number.
   pub tasks: store.Table<(Text, Int), Task> = store.Table(),
 
-  // The cards that are face down, by team, task, round and player. Each is its player's alone.
-  pub cards: store.Table<(Text, Int, Int, Text), Private<Card>> = store.Table(),
+  // The cards that are face down, which other modules only reach through face_down.stet.
+  cards: store.Table<CardKey, Private<Card>> = store.Table(),
 
   // By team, task and round.
   pub reveals: store.Table<(Text, Int, Int), Reveal> = store.Table(),
@@ -183,13 +186,11 @@ pub State is saved_state.Stored {
     proved require kept_wording
 
     kept_own_cards =
-      tx.keeps_rule("people play only their own cards", rules.cards_are_own(before, after, actor))
+      tx.keeps_rule("people play only their own cards", cards_are_own(before, after, actor))
     proved require kept_own_cards
 
-    kept_open_round = tx.keeps_rule(
-      "a card goes only in the open round",
-      rules.cards_go_in_open_round(before, after),
-    )
+    kept_open_round =
+      tx.keeps_rule("a card goes only in the open round", cards_go_in_open_round(before, after))
     proved require kept_open_round
 
     kept_reveals = tx.keeps_rule(
@@ -198,7 +199,9 @@ pub State is saved_state.Stored {
     )
     proved require kept_reveals
 
-    tx.guard_rule("a reveal shows exactly what was played", rules.reveal_is_exact(before, after))
+    kept_votes =
+      tx.keeps_rule("a reveal shows exactly what was played", reveal_is_exact(before, after))
+    proved require kept_votes
 
     kept_own_words = tx.keeps_rule(
       "people write only their own reasons",

@@ -85,7 +85,7 @@ export mutation delete(user: User, edit db: State, team_id: Text, name: Text) {
   db.teams.remove(team_id)
   _ = db.members.remove_range(:under(team_id))
   _ = db.tasks.remove_range(:under(team_id))
-  _ = db.cards.remove_range(:under(team_id))
+  db.remove_team_cards(team_id)
   _ = db.reveals.remove_range(:under(team_id))
   _ = db.explanations.remove_range(:under(team_id))
   _ = db.sprints.remove_range(:under(team_id))

@@ -27,10 +27,10 @@ export mutation change(
     }
 
     was_reworded = task.was_reworded
-      or db.cards.count_under((team_id, number)) > 0
+      or db.cards_played(team_id, number, task.round) > 0
       or db.reveals.has((team_id, number, task.round))
     db.tasks.put((team_id, number), Task { wording, round: task.round + 1, was_reworded })
-    _ = db.cards.remove_range(:under((team_id, number)))
+    db.remove_task_cards(team_id, number)
   }
 
   wording
@@ -45,5 +45,5 @@ export mutation remove_task(user: User, edit db: State, seen: Seen<RoundId>) {
   db.tasks.remove((team_id, number))
   _ = db.explanations.remove_range(:under((team_id, number)))
   _ = db.reveals.remove_range(:under((team_id, number)))
-  _ = db.cards.remove_range(:under((team_id, number)))
+  db.remove_task_cards(team_id, number)
 }
