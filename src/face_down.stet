@@ -50,6 +50,10 @@ pub fn State.put_card(edit self, key: CardKey, card: Card) {
   @cards.put(key, Private(key.3, card))
 }
 
+pub spec fn State.has_same_cards_except(self, other: State, key: CardKey) -> Bool {
+  @cards.differs_only_at(other.cards, key)
+}
+
 pub fn State.remove_card(edit self, key: CardKey) { @cards.remove(key) }
 
 pub fn State.remove_task_cards(edit self, team_id: Str, number: Int) {

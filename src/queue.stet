@@ -54,9 +54,15 @@ export mutation add(user: User, edit db: State, team_id: Text, titles: Text) {
   var team = access.facilitator(db, user, team_id).team
   new_titles = read_titles(titles)
   check_room(team, new_titles.size)
+  spec at_first = team
   for title in new_titles {
+    invariant team.tasks_added >= at_first.tasks_added
     invariant every key: (Text, Int) {
-      if (old db).tasks.has(key) { db.tasks.has(key) }
+      if key.0 == team_id and at_first.tasks_added < key.1 <= team.tasks_added {
+        db.tasks.has(key) and not (old db).tasks.has(key)
+      } else {
+        identical(db.tasks.row(key), (old db).tasks.row(key))
+      }
     }
 
     team.tasks_added += 1

@@ -51,6 +51,13 @@ pub data TaskView {
 
 // With no number, this gives the task that's on the table. It's none if there's no such task.
 export query task(user: User, db: State, team_id: Text, number: Int?) -> TaskView? {
+  // The round that a page sends back is the one whose wording it was given.
+  claim if succeeds and result is some(view) {
+    db.tasks.row((view.id.team_id, view.id.task)) is some(row)
+      and row.round == view.id.round
+      and row.wording == view.wording
+  }
+
   viewer = access.viewer(db, user, team_id)
   shown = number else try viewer.team.on_table
   saved = try db.tasks.get((team_id, shown))

@@ -28,6 +28,21 @@ fn check_face_down(db: State, id: RoundId) {
 
 // A second card takes the place of the first, and none takes it back.
 export mutation play(user: User, edit db: State, seen: Seen<RoundId>, card: Card?) {
+  spec sent_for = seen.value
+  spec is_present_round =
+    (old db).tasks.row((sent_for.team_id, sent_for.task))?.round == sent_for.round
+  spec may_play = (old db).members.row((sent_for.team_id, user.id))?.is_watching == false
+  spec is_open = (old db).teams.row(sent_for.team_id)?.queue.has(sent_for.task) == true
+    and not (old db).reveals.has(sent_for.key())
+
+  // A card that was sent for an earlier round is refused, and a fair one never is.
+  claim succeeds == (is_present_round and may_play and is_open)
+
+  // It's saved as it was sent, in the round that it was sent for, and nowhere else.
+  claim if succeeds { db.own_card(user, sent_for.card_key(user.id)) == card }
+  claim db.has_same_cards_except(old db, sent_for.card_key(user.id))
+  claim identical(db.tasks, (old db).tasks)
+
   id = seen.value
   _ = task_as_seen(db, access.player(db, user, id.team_id), seen)
   check_face_down(db, id)

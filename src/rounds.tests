@@ -3,6 +3,7 @@ import server/scenarios { kill, start, wait }
 import ./crew { owls }
 import ./main
 import ./membership
+import ./wording
 
 with scenarios
 
@@ -16,6 +17,18 @@ test "a card that arrives after a rewording is refused, even if the words were c
     crew.reword(1, "Search")
     expect crew.bo.send(late_card) fails e and e.message.contains("didn't count")
     expect crew.played(1).is_empty()
+  })
+}
+
+test "a card that arrives after its task was removed doesn't land on the next one" {
+  main.play(() => {
+    crew = owls()
+    crew.add("Search")
+    seen = Seen.of(crew.task(1).id)
+    crew.ann.send(Server.wording.remove_task(seen))
+    crew.add("Export")
+    expect crew.bo.send(Server.rounds.play(seen, :size(2))) fails e and e.kind is :not_found
+    expect crew.queue().entries.map(entry => entry.cards_played) == [0]
   })
 }
 

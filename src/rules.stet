@@ -54,6 +54,20 @@ pub fn wording_begins_round(before: State, after: State) -> Bool {
   })
 }
 
+// Otherwise a late card for a task that was removed could land on a new one.
+pub fn numbers_are_used_once(before: State, after: State) -> Bool {
+  never_counts_down = after.teams.all_changes(before.teams, (_, old_team, new_team) => {
+    (some(was), some(now)) = (old_team, new_team) else return true
+    now.tasks_added >= was.tasks_added
+  })
+
+  never_counts_down and after.tasks.all_changes(before.tasks, ((team_id, number), old_task, _) => {
+    old_task is not none or tasks_added(before, team_id) < number <= tasks_added(after, team_id)
+  })
+}
+
+fn tasks_added(db: State, team_id: Str) -> Int { db.teams.get(team_id)?.tasks_added else 0 }
+
 // ## Reveals
 
 // A reveal is never edited, and is only removed along with its task.

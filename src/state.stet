@@ -185,6 +185,10 @@ pub State is saved_state.Stored {
       tx.keeps_rule("new wording begins a new round", rules.wording_begins_round(before, after))
     proved require kept_wording
 
+    kept_numbers =
+      tx.keeps_rule("a task's number is used once", rules.numbers_are_used_once(before, after))
+    proved require kept_numbers
+
     kept_own_cards =
       tx.keeps_rule("people play only their own cards", cards_are_own(before, after, actor))
     proved require kept_own_cards

@@ -7,6 +7,7 @@ const owls = Team {
   capacity: 20,
   invitation_code: "hoot",
   queue: [1],
+  tasks_added: 1,
 }
 
 const facilitator = Member { is_facilitator: true }
@@ -69,9 +70,28 @@ test "a team always has a facilitator" {
 }
 
 test "only a facilitator changes a task" {
-  expect broken(sample(), "ann", db => db.tasks.put(("owls", 2), search)) == ""
+  expect broken(sample(), "ann", db => add_task(edit db, 2)) == ""
   expect broken(sample(), "bo", db => db.tasks.put(("owls", 2), search)).contains("changes a task")
   expect broken(sample(), "bo", db => db.tasks.remove(("owls", 1))).contains("changes a task")
+}
+
+fn add_task(edit db: State, number: Size) {
+  db.tasks.put(("owls", number), search)
+  _ = db.teams.update("owls", team => {
+    team.queue.push(number)
+    team.tasks_added = number
+  })
+}
+
+test "a task's number is used once" {
+  var before = sample()
+  remove_search(edit before)
+  expect broken(before, "ann", db => add_task(edit db, 2)) == ""
+  expect broken(before, "ann", db => add_task(edit db, 1)).contains("used once")
+
+  recounted = Team { ..owls, queue: [], tasks_added: 0 }
+  expect broken(before, "ann", db => db.teams.put("owls", recounted)).contains("used once")
+  expect broken(before, "ann", db => db.tasks.put(("owls", 2), search)).contains("used once")
 }
 
 test "new wording begins a new round" {
