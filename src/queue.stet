@@ -25,13 +25,38 @@ export query show(user: User, db: State, team_id: Text) -> Queue {
 }
 
 pub fn for_viewer(db: State, viewer: Viewer) -> Queue {
+  claim result.entries.map(entry => entry.number) == viewer.team.queue
+  claim every entry in result.entries {
+    entry.size == db.size_of(viewer.team_id, entry.number)
+      and entry.points == entry.size.map(step => viewer.team.scale.points(step))
+  }
+
+  // A settled task fits just when there's room for it and for all those above it.
+  claim every i, entry in result.entries {
+    (entry.fit is :fits)
+      == (entry.size is not none
+        and result.entries[..i + 1].sum(above => Int(above.points else 0)) <= viewer.team.capacity)
+  }
+
+  // The tasks that are shown to fit are all settled, and never add up to more than the capacity.
+  claim every entry in result.entries {
+    if entry.fit is :fits { entry.size is not none }
+  }
+
+  claim result.entries.sum(points_fitted) == result.points_used
+  claim result.points_used <= viewer.team.capacity and result.capacity == viewer.team.capacity
+
   fitted(viewer.team, viewer.team.queue.map(number => unfitted_entry(db, viewer, number)))
 }
 
-fn fitted(team: Team, take entries: List<Entry>) -> Queue {
+spec fn points_fitted(entry: Entry) -> Int {
+  if entry.fit is :fits { entry.points else 0 } else { 0 }
+}
+
+fn fitted(team: Team, unfitted: [Entry]) -> Queue {
   Team { on_table, capacity, .. } = team
-  fitting = fit.fit(entries.map(entry => entry.points), capacity)
-  for i, place in fitting.places { entries[i].fit = place }
+  fitting = fit.fit(unfitted.map(entry => entry.points), capacity)
+  entries = List.filled_by(unfitted.size, i => Entry { ..unfitted[i], fit: fitting.places[i] })
   Queue { entries, on_table, capacity, points_used: fitting.points_used }
 }
 
