@@ -115,6 +115,14 @@ pub fn facilitator_changes_sprints(before: State, after: State, actor: Str) -> B
   )
 }
 
+pub fn sprint_keeps_capacity(before: State, after: State) -> Bool {
+  after.sprints.all_changes(before.sprints, ((team_id, _), old_sprint, new_sprint) => {
+    sprint = new_sprint else return true
+    earlier = old_sprint else return before.teams.get(team_id)?.capacity == sprint.capacity
+    earlier.capacity == sprint.capacity
+  })
+}
+
 // So a planned task keeps its wording and its size, for as long as its team exists.
 pub fn only_queued_tasks_change(before: State, after: State) -> Bool {
   after.tasks.all_changes(before.tasks, ((team_id, number), old_task, _) => {

@@ -9,6 +9,7 @@ import server/saved_state
 import server/store
 import ../share/cards { Card }
 import ../share/scale { Step }
+import ./places
 import ./roles { Role }
 import ./rows { Explanation, Member, Reveal, Sprint, Task, Team, UserName, Vote, Wording }
 import ./rules
@@ -223,6 +224,12 @@ pub State is saved_state.Stored {
     )
     proved require kept_sprints
 
+    kept_capacity = tx.keeps_rule(
+      "a sprint keeps the capacity that its team had",
+      rules.sprint_keeps_capacity(before, after),
+    )
+    proved require kept_capacity
+
     kept_plans =
       tx.keeps_rule("only a queued task changes", rules.only_queued_tasks_change(before, after))
     proved require kept_plans
@@ -236,6 +243,14 @@ pub State is saved_state.Stored {
     })
 
     checks.guard_rule("a reveal that counts has its task's wording", are_in_step)
+    checks.guard_rule(
+      "a task is in the queue or one sprint, once",
+      places.each_task_has_one(before, after),
+    )
+    checks.guard_rule(
+      "a sprint's tasks all have a size, and fit its capacity",
+      places.sprints_fit(before, after),
+    )
     proved require if before.is_valid() and checks.have_passed() { after.is_valid() }
   }
 }

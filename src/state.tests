@@ -225,12 +225,71 @@ test "both ends are heard before a revote, even if other words came between" {
   expect broken(before, "ann", db => db.tasks.put(("owls", 1), again)) == ""
 }
 
-test "only a facilitator changes a sprint, and its tasks stay as they were" {
-  sprint = Sprint { planned_at: Moment.epoch(), capacity: 20, tasks: [1] }
-  expect broken(sample(), "ann", db => db.sprints.put(("owls", 1), sprint)) == ""
-  expect broken(sample(), "bo", db => db.sprints.put(("owls", 1), sprint)).contains("a sprint")
+const first_sprint = Sprint { planned_at: Moment.epoch(), capacity: 20, tasks: [1] }
 
-  var planned = sample()
-  planned.teams.put("owls", Team { ..owls, queue: [] })
-  expect broken(planned, "ann", db => db.tasks.remove(("owls", 1))).contains("a queued task")
+// Search has settled at 2 points.
+fn settled() -> State {
+  var db = sample()
+  put_reveal(edit db, 1)
+  db
+}
+
+fn plan(edit db: State, sprint: Sprint) {
+  db.sprints.put(("owls", 1), sprint)
+  _ = db.teams.update("owls", team => team.queue.clear())
+}
+
+fn planned() -> State {
+  var db = settled()
+  plan(edit db, first_sprint)
+  db
+}
+
+test "only a facilitator changes a sprint, and its tasks stay as they were" {
+  expect broken(settled(), "ann", db => plan(edit db, first_sprint)) == ""
+  redated = Sprint { ..first_sprint, planned_at: Moment.epoch() + 1h }
+  expect broken(planned(), "bo", db => db.sprints.put(("owls", 1), redated))
+    .contains("changes a sprint")
+  expect broken(settled(), "bo", db => db.sprints.put(("owls", 1), first_sprint))
+    .contains("changes a sprint")
+  expect broken(planned(), "ann", db => db.tasks.remove(("owls", 1))).contains("a queued task")
+  expect broken(planned(), "ann", db => db.tasks.put(("owls", 1), fuzzy_search))
+    .contains("a queued task")
+}
+
+test "the queue can't lose a task, repeat one or make one up" {
+  queue: List<Int> = each([], [1, 1], [1, 2])
+  expect broken(sample(), "ann", db => db.teams.put("owls", Team { ..owls, queue }))
+    .contains("the queue or one sprint")
+  expect broken(sample(), "ann", db => db.tasks.remove(("owls", 1)))
+    .contains("the queue or one sprint")
+}
+
+test "a planned task is in one sprint, once, and not in the queue" {
+  rule = "the queue or one sprint"
+  expect broken(planned(), "ann", db => db.teams.put("owls", owls)).contains(rule)
+  expect broken(planned(), "ann", db => db.sprints.put(("owls", 2), first_sprint)).contains(rule)
+  expect broken(planned(), "ann", db => plan(edit db, Sprint { ..first_sprint, tasks: [1, 1] }))
+    .contains(rule)
+  expect broken(planned(), "ann", db => db.sprints.remove(("owls", 1))).contains(rule)
+}
+
+test "a sprint's tasks all have a size, and fit its capacity" {
+  expect broken(sample(), "ann", db => plan(edit db, first_sprint)).contains("have a size")
+  empty = Sprint { ..first_sprint, tasks: [] }
+  expect broken(sample(), "ann", db => db.sprints.put(("owls", 1), empty))
+    .contains("a sprint's tasks")
+
+  capacity: rows.Capacity = each(1, 2)
+  var before = settled()
+  before.teams.put("owls", Team { ..owls, capacity })
+  outcome = broken(before, "ann", db => plan(edit db, Sprint { ..first_sprint, capacity }))
+  expect if capacity == 2 { outcome == "" } else { outcome.contains("fit its capacity") }
+}
+
+test "a sprint keeps the capacity that its team had" {
+  roomier = Sprint { ..first_sprint, capacity: 21 }
+  for before in [settled(), planned()] {
+    expect broken(before, "ann", db => plan(edit db, roomier)).contains("keeps the capacity")
+  }
 }

@@ -1,0 +1,49 @@
+// Where a task may be: in its team's queue, or in one of its sprints. `State.invariants` checks
+// these on every change, and on the rows that a release starts with.
+import ./rows { Sprint }
+import ./state { State }
+
+pub fn each_task_has_one(before: State, after: State) -> Bool {
+  var team_ids = Set<Text>()
+  _ = after.teams.all_changes(before.teams, (team_id, was, now) => {
+    if was?.queue != now?.queue { team_ids.add(team_id) }
+    true
+  })
+
+  _ = after.tasks.all_changes(before.tasks, ((team_id, _), was, now) => {
+    if was is none or now is none { team_ids.add(team_id) }
+    true
+  })
+
+  _ = after.sprints.all_changes(before.sprints, ((team_id, _), _, _) => {
+    team_ids.add(team_id)
+    true
+  })
+
+  team_ids.all(team_id => lists_each_task_once(after, team_id))
+}
+
+fn lists_each_task_once(db: State, team_id: Str) -> Bool {
+  queued = db.teams.get(team_id)?.queue else []
+  planned = db.sprints.all().under(team_id).values().flat_map(sprint => sprint.tasks)
+  (queued + planned).sorted() == db.tasks.keys_in(:under(team_id)).map(key => key.1)
+}
+
+// Only a queued task can change its size, so this needn't look at a sprint that hasn't changed.
+pub fn sprints_fit(before: State, after: State) -> Bool {
+  after.sprints.all_changes(before.sprints, ((team_id, _), _, new_sprint) => {
+    sprint = new_sprint else return true
+    fits(after, team_id, sprint)
+  })
+}
+
+fn fits(db: State, team_id: Str, sprint: Sprint) -> Bool {
+  not sprint.tasks.is_empty()
+    and sprint.tasks.all(number => db.size_of(team_id, number) is not none)
+    and sprint.tasks.sum(number => points_of(db, team_id, number)) <= sprint.capacity
+}
+
+fn points_of(db: State, team_id: Str, number: Int) -> Int {
+  (some(team), some(step)) = (db.teams.get(team_id), db.size_of(team_id, number)) else return 0
+  team.scale.points(step)
+}
