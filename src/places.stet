@@ -47,3 +47,33 @@ fn points_of(db: State, team_id: Str, number: Int) -> Int {
   (some(team), some(step)) = (db.teams.get(team_id), db.size_of(team_id, number)) else return 0
   team.scale.points(step)
 }
+
+// ## For proofs
+// These say the same of all the rows at once. `State.rules` proves that every change keeps them.
+
+pub spec fn are_in_order(db: State) -> Bool {
+  every key: (Text, Int) { is_placed(db, key.0, key.1) }
+}
+
+spec fn is_placed(db: State, team_id: Text, number: Int) -> Bool {
+  queued = times_queued(db, team_id, number)
+  if queued == if db.tasks.has((team_id, number)) { 1 } else { 0 } {
+    every sprint: Int { times_planned(db, team_id, sprint, number) == 0 }
+  } else {
+    queued == 0 and any home: Int {
+      times_planned(db, team_id, home, number) == 1 and every sprint: Int {
+        sprint == home or times_planned(db, team_id, sprint, number) == 0
+      }
+    }
+  }
+}
+
+spec fn times_queued(db: State, team_id: Text, number: Int) -> Int {
+  team = db.teams.row(team_id) else return 0
+  team.queue.count(it => it == number)
+}
+
+spec fn times_planned(db: State, team_id: Text, sprint: Int, number: Int) -> Int {
+  planned = db.sprints.row((team_id, sprint)) else return 0
+  planned.tasks.count(it => it == number)
+}

@@ -82,6 +82,12 @@ export mutation add(user: User, edit db: State, team_id: Text, titles: Text) {
   spec at_first = team
   for title in new_titles {
     invariant team.tasks_added >= at_first.tasks_added
+    invariant every number: Int {
+      team.queue.count(it => it == number)
+        == at_first.queue.count(it => it == number)
+          + if at_first.tasks_added < number <= team.tasks_added { 1 } else { 0 }
+    }
+
     invariant every key: (Text, Int) {
       if key.0 == team_id and at_first.tasks_added < key.1 <= team.tasks_added {
         db.tasks.has(key) and not (old db).tasks.has(key)
@@ -140,6 +146,11 @@ export mutation put_on_table(user: User, edit db: State, team_id: Text, number: 
 
 // The team as it is once these tasks have left its queue.
 pub fn team_without(db: State, viewer: Viewer, leaving: [Int]) -> Team {
+  claim every number: Int {
+    result.queue.count(it => it == number)
+      == if leaving.has(number) { 0 } else { viewer.team.queue.count(it => it == number) }
+  }
+
   var team = copy viewer.team
   team.queue.retain(number => not leaving.has(number))
   if team.on_table is some(number) and leaving.has(number) {

@@ -60,7 +60,7 @@ export mutation plan(
   seen: Seen<List<Entry>>,
 ) {
   viewer = access.facilitator(db, user, team_id)
-  fitting = queue.for_viewer(db, viewer).entries.filter(entry => entry.fit is :fits)
+  fitting = tasks_that_fit(db, viewer)
   seen.check_unchanged(fitting, message: "The tasks that fit have changed. Please look again.")
   if fitting.is_empty() { fail calls.invalid("No settled task fits the capacity yet.") }
 
@@ -73,6 +73,15 @@ export mutation plan(
   })
 
   db.teams.put(team_id, queue.team_without(db, viewer, tasks))
+}
+
+fn tasks_that_fit(db: State, viewer: Viewer) -> List<Entry> {
+  claim every number: Int {
+    result.map(entry => entry.number).count(it => it == number)
+      <= viewer.team.queue.count(it => it == number)
+  }
+
+  queue.for_viewer(db, viewer).entries.filter(entry => entry.fit is :fits)
 }
 
 // Returns a task to the top of the queue, with its size.

@@ -233,6 +233,10 @@ pub State is saved_state.Stored {
     kept_plans =
       tx.keeps_rule("only a queued task changes", rules.only_queued_tasks_change(before, after))
     proved require kept_plans
+
+    if not tx.skips_proof {
+      proved require if places.are_in_order(before) { places.are_in_order(after) }
+    }
   }
 
   // A release also tests this on the rows that it starts with.
@@ -254,6 +258,8 @@ pub State is saved_state.Stored {
     proved require if before.is_valid() and checks.have_passed() { after.is_valid() }
   }
 }
+
+pub proof fn new_state_is_in_order() { claim places.are_in_order(State {}) }
 
 spec fn State.is_valid(self) -> Bool {
   every key: (Text, Int, Int) {
