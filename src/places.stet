@@ -77,3 +77,53 @@ spec fn times_planned(db: State, team_id: Text, sprint: Int, number: Int) -> Int
   planned = db.sprints.row((team_id, sprint)) else return 0
   planned.tasks.count(it => it == number)
 }
+
+pub spec fn are_sound(db: State) -> Bool { are_in_order(db) and all_sprints_fit(db) }
+
+pub spec fn all_sprints_fit(db: State) -> Bool {
+  every key: (Text, Int) {
+    if db.sprints.row(key) is some(sprint) { is_plan(db, key.0, sprint.tasks, sprint.capacity) }
+  }
+}
+
+pub spec fn is_plan(db: State, team_id: Text, tasks: [Int], capacity: Int) -> Bool {
+  db.teams.has(team_id)
+    and (every number in tasks { db.size_of(team_id, number) is not none })
+    and tasks.sum(number => points(db, team_id, number)) <= capacity
+}
+
+spec fn points(db: State, team_id: Text, number: Int) -> Int {
+  team = db.teams.row(team_id) else return 0
+  size = db.size_of(team_id, number) else return 0
+  team.scale.points(size)
+}
+
+// A sprint still fits if its list of tasks would have before, and none of their sizes has changed.
+pub proof fn sprints_still_fit(before: State, after: State) {
+  require every key: (Text, Int) {
+    if after.sprints.row(key) is some(sprint) {
+      is_plan(before, key.0, sprint.tasks, sprint.capacity)
+    }
+  }
+
+  require every key: (Text, Int) {
+    if after.sprints.row(key) is some(sprint) {
+      after.teams.row(key.0)?.scale == before.teams.row(key.0)?.scale
+        and every number in sprint.tasks {
+          after.size_of(key.0, number) == before.size_of(key.0, number)
+        }
+    }
+  }
+
+  claim all_sprints_fit(after)
+}
+
+pub proof fn queued_is_unplanned(db: State, team_id: Text, number: Int) {
+  require are_in_order(db) and times_queued(db, team_id, number) > 0
+  claim every key: (Text, Int) {
+    if key.0 == team_id and db.sprints.row(key) is some(sprint) { not sprint.tasks.has(number) }
+  }
+
+  prove is_placed(db, team_id, number)
+  prove every sprint: Int { times_planned(db, team_id, sprint, number) == 0 }
+}

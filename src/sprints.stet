@@ -3,6 +3,7 @@ import calls { Seen }
 import fields
 import server/backend { Tx, User }
 import ./access { Viewer }
+import ./places
 import ./queue { Entry }
 import ./rows { Sprint, Team }
 import ./state { State }
@@ -59,6 +60,15 @@ export mutation plan(
   team_id: Text,
   seen: Seen<List<Entry>>,
 ) {
+  claim if succeeds {
+    any number: Int {
+      not (old db).sprints.has((team_id, number))
+        and db.sprints.row((team_id, number))?.tasks == seen.value.map(entry => entry.number)
+    }
+  }
+
+  claim if succeeds and places.are_sound(old db) { places.all_sprints_fit(db) }
+
   viewer = access.facilitator(db, user, team_id)
   fitting = tasks_that_fit(db, viewer)
   seen.check_unchanged(fitting, message: "The tasks that fit have changed. Please look again.")
@@ -73,9 +83,16 @@ export mutation plan(
   })
 
   db.teams.put(team_id, queue.team_without(db, viewer, tasks))
+  prove if places.are_sound(old db) { places.all_sprints_fit(db) } by {
+    places.sprints_still_fit(old db, db)
+  }
 }
 
 fn tasks_that_fit(db: State, viewer: Viewer) -> List<Entry> {
+  claim if db.teams.row(viewer.team_id) == viewer.team {
+    places.is_plan(db, viewer.team_id, result.map(entry => entry.number), viewer.team.capacity)
+  }
+
   claim every number: Int {
     result.map(entry => entry.number).count(it => it == number)
       <= viewer.team.queue.count(it => it == number)
@@ -86,6 +103,8 @@ fn tasks_that_fit(db: State, viewer: Viewer) -> List<Entry> {
 
 // Returns a task to the top of the queue, with its size.
 export mutation put_back(user: User, edit db: State, team_id: Text, sprint_number: Int, task: Int) {
+  claim if succeeds and places.are_sound(old db) { places.all_sprints_fit(db) }
+
   var team = access.facilitator(db, user, team_id).team
   key = (team_id, sprint_number)
   is_gone = calls.invalid("That task is no longer in this sprint.")
@@ -96,4 +115,7 @@ export mutation put_back(user: User, edit db: State, team_id: Text, sprint_numbe
   team.queue.insert(0, sprint.tasks.remove(place))
   db.teams.put(team_id, team)
   if sprint.tasks.is_empty() { db.sprints.remove(key) } else { db.sprints.put(key, sprint) }
+  prove if places.are_sound(old db) { places.all_sprints_fit(db) } by {
+    places.sprints_still_fit(old db, db)
+  }
 }

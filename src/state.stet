@@ -236,6 +236,7 @@ pub State is saved_state.Stored {
 
     if not tx.skips_proof {
       proved require if places.are_in_order(before) { places.are_in_order(after) }
+      proved require if places.are_sound(before) { places.all_sprints_fit(after) }
     }
   }
 
@@ -259,7 +260,7 @@ pub State is saved_state.Stored {
   }
 }
 
-pub proof fn new_state_is_in_order() { claim places.are_in_order(State {}) }
+pub proof fn new_state_is_sound() { claim places.are_sound(State {}) }
 
 spec fn State.is_valid(self) -> Bool {
   every key: (Text, Int, Int) {

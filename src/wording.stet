@@ -2,6 +2,7 @@
 import calls { Edit, Seen }
 import server/backend { User }
 import ./access
+import ./places
 import ./queue
 import ./room { RoundId }
 import ./rows { Task }
@@ -37,6 +38,8 @@ export mutation change(
 }
 
 export mutation remove_task(user: User, edit db: State, seen: Seen<RoundId>) {
+  claim if succeeds and places.are_sound(old db) { places.all_sprints_fit(db) }
+
   RoundId { team_id, task: number, .. } = seen.value
   viewer = access.facilitator(db, user, team_id)
   task = access.queued_task(db, viewer, number)
@@ -46,4 +49,12 @@ export mutation remove_task(user: User, edit db: State, seen: Seen<RoundId>) {
   _ = db.explanations.remove_range(:under((team_id, number)))
   _ = db.reveals.remove_range(:under((team_id, number)))
   db.remove_task_cards(team_id, number)
+  prove if places.are_sound(old db) { places.all_sprints_fit(db) } by {
+    places.queued_is_unplanned(old db, team_id, number)
+    prove every key: (Text, Int) {
+      key == (team_id, number) or db.size_of(key.0, key.1) == (old db).size_of(key.0, key.1)
+    }
+
+    places.sprints_still_fit(old db, db)
+  }
 }
