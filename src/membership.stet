@@ -11,6 +11,11 @@ pub data Teammate { key id: Text, name: Text, is_facilitator: Bool, is_watching:
 pub data Roster { people: List<Teammate>, invitation_code: Text? }
 
 export query roster(user: User, db: State, team_id: Text) -> Roster {
+  claim if succeeds { db.members.has((team_id, user.id)) }
+  claim if succeeds and result.invitation_code is not none {
+    db.members.row((team_id, user.id))?.is_facilitator == true
+  }
+
   viewer = access.viewer(db, user, team_id)
   Roster { people: teammates(db, viewer), invitation_code: viewer.invitation_code() }
 }
@@ -39,6 +44,12 @@ export query invitation(user: User, db: State, code: Text) -> Invitation {
 
 // Returns the team's id. Someone who is in it already stays as they are.
 export mutation accept(user: User, edit db: State, code: Text) -> Text {
+  claim if succeeds {
+    db.teams.row(result)?.invitation_code == code
+      and db.members.has((result, user.id))
+      and db.members.differs_only_at((old db).members, (result, user.id))
+  }
+
   (team_id, _) = access.inviting_team(db, code)
   if not db.members.has((team_id, user.id)) {
     db.members.insert((team_id, user.id), Member { is_facilitator: false })

@@ -21,6 +21,8 @@ pub data Entry {
 pub data Queue { entries: List<Entry>, on_table: Int?, capacity: Capacity, points_used: Int }
 
 export query show(user: User, db: State, team_id: Text) -> Queue {
+  claim if succeeds { db.members.has((team_id, user.id)) }
+
   for_viewer(db, access.viewer(db, user, team_id))
 }
 

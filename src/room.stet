@@ -51,6 +51,8 @@ pub data TaskView {
 
 // With no number, this gives the task that's on the table. It's none if there's no such task.
 export query task(user: User, db: State, team_id: Text, number: Int?) -> TaskView? {
+  claim if succeeds { db.members.has((team_id, user.id)) }
+
   // The round that a page sends back is the one whose wording it was given.
   claim if succeeds and result is some(view) {
     db.tasks.row((view.id.team_id, view.id.task)) is some(row)

@@ -14,7 +14,8 @@ pub fn facilitator_changes_team(before: State, after: State, actor: Str) -> Bool
   after.teams.all_changes(before.teams, (team_id, old_team, new_team) => {
     previous = old_team else return true
     if facilitates(before, actor, team_id) { return true }
-    before.members.has((team_id, actor))
+    is_leaving = before.members.has((team_id, actor)) and not after.members.has((team_id, actor))
+    is_leaving
       and new_team is some(team)
       and Team { ..team, invitation_code: previous.invitation_code } == previous
   })
@@ -35,8 +36,19 @@ pub fn scale_is_fixed(before: State, after: State) -> Bool {
 }
 
 pub fn team_keeps_facilitator(before: State, after: State) -> Bool {
-  after.members.all_changes(before.members, ((team_id, _), _, _) => {
-    not after.teams.has(team_id) or after.members.count_by(it => it.facilitated, team_id) > 0
+  after.teams.all_changes(before.teams, (team_id, _, _) => is_led(after, team_id))
+    and after.members.all_changes(before.members, ((team_id, _), _, _) => is_led(after, team_id))
+}
+
+fn is_led(db: State, team_id: Str) -> Bool {
+  not db.teams.has(team_id) or db.members.count_by(it => it.facilitated, team_id) > 0
+}
+
+pub fn leaving_replaces_link(before: State, after: State) -> Bool {
+  after.members.all_changes(before.members, ((team_id, _), _, member) => {
+    if member is not none { return true }
+    team = after.teams.get(team_id) else return true
+    before.teams.get(team_id)?.invitation_code != team.invitation_code
   })
 }
 

@@ -24,6 +24,8 @@ pub data SprintView {
 
 // Gives the latest sprint, unless `number` is another's.
 export query show(user: User, db: State, team_id: Text, number: Int?) -> SprintView? {
+  claim if succeeds { db.members.has((team_id, user.id)) }
+
   viewer = access.viewer(db, user, team_id)
   numbers = sprint_numbers(db, viewer)
   shown = numbers.first_where(it => it == number) else try numbers.last()

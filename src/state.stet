@@ -176,6 +176,11 @@ pub State is saved_state.Stored {
       message: "A team needs a facilitator. Make someone else one first.",
     )
 
+    tx.guard_rule(
+      "the link is replaced when someone leaves",
+      rules.leaving_replaces_link(before, after),
+    )
+
     kept_tasks = tx.keeps_rule(
       "only a facilitator changes a task",
       rules.facilitator_changes_tasks(before, after, actor),

@@ -41,7 +41,8 @@ test "only staff can set someone else's name" {
 
 test "only a facilitator changes a team" {
   relinked = Team { ..owls, invitation_code: "known" }
-  expect broken(sample(), "mal", db => db.teams.put("owls", relinked)).contains("changes a team")
+  expect broken(sample(), each("bo", "mal"), db => db.teams.put("owls", relinked))
+    .contains("changes a team")
 
   larger = Team { ..owls, capacity: 99 }
   expect broken(sample(), "ann", db => db.teams.put("owls", larger)) == ""
@@ -63,7 +64,16 @@ test "only a facilitator promotes anyone, or changes someone else" {
   expect broken(sample(), "di", db => db.members.remove(("owls", "bo"))).contains("promotes")
 }
 
+test "the link is replaced when someone leaves" {
+  actor = each("ann", "bo")
+  expect broken(sample(), actor, db => remove_bo(edit db)) == ""
+  expect broken(sample(), actor, db => db.members.remove(("owls", "bo")))
+    .contains("link is replaced")
+}
+
 test "a team always has a facilitator" {
+  expect broken(State {}, "ann", db => db.teams.put("owls", Team { ..owls, queue: [] }))
+    .contains("needs a")
   expect broken(sample(), "ann", db => db.members.remove(("owls", "ann"))).contains("needs a")
   expect broken(sample(), "ann", db => db.members.put(("owls", "ann"), plain_member))
     .contains("needs a")

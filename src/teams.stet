@@ -34,6 +34,8 @@ export query mine(user: User, db: State) -> List<Summary> {
 }
 
 export query summary(user: User, db: State, team_id: Text) -> Summary {
+  claim if succeeds { db.members.has((team_id, user.id)) }
+
   summary_for(db, access.viewer(db, user, team_id))
 }
 
