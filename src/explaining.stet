@@ -44,16 +44,7 @@ fn check_can_be_heard(db: State, viewer: Viewer, seen: Seen<RoundId>) {
 }
 
 fn is_asked(db: State, id: RoundId, player_id: Str) -> Bool {
-  claim result
-    == (db.reveals.row(id.key()) is some(round)
-      and round.verdict() is :split(lowest, highest)
-      and any vote in round.votes {
-        vote.player_id == player_id and (vote.card == :size(lowest) or vote.card == :size(highest))
-      })
-
-  revealed = db.reveals.get(id.key()) else return false
-  verdict = revealed.verdict()
-  revealed.votes.any(vote => vote.player_id == player_id and verdict.asks_about(vote.card))
+  db.reveals.get(id.key())?.asks(player_id) == true
 }
 
 export mutation start_next_round(user: User, edit db: State, seen: Seen<RoundId>) {

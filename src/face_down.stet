@@ -63,8 +63,20 @@ pub fn State.remove_task_cards(edit self, team_id: Str, number: Int) {
 pub fn State.remove_team_cards(edit self, team_id: Str) { _ = @cards.remove_range(:under(team_id)) }
 
 pub fn State.remove_player_cards(edit self, team_id: Str, person_id: Str) {
-  for (_, number, round, player_id) in @cards.all().under(team_id).keys() {
-    if player_id == person_id { @cards.remove((team_id, number, round, person_id)) }
+  claim every key: CardKey {
+    is_theirs = key.0 == team_id and key.3 == person_id
+    identical(@cards.row(key), if is_theirs { none } else { (old self).cards.row(key) })
+  }
+
+  keys = @cards.keys_in(:under(team_id))
+  for done, key in keys {
+    invariant every i in 0..done { keys[i].3 != person_id or not @cards.has(keys[i]) }
+    invariant every other: CardKey {
+      identical(@cards.row(other), (old self).cards.row(other))
+        or (other.0 == team_id and other.3 == person_id and not @cards.has(other))
+    }
+
+    if key.3 == person_id { @cards.remove(key) }
   }
 }
 
@@ -111,4 +123,17 @@ fn reveal_is_exact(before: State, after: State) -> Bool {
       and played.map(hidden => copy hidden.read(private_rows.read_as(hidden.owner)))
         == votes.map(vote => some(vote.card))
   })
+}
+
+// No card is left behind by a rewording, a reveal, a removal, or someone who stops playing.
+spec fn State.has_only_live_cards(self) -> Bool {
+  every key: CardKey {
+    if @cards.row(key) is some(card) {
+      (team_id, number, round, player) = key
+      card.owner == player
+        and @members.row((team_id, player))?.is_watching == false
+        and @tasks.row((team_id, number))?.round == round
+        and not @reveals.has((team_id, number, round))
+    }
+  }
 }

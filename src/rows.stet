@@ -67,6 +67,17 @@ pub fn Reveal.verdict(self) -> Verdict {
   cards.verdict(@votes.map(vote => vote.card))
 }
 
+// Whether this person is asked to explain their card.
+pub fn Reveal.asks(self, player_id: Str) -> Bool {
+  claim result
+    == (@verdict() is :split(lowest, highest) and any vote in @votes {
+      vote.player_id == player_id and (vote.card == :size(lowest) or vote.card == :size(highest))
+    })
+
+  outcome = @verdict()
+  @votes.any(vote => vote.player_id == player_id and outcome.asks_about(vote.card))
+}
+
 spec fn Reveal.has_size(self, size: Step) -> Bool {
   any vote in @votes { vote.card == :size(size) }
 }

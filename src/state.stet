@@ -239,7 +239,14 @@ pub State is saved_state.Stored {
       tx.keeps_rule("only a queued task changes", rules.only_queued_tasks_change(before, after))
     proved require kept_plans
 
+    // These are about all the rows, so they're only proved: a new State has each, and it's kept.
     if not tx.skips_proof {
+      proved require if before.has_only_live_cards() { after.has_only_live_cards() }
+      proved require if before.is_valid() and before.repeats_no_unheard_split() {
+        after.repeats_no_unheard_split()
+      }
+
+      proved require if before.has_no_strays() { after.has_no_strays() }
       proved require if places.are_in_order(before) { places.are_in_order(after) }
       proved require if places.are_sound(before) { places.all_sprints_fit(after) }
     }
@@ -265,7 +272,36 @@ pub State is saved_state.Stored {
   }
 }
 
-pub proof fn new_state_is_sound() { claim places.are_sound(State {}) }
+pub proof fn new_state_is_sound() {
+  spec new = State {}
+  claim new.has_only_live_cards()
+    and new.repeats_no_unheard_split()
+    and new.has_no_strays()
+    and places.are_sound(new)
+}
+
+// However a task came by its wording, every earlier round on those words has been heard.
+spec fn State.repeats_no_unheard_split(self) -> Bool {
+  every key: (Text, Int, Int) {
+    (team_id, number, round) = key
+    if @reveals.row(key) is some(earlier) and @tasks.row((team_id, number)) is some(task) {
+      is_repeated = round != task.round and earlier.wording == task.wording
+      if is_repeated and earlier.verdict() is :split(low, high) {
+        @was_heard(team_id, number, round, low) and @was_heard(team_id, number, round, high)
+      }
+    }
+  }
+}
+
+// A member's team exists, and an explanation is about a card at one end of a split.
+spec fn State.has_no_strays(self) -> Bool {
+  (every key: (Text, Text) {
+    if @members.has(key) { @teams.has(key.0) }
+  })
+    and every key: CardKey {
+      if @explanations.has(key) { @reveals.row((key.0, key.1, key.2))?.asks(key.3) == true }
+    }
+}
 
 spec fn State.is_valid(self) -> Bool {
   every key: (Text, Int, Int) {
