@@ -1,0 +1,292 @@
+// Plays random meetings on the server and on a plain model of NOTES.md. The proofs say what the
+// server never does, and this also checks that it accepts each fair step, and shows the result.
+import calls { Edit, Seen }
+import random
+import server/scenarios
+import ../share/cards { Card }
+import ./crew { Crew, owls }
+import ./explaining
+import ./main
+import ./membership
+import ./queue
+import ./room { RoundId }
+import ./rounds
+import ./rows { Explanation }
+import ./sprints
+import ./wording { Wording }
+
+test "the server agrees with a plain model" (seed: u32) with scenarios {
+  set_time_limit(5m)
+  main.play(() => {
+    crew = owls()
+    var model = Model {}, rng = random.new(seed)
+    for _ in 0..120 {
+      step = draw_step(model, edit rng)
+      status = send(crew, step)
+      if model.allows(step) {
+        expect status == 200
+        model.apply(step)
+        expect_same_queue(crew, model)
+        expect_same_task(crew, model, step.task, rng.below(3))
+      } else {
+        expect status is 400..=499
+      }
+    }
+  })
+}
+
+// People are numbered in this order, so 0 is the facilitator.
+const names: List<Text> = ["Ann", "Bo", "Cy"]
+
+type Action =
+  | add
+  | remove
+  | reword(Text)
+  | play(Card?)
+  | turn_over
+  | explain
+  | excuse(Int)
+  | revote
+  | watch(Bool)
+  | move_to_end
+  | plan
+  | put_back
+
+// `round` and `sprint` are the ones that the person was looking at, which may be out of date.
+data Step { who: Int, action: Action, task: Int, round: Int, sprint: Int }
+
+// Most steps are fair, and on one of a few tasks, so that a meeting gets somewhere.
+fn draw_step(model: Model, edit rng: random.Rng) -> Step {
+  numbers = model.tasks.keys()
+  task = if numbers.is_empty() { 1 } else { numbers[rng.below(numbers.size)] }
+  hand: List<Card?> = [:size(3), :size(4), :size(5), :size(5), :size(3), :unsure, none]
+  action: Action = match rng.below(24) {
+    _ if numbers.size < 2 => :add
+    0 => :remove
+    1..=2 => :reword(if rng.below(2) == 0 { "A" } else { "B" })
+    3..=5 => :turn_over
+    6..=7 => :explain
+    8 => :excuse(rng.below(3))
+    9 => :revote
+    10 => :watch(rng.below(4) == 0)
+    11 => :move_to_end
+    12 => :plan
+    13..=14 => :put_back
+    else => :play(hand[rng.below(hand.size)])
+  }
+
+  is_anyones = action is :play(_) | :explain | :watch(_) or rng.below(8) == 0
+  rounds_begun = model.tasks.get(task)?.size else 1
+  Step {
+    who: if is_anyones { rng.below(3) } else { 0 },
+    action,
+    task,
+    round: if rng.below(4) == 0 { 1 + rng.below(rounds_begun) } else { rounds_begun },
+    sprint: model.planned.get(task) else 1,
+  }
+}
+
+// ## The model
+
+// Each list has a place for each person.
+data Round {
+  title: Text,
+  cards: List<Card?> = [none, none, none],
+  explanations: List<Explanation?> = [none, none, none],
+  is_revealed: Bool = false,
+}
+
+// The lowest and the highest size that were revealed.
+fn Round.ends(self) -> (Int, Int)? {
+  if not @is_revealed { return none }
+  sizes = @cards.filter_map(card => if card is some(:size(size)) { Int(size) } else { none })
+  (try sizes.min(), try sizes.max())
+}
+
+fn Round.size(self) -> Int? {
+  (low, high) = try @ends()
+  if high <= low + 1 { high } else { none }
+}
+
+fn Round.played(self, person: Int, size: Int) -> Bool {
+  @cards[person] is some(:size(own)) and own == size
+}
+
+fn Round.asks(self, person: Int) -> Bool {
+  (low, high) = @ends() else return false
+  @size() is none and (@played(person, low) or @played(person, high))
+}
+
+fn Round.is_unheard(self) -> Bool {
+  (low, high) = @ends() else return false
+  heard = [0, 1, 2].filter(person => @explanations[person] is not none)
+  @size() is none and not [low, high].all(end => heard.any(person => @played(person, end)))
+}
+
+data Model {
+  tasks: Map<Int, List<Round>> = Map(),
+  queue: List<Int> = [],
+  planned: Map<Int, Int> = Map(),  // Each planned task's sprint.
+  is_watching: List<Bool> = [false, false, false],
+  tasks_added: Int = 0,
+}
+
+fn Model.size_of(self, task: Int) -> Int? { @tasks[task].last()?.size() }
+
+fn Model.fitting(self) -> List<Int> {
+  var fitting = List<Int>(), points_left = 20
+  for task in @queue {
+    size = @size_of(task) else continue
+    points_left -= [1, 2, 3, 5, 8, 13, 21][size]
+    if points_left >= 0 { fitting.push(task) }
+  }
+
+  fitting
+}
+
+fn Model.allows(self, step: Step) -> Bool {
+  if step.who != 0 and step.action is not (:play(_) | :explain | :watch(_)) { return false }
+  match step.action {
+    :add | :watch(_) => true
+    :plan => not @fitting().is_empty()
+    :put_back => @planned.has(step.task)
+    else => @queue.has(step.task) and @allows_on_queued_task(step)
+  }
+}
+
+fn Model.allows_on_queued_task(self, step: Step) -> Bool {
+  history = @tasks[step.task]
+  (seen, present) = (history[step.round - 1], history[history.size - 1])
+  is_fresh = step.round == history.size
+  match step.action {
+    :remove => is_fresh
+    :reword(title) => {
+      title == present.title
+        or not history.any(round => round.title == title and round.is_unheard())
+    }
+    :play(_) => is_fresh and not seen.is_revealed and not @is_watching[step.who]
+    :turn_over => is_fresh and not seen.is_revealed and seen.cards.any(card => card is not none)
+    :explain => seen.asks(step.who) and (is_fresh or seen.is_unheard())
+    :excuse(person) => seen.asks(person) and (is_fresh or seen.is_unheard())
+    :revote => is_fresh and seen.is_revealed and not seen.is_unheard()
+    else => true
+  }
+}
+
+fn Model.apply(edit self, step: Step) {
+  Step { who, task, .. } = step
+  at = step.round - 1
+  match step.action {
+    :add => {
+      @tasks_added += 1
+      @tasks[@tasks_added] = [Round { title: "A" }]
+      @queue.push(@tasks_added)
+    }
+    :remove => {
+      _ = @tasks.swap_remove(task)
+      @queue.retain(it => it != task)
+    }
+    :reword(title) => if @tasks[task].last()?.title != title { @tasks[task].push(Round { title }) }
+    :play(card) => @tasks[task][at].cards[who] = card
+    :turn_over => @tasks[task][at].is_revealed = true
+    :explain => @tasks[task][at].explanations[who] = :written("Why not?")
+    :excuse(person) => {
+      edit explanation = @tasks[task][at].explanations[person]
+      if explanation is none { explanation = :excused }
+    }
+    :revote => {
+      title = copy @tasks[task][at].title
+      @tasks[task].push(Round { title })
+    }
+    :watch(is_watching) => {
+      @is_watching[who] = is_watching
+      for number in @tasks.keys() {
+        for edit round in @tasks[number] {
+          if is_watching and not round.is_revealed { round.cards[who] = none }
+        }
+      }
+    }
+    :move_to_end => @queue = @queue.filter(it => it != task) + [task]
+    :plan => {
+      sprint = (@planned.values().max() else 0) + 1
+      for number in @fitting() { @planned[number] = sprint }
+      @queue.retain(it => not @planned.has(it))
+    }
+    :put_back => {
+      _ = @planned.swap_remove(task)
+      @queue.insert(0, task)
+    }
+  }
+}
+
+// ## The server
+
+fn client(crew: Crew, person: Int) -> scenarios.TestClient {
+  [copy crew.ann, copy crew.bo, copy crew.cy][person]
+}
+
+// Returns the reply's status.
+fn send(crew: Crew, step: Step) -> Int {
+  (team_id, task) = (copy crew.team_id, step.task)
+  (sender, seen) = (client(crew, step.who), Seen.of(RoundId { team_id, task, round: step.round }))
+  call = match step.action {
+    :add => Server.queue.add(team_id, "A")
+    :remove => Server.wording.remove_task(seen)
+    :reword(title) => {
+      edited = Edit.of(crew.task(task).wording, Wording { title })
+      return sender.post_call(Server.wording.change(team_id, task, edited)).status()
+    }
+    :play(card) => Server.rounds.play(seen, card)
+    :turn_over => Server.rounds.reveal_cards(seen)
+    :explain => Server.explaining.explain(seen, "Why not?")
+    :excuse(person) => Server.explaining.mark_heard(seen, crew.id_of(names[person]), true)
+    :revote => Server.explaining.start_next_round(seen)
+    :watch(is_on) => Server.membership.set_watching(team_id, crew.id_of(names[step.who]), is_on)
+    :move_to_end => Server.queue.move(team_id, task, none)
+    :plan =>
+      Server.sprints.plan(team_id, Seen.of(crew.queue().entries.filter(it => it.fit is :fits)))
+    :put_back => Server.sprints.put_back(team_id, step.sprint, task)
+  }
+
+  sender.post_call(call).status()
+}
+
+fn expect_same_queue(crew: Crew, model: Model) {
+  entries = crew.queue().entries
+  expect entries.map(it => it.number) == model.queue
+  expect entries.map(it => it.size.map(size => Int(size)))
+    == model.queue.map(task => model.size_of(task))
+  expect entries.filter(it => it.fit is :fits).map(it => it.number) == model.fitting()
+}
+
+fn expect_same_task(crew: Crew, model: Model, task: Int, viewer: Int) {
+  reply = client(crew, viewer).send(Server.room.task(crew.team_id, task))
+  expect (reply is not none) == model.tasks.has(task)
+  shown = reply else return
+  history = model.tasks[task]
+  present = history[history.size - 1]
+  face_down: List<Card?> = if present.is_revealed { [none, none, none] } else { present.cards }
+  expect shown.wording.title == present.title and shown.my_card == face_down[viewer]
+  expect shown.seats.map(seat => seat.has_played)
+    == [0, 1, 2].filter(it => not model.is_watching[it]).map(it => face_down[it] is not none)
+
+  for at, round in history {
+    revealed = if at + 1 == history.size {
+      shown.revealed
+    } else {
+      shown.earlier.first_where(it => it.round == at + 1)
+    }
+
+    expect (revealed is not none) == round.is_revealed
+    votes = revealed?.votes else continue
+    for person, name in names {
+      vote = votes.first_where(it => it.name == name)
+      expect vote?.card == round.cards[person] and vote?.explanation == round.explanations[person]
+    }
+  }
+
+  if model.planned.get(task) is some(sprint) {
+    listed = crew.bo.send(Server.sprints.show(crew.team_id, sprint))?.tasks else []
+    expect listed.count(it => it.number == task) == 1
+  }
+}
