@@ -5,6 +5,7 @@ import server/scenarios
 import ./crew { owls }
 import ./main { play }
 import ./rounds
+import ./sprints
 import ./wording { Wording }
 
 with scenarios
@@ -52,6 +53,35 @@ test "when a card races a rewording, it never counts" {
 
     crew.round(1, [:size(1)])
     expect crew.sizes() == [1]
+  })
+}
+
+test "when planning races a rewording, just one of them happens" {
+  set_time_limit(2m)
+  play(() => {
+    crew = owls()
+    crew.add("Search")
+    crew.round(1, [:size(2)])
+    planning = Server.sprints.plan(crew.team_id, Seen.of(crew.queue().entries))
+    edited = Edit.of(crew.task(1).wording, Wording { title: "Fuzzy search" })
+    rewording = Server.wording.change(crew.team_id, 1, edited)
+
+    replies = simulate(only: [], () => {
+      tasks.map_index(2, i => if i == 0 {
+        crew.ann.post_call(planning)
+      } else {
+        crew.ann.post_call(rewording)
+      })
+    })
+
+    planned = crew.ann.send(Server.sprints.show(crew.team_id, none))?.tasks else []
+    if replies[0].status() == 200 {
+      expect replies[1].contains("has been planned") and crew.sizes().is_empty()
+      expect planned.map(task => "{task.title} {task.points}") == ["Search 3"]
+    } else {
+      expect replies[0].contains("have changed") and replies[1].status() == 200
+      expect planned.is_empty() and crew.sizes() == [none]
+    }
   })
 }
 
