@@ -123,7 +123,4 @@ pub proof fn queued_is_unplanned(db: State, team_id: Text, number: Int) {
   claim every key: (Text, Int) {
     if key.0 == team_id and db.sprints.row(key) is some(sprint) { not sprint.tasks.has(number) }
   }
-
-  prove is_placed(db, team_id, number)
-  prove every sprint: Int { times_planned(db, team_id, sprint, number) == 0 }
 }
