@@ -13,13 +13,14 @@ The brief leaves these open. Each says what the app does today.
 1. Nobody sees another person's card before the reveal, not even a facilitator or the site's admin. The team sees only who has played.
 2. A card played on a task's old wording never counts.
 3. A task settles at the larger size when all its cards lie within one step on the scale, ignoring unsure ones. Nobody can give it a size in any other way.
-4. Nobody plays a card for someone else, and each person has one card in a round.
+4. Nobody plays a card for someone else, and each person has one card in a round. Nobody else takes it away, except by a rewording, a reveal, removing the task, or removing its player or setting them to watch.
 5. A reveal shows exactly the cards that were played in that round, and they never change afterward.
-6. When the cards are far apart, the same wording isn't voted on again until both ends have been heard or excused. Nobody writes an explanation in someone else's name.
+6. When the cards are far apart, the same wording isn't voted on again until both ends have been heard or excused. Nobody writes an explanation in someone else's name, or replaces what they wrote, and it's only removed with its task.
 7. The tasks that are shown to fit are all settled, and never add up to more than the capacity.
 8. Only a team's own people see or change anything of it.
 9. Only a facilitator changes the team, its queue or its sprints, or reveals cards.
 10. A team always has a facilitator, and its scale never changes.
+11. Each task is in exactly one place, once: the queue or one sprint. A sprint's tasks all have a size, and stay within the capacity that it was planned with.
 
 ## Other rules
 ### Who may do what
@@ -42,6 +43,7 @@ The brief leaves these open. Each says what the app does today.
 - If a task is reworded on someone's screen, their next press of a card is stopped once, so that they read it first.
 - "Next task" goes to the next one down the queue that has no size, and then back to the top.
 - A reveal needs at least one card.
+- An earlier round takes explanations only until both of its ends have been heard.
 - Rewording throws away the face-down cards unseen, and starts a new round at once. Saving the same words changes nothing.
 - A facilitator can have a settled task estimated again. It has no size until it settles again.
 

@@ -52,7 +52,7 @@ export mutation play(user: User, edit db: State, seen: Seen<RoundId>, card: Card
   }
 }
 
-// This is the only code that may read other people's cards, as main.stet claims.
+// This is the only export that may read other people's cards, as main.stet claims.
 export mutation reveal_cards(user: User, edit db: State, seen: Seen<RoundId>) {
   id = seen.value
   task = task_as_seen(db, access.facilitator(db, user, id.team_id), seen)

@@ -239,7 +239,7 @@ pub State is saved_state.Stored {
       tx.keeps_rule("only a queued task changes", rules.only_queued_tasks_change(before, after))
     proved require kept_plans
 
-    // These are about all the rows, so they're only proved: a new State has each, and it's kept.
+    // These are about all the rows, and never run. Each is true of a new State, and stays true.
     if not tx.skips_proof {
       proved require if before.has_only_live_cards() { after.has_only_live_cards() }
       proved require if before.is_valid() and before.repeats_no_unheard_split() {
