@@ -22,6 +22,30 @@ test "a member can't reword or remove a task, and nor can a screen that's out of
   })
 }
 
+test "a stray space costs no size or card, and doesn't get round a split" {
+  play(() => {
+    crew = owls()
+    crew.add("Search\nSearch\nSearch")
+    crew.round(1, [:size(2)])
+    crew.round(2, [:size(0), :size(5)])
+    crew.play(3, [:size(2), :size(2)])
+    number = each(1, 2, 3)
+    as_it_was = crew.task(number)
+    crew.reword(number, "Search ")
+    expect crew.task(number) == as_it_was
+  })
+}
+
+test "a stray space doesn't bring back words whose split wasn't heard" {
+  play(() => {
+    crew = owls()
+    crew.add("Search")
+    crew.round(1, [:size(0), :size(5)])
+    crew.reword(1, "Fuzzy search")
+    expect crew.reword(1, "Search ") fails e and e.message.contains("far apart")
+  })
+}
+
 test "everyone's screen follows the table as a task is reworded and removed" with test_tabs {
   play(() => {
     crew = owls()
