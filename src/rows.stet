@@ -1,4 +1,5 @@
 // The rows that the server saves. A form shows the message that follows each `where`.
+import unicode
 import ../share/cards { Card, Verdict }
 import ../share/scale { Scale, Step }
 
@@ -36,6 +37,25 @@ pub type Title = Text
 pub type Details = Text where it.char_count() <= 2_000, "Keep the details to 2,000 characters."
 
 pub data Wording { title: Title, details: Details = "" }
+
+// Whether someone who read both would see the same words.
+pub fn Wording.reads_as(self, other: Wording) -> Bool { @as_read() == other.as_read() }
+
+// A page runs a title's spaces together, but keeps the details' lines and their indents.
+fn Wording.as_read(self) -> (Text, Text) {
+  (title, details) = (as_drawn(@title), as_drawn(@details))
+  lines = unicode.trim(details).lines()
+  (
+    unicode.words(title).join(" "),
+    lines.map(line => unicode.split_suffix_where(line, c => c.is_space()).0).join("\n"),
+  )
+}
+
+// Pasted text can have spaces of no width, no-break spaces, and accents apart from their letters.
+fn as_drawn(text: Str) -> Text {
+  visible = text.replace("\u{200b}", "").replace("\u{2060}", "").replace("\u{feff}", "")
+  unicode.nfc(visible.replace("\u{a0}", " "))
+}
 
 // `round` goes up at each revote, and whenever the wording changes. `was_reworded` says that this
 // round began with a rewording that cost someone their card.

@@ -66,6 +66,14 @@ pub fn wording_begins_round(before: State, after: State) -> Bool {
   })
 }
 
+// Every other rule lets a rewording take away cards and a size, or cut a split short.
+pub fn rewording_shows(before: State, after: State) -> Bool {
+  after.tasks.all_changes(before.tasks, (_, old_task, new_task) => {
+    (some(was), some(now)) = (old_task, new_task) else return true
+    now.wording == was.wording or not now.wording.reads_as(was.wording)
+  })
+}
+
 // Otherwise a late card for a task that was removed could land on a new one.
 pub fn numbers_are_used_once(before: State, after: State) -> Bool {
   never_counts_down = after.teams.all_changes(before.teams, (_, old_team, new_team) => {

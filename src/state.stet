@@ -81,10 +81,11 @@ spec fn State.was_heard(self, team_id: Str, number: Int, round: Int, size: Step)
   }
 }
 
-// Whether every round that was revealed on this wording is over, however long ago it was played.
+// Whether every round that was revealed on these words is over, however long ago it was played.
 pub fn State.may_vote_on(self, team_id: Str, number: Int, wording: Wording) -> Bool {
   claim result == every round: Int {
-    if @reveals.row((team_id, number, round))?.wording == wording {
+    if @reveals.row((team_id, number, round)) is some(earlier)
+        and earlier.wording.reads_as(wording) {
       @may_revote(team_id, number, round)
     }
   }
@@ -190,6 +191,10 @@ pub State is saved_state.Stored {
     kept_wording =
       tx.keeps_rule("new wording begins a new round", rules.wording_begins_round(before, after))
     proved require kept_wording
+
+    kept_words =
+      tx.keeps_rule("a rewording changes what people read", rules.rewording_shows(before, after))
+    proved require kept_words
 
     kept_numbers =
       tx.keeps_rule("a task's number is used once", rules.numbers_are_used_once(before, after))

@@ -112,6 +112,11 @@ test "new wording begins a new round" {
   expect broken(sample(), "ann", db => db.tasks.put(("owls", 1), bad)).contains("new wording")
 }
 
+test "a rewording changes what people read" {
+  padded = Task { wording: rows.Wording { title: "Search " }, round: 2 }
+  expect broken(sample(), "ann", db => db.tasks.put(("owls", 1), padded)).contains("people read")
+}
+
 fn put_card(edit db: State, player: Str, card: Card, round: Int = 1) {
   db.cards.put(("owls", 1, round, player), Private(player, card))
 }
