@@ -4,7 +4,7 @@ import server/backend { User }
 import ./access { Viewer }
 import ./room { RoundId }
 import ./rounds { task_as_seen }
-import ./rows { Explanation, Task }
+import ./rows { Explanation, Task, Wording }
 import ./state { State }
 
 pub type Reason = rows.Reason
@@ -51,11 +51,18 @@ export mutation start_next_round(user: User, edit db: State, seen: Seen<RoundId>
   id = seen.value
   task = task_as_seen(db, access.facilitator(db, user, id.team_id), seen)
   if not db.reveals.has(id.key()) { fail calls.invalid("Reveal this round's cards first.") }
-  is_heard = db.may_revote(id.team_id, id.task, task.round)
-    and db.may_vote_on(id.team_id, id.task, task.wording)
-  if not is_heard {
+  if not db.may_revote(id.team_id, id.task, task.round) {
     fail calls.invalid("First hear from one of the highest voters, and one of the lowest.")
   }
 
+  check_may_vote_on(db, id.team_id, id.task, task.wording)
   db.tasks.put((id.team_id, id.task), Task { wording: task.wording, round: task.round + 1 })
+}
+
+pub fn check_may_vote_on(db: State, team_id: Str, number: Int, wording: Wording) {
+  if not db.may_vote_on(team_id, number, wording) {
+    fail calls.invalid(
+      "The cards on those words were far apart. First hear both ends, under Earlier rounds."
+    )
+  }
 }

@@ -118,7 +118,33 @@ pub proof fn sprints_still_fit(before: State, after: State) {
   claim all_sprints_fit(after)
 }
 
-pub proof fn queued_is_unplanned(db: State, team_id: Text, number: Int) {
+// What happens to a queued task can't spoil a sprint.
+pub proof fn sprints_ignore_queued(before: State, after: State, task: (Text, Int)) {
+  require are_sound(before) and times_queued(before, task.0, task.1) > 0
+  require identical(after.sprints, before.sprints)
+  require every team_id: Text {
+    after.teams.row(team_id)?.scale == before.teams.row(team_id)?.scale
+  }
+
+  require every key: (Text, Int) {
+    key == task or identical(after.tasks.row(key), before.tasks.row(key))
+  }
+
+  require every key: (Text, Int, Int) {
+    (key.0, key.1) == task or identical(after.reveals.row(key), before.reveals.row(key))
+  }
+
+  claim all_sprints_fit(after)
+
+  queued_is_unplanned(before, task.0, task.1)
+  prove every key: (Text, Int) {
+    key == task or after.size_of(key.0, key.1) == before.size_of(key.0, key.1)
+  }
+
+  sprints_still_fit(before, after)
+}
+
+proof fn queued_is_unplanned(db: State, team_id: Text, number: Int) {
   require are_in_order(db) and times_queued(db, team_id, number) > 0
   claim every key: (Text, Int) {
     if key.0 == team_id and db.sprints.row(key) is some(sprint) { not sprint.tasks.has(number) }

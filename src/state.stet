@@ -91,7 +91,7 @@ pub fn State.may_vote_on(self, team_id: Str, number: Int, wording: Wording) -> B
   }
 
   @reveals.keys_in(:under((team_id, number))).all(key => {
-    @reveals.get(key)?.wording != wording or @may_revote(team_id, number, key.2)
+    @may_revote(team_id, number, key.2) or @reveals.get(key)?.wording.reads_as(wording) != true
   })
 }
 

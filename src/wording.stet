@@ -2,6 +2,7 @@
 import calls { Edit, Seen }
 import server/backend { User }
 import ./access
+import ./explaining
 import ./places
 import ./queue
 import ./room { RoundId }
@@ -18,20 +19,20 @@ export mutation change(
   number: Int,
   edited: Edit<Wording>,
 ) -> Wording {
+  claim if succeeds and places.are_sound(old db) { places.all_sprints_fit(db) }
+
   task = access.queued_task(db, access.facilitator(db, user, team_id), number)
   wording = edited.over(task.wording)
-  if wording != task.wording {
-    if not db.may_vote_on(team_id, number, wording) {
-      fail calls.invalid(
-        "The cards on those words were far apart. First hear both ends, under Earlier rounds."
-      )
-    }
+  if wording.reads_as(task.wording) { return task.wording }
+  explaining.check_may_vote_on(db, team_id, number, wording)
 
-    was_reworded = task.was_reworded
-      or db.cards_played(team_id, number, task.round) > 0
-      or db.reveals.has((team_id, number, task.round))
-    db.tasks.put((team_id, number), Task { wording, round: task.round + 1, was_reworded })
-    db.remove_task_cards(team_id, number)
+  was_reworded = task.was_reworded
+    or db.cards_played(team_id, number, task.round) > 0
+    or db.reveals.has((team_id, number, task.round))
+  db.tasks.put((team_id, number), Task { wording, round: task.round + 1, was_reworded })
+  db.remove_task_cards(team_id, number)
+  prove if places.are_sound(old db) { places.all_sprints_fit(db) } by {
+    places.sprints_ignore_queued(old db, db, (team_id, number))
   }
 
   wording
@@ -50,11 +51,6 @@ export mutation remove_task(user: User, edit db: State, seen: Seen<RoundId>) {
   _ = db.reveals.remove_range(:under((team_id, number)))
   db.remove_task_cards(team_id, number)
   prove if places.are_sound(old db) { places.all_sprints_fit(db) } by {
-    places.queued_is_unplanned(old db, team_id, number)
-    prove every key: (Text, Int) {
-      key == (team_id, number) or db.size_of(key.0, key.1) == (old db).size_of(key.0, key.1)
-    }
-
-    places.sprints_still_fit(old db, db)
+    places.sprints_ignore_queued(old db, db, (team_id, number))
   }
 }

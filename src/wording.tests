@@ -71,3 +71,16 @@ test "everyone's screen follows the table as a task is reworded and removed" wit
     expect cy.is_visible("That task has been removed")
   })
 }
+
+test "saving the same words closes the editor, and keeps the size" with test_tabs {
+  play(() => {
+    crew = owls()
+    crew.add("Search")
+    crew.round(1, [:size(2)])
+    ann = crew.ann.open_tab(crew.path())
+    ann.click("Reword")
+    ann.type("Details", "\n")
+    ann.click("Save")
+    expect not ann.is_visible("Save") and ann.is_visible("Settled at 3")
+  })
+}
