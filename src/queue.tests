@@ -21,6 +21,14 @@ test "a list is queued whole or not at all" {
   })
 }
 
+test "a line that only looks empty is skipped too" {
+  play(() => {
+    crew = owls()
+    crew.add("Search\n\u{200b}\n \u{2060} \nExport")
+    expect crew.queue().entries.map(entry => entry.title) == ["Search", "Export"]
+  })
+}
+
 test "a task moves ahead of another, or to the end" {
   play(() => {
     crew = owls()
