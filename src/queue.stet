@@ -111,7 +111,7 @@ fn read_titles(text: Str) -> List<Title> {
   var titles = List<Title>()
   for line in text.lines() {
     words = unicode.trim(line)
-    if words.is_empty() { continue }
+    if words.is_blank() { continue }
     titles.push(Title.of(words) else fail calls.invalid("Keep each title to 140 characters."))
   }
 
