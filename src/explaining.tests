@@ -70,6 +70,26 @@ test "a split wording can't be brought back until both of its ends have been hea
   })
 }
 
+test "a task has a hundred rounds, and no more" {
+  set_time_limit(2m)
+  play(() => {
+    crew = owls()
+    crew.add("Search")
+    for round in 1..100 {
+      seen = Seen.of(RoundId { team_id: crew.team_id, task: 1, round })
+      crew.ann.send(Server.rounds.play(seen, :unsure))
+      crew.ann.send(Server.rounds.reveal_cards(seen))
+      crew.ann.send(Server.explaining.start_next_round(seen))
+    }
+
+    crew.round(1, [:size(2)])
+    revote = Server.explaining.start_next_round(Seen.of(crew.task(1).id))
+    expect crew.ann.send(revote) fails e and e.message.contains("up to 100 rounds")
+    expect crew.reword(1, "Fuzzy search") fails e and e.message.contains("up to 100 rounds")
+    expect crew.sizes() == [2] and crew.task(1).earlier.size == 99
+  })
+}
+
 test "a split round is explained and played again, until it settles" with test_tabs {
   play(() => {
     crew = owls()
