@@ -57,6 +57,9 @@ fn as_drawn(text: Str) -> Text {
   unicode.nfc(visible.replace("\u{a0}", " "))
 }
 
+// A task is sent with all its earlier rounds, so this limits what one request can cost.
+pub const max_rounds = 100
+
 // `round` goes up at each revote, and whenever the wording changes. `was_reworded` says that this
 // round began with a rewording that cost someone their card.
 pub data Task { wording: Wording, round: Size = 1, was_reworded: Bool = false }

@@ -1,6 +1,6 @@
 // What each of the rules in `State.rules` means. Each compares the State before a change with the
 // State after it, and `actor` is whoever made the change. Those on cards are in face_down.stet.
-import ./rows { Team }
+import ./rows { Team, max_rounds }
 import ./state { State }
 
 pub fn facilitates(db: State, actor: Str, team_id: Str) -> Bool {
@@ -72,6 +72,10 @@ pub fn rewording_shows(before: State, after: State) -> Bool {
     (some(was), some(now)) = (old_task, new_task) else return true
     now.wording == was.wording or not now.wording.reads_as(was.wording)
   })
+}
+
+pub fn rounds_are_limited(before: State, after: State) -> Bool {
+  after.tasks.all_new_values(before.tasks, task => task.round, round => round <= max_rounds)
 }
 
 // Otherwise a late card for a task that was removed could land on a new one.

@@ -196,6 +196,12 @@ pub State is saved_state.Stored {
       tx.keeps_rule("a rewording changes what people read", rules.rewording_shows(before, after))
     proved require kept_words
 
+    kept_limit = tx.keeps_rule(
+      "a task has a limited number of rounds",
+      rules.rounds_are_limited(before, after),
+    )
+    proved require kept_limit
+
     kept_numbers =
       tx.keeps_rule("a task's number is used once", rules.numbers_are_used_once(before, after))
     proved require kept_numbers

@@ -117,6 +117,12 @@ test "a rewording changes what people read" {
   expect broken(sample(), "ann", db => db.tasks.put(("owls", 1), padded)).contains("people read")
 }
 
+test "a task has a limited number of rounds" {
+  (last, extra) = (Task { ..fuzzy_search, round: 100 }, Task { ..fuzzy_search, round: 101 })
+  expect broken(sample(), "ann", db => db.tasks.put(("owls", 1), last)) == ""
+  expect broken(sample(), "ann", db => db.tasks.put(("owls", 1), extra)).contains("limited number")
+}
+
 fn put_card(edit db: State, player: Str, card: Card, round: Int = 1) {
   db.cards.put(("owls", 1, round, player), Private(player, card))
 }
