@@ -4,7 +4,7 @@ import server/backend { User }
 import ./access { Viewer }
 import ./room { RoundId }
 import ./rounds { task_as_seen }
-import ./rows { Explanation, Task, Wording }
+import ./rows { Explanation, Task, Wording, max_rounds }
 import ./state { State }
 
 pub type Reason = rows.Reason
@@ -55,12 +55,17 @@ export mutation start_next_round(user: User, edit db: State, seen: Seen<RoundId>
     fail calls.invalid("First hear from one of the highest voters, and one of the lowest.")
   }
 
-  check_may_vote_on(db, id.team_id, id.task, task.wording)
+  check_may_begin(db, RoundId { ..id, round: task.round + 1 }, task.wording)
   db.tasks.put((id.team_id, id.task), Task { wording: task.wording, round: task.round + 1 })
 }
 
-pub fn check_may_vote_on(db: State, team_id: Str, number: Int, wording: Wording) {
-  if not db.may_vote_on(team_id, number, wording) {
+// Every round after the first has to pass this, whether a revote or a rewording begins it.
+pub fn check_may_begin(db: State, next: RoundId, wording: Wording) {
+  if next.round > max_rounds {
+    fail calls.invalid("A task has up to {max_rounds} rounds. To go on, add it as a new task.")
+  }
+
+  if not db.may_vote_on(next.team_id, next.task, wording) {
     fail calls.invalid(
       "The cards on those words were far apart. First hear both ends, under Earlier rounds."
     )

@@ -24,12 +24,13 @@ export mutation change(
   task = access.queued_task(db, access.facilitator(db, user, team_id), number)
   wording = edited.over(task.wording)
   if wording.reads_as(task.wording) { return task.wording }
-  explaining.check_may_vote_on(db, team_id, number, wording)
+  round = task.round + 1
+  explaining.check_may_begin(db, RoundId { team_id, task: number, round }, wording)
 
   was_reworded = task.was_reworded
     or db.cards_played(team_id, number, task.round) > 0
     or db.reveals.has((team_id, number, task.round))
-  db.tasks.put((team_id, number), Task { wording, round: task.round + 1, was_reworded })
+  db.tasks.put((team_id, number), Task { wording, round, was_reworded })
   db.remove_task_cards(team_id, number)
   prove if places.are_sound(old db) { places.all_sprints_fit(db) } by {
     places.sprints_ignore_queued(old db, db, (team_id, number))
