@@ -47,6 +47,41 @@ test "a facilitator is asked before revealing early, and unsure cards settle not
   })
 }
 
+test "a card that's taken back as the facilitator presses isn't left out unasked" with test_tabs {
+  play(() => {
+    crew = owls()
+    crew.add("Search")
+    crew.play(1, [:size(1), :size(1), :size(6)])
+    ann = crew.ann.open_tab(crew.path())
+    ann.set_network(:late_request(3s))
+    ann.click("Reveal the cards")
+    crew.cy.send(Server.rounds.play(Seen.of(crew.task(1).id), none))
+    ann.set_network(:ok)
+    wait(5s)
+    expect crew.sizes() == [none] and ann.has_text(css("body"), "Someone else is still to play")
+
+    ann.click("Reveal the cards")
+    expect ann.is_visible("Still to play: Cy.")
+    ann.click("Reveal anyway")
+    expect crew.sizes() == [1]
+  })
+}
+
+test "agreeing to go without one person's card doesn't cover another's" with test_tabs {
+  play(() => {
+    crew = owls()
+    crew.add("Search")
+    crew.play(1, [:size(1), :size(6)])
+    ann = crew.ann.open_tab(crew.path())
+    ann.click("Reveal the cards")
+    crew.bo.send(Server.rounds.play(Seen.of(crew.task(1).id), none))
+    wait(2s)
+    expect ann.is_visible("Still to play: Cy.")
+    ann.click("Reveal anyway")
+    expect crew.sizes() == [none] and ann.has_text(css("body"), "Someone else is still to play")
+  })
+}
+
 test "a reveal takes a facilitator and a card, and then closes the round" {
   play(() => {
     crew = owls()
