@@ -6,7 +6,7 @@ import ../share/scale { Scale, Step }
 import ./account { joined }
 import ./membership
 import ./queue { Queue }
-import ./room { TaskView }
+import ./room { RoundId, TaskView }
 import ./rounds
 import ./teams
 import ./wording { Wording }
@@ -60,10 +60,16 @@ pub fn Crew.played(self, number: Int) -> List<Text> {
   @task(number).seats.filter(seat => seat.has_played).map(seat => seat.name)
 }
 
+// A reveal that waits for nobody.
+pub fn Crew.revealing(self, seen: Seen<RoundId>) -> calls.ExportCall<()> {
+  people = @ann.send(Server.membership.roster(@team_id)).people
+  Server.rounds.reveal_cards(seen, people.map(person => person.id))
+}
+
 // Plays these cards, and reveals them.
 pub fn Crew.round(self, number: Int, played: [Card]) {
   @play(number, played)
-  @ann.send(Server.rounds.reveal_cards(Seen.of(@task(number).id)))
+  @ann.send(@revealing(Seen.of(@task(number).id)))
 }
 
 // Each queued task's step on the scale.

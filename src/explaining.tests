@@ -78,7 +78,7 @@ test "a task has a hundred rounds, and no more" {
     for round in 1..100 {
       seen = Seen.of(RoundId { team_id: crew.team_id, task: 1, round })
       crew.ann.send(Server.rounds.play(seen, :unsure))
-      crew.ann.send(Server.rounds.reveal_cards(seen))
+      crew.ann.send(crew.revealing(seen))
       crew.ann.send(Server.explaining.start_next_round(seen))
     }
 

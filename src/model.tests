@@ -237,7 +237,7 @@ fn send(crew: Crew, step: Step) -> Int {
       return sender.post_call(Server.wording.change(team_id, task, edited)).status()
     }
     :play(card) => Server.rounds.play(seen, card)
-    :turn_over => Server.rounds.reveal_cards(seen)
+    :turn_over => crew.revealing(seen)
     :explain => Server.explaining.explain(seen, "Why not?")
     :excuse(person) => Server.explaining.mark_heard(seen, crew.id_of(names[person]), true)
     :revote => Server.explaining.start_next_round(seen)

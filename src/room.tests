@@ -87,7 +87,7 @@ test "a reveal takes a facilitator and a card, and then closes the round" {
     crew = owls()
     crew.add("Search")
     seen = Seen.of(crew.task(1).id)
-    revealing = Server.rounds.reveal_cards(seen)
+    revealing = crew.revealing(seen)
     expect crew.ann.send(revealing) fails e and e.message == "Nobody has played a card yet."
     crew.play(1, [:size(2)])
     expect crew.bo.send(revealing) fails e and e.kind is :forbidden
@@ -109,7 +109,7 @@ test "a rewording takes away the size, and cards that were face down are never s
     expect crew.sizes() == [none] and crew.task(1).was_reworded
 
     crew.play(1, [:size(6), :size(6), :size(6)])
-    late_reveal = Server.rounds.reveal_cards(Seen.of(crew.task(1).id))
+    late_reveal = crew.revealing(Seen.of(crew.task(1).id))
     crew.reword(1, "Exact search")
     crew.play(1, [:size(0)])
     expect crew.ann.send(late_reveal) fails e and e.message.contains("reworded")

@@ -52,8 +52,23 @@ export mutation play(user: User, edit db: State, seen: Seen<RoundId>, card: Card
   }
 }
 
-// This is the only export that may read other people's cards, as main.stet claims.
-export mutation reveal_cards(user: User, edit db: State, seen: Seen<RoundId>) {
+// This is the only export that may read other people's cards, as main.stet claims. `without` has
+// the players whose cards the facilitator has agreed not to wait for.
+export mutation reveal_cards(user: User, edit db: State, seen: Seen<RoundId>, without: List<Text>) {
+  // The round that the facilitator saw is revealed, and no other.
+  claim if succeeds {
+    db.reveals.has(seen.value.key()) and db.reveals.differs_only_at((old db).reveals, seen.value.key())
+  }
+
+  // Nobody is left out unless the facilitator agreed to it.
+  claim if succeeds {
+    every key: (Text, Text) {
+      if key.0 == seen.value.team_id and (old db).members.row(key)?.is_watching == false {
+        (old db).has_card(seen.value.card_key(key.1)) or without.has(key.1)
+      }
+    }
+  }
+
   id = seen.value
   task = task_as_seen(db, access.facilitator(db, user, id.team_id), seen)
   check_face_down(db, id)

@@ -19,7 +19,7 @@ test "when cards race a reveal, just those that were accepted are shown" {
     seen = Seen.of(crew.task(1).id)
     racers = [
       (copy crew.bo, Server.rounds.play(seen, :size(6))),
-      (copy crew.ann, Server.rounds.reveal_cards(seen)),
+      (copy crew.ann, crew.revealing(seen)),
       (copy crew.cy, Server.rounds.play(seen, :size(3))),
     ]
 
@@ -91,7 +91,7 @@ test "a reveal happens whole or not at all, even if the server crashes or its di
     crew = owls()
     crew.add("Search")
     crew.play(1, [:size(2), :size(3)])
-    revealing = Server.rounds.reveal_cards(Seen.of(crew.task(1).id))
+    revealing = crew.revealing(Seen.of(crew.task(1).id))
     _ = simulate(() => crew.ann.post_call(revealing))
     if crew.task(1).revealed is none {
       expect crew.played(1) == ["Ann", "Bo"]

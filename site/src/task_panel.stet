@@ -78,18 +78,20 @@ view OpenRound(team: Summary, shown: TaskView) {
 
 view RevealButton(shown: TaskView) {
   live decision = calls.deciding_on(shown.id)
-  live waiting = shown.seats.filter(seat => not seat.has_played).map(seat => seat.name)
+  live waiting = shown.seats.filter(seat => not seat.has_played)
 
   action turn_over() {
     skip if running
 
-    if not @waiting.is_empty() {
-      detail: Text = "Still to play: {@waiting.join(", ")}."
+    // Their answer only covers the people whom the question named.
+    without = @waiting.map(seat => seat.id)
+    if not without.is_empty() {
+      detail: Text = "Still to play: {@waiting.map(seat => seat.name).join(", ")}."
       question = "Reveal without everyone's card?"
       if not await dialog.confirm(question, detail: detail, accept: "Reveal anyway") { return }
     }
 
-    await Server.rounds.reveal_cards(@decision.seen)
+    await Server.rounds.reveal_cards(@decision.seen, without)
   }
 
   <button disabled={@waiting.size == shown.seats.size} on.click={turn_over()}>
