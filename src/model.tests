@@ -43,7 +43,7 @@ type Action =
   | remove
   | reword(Text)
   | play(Card?)
-  | turn_over
+  | turn_over(without: List<Int>)
   | explain
   | excuse(Int)
   | revote
@@ -64,7 +64,7 @@ fn draw_step(model: Model, edit rng: random.Rng) -> Step {
     _ if numbers.size < 2 => :add
     0 => :remove
     1..=2 => :reword(if rng.below(2) == 0 { "A" } else { "B" })
-    3..=5 => :turn_over
+    3..=5 => :turn_over([0, 1, 2].filter(_ => rng.below(6) > 0))
     6..=7 => :explain
     8 => :excuse(rng.below(3))
     9 => :revote
@@ -165,7 +165,13 @@ fn Model.allows_on_queued_task(self, step: Step) -> Bool {
         or not history.any(round => round.title == title and round.is_unheard())
     }
     :play(_) => is_fresh and not seen.is_revealed and not @is_watching[step.who]
-    :turn_over => is_fresh and not seen.is_revealed and seen.cards.any(card => card is not none)
+    :turn_over(without) => {
+      thinking = [0, 1, 2].filter(person => seen.cards[person] is none and not @is_watching[person])
+      is_fresh
+        and not seen.is_revealed
+        and seen.cards.any(card => card is not none)
+        and thinking.all(person => without.has(person))
+    }
     :explain => seen.asks(step.who) and (is_fresh or seen.is_unheard())
     :excuse(person) => seen.asks(person) and (is_fresh or seen.is_unheard())
     :revote => is_fresh and seen.is_revealed and not seen.is_unheard()
@@ -188,7 +194,7 @@ fn Model.apply(edit self, step: Step) {
     }
     :reword(title) => if @tasks[task].last()?.title != title { @tasks[task].push(Round { title }) }
     :play(card) => @tasks[task][at].cards[who] = card
-    :turn_over => @tasks[task][at].is_revealed = true
+    :turn_over(_) => @tasks[task][at].is_revealed = true
     :explain => @tasks[task][at].explanations[who] = :written("Why not?")
     :excuse(person) => {
       edit explanation = @tasks[task][at].explanations[person]
@@ -237,7 +243,8 @@ fn send(crew: Crew, step: Step) -> Int {
       return sender.post_call(Server.wording.change(team_id, task, edited)).status()
     }
     :play(card) => Server.rounds.play(seen, card)
-    :turn_over => crew.revealing(seen)
+    :turn_over(without) =>
+      Server.rounds.reveal_cards(seen, without.map(person => crew.id_of(names[person])))
     :explain => Server.explaining.explain(seen, "Why not?")
     :excuse(person) => Server.explaining.mark_heard(seen, crew.id_of(names[person]), true)
     :revote => Server.explaining.start_next_round(seen)

@@ -72,7 +72,19 @@ export mutation reveal_cards(user: User, edit db: State, seen: Seen<RoundId>, wi
   id = seen.value
   task = task_as_seen(db, access.facilitator(db, user, id.team_id), seen)
   check_face_down(db, id)
+  check_all_have_played(db, id, Set.of(without))
   votes = db.turn_over(id.key())
   if votes.is_empty() { fail calls.invalid("Nobody has played a card yet.") }
   db.reveals.insert(id.key(), Reveal { wording: task.wording, votes })
+}
+
+// Since the facilitator looked, someone may have taken back their card, or begun to play.
+fn check_all_have_played(db: State, id: RoundId, let_off: Set<Text>) {
+  is_waiting = db.members.keys_in(:under(id.team_id)).any(key => {
+    db.members.get(key)?.is_watching == false
+      and not db.has_card(id.card_key(key.1))
+      and not let_off.has(key.1)
+  })
+
+  if is_waiting { fail calls.invalid("Someone else is still to play. Please look again.") }
 }
