@@ -1,8 +1,12 @@
 // A screen that's shared with the team mustn't give away its owner's card.
+import calls { Seen }
 import test_tabs { css }
-import server/scenarios
+import server/scenarios { wait }
+import ../share/cards { deck }
 import ./crew { owls }
 import ./main { play }
+import ./queue
+import ./rounds
 
 with scenarios, test_tabs
 
@@ -30,5 +34,55 @@ test "a shared screen leaves no focus ring on the card" {
     ann.click(switch)
     if ann.is_visible("Play 8") { ann.press_in("Play 8", "enter") }
     expect ann.count(css(".hand :focus")) == 0
+  })
+}
+
+type Event = nothing | reload | sprints_and_back | next_task | rewording
+
+test "whatever happens, a shared screen has no card to point at, and is the same for any card" {
+  set_time_limit(2m)
+  play(() => {
+    crew = owls()
+    crew.add("Search\nExport\nLogin")
+    ann = crew.ann.open_tab(crew.path())
+    ann.click(switch)
+
+    var number = 1
+    for i, event in [each(Event.all), each(Event.all)] {
+      match event {
+        :nothing => {}
+        :reload => ann.reload()
+        :sprints_and_back => {
+          ann.click("Sprints")
+          ann.back()
+        }
+        :next_task => {
+          number += 1
+          crew.ann.send(Server.queue.put_on_table(crew.team_id, number))
+        }
+        :rewording => crew.reword(number, "Wording {i}")
+      }
+    }
+
+    screens = deck.map(card => {
+      crew.ann.send(Server.rounds.play(Seen.of(crew.task(number).id), card))
+      wait(2s)
+      ann.screen()
+    })
+
+    expect Set.of(screens).size == 1 and ann.is_visible("1 of 3 cards played")
+    expect deck.all(card => not ann.is_visible("Play {card.label(:fibonacci)}"))
+  })
+}
+
+test "the switch can be set before a card that was played ahead comes on the screen" {
+  play(() => {
+    crew = owls()
+    crew.add("Search\nExport")
+    crew.round(1, [:size(1)])
+    crew.play(2, [:size(4)])
+    ann = crew.ann.open_tab(crew.path())
+    for step in [switch, "Next task"] { ann.click(step) }
+    expect ann.texts(css("h1")) == ["Export"] and not ann.is_visible("Play 8")
   })
 }
