@@ -57,7 +57,8 @@ export mutation play(user: User, edit db: State, seen: Seen<RoundId>, card: Card
 export mutation reveal_cards(user: User, edit db: State, seen: Seen<RoundId>, without: List<Text>) {
   // The round that the facilitator saw is revealed, and no other.
   claim if succeeds {
-    db.reveals.has(seen.value.key()) and db.reveals.differs_only_at((old db).reveals, seen.value.key())
+    db.reveals.has(seen.value.key())
+      and db.reveals.differs_only_at((old db).reveals, seen.value.key())
   }
 
   // Nobody is left out unless the facilitator agreed to it.
@@ -86,5 +87,7 @@ fn check_all_have_played(db: State, id: RoundId, let_off: Set<Text>) {
       and not let_off.has(key.1)
   })
 
-  if is_waiting { fail calls.invalid("Someone else is still to play. Please look again.") }
+  if is_waiting {
+    fail calls.invalid("Someone else is still to play. Please look again.")
+  }
 }
