@@ -106,7 +106,8 @@ test "a shared screen doesn't show its owner's card, and a watcher has no cards"
     crew.ann.send(Server.membership.set_watching(crew.team_id, crew.id_of("Cy"), true))
     ann = crew.ann.open_tab(crew.path())
     ann.click("Hide my card while I share this screen")
-    ann.click("Play 8")
+    crew.ann.open_tab(crew.path()).click("Play 8")
+    wait(2s)
     expect ann.count(css(".hand [aria-pressed=true]")) == 0 and crew.task(1).my_card == :size(4)
     expect ann.is_visible("1 of 2 cards played")
     expect not crew.cy.open_tab(crew.path()).is_visible("Play 8")

@@ -26,17 +26,6 @@ test "a shared screen still hides the card after a reload" {
   })
 }
 
-test "a shared screen leaves no focus ring on the card" {
-  play(() => {
-    crew = owls()
-    crew.add("Search")
-    ann = crew.ann.open_tab(crew.path())
-    ann.click(switch)
-    if ann.is_visible("Play 8") { ann.press_in("Play 8", "enter") }
-    expect ann.count(css(".hand :focus")) == 0
-  })
-}
-
 type Event = nothing | reload | sprints_and_back | next_task | rewording
 
 test "whatever happens, a shared screen has no card to point at, and is the same for any card" {

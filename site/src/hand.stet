@@ -1,20 +1,44 @@
 // The cards that the user chooses from.
 import calls
+import storage
 import ../../share/cards { deck }
 import ../../src/room { TaskView }
 import ../../src/rounds
 import ../../src/teams { Summary }
 
-// A shared screen would otherwise show its owner's card to the whole team.
-var is_screen_shared = false
+// This outlasts a reload, but is only for this tab, so that they can play in another.
+live is_screen_shared = storage.slot("is_screen_shared", false, area: :session)
 
+pub view SharingSwitch() {
+  <label class="sharing muted">
+    <input
+      type="checkbox"
+      role="switch"
+      checked={@is_screen_shared.value}
+      on.change={@is_screen_shared.set(checked)}
+    />
+    "Hide my card while I share this screen"
+  </label>
+}
+
+// A shared screen has no cards, since the pointer or the focus would show which one is picked.
 pub view Hand(team: Summary, shown: TaskView) {
+  if not @is_screen_shared.value {
+    <Cards team={team} shown={shown}/>
+  } else if shown.my_card is none {
+    <p class="muted hint">"Play your card in a tab or on a device that you aren't sharing."</p>
+  } else {
+    <p class="muted hint">"Your card is face down, and isn't shown here."</p>
+  }
+}
+
+view Cards(team: Summary, shown: TaskView) {
   // If the wording changes as they reach for a card, their first press is stopped.
   live decision = calls.deciding_on(shown.id)
 
   <div class="hand" role="group" aria-label="Your cards">
     for i, card in deck key i {
-      is_played = shown.my_card == card and not @is_screen_shared
+      is_played = shown.my_card == card
       label = card.label(team.scale)
       <button
         class="plain"
@@ -33,14 +57,8 @@ pub view Hand(team: Summary, shown: TaskView) {
   <p class="muted hint">
     if shown.my_card is none {
       "Pick a card. Nobody else sees it until the reveal."
-    } else if @is_screen_shared {
-      "Your card is face down, and isn't shown here."
     } else {
       "Your card is face down. Pick another to change it, or press it again to take it back."
     }
   </p>
-  <label class="sharing muted">
-    <input type="checkbox" role="switch" checked={edit @is_screen_shared}/>
-    "Hide my card while I share this screen"
-  </label>
 }

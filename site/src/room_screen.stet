@@ -3,6 +3,7 @@ import icons { Icon }
 import ../../src/queue
 import ../../src/room
 import ../../src/teams { Summary }
+import ./hand { SharingSwitch }
 import ./queue_panel { QueuePanel }
 import ./task_panel { TaskPanel }
 import ./team_layout { TeamLayout }
@@ -14,16 +15,19 @@ view Room(team_id: Text, task: Int? = none) at "/teams/{team_id}" in TeamLayout 
   live shown = await Server.room.task(team_id, task)
 
   <main class="room">
-    if @shown is some(shown) {
-      <TaskPanel key={shown.id.task} team={@team} queued={@queued} shown={shown}/>
-    } else if task is not none {
-      <div class="empty bare-table">
-        <h1>"That task has been removed"</h1>
-        <a href="/teams/{team_id}">"Back to the table"</a>
-      </div>
-    } else {
-      <BareTable team={@team}/>
-    }
+    <div class="stack">
+      if @shown is some(shown) {
+        <TaskPanel key={shown.id.task} team={@team} queued={@queued} shown={shown}/>
+      } else if task is not none {
+        <div class="empty bare-table">
+          <h1>"That task has been removed"</h1>
+          <a href="/teams/{team_id}">"Back to the table"</a>
+        </div>
+      } else {
+        <BareTable team={@team}/>
+      }
+      if not @team.is_watching { <SharingSwitch/> }
+    </div>
     <QueuePanel team={@team} queued={@queued} open={@shown?.id.task}/>
   </main>
 }
