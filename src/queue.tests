@@ -80,6 +80,19 @@ test "a facilitator pastes a list and reorders it, as a member watches" with tes
   })
 }
 
+test "a title that's entered while the last is being saved is a task of its own" with test_tabs {
+  play(() => {
+    crew = owls()
+    ann = crew.ann.open_tab(crew.path())
+    ann.set_network(:late_reply(3s))
+    ann.focus("New tasks")
+    for key in ["a", "enter", "b", "enter", "c"] { ann.press(key) }
+    wait(5s)
+    ann.press("enter")
+    expect crew.queue().entries.map(entry => entry.title) == ["a", "b", "c"]
+  })
+}
+
 test "the queue shows what fits, and follows the capacity" with test_tabs {
   play(() => {
     crew = owls()
