@@ -1,4 +1,6 @@
 import calls { Edit }
+import random
+import test_server { NetworkMode }
 import test_tabs { css }
 import server/scenarios { wait }
 import ./crew { Crew, owls }
@@ -89,6 +91,54 @@ test "a title that's entered while the last is being saved is a task of its own"
     for key in ["a", "enter", "b", "enter", "c"] { ann.press(key) }
     wait(5s)
     ann.press("enter")
+    expect crew.queue().entries.map(entry => entry.title) == ["a", "b", "c"]
+  })
+}
+
+test "what's entered is queued, in order, whatever the network does" (seed: u32) with test_tabs {
+  set_time_limit(2m)
+  play(() => {
+    crew = owls()
+    ann = crew.ann.open_tab(crew.path())
+    ann.focus("New tasks")
+    modes: List<NetworkMode> = [
+      :late_request(2s),
+      :late_reply(3s),
+      :lost_request(1),
+      :lost_reply(1),
+    ]
+    var rng = random.new(seed), typed = ""
+    ann.set_network(modes[rng.below(modes.size)])
+    for _ in 0..6 {
+      for _ in 0..=rng.below(2) {
+        letter = if rng.below(2) == 0 { "a" } else { "b" }
+        ann.press(letter)
+        typed += letter
+        wait(500ms * rng.below(3))
+      }
+
+      ann.press("enter")
+      typed += "\n"
+    }
+
+    wait(45s)
+    expect crew.queue().entries.map(entry => "{entry.title}\n").join("") == typed
+    expect ann.value("New tasks") == ""
+  })
+}
+
+test "titles that can't be saved stay in the field, in order" with test_tabs {
+  play(() => {
+    crew = owls()
+    ann = crew.ann.open_tab(crew.path())
+    ann.set_network(:offline)
+    ann.focus("New tasks")
+    for key in ["a", "enter", "b", "enter", "c"] { ann.press(key) }
+    wait(2m)
+    ann.set_network(:ok)
+    wait(1m)
+    expect ann.value("New tasks") == "a\nb\nc"
+    ann.click("Add")
     expect crew.queue().entries.map(entry => entry.title) == ["a", "b", "c"]
   })
 }
