@@ -124,6 +124,11 @@ test "what's entered is queued, in order, whatever the network does" (seed: u32)
     wait(45s)
     expect crew.queue().entries.map(entry => "{entry.title}\n").join("") == typed
     expect ann.value("New tasks") == ""
+
+    // Nothing that was saved comes back as unsent.
+    settled = ann.texts(css("body"))
+    ann.reload()
+    expect ann.value("New tasks") == "" and ann.texts(css("body")) == settled
   })
 }
 
@@ -136,10 +141,29 @@ test "titles that can't be saved stay in the field, in order" with test_tabs {
     for key in ["a", "enter", "b", "enter", "c"] { ann.press(key) }
     wait(2m)
     ann.set_network(:ok)
-    wait(1m)
+    if each(false, true) { ann.reload() } else { wait(1m) }
     expect ann.value("New tasks") == "a\nb\nc"
     ann.click("Add")
     expect crew.queue().entries.map(entry => entry.title) == ["a", "b", "c"]
+  })
+}
+
+test "a list that's refused stays to be mended, and a double click adds it once" with test_tabs {
+  play(() => {
+    crew = owls()
+    ann = crew.ann.open_tab(crew.path())
+    list: Text = "Search\n{"x".repeat(141)}"
+    ann.type("New tasks", list)
+    ann.click("Add")
+    expect ann.has_text(css("body"), "140 characters") and ann.value("New tasks").trim() == list
+
+    ann.type("New tasks", "Search")
+    ann.set_network(:late_reply(1s))
+    ann.double_click("Add")
+    wait(3s)
+    expect order(crew) == [1] and not ann.has_text(css("body"), "Enter a task's title.")
+    ann.click("Add")
+    expect ann.has_text(css("body"), "Enter a task's title.") and ann.value("New tasks") == ""
   })
 }
 

@@ -1,4 +1,5 @@
 // The queue, which a facilitator adds to and puts in order.
+import storage
 import extra/sortable { Sortable }
 import ../../src/queue { Entry, Queue }
 import ../../src/teams { Summary }
@@ -59,16 +60,30 @@ view MovableEntries(team: Summary, queued: Queue, open: Int?) {
 }
 
 view NewTasksForm(team_id: Text) {
-  var titles = ""
+  // A page only keeps a field through a reload by itself if no code has edited it.
+  live titles = storage.slot("new_tasks.{team_id}", Text(""), area: :session)
 
-  action add() {
+  // A title stays in the field until it's saved, so the next one begins on a line of its own.
+  fn add() {
+    typed = @titles.value
+    if not typed.is_blank() and not typed.ends_with("\n") { @titles.set("{typed}\n") }
+    save()
+  }
+
+  action save() {
     skip if running
 
-    sent = copy @titles
-    await Server.queue.add(team_id, sent)
+    var sent = copy @titles.value
+    loop {
+      await Server.queue.add(team_id, sent)
 
-    // They may have begun the next title meanwhile.
-    @titles = Text(@titles.strip_prefix(sent) else @titles)
+      // Go on to any lines that they've ended meanwhile, unless they've edited the ones that went.
+      rest = Text(@titles.value.strip_prefix(sent) else return)
+      @titles.set(rest)
+      end = rest.find_last('\n') else return
+      sent = rest[..end + 1]
+      if sent.is_blank() { return }
+    }
   }
 
   <form class="new-tasks" on.submit={add()}>
@@ -76,7 +91,8 @@ view NewTasksForm(team_id: Text) {
       aria-label="New tasks"
       placeholder="Add a task, or paste a list"
       rows="1"
-      value={edit @titles}
+      value={@titles.value}
+      on.input={@titles.set(value)}
       on.keydown.enter.prevent={add()}
     ></textarea>
     <button>"Add"</button>
