@@ -2,9 +2,11 @@
 import calls { Seen }
 import test_tabs { css }
 import server/scenarios { wait }
+import ./account { joined }
 import ./crew { owls }
 import ./explaining
 import ./main { play }
+import ./membership
 import ./rounds
 
 with scenarios
@@ -148,5 +150,18 @@ test "Next task goes on down the queue before it returns to a skipped task" with
       ann.click("Next task")
       expect ann.has_text(css("h1"), title)
     }
+  })
+}
+
+test "a long name can be read without a mouse" with test_tabs {
+  set_time_limit(2m)
+  play(() => {
+    crew = owls()
+    crew.add("Search")
+    newcomer = joined("Christopher_Fotheringham")
+    _ = newcomer.send(Server.membership.accept(crew.code()))
+    newcomer.send(Server.rounds.play(Seen.of(crew.task(1).id), :size(1)))
+    crew.round(1, [:size(1)])
+    expect not crew.ann.open_tab(crew.path()).overflows_horizontally(css(".name"))
   })
 }
