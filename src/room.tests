@@ -153,15 +153,23 @@ test "Next task goes on down the queue before it returns to a skipped task" with
   })
 }
 
-test "a long name can be read without a mouse" with test_tabs {
+test "a long name is shown whole at each stage of a round, even on a phone" with test_tabs {
   set_time_limit(2m)
   play(() => {
     crew = owls()
     crew.add("Search")
     newcomer = joined("Christopher_Fotheringham")
     _ = newcomer.send(Server.membership.accept(crew.code()))
-    newcomer.send(Server.rounds.play(Seen.of(crew.task(1).id), :size(1)))
-    crew.round(1, [:size(1)])
-    expect not crew.ann.open_tab(crew.path()).overflows_horizontally(css(".name"))
+    newcomer.send(Server.rounds.play(Seen.of(crew.task(1).id), :size(6)))
+    (is_revealed, is_earlier) = each((false, false), (true, false), (true, true))
+    if is_revealed { crew.round(1, [:size(0), :size(3), :unsure]) }
+    if is_earlier { crew.reword(1, "Fuzzy search") }
+
+    ann = crew.ann.open_tab(crew.path())
+    expect ann.has_text(css("article"), "Christopher_Fotheringham")
+    for width in [1280, 700, 360] {
+      ann.resize(width, 800)
+      expect not ann.overflows_horizontally(css("html, .name, .voice, .earlier-round"))
+    }
   })
 }
