@@ -6,9 +6,9 @@ ul, ol { margin: 0; padding: 0; list-style: none }
 li { margin: 0 }
 
 .seats { display: flex; flex-wrap: wrap; justify-content: center; gap: 1rem .5rem }
-.seat { display: grid; justify-items: center; width: 6rem }
+.seat { display: grid; align-content: start; justify-items: center; width: 6rem }
 .seat small { color: #bfbcf0 }
-.name { max-width: 100%; margin-top: .4rem; overflow: hidden; font-size: .85rem; font-weight: 500; text-overflow: ellipsis; white-space: nowrap }
+.name { max-width: 100%; margin-top: .4rem; font-size: .85rem; font-weight: 500; line-height: 1.15; text-align: center; overflow-wrap: anywhere }
 
 .playing-card { display: grid; place-items: center; width: min(3.9rem, 100%); aspect-ratio: 5 / 7; border-radius: 9px }
 .gap { border: 2px dashed #ffffff55 }
@@ -20,8 +20,6 @@ abbr { text-decoration: none }
 .pile { display: grid; flex: 3 1 0; grid-template-columns: minmax(0, 1fr); justify-items: center; min-width: 0; max-width: 7.5rem }
 .pile:has(.gap) { flex-grow: 2 }
 .pile .gap { border-color: #ffffff2b; color: #ffffff73 }
-.pile .face { margin-bottom: .4rem }
-.pile .name { margin-top: .1rem }
 .chosen .face { color: #06371f; background: #7be3ad }
 .outlier .face { color: #2a1d00; background: var(--gold) }
 

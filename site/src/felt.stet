@@ -52,6 +52,6 @@ view Pile(scale: Scale, card: Card, revealed: Revealed) {
     <div class="playing-card" class.face={not @is_empty} class.gap={@is_empty}>
       if card is :unsure { <abbr title="Unsure">"?"</abbr> } else { {card.label(scale)} }
     </div>
-    for vote in @votes { <span class="name" title={vote.name}>{vote.name}</span> }
+    for vote in @votes { <span class="name">{vote.name}</span> }
   </li>
 }
