@@ -13,6 +13,7 @@ import ./room
 import ./rounds
 import ./sprints
 import ./teams
+import ./wording { Wording }
 
 // This fails if a user can see or change what's another's, or use what's only for staff. It finds
 // each export by itself.
@@ -93,8 +94,12 @@ fn set_up_users(name: Str) -> Customer {
   (member, removed) = (joined("member-{name}"), joined("removed-{name}"))
   team_id = user.send(Server.teams.create(name, :fibonacci, 20))
   crew = Crew { team_id, ann: user, bo: member, cy: removed }
-  use_every_feature(crew, name)
+  for newcomer in [copy member, copy removed] {
+    _ = newcomer.send(Server.membership.accept(crew.code()))
+  }
+
   removal = Server.membership.remove(team_id, crew.id_of("removed-{name}"))
+  use_every_feature(crew, name)
   Customer {
     people: [copy user, copy member],
     staff: [copy admin, copy clerk],  // They may see every user's account.
@@ -120,29 +125,32 @@ const only_for_facilitators = """
 
 // Leaves the team with a task at each stage, and shows the test calls that work.
 fn use_every_feature(crew: Crew, name: Str) {
-  Crew { team_id, ann, bo, cy } = crew
-  for newcomer in [copy bo, copy cy] { _ = newcomer.send(Server.membership.accept(crew.code())) }
-  member_id = crew.id_of("member-{name}")
-  ann.send(Server.membership.set_facilitator(team_id, member_id, false))
+  Crew { team_id, ann, .. } = crew
+  ann.send(Server.membership.set_facilitator(team_id, crew.id_of("member-{name}"), false))
   _ = ann.send(Server.teams.rename(team_id, Edit.of(name, name)))
   _ = ann.send(Server.teams.set_capacity(team_id, Edit.of(20, 20)))
 
   crew.add("{name} planned\n{name} settled\n{name} split\n{name} open\n{name} put back")
-  crew.play(3, [:size(1), :size(5)])
-  for number in [1, 5] { crew.round(number, [:size(1)]) }
+  for number in [1, 2, 5] { crew.play(number, [:size(1), :size(1), :size(1)]) }
+  crew.play(3, [:size(1), :size(5), :size(3)])
+  (own_id, open_wording) = (crew.id_of(name), crew.task(4).wording)
+  [planned, settled, split, put_back] =
+    [1, 2, 3, 5].map(number => Seen.of(crew.task(number).id)) else panic("there are four")
+
+  // A member is only tried on a call that works once if nothing after it involves them.
+  for seen in [planned, put_back] { ann.send(Server.rounds.reveal_cards(seen, [])) }
   ann.send(
     Server.sprints.plan(team_id, Seen.of(crew.queue().entries.filter(it => it.fit is :fits)))
   )
-  crew.round(2, [:size(1)])
-  crew.round(3, [])
-  split = Seen.of(crew.task(3).id)
+  for seen in [settled, split] { ann.send(Server.rounds.reveal_cards(seen, [])) }
+  ann.send(Server.explaining.mark_heard(split, own_id, false))
   ann.send(Server.explaining.explain(split, "{name}'s reason"))
-  ann.send(Server.explaining.mark_heard(split, member_id, false))
-  crew.reword(4, "{name} reworded")
-  crew.play(4, [:size(1)])
+  edited = Edit.of(open_wording, Wording { title: "{name} reworded" })
+  _ = ann.send(Server.wording.change(team_id, 4, edited))
+  ann.send(Server.rounds.play(Seen.of(room.RoundId { team_id, task: 4, round: 2 }), :size(1)))
   ann.send(Server.queue.move(team_id, 4, 2))
   ann.send(Server.queue.put_on_table(team_id, 4))
   ann.send(Server.sprints.put_back(team_id, 1, 5))
-  ann.send(Server.explaining.start_next_round(Seen.of(crew.task(5).id)))
+  ann.send(Server.explaining.start_next_round(put_back))
   ann.send(Server.teams.delete(ann.send(Server.teams.create(name, :shirts, 5)), name))
 }
