@@ -167,6 +167,20 @@ test "a list that's refused stays to be mended, and a double click adds it once"
   })
 }
 
+test "titles that are saved as the facilitator leaves don't come back as unsent" with test_tabs {
+  play(() => {
+    crew = owls()
+    ann = crew.ann.open_tab(crew.path())
+    ann.set_network(:late_reply(3s))
+    ann.focus("New tasks")
+    for key in ["a", "enter", "b", "enter"] { ann.press(key) }
+    ann.click("Sprints")
+    wait(10s)
+    ann.click("Estimate")
+    expect ann.texts(css(".entry-title")) == ["a", "b"] and ann.value("New tasks") == ""
+  })
+}
+
 test "the queue shows what fits, and follows the capacity" with test_tabs {
   play(() => {
     crew = owls()
