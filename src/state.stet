@@ -292,7 +292,7 @@ pub proof fn new_state_is_sound() {
 }
 
 // However a task came by its wording, every earlier round on those words has been heard.
-spec fn State.repeats_no_unheard_split(self) -> Bool {
+pub spec fn State.repeats_no_unheard_split(self) -> Bool {
   every key: (Text, Int, Int) {
     (team_id, number, round) = key
     if @reveals.row(key) is some(earlier) and @tasks.row((team_id, number)) is some(task) {
@@ -302,6 +302,24 @@ spec fn State.repeats_no_unheard_split(self) -> Bool {
       }
     }
   }
+}
+
+// Removing a whole task repeats no split, since each reveal that's left has all that it had.
+pub proof fn removal_repeats_nothing(before: State, after: State) {
+  require every key: (Text, Int, Int) {
+    if after.reveals.has(key) {
+      identical(after.reveals.row(key), before.reveals.row(key))
+        and identical(after.tasks.row((key.0, key.1)), before.tasks.row((key.0, key.1)))
+    }
+  }
+
+  require every key: CardKey {
+    if after.reveals.has((key.0, key.1, key.2)) {
+      after.explanations.has(key) == before.explanations.has(key)
+    }
+  }
+
+  claim if before.repeats_no_unheard_split() { after.repeats_no_unheard_split() }
 }
 
 // A member's team exists, and an explanation is about a card at one end of a split.

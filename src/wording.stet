@@ -41,6 +41,7 @@ export mutation change(
 
 export mutation remove_task(user: User, edit db: State, seen: Seen<RoundId>) {
   claim if succeeds and places.are_sound(old db) { places.all_sprints_fit(db) }
+  claim if succeeds and (old db).repeats_no_unheard_split() { db.repeats_no_unheard_split() }
 
   RoundId { team_id, task: number, .. } = seen.value
   viewer = access.facilitator(db, user, team_id)
@@ -54,4 +55,6 @@ export mutation remove_task(user: User, edit db: State, seen: Seen<RoundId>) {
   prove if places.are_sound(old db) { places.all_sprints_fit(db) } by {
     places.sprints_ignore_queued(old db, db, (team_id, number))
   }
+
+  proof state.removal_repeats_nothing(old db, db)
 }
