@@ -93,6 +93,9 @@ test "a reveal happens whole or not at all, even if the server crashes or its di
     crew.play(1, [:size(2), :size(3)])
     revealing = crew.revealing(Seen.of(crew.task(1).id))
     _ = simulate(() => crew.ann.post_call(revealing))
+
+    // If the connection was cut, a slow disk may still be saving it, and no read shows that yet.
+    scenarios.wait(30s)
     if crew.task(1).revealed is none {
       expect crew.played(1) == ["Ann", "Bo"]
       crew.ann.send(revealing)
