@@ -2,17 +2,10 @@
 
 ## Open questions
 The brief leaves these open. Each says what the app does today.
-- **Does rewording a settled task take away its size?** Yes, even for a typo, since the size came from cards played on the old wording. The wording is the title and the details.
-- **What if every card is unsure?** There's no size to take, so the task needs another round.
-- **Can one card settle a task?** Yes, if the rest are unsure or weren't played. The facilitator is warned before revealing without everyone's card.
-- **Must every highest and lowest voter explain?** All are asked, and the next round waits for one from each end. So that an absent person can't stall the team, a facilitator can excuse them.
-- **Does a rewording get round the explanations?** Yes. Words that read differently can be voted on at once, even if only a full stop was added, and so can a new task with the same words. But a task can't go back to words whose cards were far apart until both ends have been heard or excused, which can still be done under "Earlier rounds".
-- **Does a small task fit if a larger one above it doesn't?** No. The queue's order is its priority, so the line is drawn at the first settled task that goes over. The queue points out the ones below that would fit if they were moved up.
 - **May a facilitator leave someone's card out without telling the team?** Today they can. Setting someone to watch throws away that person's face-down cards on every task, with no question asked and no record. So a facilitator can settle a task on their own card. The alternative is to keep those cards, or to list in the reveal whose were dropped.
 - **What if staff disable a team's only facilitator?** The team can't reveal, plan or promote anyone until that account is enabled and hands over. A disabled person also keeps their seat, and a card that they had played counts. The alternative is to let a member take over.
 - **Should a facilitator approve each newcomer?** Today anyone with the link joins, under any name. A member knows the link that they came by, so they can bring a second account and play twice, even under a teammate's name.
 - **Should one account be limited in what it can save or ask?** Only queues and rounds are limited, and anyone can create an account. So a stranger's script can slow the server, or fill its memory with teams, and then nobody can add anything. The alternatives are quotas, or accounts by invitation only (share/joining.stet).
-- **What if the table moves on just as someone presses a card?** It's played on the task that's then on their screen, where they can see it and change it. Stopping that press would cost everyone a second one on every task.
 
 ## Rules that must always hold
 1. Nobody sees another person's card before the reveal, not even a facilitator or the site's admin. The team sees only who has played.
@@ -46,15 +39,21 @@ The brief leaves these open. Each says what the app does today.
 - Any queued task that's waiting for cards takes them, so people can play ahead of the meeting. The task "on the table" is the one that everyone's screen follows.
 - Someone who is sharing a tab can have it hide their card, until they turn that off, sign out or close the tab. It then has no cards to press, so they play in another tab or on another device.
 - If a task is reworded on someone's screen, their next press of a card is stopped once, so that they read it first.
+- A card that's pressed just as the table moves is played on the task that's then on the screen, where its player can see it and change it.
 - "Next task" goes to the next one down the queue that has no size, and then back to the top.
 - A reveal needs at least one card. It's refused if a card is missing that the facilitator wasn't warned of.
+- One card can settle a task, if the rest are unsure or weren't played. If every card is unsure, the task needs another round.
+- All the highest and lowest voters are asked to explain, and the next round waits for one from each end. A facilitator can excuse them.
 - A task has up to 100 rounds, and each rewording counts as one.
 - An earlier round takes explanations only until both of its ends have been heard.
 - Rewording throws away the face-down cards unseen, and starts a new round at once. Saving the same words changes nothing.
+- The wording is the title and the details. Rewording a settled task takes away its size, even for a typo.
+- Words that read differently can be voted on at once, even if only a full stop was added, and so can a new task with the same words. But a task can't go back to words whose cards were far apart until both ends have been heard or excused, which can still be done under "Earlier rounds".
 - Words are the same if they differ only in spaces that don't show, in blank space around the details, or in how an accent is encoded. A new line or indent inside the details is a rewording.
 - A facilitator can have a settled task estimated again. It has no size until it settles again.
 
 ### The queue and sprints
 - A queue holds up to 200 tasks. A capacity is 0 to 9,999 points.
+- The queue's order is its priority, so nothing fits below the first settled task that goes over the capacity. The queue points out the ones that would fit if they were moved up.
 - A task with no size takes up no capacity.
 - Planning a sprint moves the tasks that fit out of the queue. They can't be changed unless they're put back, at the top of the queue and with their size. A sprint with no tasks left is removed.
