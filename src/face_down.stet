@@ -103,8 +103,15 @@ fn is_spent(before: State, after: State, key: CardKey) -> Bool {
   task = after.tasks.get((team_id, number)) else return true
   is_reworded = before.tasks.get((team_id, number))?.wording != task.wording
   is_revealed = after.reveals.has((team_id, number, round))
-  still_plays = after.members.get((team_id, player))?.is_watching == false
-  is_reworded or is_revealed or not still_plays
+  is_reworded or is_revealed or not after.members.has((team_id, player))
+}
+
+// The rule above lets people remove their own cards, so it doesn't cover their own switch.
+fn watching_keeps_cards(before: State, after: State) -> Bool {
+  after.members.all_changes(before.members, (_, old_member, new_member) => {
+    (some(was), some(now)) = (old_member, new_member) else return true
+    was.is_watching == now.is_watching or after.cards.all_changes(before.cards, (_, _, _) => false)
+  })
 }
 
 fn cards_go_in_open_round(before: State, after: State) -> Bool {
@@ -125,13 +132,13 @@ fn reveal_is_exact(before: State, after: State) -> Bool {
   })
 }
 
-// No card is left behind by a rewording, a reveal, a removal, or someone who stops playing.
+// No card is left behind by a rewording, a reveal, a removal, or someone who leaves.
 spec fn State.has_only_live_cards(self) -> Bool {
   every key: CardKey {
     if @cards.row(key) is some(card) {
       (team_id, number, round, player) = key
       card.owner == player
-        and @members.row((team_id, player))?.is_watching == false
+        and @members.has((team_id, player))
         and @tasks.row((team_id, number))?.round == round
         and not @reveals.has((team_id, number, round))
     }

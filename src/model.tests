@@ -164,7 +164,8 @@ fn Model.allows_on_queued_task(self, step: Step) -> Bool {
       title == present.title
         or not history.any(round => round.title == title and round.is_unheard())
     }
-    :play(_) => is_fresh and not seen.is_revealed and not @is_watching[step.who]
+    :play(card) =>
+      is_fresh and not seen.is_revealed and (card is none or not @is_watching[step.who])
     :turn_over(without) => {
       thinking = [0, 1, 2].filter(person => seen.cards[person] is none and not @is_watching[person])
       is_fresh
@@ -204,14 +205,7 @@ fn Model.apply(edit self, step: Step) {
       title = copy @tasks[task][at].title
       @tasks[task].push(Round { title })
     }
-    :watch(is_watching) => {
-      @is_watching[who] = is_watching
-      for number in @tasks.keys() {
-        for edit round in @tasks[number] {
-          if is_watching and not round.is_revealed { round.cards[who] = none }
-        }
-      }
-    }
+    :watch(is_watching) => @is_watching[who] = is_watching
     :move_to_end => @queue = @queue.filter(it => it != task) + [task]
     :plan => {
       sprint = (@planned.values().max() else 0) + 1
@@ -274,8 +268,9 @@ fn expect_same_task(crew: Crew, model: Model, task: Int, viewer: Int) {
   present = history[history.size - 1]
   face_down: List<Card?> = if present.is_revealed { [none, none, none] } else { present.cards }
   expect shown.wording.title == present.title and shown.my_card == face_down[viewer]
-  expect shown.seats.map(seat => seat.has_played)
-    == [0, 1, 2].filter(it => not model.is_watching[it]).map(it => face_down[it] is not none)
+  seated = [0, 1, 2].filter(it => not model.is_watching[it] or face_down[it] is not none)
+  expect shown.seats.map(seat => (seat.name, seat.has_played))
+    == seated.map(it => (names[it], face_down[it] is not none))
 
   for at, round in history {
     revealed = if at + 1 == history.size {

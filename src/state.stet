@@ -210,6 +210,12 @@ pub State is saved_state.Stored {
       tx.keeps_rule("people play only their own cards", cards_are_own(before, after, actor))
     proved require kept_own_cards
 
+    kept_watchers_cards = tx.keeps_rule(
+      "a switch to or from watching changes no card",
+      watching_keeps_cards(before, after),
+    )
+    proved require kept_watchers_cards
+
     kept_open_round =
       tx.keeps_rule("a card goes only in the open round", cards_go_in_open_round(before, after))
     proved require kept_open_round

@@ -155,14 +155,35 @@ test "a facilitator throws away someone's card only for a reason" {
       match reason {
         :rewording => db.tasks.put(("owls", 1), fuzzy_search)
         :removal => remove_search(edit db)
-        :watching => db.members.put(("owls", "bo"), Member { ..plain_member, is_watching: true })
         :leaving => remove_bo(edit db)
       }
     }) == ""
   }
 }
 
-type ThrowingReason = rewording | removal | watching | leaving
+type ThrowingReason = rewording | removal | leaving
+
+test "a switch to or from watching changes no card" {
+  (is_watching, actor) = (each(false, true), each("ann", "bo"))
+  var before = sample()
+  before.members.put(("owls", "bo"), Member { ..plain_member, is_watching: not is_watching })
+  put_card(edit before, "bo", :size(4))
+  switched = Member { ..plain_member, is_watching }
+  expect broken(before, actor, db => db.members.put(("owls", "bo"), switched)) == ""
+  expect broken(before, actor, db => {
+    db.members.put(("owls", "bo"), switched)
+    db.cards.remove(("owls", 1, 1, "bo"))
+  }).contains(if actor == "bo" { "changes no card" } else { "own cards" })
+}
+
+test "a watcher can only take back their card, and a facilitator can't do it for them" {
+  var before = sample()
+  before.members.put(("owls", "bo"), Member { ..plain_member, is_watching: true })
+  put_card(edit before, "bo", :size(4))
+  expect broken(before, "bo", db => db.cards.remove(("owls", 1, 1, "bo"))) == ""
+  expect broken(before, "bo", db => put_card(edit db, "bo", :size(3))).contains("own cards")
+  expect broken(before, "ann", db => db.cards.remove(("owls", 1, 1, "bo"))).contains("own cards")
+}
 
 fn remove_search(edit db: State) {
   db.tasks.remove(("owls", 1))
