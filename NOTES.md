@@ -2,7 +2,6 @@
 
 ## Open questions
 The brief leaves these open. Each says what the app does today.
-- **May a facilitator leave someone's card out without telling the team?** Today they can. Setting someone to watch throws away that person's face-down cards on every task, with no question asked and no record. So a facilitator can settle a task on their own card. The alternative is to keep those cards, or to list in the reveal whose were dropped.
 - **What if staff disable a team's only facilitator?** The team can't reveal, plan or promote anyone until that account is enabled and hands over. A disabled person also keeps their seat, and a card that they had played counts. The alternative is to let a member take over.
 - **Should a facilitator approve each newcomer?** Today anyone with the link joins, under any name. A member knows the link that they came by, so they can bring a second account and play twice, even under a teammate's name.
 - **Should one account be limited in what it can save or ask?** Only queues and rounds are limited, and anyone can create an account. So a stranger's script can slow the server, or fill its memory with teams, and then nobody can add anything. The alternatives are quotas, or accounts by invitation only (share/joining.stet).
@@ -11,7 +10,7 @@ The brief leaves these open. Each says what the app does today.
 1. Nobody sees another person's card before the reveal, not even a facilitator or the site's admin. The team sees only who has played.
 2. A card played on a task's old wording never counts.
 3. A task settles at the larger size when all its cards lie within one step on the scale, ignoring unsure ones. Nobody can give it a size in any other way.
-4. Nobody plays a card for someone else, and each person has one card in a round. Nobody else takes it away, except by a rewording, a reveal, removing the task, or removing its player or setting them to watch.
+4. Nobody plays a card for someone else, and each person has one card in a round. Nobody else takes it away, except by a rewording, a reveal, removing the task, or removing its player. Switching someone to or from watching never changes or removes a card.
 5. A reveal shows exactly the cards that were played in that round, and they never change afterward.
 6. When the cards are far apart, the same wording isn't voted on again until both ends have been heard or excused. Nobody writes an explanation in someone else's name, or replaces what they wrote, and it's only removed with its task.
 7. The tasks that are shown to fit are all settled, and never add up to more than the capacity.
@@ -26,22 +25,23 @@ The brief leaves these open. Each says what the app does today.
 - Anyone with an account can start a team, and is its first facilitator. They join another team by its invitation link.
 - A member sees the team's queue, rounds, sprints and people. They play, change or take back their own card, explain it when asked, switch to watching, and leave.
 - A facilitator is a member who also queues, rewords, orders and removes tasks, reveals cards, starts rounds, states the capacity, plans sprints, manages the people and the link, and can delete the team.
-- Someone who is watching plays no cards, and isn't waited for. A facilitator can be watching.
+- Someone who is watching can't play or change a card, and isn't waited for. They can see a card that they had played, and take it back. A facilitator can be watching.
 - The site's staff and admins manage accounts. That gives them nothing in any team.
 
 ### Teams
 - A team's scale is Fibonacci (1 to 21), doubling (1 to 64) or T-shirts (XXS to XXL, which count as the Fibonacci points).
 - Deleting a team removes all that it has, and takes typing its name.
 - Only facilitators see the invitation link. It's replaced whenever someone leaves or is removed, so that they can't come back by it.
-- When someone leaves or starts watching, their face-down cards are thrown away unseen. Their revealed cards stay.
+- When someone leaves or is removed, their face-down cards are thrown away unseen, as both confirmations say. Their revealed cards stay.
 
 ### Rounds
 - Any queued task that's waiting for cards takes them, so people can play ahead of the meeting. The task "on the table" is the one that everyone's screen follows.
+- A watcher is on the table only where they have a card. It counts like any other, and they're asked to explain it if it's at an end.
 - Someone who is sharing a tab can have it hide their card, until they turn that off, sign out or close the tab. It then has no cards to press, so they play in another tab or on another device.
 - If a task is reworded on someone's screen, their next press of a card is stopped once, so that they read it first.
 - A card that's pressed just as the table moves is played on the task that's then on the screen, where its player can see it and change it.
 - "Next task" goes to the next one down the queue that has no size, and then back to the top.
-- A reveal needs at least one card. It's refused if a card is missing that the facilitator wasn't warned of.
+- A reveal needs at least one card. It's refused if a player's card is missing that the facilitator wasn't warned of. It doesn't wait for a watcher, even one who has only just taken back their card.
 - One card can settle a task, if the rest are unsure or weren't played. If every card is unsure, the task needs another round.
 - All the highest and lowest voters are asked to explain, and the next round waits for one from each end. A facilitator can excuse them.
 - A task has up to 100 rounds, and each rewording counts as one.

@@ -14,9 +14,9 @@ Roles belong to each team. Apart from that, a site can have admins and staff, wh
 | Rule | Proved | Only tested |
 |-|-|-|
 | Nobody sees another's card before the reveal | The queries that show a task and the queue give the same answer or refusal whichever card someone else has face down. The compiler also checks that only one module holds such cards, and that one is only opened for its owner, by the reveal, or by the rules | That no other reply depends on the card, that one that a rewording threw away stays secret, and that a shared screen hides its owner's. That module could still compare two of one person's cards, and an export beside the reveal could try it on a copy of the data |
-| A card on an old wording never counts | A card is saved only in the round that it was sent for. It's accepted just when that's a queued task's present round, still face down, and its sender plays in the team. New wording begins a new round and leaves no card behind, words that read the same are never saved as new, and a task's number is never reused. A task is sent with its own round and wording, and its size comes from a reveal of that wording | Which words read the same, and that the page sends back the round that it showed |
+| A card on an old wording never counts | A card is saved only in the round that it was sent for. It's accepted just when that's a queued task's present round, still face down, and its sender plays in the team. A watcher can only take one back. New wording begins a new round and leaves no card behind, words that read the same are never saved as new, and a task's number is never reused. A task is sent with its own round and wording, and its size comes from a reveal of that wording | Which words read the same, and that the page sends back the round that it showed |
 | A task settles at the larger size when its cards are within one step | For any revealed cards, both when they settle and at which size, and that the queue gives each task that size | The cards and the verdict in the reply that shows a task |
-| Cards can't be tampered with | For every mutation, people play only their own card. Someone else's is only taken away by a facilitator, along with a rewording, a reveal, the task's removal, or its player's being removed or set to watch. Nobody who watches or has left has a face-down card. Only a facilitator reveals, and a reveal has exactly the cards that were played, and never changes. It's of the round that they saw, and only leaves out players whom their request names | That the page names just those whom it warned of |
+| Cards can't be tampered with | For every mutation, people play only their own card. Someone else's is only taken away by a facilitator, along with a rewording, a reveal, the task's removal, or its player's being removed. A switch to or from watching changes no card, and nobody who has left has a face-down one. Only a facilitator reveals, and a reveal has exactly the cards that were played, and never changes. It's of the round that they saw, and only leaves out players whom their request names | That the page names just those whom it warned of |
 | Both ends are heard before a revote | No mutation gives a task another round on words that were split, even by way of other words, until someone at each end has explained or been excused. Just those at the ends are asked. Nobody writes in another's name or replaces what they wrote, and an explanation is only removed with its task | Which words read the same, and that nobody is excused unless a facilitator asks for it |
 | What fits never exceeds the capacity | Exactly which of the queue's tasks are said to fit, that all are settled, and that their total is right and within the capacity. A new sprint has the tasks that the facilitator saw, and its team's capacity. Its tasks stay sized and within that, and every task is in the queue or one sprint, once | Each scale's points, the order after a move or a put back, and the reply that shows a sprint |
 | Only a facilitator runs a team | No mutation lets anyone else change its settings, queue, tasks or sprints, promote anyone or remove someone else, or replace its link except by leaving. Its scale never changes, and no task is taken past 100 rounds | That a team keeps a facilitator, and that its link is replaced when someone leaves. Both are also checked on every change |

@@ -30,13 +30,10 @@ pub fn facilitator(db: State, user: User, team_id: Str) -> Viewer {
   found
 }
 
-pub fn player(db: State, user: User, team_id: Str) -> Viewer {
-  found = viewer(db, user, team_id)
-  if found.member.is_watching {
+pub fn Viewer.check_plays(self) {
+  if @member.is_watching {
     fail calls.forbidden("You're only watching, so you can't play a card.")
   }
-
-  found
 }
 
 fn Viewer.check_facilitates(self) {

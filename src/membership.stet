@@ -86,7 +86,6 @@ export mutation set_watching(
 ) {
   member = access.member_to_change(db, access.viewer(db, user, team_id), person_id)
   db.members.put((team_id, person_id), Member { ..member, is_watching })
-  if is_watching { db.remove_player_cards(team_id, person_id) }
 }
 
 // People leave by removing themselves. The link is replaced, so that they can't come back by it.

@@ -19,8 +19,8 @@ pub fn RoundId.key(self) -> (Text, Int, Int) { (@team_id, @task, @round) }
 
 pub fn RoundId.card_key(self, player_id: Str) -> CardKey { (@team_id, @task, @round, player_id) }
 
-// Someone who plays cards. This is all that others learn of their card until the reveal.
-pub data Seat { key id: Text, name: Text, has_played: Bool }
+// Someone who has played, or is waited for. Others learn no more of their card until the reveal.
+pub data Seat { key id: Text, name: Text, is_watching: Bool, has_played: Bool }
 
 pub data ShownVote {
   key player_id: Text,
@@ -77,12 +77,14 @@ export query task(user: User, db: State, team_id: Text, number: Int?) -> TaskVie
 }
 
 fn seats(db: State, viewer: Viewer, id: RoundId) -> List<Seat> {
-  players = membership.teammates(db, viewer).filter(person => not person.is_watching)
-  players.map(player => Seat {
-    id: player.id,
-    name: player.name,
-    has_played: db.has_card(id.card_key(player.id)),
+  everyone = membership.teammates(db, viewer).map(person => Seat {
+    id: person.id,
+    name: person.name,
+    is_watching: person.is_watching,
+    has_played: db.has_card(id.card_key(person.id)),
   })
+
+  everyone.filter(seat => seat.has_played or not seat.is_watching)
 }
 
 fn revealed(db: State, viewer: Viewer, id: RoundId) -> Revealed? {

@@ -26,12 +26,13 @@ fn check_face_down(db: State, id: RoundId) {
   if db.reveals.has(id.key()) { fail calls.invalid("The cards have already been revealed.") }
 }
 
-// A second card takes the place of the first, and none takes it back.
+// A second card takes the place of the first, and none takes it back, as even a watcher may.
 export mutation play(user: User, edit db: State, seen: Seen<RoundId>, card: Card?) {
   spec sent_for = seen.value
   spec is_present_round =
     (old db).tasks.row((sent_for.team_id, sent_for.task))?.round == sent_for.round
-  spec may_play = (old db).members.row((sent_for.team_id, user.id))?.is_watching == false
+  spec may_play = (old db).members.row((sent_for.team_id, user.id)) is some(member)
+    and (card is none or not member.is_watching)
   spec is_open = (old db).teams.row(sent_for.team_id)?.queue.has(sent_for.task) == true
     and not (old db).reveals.has(sent_for.key())
 
@@ -44,7 +45,9 @@ export mutation play(user: User, edit db: State, seen: Seen<RoundId>, card: Card
   claim identical(db.tasks, (old db).tasks)
 
   id = seen.value
-  _ = task_as_seen(db, access.player(db, user, id.team_id), seen)
+  viewer = access.viewer(db, user, id.team_id)
+  if card is not none { viewer.check_plays() }
+  _ = task_as_seen(db, viewer, seen)
   check_face_down(db, id)
   match card {
     some(played) => db.put_card(id.card_key(user.id), played)

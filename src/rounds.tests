@@ -44,7 +44,7 @@ test "cards outlast a restart, and a save of the same words" {
   })
 }
 
-test "someone who starts watching or leaves takes their cards with them" {
+test "someone who leaves takes their cards with them, but someone who starts watching doesn't" {
   main.play(() => {
     crew = owls()
     crew.add("Search")
@@ -57,7 +57,7 @@ test "someone who starts watching or leaves takes their cards with them" {
 
     _ = crew.cy.send(Server.membership.accept(crew.code()))
     crew.bo.send(Server.membership.set_watching(crew.team_id, crew.id_of("Bo"), false))
-    expect crew.played(1) == ["Ann"]
+    expect crew.played(1) == ["Ann", "Bo"]
   })
 }
 

@@ -26,7 +26,7 @@ pub data Team {
   tasks_added: Size = 0,  // Tasks are numbered by this, so a number is never used twice.
 }
 
-// Someone who is watching plays no cards, and isn't waited for.
+// Someone who is watching plays no more cards, and isn't waited for.
 pub data Member { is_facilitator: Bool, is_watching: Bool = false }
 
 // ## Tasks

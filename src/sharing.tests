@@ -5,6 +5,7 @@ import server/scenarios { wait }
 import ../share/cards { deck }
 import ./crew { owls }
 import ./main { play }
+import ./membership
 import ./queue
 import ./rounds
 
@@ -73,5 +74,26 @@ test "the switch can be set before a card that was played ahead comes on the scr
     ann = crew.ann.open_tab(crew.path())
     for step in [switch, "Next task"] { ann.click(step) }
     expect ann.texts(css("h1")) == ["Export"] and not ann.is_visible("Play 8")
+  })
+}
+
+test "a watcher's shared screen hides the card that they kept" {
+  play(() => {
+    crew = owls()
+    crew.add("Search")
+    ann_id = crew.id_of("Ann")
+    crew.ann.send(Server.membership.set_watching(crew.team_id, ann_id, true))
+    ann = crew.ann.open_tab(crew.path())
+    ann.click(switch)
+    screens = deck.map(card => {
+      crew.ann.send(Server.membership.set_watching(crew.team_id, ann_id, false))
+      crew.play(1, [card])
+      crew.ann.send(Server.membership.set_watching(crew.team_id, ann_id, true))
+      wait(2s)
+      ann.screen()
+    })
+
+    expect Set.of(screens).size == 1 and not ann.is_visible("Take it back")
+    expect ann.is_visible("Your card is face down, and isn't shown here.")
   })
 }

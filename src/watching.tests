@@ -4,6 +4,8 @@ import test_tabs { css }
 import server/scenarios { wait }
 import ./crew { owls }
 import ./main { play }
+import ./membership
+import ./room
 import ./rounds
 
 with scenarios, test_tabs
@@ -36,5 +38,56 @@ test "a watcher's card counts, and they explain it, but sit out the next round" 
     expect ann.texts(css(".seat .name")) == ["Ann", "Cy"] and not bo.is_visible("Play 13")
     ann.click("Reveal the cards")
     expect ann.is_visible("Settled at 3")
+  })
+}
+
+test "a watcher sees their own card and takes it back, but can't play or change one" {
+  play(() => {
+    crew = owls()
+    crew.add("A\nB")
+    (a, b) = (Seen.of(crew.task(1).id), Seen.of(crew.task(2).id))
+    for seen in [a, b] { crew.bo.send(Server.rounds.play(seen, :size(4))) }
+    bo = crew.bo.open_tab(crew.path("/people"))
+    for step in ["Options for Bo", "Only watch", "Estimate"] { bo.click(step) }
+    expect bo.texts(css(".kept-card .size-chip")) == ["8"] and not bo.is_visible("Play 5")
+    for other in [copy crew.ann, copy crew.cy] {
+      expect other.send(Server.room.task(crew.team_id, 1)) is some(shown) and shown.my_card is none
+    }
+
+    expect crew.bo.send(Server.rounds.play(a, :size(3))) fails e
+      and e.message.contains("only watching")
+    bo.click("Take it back")
+    expect bo.texts(css(".seat .name")) == ["Ann", "Cy"] and not bo.is_visible("Take it back")
+    expect crew.bo.send(Server.rounds.play(a, :size(4))) fails e
+      and e.message.contains("only watching")
+
+    for step in ["Team", "Options for Bo", "Play cards"] { bo.click(step) }
+    bo.visit(crew.path("?task=2"))
+    expect bo.texts(css(".hand [aria-pressed=true]")) == ["8"] and crew.played(1).is_empty()
+  })
+}
+
+test "a watcher's card goes with a rewording, or with them, after a warning" {
+  play(() => {
+    crew = owls()
+    crew.add("A\nB")
+    for number in 1..=2 {
+      crew.bo.send(Server.rounds.play(Seen.of(crew.task(number).id), :size(5)))
+    }
+
+    crew.ann.send(Server.membership.set_watching(crew.team_id, crew.id_of("Bo"), true))
+    crew.reword(1, "A2")
+    crew.cy.send(Server.rounds.play(Seen.of(crew.task(1).id), :size(2)))
+    crew.round(1, [:size(2)])
+    expect crew.sizes() == [2, none] and crew.task(1).revealed?.votes.size == 2
+    expect crew.played(2) == ["Bo"]
+
+    (verb, whose) = each(("Remove", "Their"), ("Leave", "Your"))
+    tab = (if verb == "Leave" { crew.bo } else { crew.ann }).open_tab(crew.path("/people"))
+    tab.click("Options for Bo")
+    tab.click("{verb}…")
+    expect tab.has_text(css("dialog"), "{whose} face-down cards will be thrown away.")
+    tab.click(verb)
+    expect crew.queue().entries[1].cards_played == 0
   })
 }

@@ -24,11 +24,30 @@ pub view SharingSwitch() {
 // A shared screen has no cards, since the pointer or the focus would show which one is picked.
 pub view Hand(team: Summary, shown: TaskView) {
   if not @is_screen_shared.value {
-    <Cards team={team} shown={shown}/>
-  } else if shown.my_card is none {
-    <p class="muted hint">"Play your card in a tab or on a device that you aren't sharing."</p>
-  } else {
+    if team.is_watching {
+      <KeptCard team={team} shown={shown}/>
+    } else {
+      <Cards team={team} shown={shown}/>
+    }
+  } else if shown.my_card is not none {
     <p class="muted hint">"Your card is face down, and isn't shown here."</p>
+  } else if not team.is_watching {
+    <p class="muted hint">"Play your card in a tab or on a device that you aren't sharing."</p>
+  }
+}
+
+// The card that someone played before they began watching, if there is one.
+view KeptCard(team: Summary, shown: TaskView) {
+  live decision = calls.deciding_on(shown.id)
+
+  if shown.my_card is some(card) {
+    <div class="row kept-card">
+      <span class="size-chip">{card.label(team.scale)}</span>
+      <p>"Your card is face down, and still counts."</p>
+      <button class="small" on.click={await Server.rounds.play(@decision.seen, none)}>
+        "Take it back"
+      </button>
+    </div>
   }
 }
 

@@ -26,7 +26,7 @@ view Room(team_id: Text, task: Int? = none) at "/teams/{team_id}" in TeamLayout 
       } else {
         <BareTable team={@team}/>
       }
-      if not @team.is_watching { <SharingSwitch/> }
+      <SharingSwitch/>
     </div>
     <QueuePanel team={@team} queued={@queued} open={@shown?.id.task}/>
   </main>

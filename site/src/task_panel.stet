@@ -65,14 +65,13 @@ view OpenRound(team: Summary, shown: TaskView) {
   <FaceDownCards seats={shown.seats}>
     if team.is_facilitator { <RevealButton shown={shown}/> }
   </FaceDownCards>
+  <Hand team={team} shown={shown}/>
   if team.is_watching {
     <p class="muted">
       "You're only watching. You can change that under "
       <a href="/teams/{team.id}/people">"your team's people"</a>
       "."
     </p>
-  } else {
-    <Hand team={team} shown={shown}/>
   }
 }
 

@@ -51,7 +51,9 @@ view TeammateMenu(team_id: Text, person: Teammate, may_manage: Bool) {
     skip if running
 
     question: Text = if person.is_me { "Leave this team?" } else { "Remove {person.name}?" }
-    detail = "The invitation link will be replaced, so coming back takes a new invitation."
+    whose = if person.is_me { "Your" } else { "Their" }
+    detail: Text = "{whose} face-down cards will be thrown away. "
+      + "The invitation link will be replaced, so coming back takes a new invitation."
     if await dialog.confirm(question, detail: detail, accept: @verb, is_destructive: true) {
       await Server.membership.remove(team_id, person.id)
       if person.is_me { router.push("/") }
