@@ -2,7 +2,6 @@
 
 ## Open questions
 The brief leaves these open. Each says what the app does today.
-- **What if staff disable a team's only facilitator?** The team can't reveal, plan or promote anyone until that account is enabled and hands over. A disabled person also keeps their seat, and a card that they had played counts. The alternative is to let a member take over.
 - **Should a facilitator approve each newcomer?** Today anyone with the link joins, under any name. A member knows the link that they came by, so they can bring a second account and play twice, even under a teammate's name.
 - **Should one account be limited in what it can save or ask?** Only queues and rounds are limited, and anyone can create an account. So a stranger's script can slow the server, or fill its memory with teams, and then nobody can add anything. The alternatives are quotas, or accounts by invitation only (share/joining.stet).
 
@@ -15,7 +14,7 @@ The brief leaves these open. Each says what the app does today.
 6. When the cards are far apart, the same wording isn't voted on again until both ends have been heard or excused. Nobody writes an explanation in someone else's name, or replaces what they wrote, and it's only removed with its task.
 7. The tasks that are shown to fit are all settled, and never add up to more than the capacity.
 8. Only a team's own people see or change anything of it.
-9. Only a facilitator changes the team, its queue or its sprints, or reveals cards.
+9. Only a facilitator changes the team, its queue or its sprints, or reveals cards. Someone makes themselves a facilitator of an existing team only if they're in it and all its facilitators are disabled.
 10. A team always has a facilitator, and its scale never changes.
 11. Each task is in exactly one place, once: the queue or one sprint. A sprint's tasks all have a size, and stay within the capacity that it was planned with.
 
@@ -31,6 +30,8 @@ The brief leaves these open. Each says what the app does today.
 ### Teams
 - A team's scale is Fibonacci (1 to 21), doubling (1 to 64) or T-shirts (XXS to XXL, which count as the Fibonacci points).
 - Deleting a team removes all that it has, and takes typing its name.
+- The Team screen marks disabled people. They keep their role, seat and cards until a facilitator changes that, and a disabled facilitator counts for rule 10.
+- While all of a team's facilitators are disabled, its main screen says so, and offers everyone else in it "Take over as facilitator". That includes watchers, and people who have joined since. The first to press it becomes a facilitator, and nothing else changes.
 - Only facilitators see the invitation link. It's replaced whenever someone leaves or is removed, so that they can't come back by it.
 - When someone leaves or is removed, their face-down cards are thrown away unseen, as both confirmations say. Their revealed cards stay.
 

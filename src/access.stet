@@ -2,6 +2,7 @@
 // with that.
 import calls
 import server/backend { User }
+import server/members { Members }
 import ./rows { Member, Task, Team }
 import ./state { State }
 
@@ -27,6 +28,16 @@ pub fn viewer(db: State, user: User, team_id: Str) -> Viewer {
 pub fn facilitator(db: State, user: User, team_id: Str) -> Viewer {
   found = viewer(db, user, team_id)
   found.check_facilitates()
+  found
+}
+
+// Someone who may take over as the team's facilitator.
+pub fn successor(db: State, accounts: Members, user: User, team_id: Str) -> Viewer {
+  found = viewer(db, user, team_id)
+  if not db.is_stuck(accounts, team_id) {
+    fail calls.forbidden("You can't take over, since the team has a facilitator who can run it.")
+  }
+
   found
 }
 

@@ -1,6 +1,6 @@
 import calls { Edit, Seen }
 import server/access_test { Customer }
-import server/scenarios { anonymous }
+import server/scenarios { TestClient, anonymous }
 import server/two_worlds
 import ./account { joined, signed_in }
 import ./crew { Crew, owls }
@@ -12,6 +12,7 @@ import ./queue
 import ./room
 import ./rounds
 import ./sprints
+import ./takeover
 import ./teams
 import ./wording { Wording }
 
@@ -99,6 +100,7 @@ fn set_up_users(name: Str) -> Customer {
   }
 
   removal = Server.membership.remove(team_id, crew.id_of("removed-{name}"))
+  take_over_a_team(user, name)
   use_every_feature(crew, name)
   Customer {
     people: [copy user, copy member],
@@ -153,4 +155,14 @@ fn use_every_feature(crew: Crew, name: Str) {
   ann.send(Server.sprints.put_back(team_id, 1, 5))
   ann.send(Server.explaining.start_next_round(put_back))
   ann.send(Server.teams.delete(ann.send(Server.teams.create(name, :shirts, 5)), name))
+}
+
+fn take_over_a_team(user: TestClient, name: Str) {
+  (founder, founder_id) = invited("founder-{name}")
+  team_id = founder.send(Server.teams.create("{name} stuck", :fibonacci, 20))
+  code =
+    founder.send(Server.membership.roster(team_id)).invitation_code else panic("they facilitate")
+  _ = user.send(Server.membership.accept(code))
+  signed_in("admin").send(Server.people.set_disabled(founder_id, true))
+  user.send(Server.takeover.accept(team_id))
 }

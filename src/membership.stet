@@ -1,9 +1,10 @@
 // Who is in a team: joining by its link, changing what someone does in it, and leaving.
-import server/backend { Tx, User }
+import server/backend { Request, Tx, User }
+import server/members { Members }
 import ./access
 import ./account
 import ./rows { Member, Team }
-import ./state { State }
+import ./state { database, State }
 
 pub data Teammate { key id: Text, name: Text, is_facilitator: Bool, is_watching: Bool, is_me: Bool }
 
@@ -31,6 +32,25 @@ pub fn teammates(db: State, viewer: access.Viewer) -> List<Teammate> {
   })
 
   people.sorted_by(person => person.name.lower_ascii())
+}
+
+// ## Accounts
+
+pub data Account { key id: Text, is_disabled: Bool }
+
+// A query that reads the accounts can't take `db`, so it only follows changes every 2 seconds.
+// That's why this is apart from the roster.
+export query accounts_of(user: User, request: Request, team_id: Text) -> List<Account> {
+  accounts = database.members()
+  database.read(request, db => accounts_shown(db, accounts, user, team_id))
+}
+
+fn accounts_shown(db: State, accounts: Members, user: User, team_id: Text) -> List<Account> {
+  claim if succeeds { db.members.has((team_id, user.id)) }
+
+  viewer = access.viewer(db, user, team_id)
+  db.members.keys_in(:under(viewer.team_id))
+    .map(((_, id)) => Account { id, is_disabled: accounts.get(id)?.disabled == true })
 }
 
 // ## Invitations

@@ -12,6 +12,7 @@ import ./room
 import ./rounds
 import ./sprints
 import ./state { database }
+import ./takeover
 import ./teams
 import ./wording
 
@@ -33,6 +34,7 @@ pub fn add(edit router: backend.Router) {
   room.add_routes(edit router)
   rounds.add_routes(edit router)
   sprints.add_routes(edit router)
+  takeover.add_routes(edit router)
   teams.add_routes(edit router)
   wording.add_routes(edit router)
   backend.add_sign_out(edit router, database)

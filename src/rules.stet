@@ -1,5 +1,6 @@
 // What each of the rules in `State.rules` means. Each compares the State before a change with the
 // State after it, and `actor` is whoever made the change. Those on cards are in face_down.stet.
+import server/members { Members }
 import ./rows { Team, max_rounds }
 import ./state { State }
 
@@ -21,11 +22,20 @@ pub fn facilitator_changes_team(before: State, after: State, actor: Str) -> Bool
   })
 }
 
-pub fn facilitator_changes_members(before: State, after: State, actor: Str) -> Bool {
-  after.members.all_changes(before.members, ((team_id, person_id), _, member) => {
+// People only promote themselves by starting a team, or by taking over a stuck one that they're in.
+pub fn facilitator_changes_members(
+  before: State,
+  after: State,
+  actor: Str,
+  accounts: Members,
+) -> Bool {
+  after.members.all_changes(before.members, ((team_id, person_id), was, now) => {
+    if facilitates(before, actor, team_id) { return true }
+    if person_id != actor { return false }
     is_new_team = not before.teams.has(team_id)
-    facilitates(before, actor, team_id)
-      or (person_id == actor and (is_new_team or member?.is_facilitator != true))
+    now?.is_facilitator != true
+      or is_new_team
+      or (was is not none and before.is_stuck(accounts, team_id))
   })
 }
 

@@ -3,7 +3,7 @@
 part face_down
 
 import server/backend { User }
-import server/members
+import server/members { Members }
 import server/private_rows { Private }
 import server/saved_state
 import server/store
@@ -36,6 +36,22 @@ pub type State {
 
   // By team and number.
   pub sprints: store.Table<(Text, Int), Sprint> = store.Table(),
+}
+
+// Whether every one of a team's facilitators has had their account disabled.
+pub fn State.is_stuck(self, accounts: Members, team_id: Str) -> Bool {
+  claim result == every key: (Text, Text) {
+    if key.0 == team_id and @members.row(key)?.is_facilitator == true {
+      accounts.get(key.1)?.disabled == true
+    }
+  }
+
+  facilitators = @members.all_with_key(it => it.facilitated, team_id).keys()
+  facilitators.all(key => accounts.get(key.1)?.disabled == true)
+}
+
+pub spec fn State.is_same_except_members(self, other: State) -> Bool {
+  identical(self, State { ..other, members: @members })
 }
 
 // A size isn't saved, so nobody can set one. It's whatever the task's present round settled on.
@@ -166,8 +182,8 @@ pub State is saved_state.Stored {
     proved require kept_scale
 
     kept_members = tx.keeps_rule(
-      "only a facilitator promotes anyone, or changes someone else",
-      rules.facilitator_changes_members(before, after, actor),
+      "only a facilitator promotes anyone, or changes someone else, apart from a takeover",
+      rules.facilitator_changes_members(before, after, actor, tx.members),
     )
     proved require kept_members
 

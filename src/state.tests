@@ -64,6 +64,33 @@ test "only a facilitator promotes anyone, or changes someone else" {
   expect broken(sample(), "di", db => db.members.remove(("owls", "bo"))).contains("promotes")
 }
 
+test "someone takes over only if they're in the team, and its facilitators are all disabled" {
+  var tx = saved_state.fake_tx("", Moment.epoch())
+  [ann, bo, cy, stranger] = ["ann", "bo", "cy", "di"].map(name => {
+    copy members.add_account(edit tx, name, members.no_password(), database).id
+  }) else panic("there are four")
+
+  var before = State {}
+  before.teams.insert("owls", Team { ..owls, queue: [] })
+  for id in [copy ann, copy cy] { before.members.insert(("owls", id), facilitator) }
+  before.members.insert(("owls", bo), plain_member)
+  disabled: List<Text> = each([], [copy ann], [copy cy], [copy ann, copy cy])
+  for id in disabled {
+    members.disable(edit tx, id, members.allowed_by_app(), database)
+  }
+
+  (actor, promoted) = (each(copy bo, copy stranger), each(copy bo, copy stranger))
+  var after = copy before
+  after.members.put(("owls", promoted), facilitator)
+  saved_state.act_as(edit tx, actor)
+  saved_state.run_rules(before, after, edit tx)
+  if disabled.size == 2 and actor == bo and promoted == bo {
+    expect tx.broken_rule is none
+  } else {
+    expect tx.broken_rule is some(rule) and "{rule.text()}".contains("promotes")
+  }
+}
+
 test "the link is replaced when someone leaves" {
   actor = each("ann", "bo")
   expect broken(sample(), actor, db => remove_bo(edit db)) == ""

@@ -1,8 +1,9 @@
 // What a team can do once its facilitators' accounts are disabled.
-import test_tabs
+import tasks
+import test_tabs { css }
 import server/scenarios { TestClient, wait }
 import ./account { signed_in }
-import ./crew { owls }
+import ./crew { Crew, owls }
 import ./main { play }
 import ./membership
 import ./people
@@ -29,6 +30,80 @@ test "a team whose facilitator is disabled can still reveal its cards" with test
     bo = crew.bo.open_tab(crew.path())
     for step in [offer, "Reveal the cards"] { bo.click(step) }
     expect bo.is_visible("Settled at 5")
+  })
+}
+
+// The facilitators' names, as Bo sees them.
+fn facilitators(crew: Crew) -> List<Text> {
+  everyone = crew.bo.send(Server.membership.roster(crew.team_id)).people
+  everyone.filter(person => person.is_facilitator).map(person => person.name)
+}
+
+test "the first to press takes over, and the disabled facilitator keeps her place" with test_tabs {
+  play(() => {
+    crew = owls()
+    crew.add("Search")
+    crew.play(1, [:size(3), :size(2), :size(2)])
+    (ann_id, taking_over) = (crew.id_of("Ann"), Server.takeover.accept(crew.team_id))
+    (bo, cy) = (crew.bo.open_tab(crew.path()), crew.cy.open_tab(crew.path("/people")))
+    expect not bo.is_visible(offer) and not cy.is_visible("Disabled")
+    expect crew.bo.send(taking_over) fails e and e.kind is :forbidden
+
+    disable(ann_id)
+    wait(4s)
+    expect cy.texts(css(".list > li")).map(row => row.contains("Disabled")) == [true, false, false]
+    admin = signed_in("admin")
+    expect admin.send(taking_over) fails e and e.kind is :not_found
+    expect admin.send(Server.takeover.is_offered(crew.team_id)) fails e and e.kind is :not_found
+    expect admin.send(Server.membership.accounts_of(crew.team_id)) fails e and e.kind is :not_found
+
+    cy.click("Estimate")
+    expect cy.has_text(css(".alert"), "Every facilitator's account is disabled")
+    cy.set_network(:late_request(3s))
+    cy.click(offer)
+    bo.click(offer)
+    cy.set_network(:ok)
+    wait(5s)
+    expect cy.has_text(css("body"), "You can't take over") and facilitators(crew) == ["Ann", "Bo"]
+    expect not cy.is_visible(offer) and not bo.is_visible(offer)
+    bo.click("Reveal the cards")
+    expect bo.is_visible("Settled at 5")
+
+    enable(ann_id)
+    signed_in("Ann").send(Server.queue.add(crew.team_id, "Export"))
+    cy.click("Team")
+    expect facilitators(crew) == ["Ann", "Bo"] and not cy.is_visible("Disabled")
+  })
+}
+
+test "a takeover waits until the last facilitator is disabled, and a watcher goes on watching" {
+  play(() => {
+    crew = owls()
+    (cy_id, taking_over) = (crew.id_of("Cy"), Server.takeover.accept(crew.team_id))
+    is_watching = each(false, true)
+    crew.ann.send(Server.membership.set_watching(crew.team_id, crew.id_of("Bo"), is_watching))
+    crew.ann.send(Server.membership.set_facilitator(crew.team_id, cy_id, true))
+    disable(crew.id_of("Ann"))
+    expect crew.bo.send(taking_over) fails e and e.kind is :forbidden
+    disable(cy_id)
+    crew.bo.send(taking_over)
+    expect facilitators(crew) == ["Ann", "Bo", "Cy"]
+    expect crew.bo.send(Server.membership.roster(crew.team_id)).people[1].is_watching == is_watching
+  })
+}
+
+test "when two take over at once, just one becomes a facilitator" {
+  set_time_limit(2m)
+  play(() => {
+    crew = owls()
+    disable(crew.id_of("Ann"))
+    rivals = [copy crew.bo, copy crew.cy]
+    statuses = simulate(only: [], () => {
+      tasks.map_index(2, i => rivals[i].post_call(Server.takeover.accept(crew.team_id)).status())
+    })
+
+    expect statuses.sorted() == [200, 403]
+    expect facilitators(crew) == ["Ann", if statuses[0] == 200 { "Bo" } else { "Cy" }]
   })
 }
 

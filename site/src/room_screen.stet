@@ -2,6 +2,7 @@
 import icons { Icon }
 import ../../src/queue
 import ../../src/room
+import ../../src/takeover
 import ../../src/teams { Summary }
 import ./hand { SharingSwitch }
 import ./queue_panel { QueuePanel }
@@ -13,9 +14,11 @@ view Room(team_id: Text, task: Int? = none) at "/teams/{team_id}" in TeamLayout 
   live team = await Server.teams.summary(team_id)
   live queued = await Server.queue.show(team_id)
   live shown = await Server.room.task(team_id, task)
+  live is_stuck = await Server.takeover.is_offered(team_id)
 
   <main class="room">
     <div class="stack">
+      if @is_stuck { <TakeoverOffer team_id={team_id}/> }
       if @shown is some(shown) {
         <TaskPanel key={shown.id.task} team={@team} queued={@queued} shown={shown}/>
       } else if task is not none {
@@ -30,6 +33,15 @@ view Room(team_id: Text, task: Int? = none) at "/teams/{team_id}" in TeamLayout 
     </div>
     <QueuePanel team={@team} queued={@queued} open={@shown?.id.task}/>
   </main>
+}
+
+view TakeoverOffer(team_id: Text) {
+  <div class="alert warning row" role="status">
+    <p>"Every facilitator's account is disabled, so nobody can run this team."</p>
+    <button class="primary" on.click={await Server.takeover.accept(team_id)}>
+      "Take over as facilitator"
+    </button>
+  </div>
 }
 
 view BareTable(team: Summary) {

@@ -6,7 +6,7 @@ import router
 import widgets/dialog
 import widgets/menus
 import widgets/toasts
-import ../../src/membership { Teammate }
+import ../../src/membership { Account, Teammate }
 import ../../src/teams
 import ./team_layout { TeamLayout }
 import ./team_settings { TeamSettings }
@@ -14,13 +14,20 @@ import ./team_settings { TeamSettings }
 view TeamScreen(team_id: Text) at "/teams/{team_id}/people" in TeamLayout {
   live team = await Server.teams.summary(team_id)
   live roster = await Server.membership.roster(team_id)
+  live accounts = await Server.membership.accounts_of(team_id)
+  live accounts_by_id = Map.of(@accounts, account => (account.id, account))
 
   <title>"The people of {@team.name}"</title>
   <main class="flow narrow">
     <h1>{@roster.people.size.with_noun("person", "people")}</h1>
     <ul class="list" tabindex="-1">
       for person in @roster.people {
-        <TeammateRow team_id={team_id} person={person} may_manage={@team.is_facilitator}/>
+        <TeammateRow
+          team_id={team_id}
+          person={person}
+          account={@accounts_by_id.get(person.id)}
+          may_manage={@team.is_facilitator}
+        />
       }
     </ul>
     if @roster.invitation_code is some(code) { <InvitationLink team_id={team_id} code={code}/> }
@@ -28,7 +35,8 @@ view TeamScreen(team_id: Text) at "/teams/{team_id}/people" in TeamLayout {
   </main>
 }
 
-view TeammateRow(team_id: Text, person: Teammate, may_manage: Bool) {
+// A newcomer's account comes a moment after their row.
+view TeammateRow(team_id: Text, person: Teammate, account: Account?, may_manage: Bool) {
   <li>
     <Avatar name={person.name}/>
     <div class="teammate">
@@ -38,6 +46,7 @@ view TeammateRow(team_id: Text, person: Teammate, may_manage: Bool) {
         if person.is_watching { " · only watches" } else { " · plays cards" }
       </small>
     </div>
+    if account?.is_disabled == true { <span class="badge warning">"Disabled"</span> }
     if may_manage or person.is_me {
       <TeammateMenu team_id={team_id} person={person} may_manage={may_manage}/>
     }
