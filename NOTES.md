@@ -3,7 +3,6 @@
 ## Open questions
 The brief leaves these open. Each says what the app does today.
 - **Should a facilitator approve each newcomer?** Today anyone with the link joins, under any name. A member knows the link that they came by, so they can bring a second account and play twice, even under a teammate's name.
-- **Should one account be limited in what it can save or ask?** Only queues and rounds are limited, and anyone can create an account. So a stranger's script can slow the server, or fill its memory with teams, and then nobody can add anything. The alternatives are quotas, or accounts by invitation only (share/joining.stet).
 
 ## Rules that must always hold
 1. Nobody sees another person's card before the reveal, not even a facilitator or the site's admin. The team sees only who has played.
@@ -21,6 +20,8 @@ The brief leaves these open. Each says what the app does today.
 ## Other rules
 ### Who may do what
 - A visitor can only sign in or create an account.
+- When JOIN_DOMAINS lists any domains, only an address at one of them can create its own account (see README.md). Anyone else is told "You need an invitation to join.", and is mailed nothing. A code that was mailed earlier doesn't get them in.
+- An account has no quotas.
 - Anyone with an account can start a team, and is its first facilitator. They join another team by its invitation link.
 - A member sees the team's queue, rounds, sprints and people. They play, change or take back their own card, explain it when asked, switch to watching, and leave.
 - A facilitator is a member who also queues, rewords, orders and removes tasks, reveals cards, starts rounds, states the capacity, plans sprints, manages the people and the link, and can delete the team.

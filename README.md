@@ -21,6 +21,7 @@ Roles belong to each team. Apart from that, a site can have admins and staff, wh
 | What fits never exceeds the capacity | Exactly which of the queue's tasks are said to fit, that all are settled, and that their total is right and within the capacity. A new sprint has the tasks that the facilitator saw, and its team's capacity. Its tasks stay sized and within that, and every task is in the queue or one sprint, once | Each scale's points, the order after a move or a put back, and the reply that shows a sprint |
 | Only a facilitator runs a team | No mutation lets anyone else change its settings, queue, tasks or sprints, promote anyone or remove someone else, or replace its link except by leaving. The one exception is a takeover. That's accepted just when its sender is in the team and all its facilitators are disabled, and it only makes them a facilitator. A team's scale never changes, and no task is taken past 100 rounds | That a team keeps a facilitator, and that its link is replaced when someone leaves. Both are also checked on every change. When the takeover is offered, and who is marked as disabled |
 | Only a team's people see it | Its summary, people, queue, tasks and sprints are refused to anyone else. Only a facilitator's list of people has the link, and accepting an invitation takes the present link | That a refusal gives nothing away, each person's list of teams, and that no other export shows a team or lets someone in |
+| Only the listed domains can join | Nobody is sent a code to join, or signs up with one, unless their address has just passed the JOIN_DOMAINS check | Which addresses pass that check, how the setting is read, and that an invitation gets round it |
 
 Where the proofs stop:
 - Apart from playing a card, that a fair request is accepted is only tested. src/model.tests compares random meetings with a plain model of the rules.
@@ -39,9 +40,12 @@ The page uses Stet's look, icons, avatars, dialogs, menus and toasts, extra/sort
 ## Putting it online
 Stet's pages are experimental, and `stet doc KNOWN.pages` lists their known bugs.
 
+**A public server needs JOIN_DOMAINS.** There are no quotas, so an account is trusted not to flood the server. Without that setting, any stranger can create one.
+
 After a saved type changes, run `stet accept`. For a hosting service, run `stet release --verify --target x86_64-linux-gnu` and then `stet deploy docker`, which adds a Dockerfile and out/backup. Ship everything in out/, and give it these settings. `stet doc DEPLOY BACKUPS` has the rest.
 - HOST=0.0.0.0 serves other machines, and PORT is 8080 by default. HOSTS lists the names that people call it by, separated by commas, such as notes.example.com or a router's nas.lan or nas.fritz.box. The server refuses any other, apart from an address or a local name such as localhost.
 - STET_BEHIND_PROXY=https says that a proxy in front of it handles TLS. With no proxy, as on a local network, set it to `none`. Passwords and cookies then travel unencrypted.
 - DATA is the folder that it saves in, which has to be on a disk that lasts. After the first start, set DATA_THERE=1, so that it won't start empty if that disk is missing. Back it up with `out/backup --from FOLDER --to NEW_FOLDER`, and never with cp.
 - ADMIN_EMAIL and ADMIN_PASSWORD add an admin. Use an address that's yours, since its mail can reset the password. If no admin can sign in, a new address adds another.
+- JOIN_DOMAINS lists the email domains whose people may create their own account, separated by commas, as in `example.com, example.org`. Case is ignored, and a subdomain doesn't match. If a domain has accents, list its xn-- form too, which some browsers send. Staff can still invite any address, and existing accounts carry on. If it's unset or empty, anyone may join. The server doesn't start if an entry is blank or has an @ in it, and a value of only spaces counts as a blank entry.
 - SMTP is the mail relay's HOST:PORT, and SMTP_LOGIN is user:password@HOST if it needs a login. MAIL_FROM is the sender's address, and SITE_URL is where a mail's links lead. A built server starts without these, but nobody can create an account until SMTP is set. To try one on your own machine, SMTP=log prints the mail.

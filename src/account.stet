@@ -1,8 +1,10 @@
 // Joining, signing in, and a user's own account.
 import calls
+import settings { Given }
 import server/backend { Password, Session, User }
 import ../share/joining { anyone_may_join }
 import ./account_mail
+import ./join_domains { JoinDomains }
 import ./roles { Role }
 import ./rows
 import ./state { database, State }
@@ -29,7 +31,14 @@ export mutation join(
 ) by anyone {
   safe to repeat
 
-  if not anyone_may_join { fail calls.forbidden("You need an invitation to join.") }
+  claim before backend.sign_up_with_code(email: address) {
+    last JoinDomains.admits(_, address) returned true
+  }
+
+  if not anyone_may_join or not Given<JoinDomains>.get().admits(email) {
+    fail calls.forbidden("You need an invitation to join.")
+  }
+
   account_mail.check_can_send()
   backend.sign_up_with_code(edit session, email, password, code, database, (draft, user) => {
     draft.state.names.insert(user.id, name)

@@ -1,8 +1,10 @@
 // Who may create their own account.
 import test_tabs { css, open_tab }
-import server/scenarios { Reply, anonymous, checkpoint, last_as_reply, start, wait }
-import ./account
+import server/scenarios { Reply, anonymous, checkpoint, start, wait }
+import ./account { mailed_code, signed_in }
 import ./main { play }
+import ./people
+import ./reset
 
 with scenarios
 
@@ -16,8 +18,8 @@ fn post_join(email: Str, code: Text? = none) -> Reply {
 fn code_for(email: Str) -> Text {
   since = checkpoint()
   expect post_join(email).status() == 200
-  scenarios.wait_for(20s, () => not since.outgoing_calls("MAIL").is_empty())
-  Text(last_as_reply(since.outgoing_calls("MAIL")).body.lines()[0])
+  (name, some(domain)) = email.cut('@') else panic("it's an address")
+  mailed_code(name, since, domain: domain)
 }
 
 fn can_sign_in(email: Str) -> Bool {
@@ -36,6 +38,59 @@ test "a stranger is told that they need an invitation, and is mailed nothing" wi
     wait(30s)
     expect tab.has_text(css("form"), refusal) and since.outgoing_calls("MAIL").is_empty()
   })
+}
+
+test "the listed domains can join, and staff can invite anyone" {
+  play(() => {
+    start(["JOIN_DOMAINS=example.com, example.org"])
+    for email in ["di@EXAMPLE.com", "ed@example.org"] {
+      expect post_join(email, code: code_for(email)).status() == 200 and can_sign_in(email)
+    }
+
+    since = checkpoint()
+    signed_in("admin").send(Server.people.invite("X", "x@other.test", :member))
+    anonymous()
+      .send(Server.reset.set_password(mailed_code("x", since, domain: "other.test"), "a-password"))
+    expect can_sign_in("x@other.test")
+  })
+}
+
+test "once the setting is made, an account carries on, but a code that was mailed is refused" {
+  play(() => {
+    _ = post_join("y@other.test", code: code_for("y@other.test"))
+    code = code_for("z@other.test")
+    start(["JOIN_DOMAINS=example.com"])
+    expect post_join("z@other.test", code: code).contains(refusal)
+    expect anonymous().send(Server.reset.set_password(code, "a-password")) fails _
+    expect can_sign_in("y@other.test") and not can_sign_in("z@other.test")
+  })
+}
+
+test "an entry that's blank or has an @ stops the server, which says why" {
+  (value, why) = each(
+    ("@example.com", "has an @"),
+    ("example.com, ed@example.org", "has an @"),
+    ("example.com,,example.org", "is blank"),
+    ("example.com, ", "is blank"),
+    (",", "is blank"),
+    (" ", "is blank"),
+  )
+
+  play(() => {
+    scenarios.kill()
+    since = checkpoint()
+    start(["JOIN_DOMAINS={value}"])
+    expect not scenarios.program_is_running() and since.exit_codes() == [2]
+    expect since.was_logged("JOIN_DOMAINS: an entry {why}")
+  })
+}
+
+test "only what follows the last @ counts, in any script" {
+  domains = JoinDomains { listed: ["example.com", "Müller.de"] }
+  for email in ["x@other.test@example.com", "x@mÜller.de"] { expect domains.admits(email) }
+  for email in ["x@example.com@other.test", "example.com", "x@", "", "x@muller.de"] {
+    expect not domains.admits(email)
+  }
 }
 
 // Each is a different domain, spelled in two ways.

@@ -1,5 +1,5 @@
 // Starts the server, which embeds the built page. Its settings are HOST, PORT, HOSTS, DATA,
-// STET_BEHIND_PROXY, ADMIN_EMAIL, ADMIN_PASSWORD and those in mail_settings.stet.
+// STET_BEHIND_PROXY, ADMIN_EMAIL, ADMIN_PASSWORD, JOIN_DOMAINS and those in mail_settings.stet.
 
 import cores
 import settings
@@ -12,6 +12,8 @@ import server/earlier_pages
 import server/http
 import server/private_rows
 import server/saved_state
+import ./account
+import ./join_domains
 import ./people
 import ./privacy
 import ./rounds
@@ -35,13 +37,19 @@ claim never uses private_rows.Private.new except [rounds.play]
 claim never uses rounds.play except [rounds.add_routes]
 claim never uses rounds.reveal_cards except [rounds.add_routes]
 
+// There's no way to sign up that skips JOIN_DOMAINS.
+claim never uses backend.sign_up_with_code except [account.join]
+claim never uses backend.sign_up
+
 fn main() {
   system.private_file_modes()  // so that this machine's other users can't read what it saves
   host = settings.host("HOST") else "127.0.0.1"
   port = settings.port("PORT") else 8080
   routes.config().validate(host)  // so that a bad setting stops it before it upgrades the data
+  domains = join_domains.from_settings()
   var page = built_page.load()
-  with saved_state.Store = database.open(state.store_options) {
+  with settings.Given = settings.give(domains),
+      saved_state.Store = database.open(state.store_options) {
     // After a deploy, a returning visitor then downloads only what has changed in the scripts.
     earlier_pages.remember(edit page, database.upload_folder().path)
     people.add_first_admin()
