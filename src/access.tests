@@ -3,6 +3,7 @@ import server/access_test { Customer }
 import server/scenarios { TestClient, anonymous }
 import server/two_worlds
 import ./account { joined, signed_in }
+import ./addresses { second_cy }
 import ./crew { Crew, owls }
 import ./explaining
 import ./main { play }
@@ -41,6 +42,34 @@ test "only staff can tell what a member's email address is" with scenarios {
       () => admin.post_call(Server.people.invite("Ann", "amy@example.com", :member)),
     )
   })
+}
+
+test "no reply to a member has a teammate's address, even if they used to facilitate"
+    with scenarios {
+  set_time_limit(5m)
+  two_worlds.run(play, worlds => {
+    crew = owls()
+    crew.add("Search")
+    for is_facilitator in [true, false] {
+      crew.ann.send(
+        Server.membership.set_facilitator(crew.team_id, crew.id_of("Bo"), is_facilitator)
+      )
+    }
+
+    _ = worlds.secretly_either(
+      owner: crew.ann,
+      outsiders: [copy crew.bo, copy crew.cy],
+      () => join_and_play(crew, second_cy("bo2")),
+      () => join_and_play(crew, second_cy("al2")),
+    )
+
+    crew.round(1, [:size(0)])
+  })
+}
+
+fn join_and_play(crew: Crew, newcomer: TestClient) -> scenarios.Reply {
+  _ = newcomer.send(Server.membership.accept(crew.code()))
+  newcomer.post_call(Server.rounds.play(Seen.of(crew.task(1).id), :size(5)))
 }
 
 test "nobody can tell which card someone else has played" with scenarios {

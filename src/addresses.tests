@@ -1,14 +1,18 @@
 // Who is shown a teammate's email address.
 import test_tabs { css }
-import server/scenarios { TestClient, anonymous, as_user, checkpoint }
+import server/scenarios { TestClient, anonymous, as_user, checkpoint, wait }
 import ./account { mailed_code }
 import ./crew { owls }
 import ./main { play }
+import ./membership
+import ./people { invited }
+import ./roles { Role }
+import ./teams
 
 with scenarios
 
 // Another account that's named Cy.
-fn second_cy(mailbox: Str) -> TestClient {
+pub fn second_cy(mailbox: Str) -> TestClient {
   email: Text = "{mailbox}@example.com"
   since = checkpoint()
   anonymous().send(Server.account.join("Cy", email, "a-password", none))
@@ -33,5 +37,30 @@ test "a facilitator tells namesakes apart, and removes the right one" with test_
     ann.click("Remove")
     expect ann.texts(css(".teammate .email"))
       == ["Ann@example.com", "Bo@example.com", "Cy@example.com"]
+  })
+}
+
+test "whoever they are, someone sees every address just while they facilitate that team"
+    with test_tabs {
+  play(() => {
+    crew = owls()
+    (di, di_id) = invited("di", each(Role.all))
+    _ = di.send(Server.teams.create("Larks", :doubling, 8))
+    for newcomer in [second_cy("bo2"), copy di] {
+      _ = newcomer.send(Server.membership.accept(crew.code()))
+    }
+
+    di.send(Server.membership.set_watching(crew.team_id, di_id, each(false, true)))
+    tab = di.open_tab(crew.path("/people"))
+    expect not tab.screen().contains("@")
+
+    crew.ann.send(Server.membership.set_facilitator(crew.team_id, di_id, true))
+    wait(4s)
+    expect tab.texts(css(".teammate .email"))
+      == ["Ann", "Bo", "Cy", "bo2", "di"].map(mailbox => "{mailbox}@example.com")
+
+    crew.ann.send(Server.membership.set_facilitator(crew.team_id, di_id, false))
+    wait(4s)
+    expect not tab.screen().contains("@")
   })
 }
