@@ -1,8 +1,7 @@
 # Notes
 
 ## Open questions
-The brief leaves these open. Each says what the app does today.
-- **Should a facilitator approve each newcomer?** Today anyone with the link joins, under any name. A member knows the link that they came by, so they can bring a second account and play twice, even under a teammate's name.
+There are none.
 
 ## Rules that must always hold
 1. Nobody sees another person's card before the reveal, not even a facilitator or the site's admin. The team sees only who has played.
@@ -16,13 +15,14 @@ The brief leaves these open. Each says what the app does today.
 9. Only a facilitator changes the team, its queue or its sprints, or reveals cards. Someone makes themselves a facilitator of an existing team only if they're in it and all its facilitators are disabled.
 10. A team always has a facilitator, and its scale never changes.
 11. Each task is in exactly one place, once: the queue or one sprint. A sprint's tasks all have a size, and stay within the capacity that it was planned with.
+12. Within a team, only its facilitators are shown another person's email address.
 
 ## Other rules
 ### Who may do what
 - A visitor can only sign in or create an account.
 - When JOIN_DOMAINS lists any domains, only an address at one of them can create its own account (see README.md). Anyone else is told "You need an invitation to join.", and is mailed nothing. A code that was mailed earlier doesn't get them in.
 - An account has no quotas.
-- Anyone with an account can start a team, and is its first facilitator. They join another team by its invitation link.
+- Anyone with an account can start a team, and is its first facilitator. They join another team by its invitation link, under any name, and need no approval. The invitation says that the facilitators will see their address.
 - A member sees the team's queue, rounds, sprints and people. They play, change or take back their own card, explain it when asked, switch to watching, and leave.
 - A facilitator is a member who also queues, rewords, orders and removes tasks, reveals cards, starts rounds, states the capacity, plans sprints, manages the people and the link, and can delete the team.
 - Someone who is watching can't play or change a card, and isn't waited for. They can see a card that they had played, and take it back. A facilitator can be watching.
@@ -31,6 +31,7 @@ The brief leaves these open. Each says what the app does today.
 ### Teams
 - A team's scale is Fibonacci (1 to 21), doubling (1 to 64) or T-shirts (XXS to XXL, which count as the Fibonacci points).
 - Deleting a team removes all that it has, and takes typing its name.
+- Facilitators see each person's address on the Team screen, and in the question before removing them.
 - The Team screen marks disabled people. They keep their role, seat and cards until a facilitator changes that, and a disabled facilitator counts for rule 10.
 - While all of a team's facilitators are disabled, its main screen says so, and offers everyone else in it "Take over as facilitator". That includes watchers, and people who have joined since. The first to press it becomes a facilitator, and nothing else changes.
 - Only facilitators see the invitation link. It's replaced whenever someone leaves or is removed, so that they can't come back by it.

@@ -1,6 +1,6 @@
 # Estimation Rounds
 
-A web app in which a team sizes its tasks with hidden cards. A facilitator queues tasks, and everyone plays a size or says that they're unsure. The reveal either settles the size, or asks the highest and lowest voters to explain before another round. The queue shows which settled tasks fit the team's capacity, and those can be planned as a sprint and downloaded. A team's screens follow each other live. NOTES.md has the rules, and the questions that the brief left open.
+A web app in which a team sizes its tasks with hidden cards. A facilitator queues tasks, and everyone plays a size or says that they're unsure. The reveal either settles the size, or asks the highest and lowest voters to explain before another round. The queue shows which settled tasks fit the team's capacity, and those can be planned as a sprint and downloaded. A team's screens follow each other live, though an address or a disabled account can take 2 seconds to show. NOTES.md has the rules, and the questions that the brief left open.
 
     stet run --watch       # serves it at http://127.0.0.1:8081, and needs Node 22.15 or later
     stet test --scripts    # runs the tests, some of them in Chromium
@@ -21,6 +21,7 @@ Roles belong to each team. Apart from that, a site can have admins and staff, wh
 | What fits never exceeds the capacity | Exactly which of the queue's tasks are said to fit, that all are settled, and that their total is right and within the capacity. A new sprint has the tasks that the facilitator saw, and its team's capacity. Its tasks stay sized and within that, and every task is in the queue or one sprint, once | Each scale's points, the order after a move or a put back, and the reply that shows a sprint |
 | Only a facilitator runs a team | No mutation lets anyone else change its settings, queue, tasks or sprints, promote anyone or remove someone else, or replace its link except by leaving. The one exception is a takeover. That's accepted just when its sender is in the team and all its facilitators are disabled, and it only makes them a facilitator. A team's scale never changes, and no task is taken past 100 rounds | That a team keeps a facilitator, and that its link is replaced when someone leaves. Both are also checked on every change. When the takeover is offered, and who is marked as disabled |
 | Only a team's people see it | Its summary, people, queue, tasks and sprints are refused to anyone else. Only a facilitator's list of people has the link, and accepting an invitation takes the present link | That a refusal gives nothing away, each person's list of teams, and that no other export shows a team or lets someone in |
+| Only a team's facilitators see its addresses | The function behind the Team screen's query gives a facilitator the address of each of the team's people and no other, gives a member none, and refuses anyone else | That the query passes it the caller, and that no other reply to a member depends on an address |
 | Only the listed domains can join | Nobody is sent a code to join, or signs up with one, unless their address has just passed the JOIN_DOMAINS check | Which addresses pass that check, how the setting is read, and that an invitation gets round it |
 
 Where the proofs stop:

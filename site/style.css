@@ -18,6 +18,9 @@
 
 .flow > section { border-top: 1px solid var(--border) }
 
+/* A question can have a long address in it. */
+dialog { overflow-wrap: anywhere }
+
 .brand { min-width: 0 }
 .team-name { max-width: 40vw; overflow: hidden; text-overflow: ellipsis; white-space: nowrap }
 

@@ -69,6 +69,11 @@ pub fn Viewer.invitation_code(self) -> Text? {
   if @member.is_facilitator { @team.invitation_code } else { none }
 }
 
+// An account's name is its email address.
+pub fn Viewer.email_of(self, accounts: Members, teammate_id: Str) -> Text? {
+  if @member.is_facilitator { accounts.get(teammate_id)?.name } else { none }
+}
+
 // Returns the team's id and name, which is all that a link shows before it's accepted.
 pub fn inviting_team(db: State, code: Str) -> (Text, Text) {
   (team_id, team) = db.teams.find(it => it.invitation_code, code)

@@ -47,6 +47,9 @@ test "only staff can tell what a member's email address is" with scenarios {
 test "no reply to a member has a teammate's address, even if they used to facilitate"
     with scenarios {
   set_time_limit(5m)
+
+  // The test lends the outsiders the newcomer's mailed code and password, which no teammate has.
+  as_the_newcomer: [Str] = ["POST /_calls/account/join", "POST /_calls/account/sign_in"]
   two_worlds.run(play, worlds => {
     crew = owls()
     crew.add("Search")
@@ -64,7 +67,7 @@ test "no reply to a member has a teammate's address, even if they used to facili
     )
 
     crew.round(1, [:size(0)])
-  })
+  }, except: as_the_newcomer)
 }
 
 fn join_and_play(crew: Crew, newcomer: TestClient) -> scenarios.Reply {

@@ -64,3 +64,17 @@ test "whoever they are, someone sees every address just while they facilitate th
     expect not tab.screen().contains("@")
   })
 }
+
+test "a long address is shown whole, even on a phone" with test_tabs {
+  set_time_limit(2m)
+  play(() => {
+    crew = owls()
+    _ = second_cy("m".repeat(64)).send(Server.membership.accept(crew.code()))
+    ann = crew.ann.open_tab(crew.path("/people"))
+    ann.resize(360, 800)
+    expect not ann.overflows_horizontally(css("html, .teammate, .email"))
+    ann.click(css(".list > li:last-child [aria-label='Options for Cy']"))
+    ann.click("Remove…")
+    expect not ann.overflows_horizontally(css("dialog"))
+  })
+}

@@ -36,7 +36,8 @@ pub fn teammates(db: State, viewer: access.Viewer) -> List<Teammate> {
 
 // ## Accounts
 
-pub data Account { key id: Text, is_disabled: Bool }
+// `email` is none unless the viewer is a facilitator.
+pub data Account { key id: Text, is_disabled: Bool, email: Text? }
 
 // A query that reads the accounts can't take `db`, so it only follows changes every 2 seconds.
 // That's why this is apart from the roster.
@@ -48,9 +49,24 @@ export query accounts_of(user: User, request: Request, team_id: Text) -> List<Ac
 fn accounts_shown(db: State, accounts: Members, user: User, team_id: Text) -> List<Account> {
   claim if succeeds { db.members.has((team_id, user.id)) }
 
+  // A facilitator gets the address of each of the team's people, and anyone else gets none.
+  claim if succeeds {
+    result.map(shown => shown.id) == db.members.keys_in(:under(team_id)).map(key => key.1)
+  }
+
+  spec is_facilitator = db.members.row((team_id, user.id))?.is_facilitator == true
+  claim if succeeds {
+    every shown in result {
+      shown.email == if is_facilitator { accounts.get(shown.id)?.name } else { none }
+    }
+  }
+
   viewer = access.viewer(db, user, team_id)
-  db.members.keys_in(:under(viewer.team_id))
-    .map(((_, id)) => Account { id, is_disabled: accounts.get(id)?.disabled == true })
+  db.members.keys_in(:under(team_id)).map(((_, id)) => Account {
+    id,
+    is_disabled: accounts.get(id)?.disabled == true,
+    email: viewer.email_of(accounts, id),
+  })
 }
 
 // ## Invitations

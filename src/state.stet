@@ -15,7 +15,7 @@ import ./rows { Explanation, Member, Reveal, Sprint, Task, Team, UserName, Vote,
 import ./rules
 
 pub type State {
-  // By user id. Show these to others, and not email addresses.
+  // By user id. Show these to others, since email addresses are for facilitators and staff.
   pub names: store.Table<Text, UserName> = store.Table(),
   pub teams: store.Table<Text, Team, store.InMemory, TeamIndexes> = store.Table(),
 

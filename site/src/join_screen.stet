@@ -13,7 +13,7 @@ view JoinTeam(code: Text) at "/join/{code}" in UserLayout {
       if @invitation.is_accepted {
         "You're in this team."
       } else {
-        "You've been invited to size tasks with this team. They'll see your name, and your cards once they're revealed."
+        "You've been invited to size tasks with this team. They'll see your name, and your cards once they're revealed. The team's facilitators will also see your email address."
       }
     </p>
     <button

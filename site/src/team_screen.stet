@@ -35,8 +35,10 @@ view TeamScreen(team_id: Text) at "/teams/{team_id}/people" in TeamLayout {
   </main>
 }
 
-// A newcomer's account comes a moment after their row.
+// `account` can be a moment behind the rest, so a newcomer has none at first.
 view TeammateRow(team_id: Text, person: Teammate, account: Account?, may_manage: Bool) {
+  live email = if may_manage { account?.email } else { none }
+
   <li>
     <Avatar name={person.name}/>
     <div class="teammate">
@@ -45,21 +47,23 @@ view TeammateRow(team_id: Text, person: Teammate, account: Account?, may_manage:
         if person.is_facilitator { "Facilitator" } else { "Member" }
         if person.is_watching { " · only watches" } else { " · plays cards" }
       </small>
+      if @email is some(email) { <span class="email muted">{email}</span> }
     </div>
     if account?.is_disabled == true { <span class="badge warning">"Disabled"</span> }
     if may_manage or person.is_me {
-      <TeammateMenu team_id={team_id} person={person} may_manage={may_manage}/>
+      <TeammateMenu team_id={team_id} person={person} email={@email} may_manage={may_manage}/>
     }
   </li>
 }
 
-view TeammateMenu(team_id: Text, person: Teammate, may_manage: Bool) {
+view TeammateMenu(team_id: Text, person: Teammate, email: Text?, may_manage: Bool) {
   live verb = if person.is_me { "Leave" } else { "Remove" }
 
   action remove() {
     skip if running
 
-    question: Text = if person.is_me { "Leave this team?" } else { "Remove {person.name}?" }
+    whom: Text = if email is some(address) { "{person.name} ({address})" } else { person.name }
+    question: Text = if person.is_me { "Leave this team?" } else { "Remove {whom}?" }
     whose = if person.is_me { "Your" } else { "Their" }
     detail: Text = "{whose} face-down cards will be thrown away. "
       + "The invitation link will be replaced, so coming back takes a new invitation."

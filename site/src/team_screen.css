@@ -1,0 +1,1 @@
+.email { display: block; font-size: .85rem; overflow-wrap: anywhere }
