@@ -19,10 +19,10 @@ Roles belong to each team. Apart from that, a site can have admins and staff, wh
 | Cards can't be tampered with | For every mutation, people play only their own card. Someone else's is only taken away by a facilitator, along with a rewording, a reveal, the task's removal, or its player's being removed. A switch to or from watching changes no card, and nobody who has left has a face-down one. Only a facilitator reveals, and a reveal has exactly the cards that were played, and never changes. It's of the round that they saw, and only leaves out players whom their request names | That the page names just those whom it warned of |
 | Both ends are heard before a revote | No mutation gives a task another round on words that were split, even by way of other words, until someone at each end has explained or been excused. Just those at the ends are asked. Nobody writes in another's name or replaces what they wrote, and an explanation is only removed with its task | Which words read the same, and that nobody is excused unless a facilitator asks for it |
 | What fits never exceeds the capacity | Exactly which of the queue's tasks are said to fit, that all are settled, and that their total is right and within the capacity. A new sprint has the tasks that the facilitator saw, and its team's capacity. Its tasks stay sized and within that, and every task is in the queue or one sprint, once | Each scale's points, the order after a move or a put back, and the reply that shows a sprint |
-| Only a facilitator runs a team | No mutation lets anyone else change its settings, queue, tasks or sprints, promote anyone or remove someone else, or replace its link except by leaving. The one exception is a takeover. That's accepted just when its sender is in the team and all its facilitators are disabled, and it only makes them a facilitator. A team's scale never changes, and no task is taken past 100 rounds | That a team keeps a facilitator, and that its link is replaced when someone leaves. Both are also checked on every change. When the takeover is offered, and who is marked as disabled |
+| Only a facilitator runs a team | No mutation lets anyone else change its settings, queue, tasks or sprints, promote anyone or remove someone else, or replace its link except by leaving. The one exception is a takeover. That's accepted just when its sender is in the team and all its facilitators are disabled, and it changes nothing in any team but their role. A team's scale never changes, and no task is taken past 100 rounds | That a team keeps a facilitator, and that its link is replaced when someone leaves. Both are also checked on every change. When the takeover is offered, and who is marked as disabled |
 | Only a team's people see it | Its summary, people, queue, tasks and sprints are refused to anyone else. Only a facilitator's list of people has the link, and accepting an invitation takes the present link | That a refusal gives nothing away, each person's list of teams, and that no other export shows a team or lets someone in |
 | Only a team's facilitators see its addresses | The function behind the Team screen's query gives a facilitator the address of each of the team's people and no other, gives a member none, and refuses anyone else | That the query passes it the caller, and that no other reply to a member depends on an address |
-| Only the listed domains can join | Nobody is sent a code to join, or signs up with one, unless their address has just passed the JOIN_DOMAINS check | Which addresses pass that check, how the setting is read, and that an invitation gets round it |
+| Only the listed domains can join | The export that creates accounts only queues a code, or accepts one, for an address that has just passed the JOIN_DOMAINS check. No other export uses that sign-up | Which addresses pass that check, how the setting is read, and that an invitation gets round it |
 
 Where the proofs stop:
 - Apart from playing a card, that a fair request is accepted is only tested. src/model.tests compares random meetings with a plain model of the rules.
@@ -32,7 +32,7 @@ Where the proofs stop:
 
 ## Finding your way
 - share/ has the scales, the settling rule and the capacity rule, as plain functions.
-- src/rows.stet is what's saved. src/state.stet and src/rules.stet have what every change must obey, with src/places.stet for where a task may be. src/access.stet says who may do what.
+- src/rows.stet is what's saved. src/state.stet and src/rules.stet have what every change must obey, with src/places.stet for where a task may be. src/access.stet says who may do what, and src/join_domains.stet who may create an account.
 - src/face_down.stet is the only way to a face-down card, and src/privacy.stet proves that the queries hide them. The other files in src/ export what the page calls.
 - site/src/ is the page. Its main screen is room_screen.stet.
 
