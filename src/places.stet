@@ -98,6 +98,18 @@ spec fn points(db: State, team_id: Text, number: Int) -> Int {
   team.scale.points(size)
 }
 
+// Each task still has one place if a new sprint has just those that left its team's queue.
+pub proof fn planning_keeps_order(before: State, after: State, sprint: (Text, Int)) {
+  require are_in_order(before) and identical(after.tasks, before.tasks)
+  require not before.sprints.has(sprint) and after.sprints.differs_only_at(before.sprints, sprint)
+  require every key: (Text, Int) {
+    moved = if key.0 == sprint.0 { times_planned(after, key.0, sprint.1, key.1) } else { 0 }
+    times_queued(after, key.0, key.1) + moved == times_queued(before, key.0, key.1)
+  }
+
+  claim are_in_order(after)
+}
+
 // A sprint still fits if its list of tasks would have before, and none of their sizes has changed.
 pub proof fn sprints_still_fit(before: State, after: State) {
   require every key: (Text, Int) {

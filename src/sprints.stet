@@ -70,6 +70,7 @@ export mutation plan(
   }
 
   claim if succeeds and places.are_sound(old db) { places.all_sprints_fit(db) }
+  claim if succeeds and places.are_in_order(old db) { places.are_in_order(db) }
 
   viewer = access.facilitator(db, user, team_id)
   fitting = tasks_that_fit(db, viewer)
@@ -85,6 +86,10 @@ export mutation plan(
   })
 
   db.teams.put(team_id, queue.team_without(db, viewer, tasks))
+  prove if places.are_in_order(old db) { places.are_in_order(db) } by {
+    places.planning_keeps_order(old db, db, (team_id, number))
+  }
+
   prove if places.are_sound(old db) { places.all_sprints_fit(db) } by {
     places.sprints_still_fit(old db, db)
   }
