@@ -1,7 +1,8 @@
 # Notes
 
 ## Open questions
-There are none.
+- Should a velocity over 9,999 be usable as the capacity? The ticket says "up to 9,999". For now the button offers 9,999, and says so.
+- Should a mark that's put on and taken off again, while the question to finish is open, refuse the answer? For now it doesn't, since all that the question said is still true.
 
 ## Rules that must always hold
 1. Nobody sees another person's card before the reveal, not even a facilitator or the site's admin. The team sees only who has played.
@@ -12,10 +13,12 @@ There are none.
 6. When the cards are far apart, the same wording isn't voted on again until both ends have been heard or excused. Nobody writes an explanation in someone else's name, or replaces what they wrote, and it's only removed with its task.
 7. The tasks that are shown to fit are all settled, and never add up to more than the capacity.
 8. Only a team's own people see or change anything of it.
-9. Only a facilitator changes the team, its queue or its sprints, or reveals cards. Someone makes themselves a facilitator of an existing team only if they're in it and all its facilitators are disabled.
+9. Only a facilitator changes the team, its queue or its sprints, or reveals cards, except that anyone in the team can mark an open sprint's tasks. Someone makes themselves a facilitator of an existing team only if they're in it and all its facilitators are disabled.
 10. A team always has a facilitator, and its scale never changes.
-11. Each task is in exactly one place, once: the queue or one sprint. A sprint's tasks all have a size, and stay within the capacity that it was planned with.
+11. Each task is in exactly one place, once: queued, in one open sprint, or done in one finished sprint. So no task's points are counted as done twice. A sprint's tasks all have a size, and those that aren't extras stay within the capacity that it was planned with.
 12. Within a team, only its facilitators are shown another person's email address.
+13. A finished sprint never changes, and only goes when its team is deleted.
+14. The velocity comes only from tasks that were marked done when their sprint was finished, at the sizes that the cards gave them.
 
 ## Other rules
 ### Who may do what
@@ -23,8 +26,8 @@ There are none.
 - When JOIN_DOMAINS lists any domains, only an address at one of them can create its own account (see README.md). Anyone else is told "You need an invitation to join.", and is mailed nothing. A code that was mailed earlier doesn't get them in.
 - An account has no quotas.
 - Anyone with an account can start a team, and is its first facilitator. They join another team by its invitation link, under any name, and need no approval. The invitation says that the facilitators will see their address.
-- A member sees the team's queue, rounds, sprints and people. They play, change or take back their own card, explain it when asked, switch to watching, and leave.
-- A facilitator is a member who also queues, rewords, orders and removes tasks, reveals cards, starts rounds, states the capacity, plans sprints, manages the people and the link, and can delete the team.
+- A member sees the team's queue, rounds, sprints and people. They play, change or take back their own card, explain it when asked, mark tasks done, switch to watching, and leave.
+- A facilitator is a member who also queues, rewords, orders and removes tasks, reveals cards, starts rounds, states the capacity, plans and finishes sprints, pulls in extras, manages the people and the link, and can delete the team.
 - Someone who is watching can't play or change a card, and isn't waited for. They can see a card that they had played, and take it back. A facilitator can be watching.
 - The site's staff and admins manage accounts. That gives them nothing in any team.
 
@@ -59,4 +62,18 @@ There are none.
 - A queue holds up to 200 tasks. A capacity is 0 to 9,999 points.
 - The queue's order is its priority, so nothing fits below the first settled task that goes over the capacity. The queue points out the ones that would fit if they were moved up.
 - A task with no size takes up no capacity.
-- Planning a sprint moves the tasks that fit out of the queue. They can't be changed unless they're put back, at the top of the queue and with their size. A sprint with no tasks left is removed.
+- Planning a sprint moves the tasks that fit out of the queue. They can't be changed unless they're put back, at the top of the queue and with their size. An open sprint with no tasks left is removed.
+- A sprint is open until it's finished, and several may be open.
+- Anyone in the team, watchers too, can mark an open sprint's task done, or take any mark off, whatever the capacity. A task that's marked done can't be put back.
+- A facilitator can pull any settled task from the queue into an open sprint, as an extra. It leaves the queue and the table as a planned one does, and goes last. A task that was put back is an extra if it's pulled in again.
+- An extra is refused if the tasks that aren't done, with it, would go over the capacity that the sprint was planned with, if its wording or size isn't what the facilitator saw, or if the sprint has 200 tasks.
+
+### Finishing, and velocity
+- The question before finishing gives the tasks and points that are done and those going back, and says that it can't be undone. The answer is refused if the sprint's tasks or marks are no longer as they were when it appeared.
+- The tasks that aren't done go to the top of the queue, in the sprint's order, with their sizes and rounds. If the queue would go past 200, nothing changes, and the refusal says by how many.
+- The queue names the sprint that most recently carried a task over, whatever its number. That stays through a rewording, and through being planned and put back.
+- A finished sprint shows when it was finished, and every task that it had then, with that moment's title and size, as done or carried over. It stays even if nothing was done. Each title links to the task as it is now, with its rounds.
+- A sprint's download ends with the columns Status (Done, Not done or Carried over) and Extra (Yes or No).
+- The Sprints screen lists all the team's sprints, newest first, with their points planned (without extras), extra and done. A task that was put back counts in none of those, and one that was carried over still counts as planned or extra.
+- The velocity is the mean of the points done, extras included, in the three highest-numbered finished sprints, or in as many as there are, rounded down. With no finished sprint there is none.
+- Everyone sees the velocity beside the capacity. A facilitator can make the figure that they see the capacity in one press, which is refused if the capacity isn't the one that they saw. The capacity never changes by itself.
