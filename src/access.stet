@@ -3,7 +3,7 @@
 import calls
 import server/backend { User }
 import server/members { Members }
-import ./rows { Member, Task, Team }
+import ./rows { Member, Sprint, Task, Team }
 import ./state { State }
 
 // One of a team's own people. Only this module can make one, so an export can't skip the check.
@@ -95,4 +95,11 @@ pub fn queued_task(db: State, asker: Viewer, number: Int) -> Task {
   }
 
   found
+}
+
+// ## Sprints
+
+pub fn open_sprint(db: State, asker: Viewer, number: Int) -> Sprint {
+  db.sprints.get((asker.team_id, number))
+    else fail calls.invalid("That sprint is gone, since all its tasks were put back.")
 }

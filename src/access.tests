@@ -154,7 +154,7 @@ const only_for_facilitators = """
   /_calls/queue/* /_calls/wording/* /_calls/rounds/* /_calls/explaining/* /_calls/sprints/*
   /_calls/teams/* /_calls/membership/replace_link /_calls/membership/set_facilitator
   except /_calls/queue/show /_calls/rounds/play /_calls/explaining/explain /_calls/sprints/show
-  /_calls/teams/mine /_calls/teams/summary /_calls/teams/create
+  /_calls/sprints/mark /_calls/teams/mine /_calls/teams/summary /_calls/teams/create
   """
 
 // Leaves the team with a task at each stage, and shows the test calls that work.
@@ -184,6 +184,7 @@ fn use_every_feature(crew: Crew, name: Str) {
   ann.send(Server.rounds.play(Seen.of(room.RoundId { team_id, task: 4, round: 2 }), :size(1)))
   ann.send(Server.queue.move(team_id, 4, 2))
   ann.send(Server.queue.put_on_table(team_id, 4))
+  ann.send(Server.sprints.mark(team_id, 1, 1, true))
   ann.send(Server.sprints.put_back(team_id, 1, 5))
   ann.send(Server.explaining.start_next_round(put_back))
   ann.send(Server.teams.delete(ann.send(Server.teams.create(name, :shirts, 5)), name))

@@ -8,6 +8,7 @@ import ./membership
 import ./queue { Queue }
 import ./room { RoundId, TaskView }
 import ./rounds
+import ./sprints { SprintView }
 import ./teams
 import ./wording { Wording }
 
@@ -74,3 +75,34 @@ pub fn Crew.round(self, number: Int, played: [Card]) {
 
 // Each queued task's step on the scale.
 pub fn Crew.sizes(self) -> List<Step?> { @queue().entries.map(entry => entry.size) }
+
+// ## Sprints
+
+// Sprint 1 has A (8), B (5) and C (3), and the queue has D (5), E (8) and F, which has no size.
+// They're tasks 1 to 6.
+pub fn sprinting_owls() -> Crew {
+  crew = owls()
+  crew.add("A\nB\nC\nD\nE\nF")
+  for i, step in [4, 3, 2, 3, 4] { crew.round(i + 1, [:size(step)]) }
+  crew.ann.send(crew.planning())
+  crew
+}
+
+// Plans the tasks that fit now.
+pub fn Crew.planning(self) -> calls.ExportCall<()> {
+  Server.sprints.plan(@team_id, Seen.of(@queue().entries.filter(it => it.fit is :fits)))
+}
+
+pub fn Crew.sprint(self, number: Int) -> SprintView {
+  shown = @ann.send(Server.sprints.show(@team_id, number)) else panic("there are no sprints")
+  expect shown.number == number
+  shown
+}
+
+// Bo marks these tasks done.
+pub fn Crew.mark(self, sprint: Int, tasks: [Int]) {
+  for task in tasks { @bo.send(Server.sprints.mark(@team_id, sprint, task, true)) }
+}
+
+// The queue's titles, in order.
+pub fn Crew.titles(self) -> List<Text> { @queue().entries.map(entry => entry.title) }

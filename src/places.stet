@@ -15,8 +15,8 @@ pub fn each_task_has_one(before: State, after: State) -> Bool {
     true
   })
 
-  _ = after.sprints.all_changes(before.sprints, ((team_id, _), _, _) => {
-    team_ids.add(team_id)
+  _ = after.sprints.all_changes(before.sprints, ((team_id, _), was, now) => {
+    if was?.tasks != now?.tasks { team_ids.add(team_id) }
     true
   })
 

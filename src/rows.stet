@@ -119,4 +119,9 @@ pub type Explanation = written(Reason) | spoken | excused
 // ## Sprints
 
 // The tasks that fitted, and the capacity that the team had at the time.
-pub data Sprint { planned_at: Moment, capacity: Capacity, tasks: List<Int> }
+pub data Sprint {
+  planned_at: Moment,
+  capacity: Capacity,
+  tasks: List<Int>,
+  done: List<Int> = [],  // Those of its tasks that are marked done.
+}

@@ -1,7 +1,7 @@
 // What each of the rules in `State.rules` means. Each compares the State before a change with the
 // State after it, and `actor` is whoever made the change. Those on cards are in face_down.stet.
 import server/members { Members }
-import ./rows { Team, max_rounds }
+import ./rows { Sprint, Team, max_rounds }
 import ./state { State }
 
 pub fn facilitates(db: State, actor: Str, team_id: Str) -> Bool {
@@ -142,11 +142,22 @@ pub fn revote_waits(before: State, after: State) -> Bool {
 
 // ## Sprints
 
+// The one exception is the marks, which anyone in the team may change.
 pub fn facilitator_changes_sprints(before: State, after: State, actor: Str) -> Bool {
-  after.sprints.all_changes(
-    before.sprints,
-    ((team_id, _), _, _) => facilitates(before, actor, team_id),
-  )
+  after.sprints.all_changes(before.sprints, ((team_id, _), old_sprint, new_sprint) => {
+    if facilitates(before, actor, team_id) { return true }
+    (some(was), some(now)) = (old_sprint, new_sprint) else return false
+    before.members.has((team_id, actor)) and Sprint { ..now, done: was.done } == was
+  })
+}
+
+pub fn done_tasks_stay(before: State, after: State) -> Bool {
+  after.sprints.all_changes(before.sprints, ((team_id, _), old_sprint, new_sprint) => {
+    was = old_sprint else return true
+    kept = new_sprint?.tasks else []
+    not after.teams.has(team_id)
+      or was.tasks.all(number => not was.done.has(number) or kept.has(number))
+  })
 }
 
 pub fn sprint_keeps_capacity(before: State, after: State) -> Bool {

@@ -1,4 +1,4 @@
-// Taking the tasks that fit out of the queue, as the plan for two weeks.
+// Taking the tasks that fit out of the queue, as the plan for two weeks, and marking them done.
 import calls { Seen }
 import fields
 import server/backend { Tx, User }
@@ -8,7 +8,7 @@ import ./queue { Entry }
 import ./rows { Sprint, Team }
 import ./state { State }
 
-pub data PlannedTask { key number: Int, title: Text, size: Text, points: Int }
+pub data PlannedTask { key number: Int, title: Text, size: Text, points: Int, is_done: Bool }
 
 pub PlannedTask is fields.Fields
 
@@ -34,7 +34,7 @@ export query show(user: User, db: State, team_id: Text, number: Int?) -> SprintV
     number: shown,
     planned_at: sprint.planned_at,
     capacity: sprint.capacity,
-    tasks: sprint.tasks.map(task => planned_task(db, viewer, task)),
+    tasks: sprint.tasks.map(task => planned_task(db, viewer, sprint, task)),
     earlier: numbers.last_where(it => it < shown),
     later: numbers.first_where(it => it > shown),
   }
@@ -44,13 +44,14 @@ fn sprint_numbers(db: State, viewer: Viewer) -> List<Int> {
   db.sprints.all().under(viewer.team_id).keys().map(key => key.1)
 }
 
-fn planned_task(db: State, viewer: Viewer, number: Int) -> PlannedTask {
+fn planned_task(db: State, viewer: Viewer, sprint: Sprint, number: Int) -> PlannedTask {
   step = db.size_of(viewer.team_id, number) else panic("a planned task keeps its size")
   PlannedTask {
     number,
     title: access.task(db, viewer, number).wording.title,
     size: viewer.team.scale.label(step),
     points: viewer.team.scale.points(step),
+    is_done: sprint.done.has(number),
   }
 }
 
@@ -112,11 +113,15 @@ fn tasks_that_fit(db: State, viewer: Viewer) -> List<Entry> {
 export mutation put_back(user: User, edit db: State, team_id: Text, sprint_number: Int, task: Int) {
   claim if succeeds and places.are_sound(old db) { places.all_sprints_fit(db) }
 
-  var team = access.facilitator(db, user, team_id).team
+  viewer = access.facilitator(db, user, team_id)
+  var team = copy viewer.team
   key = (team_id, sprint_number)
-  is_gone = calls.invalid("That task is no longer in this sprint.")
-  var sprint = db.sprints.get(key) else fail is_gone
-  place = sprint.tasks.find(task) else fail is_gone
+  var sprint = access.open_sprint(db, viewer, sprint_number)
+  place = place_in(sprint, task)
+  if sprint.done.has(task) {
+    fail calls.invalid("That task is marked done, so it can't be put back.")
+  }
+
   queue.check_room(team, 1)
 
   team.queue.insert(0, sprint.tasks.remove(place))
@@ -125,4 +130,24 @@ export mutation put_back(user: User, edit db: State, team_id: Text, sprint_numbe
   prove if places.are_sound(old db) { places.all_sprints_fit(db) } by {
     places.sprints_still_fit(old db, db)
   }
+}
+
+// Anyone in the team may mark a task done, or take any mark off.
+export mutation mark(
+  user: User,
+  edit db: State,
+  team_id: Text,
+  sprint_number: Int,
+  task: Int,
+  is_done: Bool,
+) {
+  var sprint = access.open_sprint(db, access.viewer(db, user, team_id), sprint_number)
+  _ = place_in(sprint, task)
+  sprint.done.retain(other => other != task)
+  if is_done { sprint.done.push(task) }
+  db.sprints.put((team_id, sprint_number), sprint)
+}
+
+fn place_in(sprint: Sprint, task: Int) -> Int {
+  sprint.tasks.find(task) else fail calls.invalid("That task is no longer in this sprint.")
 }

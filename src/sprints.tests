@@ -1,9 +1,11 @@
 import calls { Edit }
 import test_tabs { css }
 import server/scenarios { wait }
-import ./crew { Crew, owls }
+import ./account { signed_in }
+import ./crew { Crew, owls, sprinting_owls }
 import ./explaining
 import ./main { play }
+import ./membership
 import ./teams
 import ./wording
 
@@ -17,26 +19,22 @@ fn sized_crew() -> Crew {
   crew
 }
 
-fn planning(crew: Crew) -> calls.ExportCall<()> {
-  Server.sprints.plan(crew.team_id, Seen.of(crew.queue().entries.filter(it => it.fit is :fits)))
-}
-
 test "only a facilitator plans, and only the tasks that they saw" {
   play(() => {
     crew = sized_crew()
-    as_it_was = planning(crew)
+    as_it_was = crew.planning()
     expect crew.bo.send(as_it_was) fails e and e.kind is :forbidden
     crew.round(2, [:size(0)])
     expect crew.ann.send(as_it_was) fails e and e.message.contains("have changed")
-    for _ in 0..2 { crew.ann.send(planning(crew)) }
-    expect crew.ann.send(planning(crew)) fails e and e.message.starts_with("No settled task")
+    for _ in 0..2 { crew.ann.send(crew.planning()) }
+    expect crew.ann.send(crew.planning()) fails e and e.message.starts_with("No settled task")
   })
 }
 
 test "a planned task can't be changed until it's put back, which happens once" {
   play(() => {
     crew = sized_crew()
-    crew.ann.send(planning(crew))
+    crew.ann.send(crew.planning())
     seen = Seen.of(crew.task(1).id)
     expect crew.reword(1, "Other") fails e and e.message.contains("planned")
     for call in [Server.explaining.start_next_round(seen), Server.wording.remove_task(seen)] {
@@ -54,7 +52,7 @@ test "a planned task can't be changed until it's put back, which happens once" {
 test "a sprint keeps the capacity that it was planned with" {
   play(() => {
     crew = sized_crew()
-    crew.ann.send(planning(crew))
+    crew.ann.send(crew.planning())
     _ = crew.ann.send(Server.teams.set_capacity(crew.team_id, Edit.of(20, 3)))
     expect crew.bo.send(Server.sprints.show(crew.team_id, none))?.capacity == 20
   })
@@ -84,5 +82,55 @@ test "a team plans two sprints, reads them back, and undoes one" with test_tabs 
     expect ann.texts(css("h1")) == ["Sprint 2"]
     ann.click("Put Billing back")
     expect ann.texts(css("h1")) == ["Sprint 1"] and not ann.is_visible("Later")
+  })
+}
+
+test "anyone in the team marks a task done, which keeps it in its sprint" with test_tabs {
+  play(() => {
+    crew = sprinting_owls()
+    crew.bo.send(Server.membership.set_watching(crew.team_id, crew.id_of("Bo"), true))
+    path = crew.path("/sprints")
+    (ann, bo, cy) = (crew.ann.open_tab(path), crew.bo.open_tab(path), crew.cy.open_tab(path))
+    expect ann.is_visible("0 of 16 points done")
+    bo.click("A is done")
+    wait(1s)
+    expect ann.is_visible("8 of 16 points done") and not ann.is_visible("Put A back")
+    expect ["A", "B", "C"].map(title => ann.is_checked("{title} is done")) == [true, false, false]
+    expect crew.ann.send(Server.sprints.put_back(crew.team_id, 1, 1)) fails e
+      and e.message.contains("marked done")
+
+    cy.click("A is done")
+    wait(1s)
+    expect bo.is_visible("0 of 16 points done") and not bo.is_checked("A is done")
+    ann.click("Put A back")
+    expect crew.titles() == ["A", "D", "E", "F"] and ann.is_visible("0 of 8 points done")
+  })
+}
+
+test "a mark counts once, and only from the team and on one of the sprint's tasks" {
+  play(() => {
+    crew = sprinting_owls()
+    expect signed_in("admin").send(Server.sprints.mark(crew.team_id, 1, 1, true)) fails e
+      and e.kind is :not_found
+    expect crew.mark(1, [4]) fails e and e.message.contains("no longer in this sprint")
+    expect crew.mark(2, [1]) fails e and e.message.contains("sprint is gone")
+
+    crew.mark(1, [2, 2, 3])
+    crew.cy.send(Server.sprints.mark(crew.team_id, 1, 2, false))
+    expect crew.sprint(1).tasks.map(it => it.is_done) == [false, false, true]
+  })
+}
+
+test "a tick shows at once, and goes back if its task has left the sprint" with test_tabs {
+  play(() => {
+    crew = sprinting_owls()
+    bo = crew.bo.open_tab(crew.path("/sprints"))
+    bo.set_network(:late_request(3s))
+    bo.click("B is done")
+    expect bo.is_checked("B is done") and not bo.is_checked("A is done")
+    crew.ann.send(Server.sprints.put_back(crew.team_id, 1, 2))
+    wait(5s)
+    expect bo.has_text(css("body"), "no longer in this sprint")
+    expect bo.is_visible("0 of 11 points done")
   })
 }

@@ -257,10 +257,14 @@ pub State is saved_state.Stored {
     proved require kept_hearing
 
     kept_sprints = tx.keeps_rule(
-      "only a facilitator changes a sprint",
+      "only a facilitator changes a sprint, apart from its marks",
       rules.facilitator_changes_sprints(before, after, actor),
     )
     proved require kept_sprints
+
+    kept_done =
+      tx.keeps_rule("a task that's done stays in its sprint", rules.done_tasks_stay(before, after))
+    proved require kept_done
 
     kept_capacity = tx.keeps_rule(
       "a sprint keeps the capacity that its team had",

@@ -326,6 +326,32 @@ test "only a facilitator changes a sprint, and its tasks stay as they were" {
     .contains("a queued task")
 }
 
+const marked_sprint = Sprint { ..first_sprint, done: [1] }
+
+fn marked() -> State {
+  var db = settled()
+  plan(edit db, marked_sprint)
+  db
+}
+
+test "anyone in the team changes a sprint's marks, and nobody else" {
+  for (before, sprint) in [(planned(), marked_sprint), (marked(), first_sprint)] {
+    expect broken(before, "bo", db => db.sprints.put(("owls", 1), sprint)) == ""
+    expect broken(before, "mal", db => db.sprints.put(("owls", 1), sprint))
+      .contains("changes a sprint")
+  }
+}
+
+test "a task that's done stays in its sprint" {
+  expect broken(planned(), "ann", db => put_search_back(edit db)) == ""
+  expect broken(marked(), "ann", db => put_search_back(edit db)).contains("stays in its sprint")
+}
+
+fn put_search_back(edit db: State) {
+  db.sprints.remove(("owls", 1))
+  db.teams.put("owls", owls)
+}
+
 test "the queue can't lose a task, repeat one or make one up" {
   queue: List<Int> = each([], [1, 1], [1, 2])
   expect broken(sample(), "ann", db => db.teams.put("owls", Team { ..owls, queue }))

@@ -20,6 +20,7 @@ view Sprints(team_id: Text, number: Int? = none) at "/teams/{team_id}/sprints" i
         <div><dt>"Points"</dt><dd>"{sprint.tasks.sum(it => it.points)}"</dd></div>
         <div><dt>"Capacity"</dt><dd>"{sprint.capacity}"</dd></div>
       </dl>
+      <PointsDone sprint={sprint}/>
       <PlannedTasks team={@team} sprint={sprint}/>
     } else {
       <div class="empty">
@@ -51,6 +52,16 @@ view SprintHeader(team_id: Text, sprint: SprintView) {
   </header>
 }
 
+view PointsDone(sprint: SprintView) {
+  live points = sprint.tasks.sum(it => it.points)
+  live done = sprint.tasks.filter(it => it.is_done).sum(it => it.points)
+
+  <label>
+    <span>"{@done} of {@points.with_noun("point", "points")} done"</span>
+    <progress value="{@done}" max="{@points}"></progress>
+  </label>
+}
+
 fn download(sprint: SprintView) {
   var sheet = csv.Writer.for_people(',', [:general, :words])
   sheet.write_row(["Task", "Title", "Size", "Points"])
@@ -70,7 +81,10 @@ view PlannedTasks(team: Summary, sprint: SprintView) {
       match field {
         "title" => <a href="/teams/{team.id}?task={planned.number}">{planned.title}</a>
         "size" => <span class="size-chip">{planned.size}</span>
-        "actions" => <PutBackButton team_id={team.id} sprint={sprint} planned={planned}/>
+        "is_done" => <DoneBox team_id={team.id} sprint={sprint} planned={planned}/>
+        "actions" => if not planned.is_done {
+          <PutBackButton team_id={team.id} sprint={sprint} planned={planned}/>
+        }
         else => "{@table.cell_text(planned, field)}"
       }
     }
@@ -82,10 +96,25 @@ fn columns(team: Summary) -> List<data_table.Column> {
     data_table.column("title", "Task", cell_class: "wrap"),
     data_table.column("size", "Size", sortable: false),
     data_table.column("points", "Points"),
+    data_table.column("is_done", "Done"),
   ]
 
   if team.is_facilitator { all.push(data_table.actions_column("Actions", width: 110)) }
   all
+}
+
+view DoneBox(team_id: Text, sprint: SprintView, planned: PlannedTask) {
+  // A tick shows at once, and goes back by itself if it's refused.
+  live saving = Server.sprints.mark.pending.last_where(call => {
+    call.args.team_id == team_id and call.args.task == planned.number
+  })
+
+  <input
+    type="checkbox"
+    aria-label="{planned.title} is done"
+    checked={@saving?.args.is_done else planned.is_done}
+    on.change={Server.sprints.mark(team_id, sprint.number, planned.number, checked)}
+  />
 }
 
 view PutBackButton(team_id: Text, sprint: SprintView, planned: PlannedTask) {
