@@ -99,7 +99,12 @@ pub fn queued_task(db: State, asker: Viewer, number: Int) -> Task {
 
 // ## Sprints
 
+// A sprint can only be changed until it's finished.
 pub fn open_sprint(db: State, asker: Viewer, number: Int) -> Sprint {
+  if db.records.has((asker.team_id, number)) {
+    fail calls.invalid("That sprint has been finished, so it can't be changed.")
+  }
+
   db.sprints.get((asker.team_id, number))
     else fail calls.invalid("That sprint is gone, since all its tasks were put back.")
 }

@@ -4,6 +4,7 @@ import server/scenarios { TestClient }
 import ../share/cards { Card }
 import ../share/scale { Scale, Step }
 import ./account { joined }
+import ./finishing
 import ./membership
 import ./queue { Queue }
 import ./room { RoundId, TaskView }
@@ -102,6 +103,11 @@ pub fn Crew.sprint(self, number: Int) -> SprintView {
 // Bo marks these tasks done.
 pub fn Crew.mark(self, sprint: Int, tasks: [Int]) {
   for task in tasks { @bo.send(Server.sprints.mark(@team_id, sprint, task, true)) }
+}
+
+// Finishes a sprint as it stands now.
+pub fn Crew.finishing(self, sprint: Int) -> calls.ExportCall<()> {
+  Server.finishing.finish(@team_id, sprint, Seen.of(@sprint(sprint).tasks))
 }
 
 // The queue's titles, in order.

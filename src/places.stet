@@ -31,21 +31,30 @@ fn lists_each_task_once(db: State, team_id: Str) -> Bool {
 
 // Only a queued task can change its size, so this needn't look at a sprint that hasn't changed.
 pub fn sprints_fit(before: State, after: State) -> Bool {
-  after.sprints.all_changes(before.sprints, ((team_id, _), _, new_sprint) => {
+  after.sprints.all_changes(before.sprints, (key, _, new_sprint) => {
     sprint = new_sprint else return true
-    fits(after, team_id, sprint)
+    (not sprint.tasks.is_empty() or after.records.has(key)) and fits(after, key.0, sprint)
   })
 }
 
 fn fits(db: State, team_id: Str, sprint: Sprint) -> Bool {
-  not sprint.tasks.is_empty()
-    and sprint.tasks.all(number => db.size_of(team_id, number) is not none)
+  sprint.tasks.all(number => db.size_of(team_id, number) is not none)
     and sprint.tasks.sum(number => points_of(db, team_id, number)) <= sprint.capacity
 }
 
 fn points_of(db: State, team_id: Str, number: Int) -> Int {
   (some(team), some(step)) = (db.teams.get(team_id), db.size_of(team_id, number)) else return 0
   team.scale.points(step)
+}
+
+pub fn finished_hold_done(before: State, after: State) -> Bool {
+  after.records.all_changes(before.records, (key, _, _) => holds_done(after, key))
+    and after.sprints.all_changes(before.sprints, (key, _, _) => holds_done(after, key))
+}
+
+fn holds_done(db: State, key: (Text, Int)) -> Bool {
+  record = db.records.get(key) else return true
+  db.sprints.get(key)?.tasks == record.done()
 }
 
 // ## For proofs

@@ -4,6 +4,7 @@ import server/http
 import ./account
 import ./account_mail
 import ./explaining
+import ./finishing
 import ./membership
 import ./people
 import ./queue
@@ -27,6 +28,7 @@ pub fn config() -> http.Config {
 pub fn add(edit router: backend.Router) {
   account.add_routes(edit router)
   explaining.add_routes(edit router)
+  finishing.add_routes(edit router)
   membership.add_routes(edit router)
   people.add_routes(edit router)
   queue.add_routes(edit router)

@@ -118,10 +118,19 @@ pub type Explanation = written(Reason) | spoken | excused
 
 // ## Sprints
 
-// The tasks that fitted, and the capacity that the team had at the time.
+// The tasks that fitted, and the capacity that the team had at the time. Once it's finished, it
+// only holds those that were done.
 pub data Sprint {
   planned_at: Moment,
   capacity: Capacity,
   tasks: List<Int>,
   done: List<Int> = [],  // Those of its tasks that are marked done.
 }
+
+// One of a sprint's tasks, as it stood at some moment.
+pub data Standing { number: Int, title: Title, size: Step, is_done: Bool }
+
+// All that a sprint had when it was finished. The tasks that weren't done were carried over.
+pub data Record { finished_at: Moment, tasks: List<Standing> }
+
+pub fn Record.done(self) -> List<Int> { @tasks.filter(task => task.is_done).map(task => task.number) }

@@ -160,6 +160,30 @@ pub fn done_tasks_stay(before: State, after: State) -> Bool {
   })
 }
 
+pub fn record_is_exact(before: State, after: State, actor: Str) -> Bool {
+  after.records.all_changes(before.records, ((team_id, number), _, new_record) => {
+    record = new_record else return true
+    sprint = before.sprints.get((team_id, number)) else return false
+    facilitates(before, actor, team_id)
+      and record.tasks.map(task => task.number) == sprint.tasks
+      and record.tasks.all(task => {
+        before.tasks.get((team_id, task.number))?.wording.title == task.title
+          and before.size_of(team_id, task.number) == task.size
+          and sprint.done.has(task.number) == task.is_done
+      })
+  })
+}
+
+// A finished sprint and its record only go with their team.
+pub fn finish_is_final(before: State, after: State) -> Bool {
+  after.records.all_changes(before.records, ((team_id, _), was, now) => {
+    was is none or (now is none and not after.teams.has(team_id))
+  })
+    and after.sprints.all_changes(before.sprints, (key, _, now) => {
+      not before.records.has(key) or (now is none and not after.teams.has(key.0))
+    })
+}
+
 pub fn sprint_keeps_capacity(before: State, after: State) -> Bool {
   after.sprints.all_changes(before.sprints, ((team_id, _), old_sprint, new_sprint) => {
     sprint = new_sprint else return true

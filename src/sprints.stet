@@ -2,10 +2,11 @@
 import calls { Seen }
 import fields
 import server/backend { Tx, User }
+import ../share/scale { Scale }
 import ./access { Viewer }
 import ./places
 import ./queue { Entry }
-import ./rows { Sprint, Team }
+import ./rows { Sprint, Standing }
 import ./state { State }
 
 pub data PlannedTask { key number: Int, title: Text, size: Text, points: Int, is_done: Bool }
@@ -16,6 +17,7 @@ pub PlannedTask is fields.Fields
 pub data SprintView {
   number: Int,
   planned_at: Moment,
+  finished_at: Moment?,
   capacity: Int,
   tasks: List<PlannedTask>,
   earlier: Int?,
@@ -30,11 +32,13 @@ export query show(user: User, db: State, team_id: Text, number: Int?) -> SprintV
   numbers = sprint_numbers(db, viewer)
   shown = numbers.first_where(it => it == number) else try numbers.last()
   sprint = try db.sprints.get((team_id, shown))
+  record = db.records.get((team_id, shown))
   SprintView {
     number: shown,
     planned_at: sprint.planned_at,
+    finished_at: record?.finished_at,
     capacity: sprint.capacity,
-    tasks: sprint.tasks.map(task => planned_task(db, viewer, sprint, task)),
+    tasks: as_shown(viewer.team.scale, record?.tasks else standings(db, viewer, sprint)),
     earlier: numbers.last_where(it => it < shown),
     later: numbers.first_where(it => it > shown),
   }
@@ -44,15 +48,25 @@ fn sprint_numbers(db: State, viewer: Viewer) -> List<Int> {
   db.sprints.all().under(viewer.team_id).keys().map(key => key.1)
 }
 
-fn planned_task(db: State, viewer: Viewer, sprint: Sprint, number: Int) -> PlannedTask {
-  step = db.size_of(viewer.team_id, number) else panic("a planned task keeps its size")
-  PlannedTask {
+// An open sprint's tasks, as they stand now.
+pub fn standings(db: State, viewer: Viewer, sprint: Sprint) -> List<Standing> {
+  sprint.tasks.map(number => Standing {
     number,
-    title: access.task(db, viewer, number).wording.title,
-    size: viewer.team.scale.label(step),
-    points: viewer.team.scale.points(step),
+    title: db.tasks.get((viewer.team_id, number))?.wording.title
+      else panic("a planned task exists"),
+    size: db.size_of(viewer.team_id, number) else panic("a planned task keeps its size"),
     is_done: sprint.done.has(number),
-  }
+  })
+}
+
+pub fn as_shown(scale: Scale, tasks: [Standing]) -> List<PlannedTask> {
+  tasks.map(task => PlannedTask {
+    number: task.number,
+    title: task.title,
+    size: scale.label(task.size),
+    points: scale.points(task.size),
+    is_done: task.is_done,
+  })
 }
 
 // `seen` has the tasks that fitted on the facilitator's screen, so no others can be planned.

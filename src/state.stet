@@ -11,7 +11,7 @@ import ../share/cards { Card }
 import ../share/scale { Step }
 import ./places
 import ./roles { Role }
-import ./rows { Explanation, Member, Reveal, Sprint, Task, Team, UserName, Vote, Wording }
+import ./rows { Explanation, Member, Record, Reveal, Sprint, Task, Team, UserName, Vote, Wording }
 import ./rules
 
 pub type State {
@@ -36,6 +36,9 @@ pub type State {
 
   // By team and number.
   pub sprints: store.Table<(Text, Int), Sprint> = store.Table(),
+
+  // A sprint is finished once it has a row here, under the same key.
+  pub records: store.Table<(Text, Int), Record> = store.Table(),
 }
 
 // Whether every one of a team's facilitators has had their account disabled.
@@ -162,6 +165,7 @@ pub State is saved_state.Stored {
       reveals: _,
       explanations: _,
       sprints: _,
+      records: _,
     } = after
 
     actor = copy tx.user_id
@@ -266,6 +270,16 @@ pub State is saved_state.Stored {
       tx.keeps_rule("a task that's done stays in its sprint", rules.done_tasks_stay(before, after))
     proved require kept_done
 
+    kept_records = tx.keeps_rule(
+      "a facilitator finishes a sprint, and its record has just what it had then",
+      rules.record_is_exact(before, after, actor),
+    )
+    proved require kept_records
+
+    kept_history =
+      tx.keeps_rule("a finished sprint never changes", rules.finish_is_final(before, after))
+    proved require kept_history
+
     kept_capacity = tx.keeps_rule(
       "a sprint keeps the capacity that its team had",
       rules.sprint_keeps_capacity(before, after),
@@ -304,6 +318,10 @@ pub State is saved_state.Stored {
     checks.guard_rule(
       "a sprint's tasks all have a size, and fit its capacity",
       places.sprints_fit(before, after),
+    )
+    checks.guard_rule(
+      "a finished sprint holds just its done tasks",
+      places.finished_hold_done(before, after),
     )
     proved require if before.is_valid() and checks.have_passed() { after.is_valid() }
   }

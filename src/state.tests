@@ -352,6 +352,49 @@ fn put_search_back(edit db: State) {
   db.teams.put("owls", owls)
 }
 
+const search_done = rows.Standing { number: 1, title: "Search", size: 1, is_done: true }
+const search_carried = rows.Standing { ..search_done, is_done: false }
+
+fn put_record(edit db: State, tasks: List<rows.Standing>) {
+  db.records.put(("owls", 1), Record { finished_at: Moment.epoch(), tasks })
+}
+
+test "a facilitator finishes a sprint, and its record has just what it had then" {
+  expect broken(marked(), "ann", db => put_record(edit db, [search_done])) == ""
+  rule = "just what it had"
+  expect broken(marked(), "bo", db => put_record(edit db, [search_done])).contains(rule)
+  expect broken(planned(), "ann", db => put_record(edit db, [search_done])).contains(rule)
+  expect broken(settled(), "ann", db => put_record(edit db, [])).contains(rule)
+  wrong: List<rows.Standing> = each(
+    [],
+    [search_carried],
+    [rows.Standing { ..search_done, size: 2 }],
+    [rows.Standing { ..search_done, title: "Export" }],
+  )
+
+  expect broken(marked(), "ann", db => put_record(edit db, wrong)).contains(rule)
+}
+
+test "a finished sprint holds just its done tasks" {
+  expect broken(planned(), "ann", db => put_record(edit db, [search_carried]))
+    .contains("just its done tasks")
+  expect broken(planned(), "ann", db => {
+    put_record(edit db, [search_carried])
+    db.sprints.put(("owls", 1), Sprint { ..first_sprint, tasks: [] })
+    db.teams.put("owls", owls)
+  }) == ""
+}
+
+test "a finished sprint never changes" {
+  var before = marked()
+  put_record(edit before, [search_done])
+  rule = "finished sprint never changes"
+  expect broken(before, "ann", db => db.records.remove(("owls", 1))).contains(rule)
+  expect broken(before, "bo", db => db.sprints.put(("owls", 1), first_sprint)).contains(rule)
+  redated = Record { finished_at: Moment.epoch() + 1h, tasks: [search_done] }
+  expect broken(before, "ann", db => db.records.put(("owls", 1), redated)).contains(rule)
+}
+
 test "the queue can't lose a task, repeat one or make one up" {
   queue: List<Int> = each([], [1, 1], [1, 2])
   expect broken(sample(), "ann", db => db.teams.put("owls", Team { ..owls, queue }))

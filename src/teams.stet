@@ -91,4 +91,5 @@ export mutation delete(user: User, edit db: State, team_id: Text, name: Text) {
   _ = db.reveals.remove_range(:under(team_id))
   _ = db.explanations.remove_range(:under(team_id))
   _ = db.sprints.remove_range(:under(team_id))
+  _ = db.records.remove_range(:under(team_id))
 }

@@ -1,0 +1,129 @@
+import tasks
+import server/scenarios { stored_rows, wait }
+import ./crew { Crew, sprinting_owls }
+import ./explaining
+import ./main { play }
+import ./membership
+import ./teams
+import ./wording
+
+with scenarios
+
+// A sprint's tasks, each with its points and a tick if it's done.
+fn listed(crew: Crew, sprint: Int) -> List<Text> {
+  crew.sprint(sprint).tasks.map(it => "{it.title} {it.points}{if it.is_done { " ✓" } else { "" }}")
+}
+
+test "what isn't done goes to the top of the queue, in order, and the sprint is closed" {
+  play(() => {
+    crew = sprinting_owls()
+    crew.mark(1, [1])
+    finishing = crew.finishing(1)
+    expect crew.bo.send(finishing) fails e and e.kind is :forbidden
+    crew.ann.send(finishing)
+    expect crew.titles() == ["B", "C", "D", "E", "F"] and crew.sizes() == [3, 2, 3, 4, none]
+    expect crew.queue().points_used == 13 and crew.queue().on_table == 6
+
+    for call in [
+      Server.sprints.mark(crew.team_id, 1, 2, true),
+      Server.sprints.mark(crew.team_id, 1, 1, false),
+      Server.sprints.put_back(crew.team_id, 1, 1),
+      Server.sprints.put_back(crew.team_id, 1, 2),
+      crew.finishing(1),
+    ] {
+      expect crew.ann.send(call) fails e and e.message.contains("has been finished")
+    }
+
+    expect listed(crew, 1) == ["A 8 ✓", "B 5", "C 3"]
+    expect crew.reword(1, "A2") fails e and e.message.contains("no longer in the queue")
+    expect crew.task(1).revealed?.votes.size == 1
+  })
+}
+
+test "nothing that becomes of a carried task changes the record" {
+  play(() => {
+    crew = sprinting_owls()
+    crew.mark(1, [1])
+    crew.ann.send(crew.finishing(1))
+    record = crew.sprint(1)
+    wait(1h)
+    crew.reword(2, "B2")
+    crew.round(2, [:size(5)])
+    crew.ann.send(Server.explaining.start_next_round(Seen.of(crew.task(3).id)))
+    expect crew.sprint(1) == record
+    crew.ann.send(Server.wording.remove_task(Seen.of(crew.task(3).id)))
+    crew.ann.send(crew.planning())
+    crew.mark(2, [2, 4])
+    crew.ann.send(crew.finishing(2))
+    expect listed(crew, 2) == ["B2 13 ✓", "D 5 ✓"] and listed(crew, 1) == ["A 8 ✓", "B 5", "C 3"]
+    expect crew.sprint(1).finished_at == record.finished_at
+  })
+}
+
+test "a sprint with nothing done stays, and keeps its number" {
+  play(() => {
+    crew = sprinting_owls()
+    crew.ann.send(crew.finishing(1))
+    crew.ann.send(crew.planning())
+    expect listed(crew, 1) == ["A 8", "B 5", "C 3"] and listed(crew, 2) == listed(crew, 1)
+    expect crew.sprint(1).finished_at is not none and crew.sprint(2).finished_at is none
+  })
+}
+
+test "a finish is refused if the tasks or the marks aren't the ones that were seen" {
+  play(() => {
+    crew = sprinting_owls()
+    crew.mark(1, [1])
+    stale = crew.finishing(1)
+    crew.ann.send(
+      each(
+        Server.sprints.mark(crew.team_id, 1, 2, true),
+        Server.sprints.mark(crew.team_id, 1, 1, false),
+        Server.sprints.put_back(crew.team_id, 1, 3),
+      )
+    )
+
+    expect crew.ann.send(stale) fails e and e.message.contains("have changed")
+    expect crew.sprint(1).finished_at is none
+  })
+}
+
+test "a finish that would overfill the queue changes nothing, and says by how much" {
+  play(() => {
+    crew = sprinting_owls()
+    crew.add("More\n".repeat(196))
+    expect crew.ann.send(crew.finishing(1)) fails e and e.message.contains("2 tasks too many")
+    crew.mark(1, [1])
+    before = (crew.sprint(1), crew.queue())
+    expect crew.ann.send(crew.finishing(1)) fails e and e.message.contains("1 task too many")
+    expect (crew.sprint(1), crew.queue()) == before
+
+    crew.ann.send(Server.wording.remove_task(Seen.of(crew.task(6).id)))
+    crew.ann.send(crew.finishing(1))
+    expect crew.titles().size == 200 and crew.titles()[..3] == ["B", "C", "D"]
+  })
+}
+
+test "when two facilitators finish a sprint at once, one is refused" {
+  set_time_limit(2m)
+  play(() => {
+    crew = sprinting_owls()
+    crew.ann.send(Server.membership.set_facilitator(crew.team_id, crew.id_of("Cy"), true))
+    crew.mark(1, [1, 2])
+    (racers, finishing) = ([copy crew.ann, copy crew.cy], crew.finishing(1))
+    replies = simulate(only: [], () => tasks.map_index(2, i => racers[i].post_call(finishing)))
+    expect replies.count(reply => reply.status() == 200) == 1
+    expect replies.count(reply => reply.contains("has been finished")) == 1
+    expect crew.titles() == ["C", "D", "E", "F"]
+  })
+}
+
+test "a finished sprint goes with its team" {
+  play(() => {
+    crew = sprinting_owls()
+    crew.ann.send(crew.finishing(1))
+    expect stored_rows("records").size == 1
+    crew.ann.send(Server.teams.delete(crew.team_id, "Owls"))
+    expect stored_rows().all(row => row.table is not ("sprints" | "records" | "tasks"))
+  })
+}
