@@ -1,4 +1,5 @@
 import tasks
+import test_tabs { css }
 import server/scenarios { stored_rows, wait }
 import ./crew { Crew, sprinting_owls }
 import ./explaining
@@ -125,5 +126,63 @@ test "a finished sprint goes with its team" {
     expect stored_rows("records").size == 1
     crew.ann.send(Server.teams.delete(crew.team_id, "Owls"))
     expect stored_rows().all(row => row.table is not ("sprints" | "records" | "tasks"))
+  })
+}
+
+test "a facilitator is asked first, and then everyone sees the record" with test_tabs {
+  play(() => {
+    crew = sprinting_owls()
+    (ann, bo) = (crew.ann.open_tab(crew.path("/sprints")), crew.bo.open_tab(crew.path("/sprints")))
+    expect not bo.is_visible("Finish the sprint…")
+    ann.click("A is done")
+    wait(48h)
+    ann.click("Finish the sprint…")
+    expect ann.is_visible("Finish Sprint 1?")
+      and ann.is_visible(
+        "1 task of 8 points is done, and 2 tasks of 8 points go back to the queue."
+          + " This can't be undone."
+      )
+
+    ann.click("Finish it")
+    crew.reword(2, "B2")
+    wait(2s)
+    for tab in [ann, bo] {
+      expect tab.has_text(css("hgroup"), "Finished Mar 3, 2027")
+      expect tab.texts(css("tbody a")) == ["A", "B", "C"]
+      expect tab.texts(css("tbody .size-chip")) == ["8", "5", "3"]
+      expect tab.texts(css("tbody .badge")) == ["Done", "Carried over", "Carried over"]
+      expect tab.count(css("tbody input, tbody button")) == 0
+      expect tab.is_visible("8 of 16 points done") and not tab.is_visible("Finish the sprint…")
+    }
+
+    bo.click("Download CSV")
+    expect bo.downloads()[0].text().lines() == [
+      "Task,Title,Size,Points,Status",
+      "1,A,8,8,Done",
+      "2,B,5,5,Carried over",
+      "3,C,3,3,Carried over",
+    ]
+
+    bo.click("A")
+    expect bo.is_visible("Settled at 8")
+  })
+}
+
+test "an answer is refused if a mark was made while the question was open" with test_tabs {
+  play(() => {
+    crew = sprinting_owls()
+    crew.mark(1, [1])
+    ann = crew.ann.open_tab(crew.path("/sprints"))
+    ann.click("Finish the sprint…")
+    crew.mark(1, [2])
+    wait(2s)
+    ann.click("Finish it")
+    expect ann.has_text(css("body"), "The sprint's tasks or marks have changed.")
+    expect crew.sprint(1).finished_at is none
+
+    ann.click("Finish the sprint…")
+    expect ann.has_text(css("dialog"), "2 tasks of 13 points are done, and 1 task of 3 points goes")
+    ann.click("Finish it")
+    expect crew.titles() == ["C", "D", "E", "F"]
   })
 }

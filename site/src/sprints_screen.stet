@@ -5,6 +5,7 @@ import locale
 import extra/data_table
 import ../../src/sprints { PlannedTask, SprintView }
 import ../../src/teams { Summary }
+import ./finish_button { FinishButton }
 import ./team_layout { TeamLayout }
 
 view Sprints(team_id: Text, number: Int? = none) at "/teams/{team_id}/sprints" in TeamLayout {
@@ -21,6 +22,9 @@ view Sprints(team_id: Text, number: Int? = none) at "/teams/{team_id}/sprints" i
         <div><dt>"Capacity"</dt><dd>"{sprint.capacity}"</dd></div>
       </dl>
       <PointsDone sprint={sprint}/>
+      if @team.is_facilitator and sprint.finished_at is none {
+        <div class="row"><FinishButton team_id={team_id} sprint={sprint}/></div>
+      }
       <PlannedTasks team={@team} sprint={sprint}/>
     } else {
       <div class="empty">
@@ -37,6 +41,7 @@ view SprintHeader(team_id: Text, sprint: SprintView) {
     <hgroup>
       <h1>"Sprint {sprint.number}"</h1>
       <p>"Planned {locale.date_time(sprint.planned_at)}"</p>
+      if sprint.finished_at is some(moment) { <p>"Finished {locale.date_time(moment)}"</p> }
     </hgroup>
     if sprint.earlier is some(number) {
       <a class="button ghost" href="/teams/{team_id}/sprints?number={number}">
@@ -64,24 +69,34 @@ view PointsDone(sprint: SprintView) {
 
 fn download(sprint: SprintView) {
   var sheet = csv.Writer.for_people(',', [:general, :words])
-  sheet.write_row(["Task", "Title", "Size", "Points"])
+  sheet.write_row(["Task", "Title", "Size", "Points", "Status"])
   for it in sprint.tasks {
-    sheet.write_row(["{it.number}", it.title, it.size, "{it.points}"])
+    sheet.write_row(["{it.number}", it.title, it.size, "{it.points}", status(sprint, it)])
   }
 
   text: Text = "\u{feff}{sheet.take_text()}"  // Excel needs this mark to read accents.
   Files.download(Files.from_bytes("sprint-{sprint.number}.csv", "text/csv", text.bytes))
 }
 
+fn status(sprint: SprintView, planned: PlannedTask) -> Text {
+  if planned.is_done { return "Done" }
+  if sprint.finished_at is none { "Not done" } else { "Carried over" }
+}
+
 view PlannedTasks(team: Summary, sprint: SprintView) {
-  live table = data_table.table(sprint.tasks, it => "{it.number}", columns(team), is_paged: false)
+  live is_open = sprint.finished_at is none
+  live table = data_table.table(sprint.tasks, it => "{it.number}", columns(team, @is_open), is_paged: false)
 
   <data_table.Table table={@table} label="Planned tasks" style.max-height="70vh">
     view cell(planned, field) {
       match field {
         "title" => <a href="/teams/{team.id}?task={planned.number}">{planned.title}</a>
         "size" => <span class="size-chip">{planned.size}</span>
-        "is_done" => <DoneBox team_id={team.id} sprint={sprint} planned={planned}/>
+        "is_done" => if @is_open {
+          <DoneBox team_id={team.id} sprint={sprint} planned={planned}/>
+        } else {
+          <span class="badge" class.success={planned.is_done}>{status(sprint, planned)}</span>
+        }
         "actions" => if not planned.is_done {
           <PutBackButton team_id={team.id} sprint={sprint} planned={planned}/>
         }
@@ -91,15 +106,15 @@ view PlannedTasks(team: Summary, sprint: SprintView) {
   </data_table.Table>
 }
 
-fn columns(team: Summary) -> List<data_table.Column> {
+fn columns(team: Summary, is_open: Bool) -> List<data_table.Column> {
   var all: List<data_table.Column> = [
     data_table.column("title", "Task", cell_class: "wrap"),
     data_table.column("size", "Size", sortable: false),
     data_table.column("points", "Points"),
-    data_table.column("is_done", "Done"),
+    data_table.column("is_done", if is_open { "Done" } else { "Status" }),
   ]
 
-  if team.is_facilitator { all.push(data_table.actions_column("Actions", width: 110)) }
+  if team.is_facilitator and is_open { all.push(data_table.actions_column("Actions", width: 110)) }
   all
 }
 
