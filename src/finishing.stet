@@ -38,4 +38,5 @@ export mutation finish(
   })
 
   db.records.insert(key, record)
+  for task in carried { db.carried_from.put((team_id, task), sprint_number) }
 }

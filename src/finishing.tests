@@ -123,9 +123,10 @@ test "a finished sprint goes with its team" {
   play(() => {
     crew = sprinting_owls()
     crew.ann.send(crew.finishing(1))
-    expect stored_rows("records").size == 1
+    expect stored_rows("records").size == 1 and stored_rows("carried_from").size == 3
     crew.ann.send(Server.teams.delete(crew.team_id, "Owls"))
-    expect stored_rows().all(row => row.table is not ("sprints" | "records" | "tasks"))
+    expect stored_rows()
+      .all(row => row.table is not ("sprints" | "records" | "carried_from" | "tasks"))
   })
 }
 
@@ -184,5 +185,30 @@ test "an answer is refused if a mark was made while the question was open" with 
     expect ann.has_text(css("dialog"), "2 tasks of 13 points are done, and 1 task of 3 points goes")
     ann.click("Finish it")
     expect crew.titles() == ["C", "D", "E", "F"]
+  })
+}
+
+test "the queue names the sprint that last carried a task over" with test_tabs {
+  play(() => {
+    crew = sprinting_owls()
+    crew.mark(1, [1])
+    crew.ann.send(crew.finishing(1))
+    bo = crew.bo.open_tab(crew.path())
+    expect bo.texts(css(".entry-title")) == ["B", "C", "D", "E", "F"]
+    expect bo.is_visible("13 of 20 points")
+    carried = "Carried over from Sprint 1"
+    expect bo.texts(css(".entry small"))
+      == ["Fits", carried, "Fits", carried, "Fits", "Doesn't fit", "No cards yet"]
+
+    // Neither a rewording nor being put back is a carrying over.
+    crew.ann.send(crew.planning())
+    crew.ann.send(Server.sprints.put_back(crew.team_id, 2, 2))
+    crew.reword(2, "B2")
+    crew.ann.send(crew.finishing(2))
+    expect crew.titles() == ["C", "D", "B2", "E", "F"]
+    expect crew.queue().entries.map(it => it.carried_from) == [2, 2, 1, none, none]
+
+    crew.ann.send(Server.wording.remove_task(Seen.of(crew.task(3).id)))
+    expect stored_rows("carried_from").size == 2
   })
 }

@@ -16,6 +16,7 @@ pub data Entry {
   fit: Fit,
   is_revealed: Bool,
   cards_played: Int,
+  carried_from: Int?,  // The sprint that last carried it over.
 }
 
 pub data Queue { entries: List<Entry>, on_table: Int?, capacity: Capacity, points_used: Int }
@@ -73,6 +74,7 @@ fn unfitted_entry(db: State, viewer: Viewer, number: Int) -> Entry {
     fit: :unsized,
     is_revealed: db.reveals.has((viewer.team_id, number, task.round)),
     cards_played: db.cards_played(viewer.team_id, number, task.round),
+    carried_from: db.carried_from.get((viewer.team_id, number)),
   }
 }
 

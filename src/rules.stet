@@ -184,6 +184,15 @@ pub fn finish_is_final(before: State, after: State) -> Bool {
     })
 }
 
+// What the queue says of a carried task is only removed with that task.
+pub fn carrying_is_real(before: State, after: State) -> Bool {
+  after.carried_from.all_changes(before.carried_from, ((team_id, number), _, new_sprint) => {
+    sprint = new_sprint else return not after.tasks.has((team_id, number))
+    was = before.sprints.get((team_id, sprint)) else return false
+    after.records.has((team_id, sprint)) and was.tasks.has(number) and not was.done.has(number)
+  })
+}
+
 pub fn sprint_keeps_capacity(before: State, after: State) -> Bool {
   after.sprints.all_changes(before.sprints, ((team_id, _), old_sprint, new_sprint) => {
     sprint = new_sprint else return true

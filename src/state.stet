@@ -39,6 +39,9 @@ pub type State {
 
   // A sprint is finished once it has a row here, under the same key.
   pub records: store.Table<(Text, Int), Record> = store.Table(),
+
+  // By team and task, the sprint that last carried it over. Sprints can finish in any order.
+  pub carried_from: store.Table<(Text, Int), Int> = store.Table(),
 }
 
 // Whether every one of a team's facilitators has had their account disabled.
@@ -166,6 +169,7 @@ pub State is saved_state.Stored {
       explanations: _,
       sprints: _,
       records: _,
+      carried_from: _,
     } = after
 
     actor = copy tx.user_id
@@ -279,6 +283,11 @@ pub State is saved_state.Stored {
     kept_history =
       tx.keeps_rule("a finished sprint never changes", rules.finish_is_final(before, after))
     proved require kept_history
+
+    tx.guard_rule(
+      "a task is only said to be carried over by the sprint that has just done so",
+      rules.carrying_is_real(before, after),
+    )
 
     kept_capacity = tx.keeps_rule(
       "a sprint keeps the capacity that its team had",

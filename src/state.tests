@@ -378,11 +378,25 @@ test "a facilitator finishes a sprint, and its record has just what it had then"
 test "a finished sprint holds just its done tasks" {
   expect broken(planned(), "ann", db => put_record(edit db, [search_carried]))
     .contains("just its done tasks")
-  expect broken(planned(), "ann", db => {
-    put_record(edit db, [search_carried])
-    db.sprints.put(("owls", 1), Sprint { ..first_sprint, tasks: [] })
-    db.teams.put("owls", owls)
-  }) == ""
+  expect broken(planned(), "ann", db => carry_search_over(edit db)) == ""
+}
+
+fn carry_search_over(edit db: State) {
+  put_record(edit db, [search_carried])
+  db.sprints.put(("owls", 1), Sprint { ..first_sprint, tasks: [] })
+  db.teams.put("owls", owls)
+  db.carried_from.put(("owls", 1), 1)
+}
+
+test "a task is only said to be carried over by the sprint that has just done so" {
+  rule = "said to be carried over"
+  for before in [settled(), planned()] {
+    expect broken(before, "ann", db => db.carried_from.put(("owls", 1), 1)).contains(rule)
+  }
+
+  var carried = planned()
+  carry_search_over(edit carried)
+  expect broken(carried, "ann", db => db.carried_from.remove(("owls", 1))).contains(rule)
 }
 
 test "a finished sprint never changes" {

@@ -92,4 +92,5 @@ export mutation delete(user: User, edit db: State, team_id: Text, name: Text) {
   _ = db.explanations.remove_range(:under(team_id))
   _ = db.sprints.remove_range(:under(team_id))
   _ = db.records.remove_range(:under(team_id))
+  _ = db.carried_from.remove_range(:under(team_id))
 }

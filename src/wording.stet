@@ -49,6 +49,7 @@ export mutation remove_task(user: User, edit db: State, seen: Seen<RoundId>) {
   seen.check_unchanged(RoundId { team_id, task: number, round: task.round })
   db.teams.put(team_id, queue.team_without(db, viewer, [number]))
   db.tasks.remove((team_id, number))
+  db.carried_from.remove((team_id, number))
   _ = db.explanations.remove_range(:under((team_id, number)))
   _ = db.reveals.remove_range(:under((team_id, number)))
   db.remove_task_cards(team_id, number)

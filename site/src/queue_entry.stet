@@ -21,6 +21,9 @@ pub view EntryRow(team: Summary, queued: Queue, entry: Entry, open: Int?) {
     <span>
       <span class="entry-title">{entry.title}</span>
       <small class="muted">{progress(queued, entry)}</small>
+      if entry.carried_from is some(sprint) {
+        <small class="muted carried">"Carried over from Sprint {sprint}"</small>
+      }
     </span>
     if @is_on_table { <span class="badge primary end">"On the table"</span> }
   </a>
