@@ -4,6 +4,7 @@ import server/scenarios { TestClient }
 import ../share/cards { Card }
 import ../share/scale { Scale, Step }
 import ./account { joined }
+import ./extras { Candidate }
 import ./finishing
 import ./membership
 import ./queue { Queue }
@@ -103,6 +104,12 @@ pub fn Crew.sprint(self, number: Int) -> SprintView {
 // Bo marks these tasks done.
 pub fn Crew.mark(self, sprint: Int, tasks: [Int]) {
   for task in tasks { @bo.send(Server.sprints.mark(@team_id, sprint, task, true)) }
+}
+
+// Pulls in a settled task, with the wording and the size that it has now.
+pub fn Crew.pulling(self, sprint: Int, task: Int) -> calls.ExportCall<()> {
+  offered = @ann.send(Server.extras.candidates(@team_id)).first_where(it => it.number == task)
+  Server.extras.pull_in(@team_id, sprint, Seen.of(offered else panic("it isn't settled")))
 }
 
 // Finishes a sprint as it stands now.

@@ -2,7 +2,7 @@
 import calls { Seen }
 import server/backend { Tx, User }
 import ./access
-import ./rows { Record, Sprint, Team, max_queue_size }
+import ./rows { Record, Team, max_queue_size }
 import ./sprints { PlannedTask }
 import ./state { State }
 
@@ -32,11 +32,7 @@ export mutation finish(
 
   key = (team_id, sprint_number)
   db.teams.put(team_id, Team { ..viewer.team, queue: carried + viewer.team.queue })
-  db.sprints.put(key, Sprint {
-    ..sprint,
-    tasks: sprint.tasks.filter(task => sprint.done.has(task)),
-  })
-
+  db.sprints.put(key, sprint.without(carried))
   db.records.insert(key, record)
   for task in carried { db.carried_from.put((team_id, task), sprint_number) }
 }

@@ -30,6 +30,7 @@ test "what isn't done goes to the top of the queue, in order, and the sprint is 
       Server.sprints.mark(crew.team_id, 1, 1, false),
       Server.sprints.put_back(crew.team_id, 1, 1),
       Server.sprints.put_back(crew.team_id, 1, 2),
+      crew.pulling(1, 4),
       crew.finishing(1),
     ] {
       expect crew.ann.send(call) fails e and e.message.contains("has been finished")

@@ -38,8 +38,9 @@ pub fn sprints_fit(before: State, after: State) -> Bool {
 }
 
 fn fits(db: State, team_id: Str, sprint: Sprint) -> Bool {
+  planned = sprint.tasks.filter(number => not sprint.extras.has(number))
   sprint.tasks.all(number => db.size_of(team_id, number) is not none)
-    and sprint.tasks.sum(number => points_of(db, team_id, number)) <= sprint.capacity
+    and planned.sum(number => points_of(db, team_id, number)) <= sprint.capacity
 }
 
 fn points_of(db: State, team_id: Str, number: Int) -> Int {
@@ -91,14 +92,14 @@ pub spec fn are_sound(db: State) -> Bool { are_in_order(db) and all_sprints_fit(
 
 pub spec fn all_sprints_fit(db: State) -> Bool {
   every key: (Text, Int) {
-    if db.sprints.row(key) is some(sprint) { is_plan(db, key.0, sprint.tasks, sprint.capacity) }
+    if db.sprints.row(key) is some(sprint) { is_plan(db, key.0, sprint.tasks, sprint.extras, sprint.capacity) }
   }
 }
 
-pub spec fn is_plan(db: State, team_id: Text, tasks: [Int], capacity: Int) -> Bool {
+pub spec fn is_plan(db: State, team_id: Text, tasks: [Int], extras: [Int], capacity: Int) -> Bool {
   db.teams.has(team_id)
     and (every number in tasks { db.size_of(team_id, number) is not none })
-    and tasks.sum(number => points(db, team_id, number)) <= capacity
+    and tasks.sum(number => if extras.has(number) { 0 } else { points(db, team_id, number) }) <= capacity
 }
 
 spec fn points(db: State, team_id: Text, number: Int) -> Int {
@@ -123,7 +124,7 @@ pub proof fn planning_keeps_order(before: State, after: State, sprint: (Text, In
 pub proof fn sprints_still_fit(before: State, after: State) {
   require every key: (Text, Int) {
     if after.sprints.row(key) is some(sprint) {
-      is_plan(before, key.0, sprint.tasks, sprint.capacity)
+      is_plan(before, key.0, sprint.tasks, sprint.extras, sprint.capacity)
     }
   }
 

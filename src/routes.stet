@@ -4,6 +4,7 @@ import server/http
 import ./account
 import ./account_mail
 import ./explaining
+import ./extras
 import ./finishing
 import ./membership
 import ./people
@@ -28,6 +29,7 @@ pub fn config() -> http.Config {
 pub fn add(edit router: backend.Router) {
   account.add_routes(edit router)
   explaining.add_routes(edit router)
+  extras.add_routes(edit router)
   finishing.add_routes(edit router)
   membership.add_routes(edit router)
   people.add_routes(edit router)

@@ -125,10 +125,22 @@ pub data Sprint {
   capacity: Capacity,
   tasks: List<Int>,
   done: List<Int> = [],  // Those of its tasks that are marked done.
+  extras: List<Int> = [],  // Those that were pulled in later, and weren't part of the plan.
+}
+
+pub const max_sprint_size = 200
+
+// The sprint as it is once these tasks have gone back to the queue.
+pub fn Sprint.without(self, leaving: [Int]) -> Sprint {
+  Sprint {
+    ..self,
+    tasks: @tasks.filter(task => not leaving.has(task)),
+    extras: @extras.filter(task => not leaving.has(task)),
+  }
 }
 
 // One of a sprint's tasks, as it stood at some moment.
-pub data Standing { number: Int, title: Title, size: Step, is_done: Bool }
+pub data Standing { number: Int, title: Title, size: Step, is_done: Bool, is_extra: Bool }
 
 // All that a sprint had when it was finished. The tasks that weren't done were carried over.
 pub data Record { finished_at: Moment, tasks: List<Standing> }

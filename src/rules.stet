@@ -160,6 +160,17 @@ pub fn done_tasks_stay(before: State, after: State) -> Bool {
   })
 }
 
+// Otherwise a planned task could be called an extra, which the capacity leaves out.
+pub fn extras_came_later(before: State, after: State) -> Bool {
+  after.sprints.all_changes(before.sprints, (_, old_sprint, new_sprint) => {
+    now = new_sprint else return true
+    was = old_sprint else return now.extras.is_empty()
+    now.tasks.all(number => {
+      now.extras.has(number) == (was.extras.has(number) or not was.tasks.has(number))
+    })
+  })
+}
+
 pub fn record_is_exact(before: State, after: State, actor: Str) -> Bool {
   after.records.all_changes(before.records, ((team_id, number), _, new_record) => {
     record = new_record else return true
@@ -170,6 +181,7 @@ pub fn record_is_exact(before: State, after: State, actor: Str) -> Bool {
         before.tasks.get((team_id, task.number))?.wording.title == task.title
           and before.size_of(team_id, task.number) == task.size
           and sprint.done.has(task.number) == task.is_done
+          and sprint.extras.has(task.number) == task.is_extra
       })
   })
 }

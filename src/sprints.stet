@@ -9,7 +9,14 @@ import ./queue { Entry }
 import ./rows { Sprint, Standing }
 import ./state { State }
 
-pub data PlannedTask { key number: Int, title: Text, size: Text, points: Int, is_done: Bool }
+pub data PlannedTask {
+  key number: Int,
+  title: Text,
+  size: Text,
+  points: Int,
+  is_done: Bool,
+  is_extra: Bool,
+}
 
 pub PlannedTask is fields.Fields
 
@@ -56,6 +63,7 @@ pub fn standings(db: State, viewer: Viewer, sprint: Sprint) -> List<Standing> {
       else panic("a planned task exists"),
     size: db.size_of(viewer.team_id, number) else panic("a planned task keeps its size"),
     is_done: sprint.done.has(number),
+    is_extra: sprint.extras.has(number),
   })
 }
 
@@ -66,6 +74,7 @@ pub fn as_shown(scale: Scale, tasks: [Standing]) -> List<PlannedTask> {
     size: scale.label(task.size),
     points: scale.points(task.size),
     is_done: task.is_done,
+    is_extra: task.is_extra,
   })
 }
 
@@ -112,7 +121,7 @@ export mutation plan(
 
 fn tasks_that_fit(db: State, viewer: Viewer) -> List<Entry> {
   claim if db.teams.row(viewer.team_id) == viewer.team {
-    places.is_plan(db, viewer.team_id, result.map(entry => entry.number), viewer.team.capacity)
+    places.is_plan(db, viewer.team_id, result.map(entry => entry.number), [], viewer.team.capacity)
   }
 
   claim every number: Int {
@@ -130,17 +139,18 @@ export mutation put_back(user: User, edit db: State, team_id: Text, sprint_numbe
   viewer = access.facilitator(db, user, team_id)
   var team = copy viewer.team
   key = (team_id, sprint_number)
-  var sprint = access.open_sprint(db, viewer, sprint_number)
-  place = place_in(sprint, task)
+  sprint = access.open_sprint(db, viewer, sprint_number)
+  check_holds(sprint, task)
   if sprint.done.has(task) {
     fail calls.invalid("That task is marked done, so it can't be put back.")
   }
 
   queue.check_room(team, 1)
 
-  team.queue.insert(0, sprint.tasks.remove(place))
+  team.queue.insert(0, task)
   db.teams.put(team_id, team)
-  if sprint.tasks.is_empty() { db.sprints.remove(key) } else { db.sprints.put(key, sprint) }
+  rest = sprint.without([task])
+  if rest.tasks.is_empty() { db.sprints.remove(key) } else { db.sprints.put(key, rest) }
   prove if places.are_sound(old db) { places.all_sprints_fit(db) } by {
     places.sprints_still_fit(old db, db)
   }
@@ -156,12 +166,12 @@ export mutation mark(
   is_done: Bool,
 ) {
   var sprint = access.open_sprint(db, access.viewer(db, user, team_id), sprint_number)
-  _ = place_in(sprint, task)
+  check_holds(sprint, task)
   sprint.done.retain(other => other != task)
   if is_done { sprint.done.push(task) }
   db.sprints.put((team_id, sprint_number), sprint)
 }
 
-fn place_in(sprint: Sprint, task: Int) -> Int {
-  sprint.tasks.find(task) else fail calls.invalid("That task is no longer in this sprint.")
+fn check_holds(sprint: Sprint, task: Int) {
+  if not sprint.tasks.has(task) { fail calls.invalid("That task is no longer in this sprint.") }
 }

@@ -274,6 +274,12 @@ pub State is saved_state.Stored {
       tx.keeps_rule("a task that's done stays in its sprint", rules.done_tasks_stay(before, after))
     proved require kept_done
 
+    kept_extras = tx.keeps_rule(
+      "the extras are just the tasks that joined a sprint later",
+      rules.extras_came_later(before, after),
+    )
+    proved require kept_extras
+
     kept_records = tx.keeps_rule(
       "a facilitator finishes a sprint, and its record has just what it had then",
       rules.record_is_exact(before, after, actor),
@@ -325,7 +331,7 @@ pub State is saved_state.Stored {
       places.each_task_has_one(before, after),
     )
     checks.guard_rule(
-      "a sprint's tasks all have a size, and fit its capacity",
+      "a sprint's tasks all have a size, and those that aren't extras fit its capacity",
       places.sprints_fit(before, after),
     )
     checks.guard_rule(

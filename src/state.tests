@@ -352,7 +352,25 @@ fn put_search_back(edit db: State) {
   db.teams.put("owls", owls)
 }
 
-const search_done = rows.Standing { number: 1, title: "Search", size: 1, is_done: true }
+test "the extras are just the tasks that joined a sprint later" {
+  rule = "joined a sprint later"
+  for before in [settled(), planned()] {
+    expect broken(before, "ann", db => plan(edit db, Sprint { ..first_sprint, extras: [1] }))
+      .contains(rule)
+  }
+
+  longer = Sprint { ..first_sprint, tasks: [1, 2] }
+  expect broken(planned(), "ann", db => plan(edit db, longer)).contains(rule)
+}
+
+const search_done = rows.Standing {
+  number: 1,
+  title: "Search",
+  size: 1,
+  is_done: true,
+  is_extra: false,
+}
+
 const search_carried = rows.Standing { ..search_done, is_done: false }
 
 fn put_record(edit db: State, tasks: List<rows.Standing>) {
@@ -369,6 +387,7 @@ test "a facilitator finishes a sprint, and its record has just what it had then"
     [],
     [search_carried],
     [rows.Standing { ..search_done, size: 2 }],
+    [rows.Standing { ..search_done, is_extra: true }],
     [rows.Standing { ..search_done, title: "Export" }],
   )
 
