@@ -1,9 +1,11 @@
 import calls { Edit }
 import tasks
-import server/scenarios
+import test_tabs { css }
+import server/scenarios { wait }
 import ./crew { Crew, owls, sprinting_owls }
 import ./explaining
 import ./main { play }
+import ./membership
 import ./room
 import ./rounds
 import ./teams
@@ -136,5 +138,48 @@ test "when two extras race for the last of the capacity, just one gets in" {
     winner = replies.find_where(reply => reply.status() == 200) else panic("neither got in")
     expect replies[1 - winner].contains("21 points")
     expect listed(crew, 1) == ["A", "B", "C", if winner == 0 { "+D" } else { "+E" }]
+  })
+}
+
+test "a facilitator picks an extra on the sprint's screen, and everyone sees it" with test_tabs {
+  play(() => {
+    crew = sprinting_owls()
+    (ann, bo) = (crew.ann.open_tab(crew.path("/sprints")), crew.bo.open_tab(crew.path("/sprints")))
+    expect not bo.is_visible("Pull in a task…")
+    ann.click("Pull in a task…")
+    expect ann.texts(css("dialog .wording")) == ["D", "E"]
+    expect ann.texts(css("dialog .size-chip")) == ["5", "8"]
+    ann.click("Pull in D")
+    expect ann.is_visible("That would leave 21 points to do, and the sprint's capacity is 20.")
+
+    bo.click("A is done")
+    wait(2s)
+    expect ann.is_visible("It has 8 points to do, and a capacity of 20.")
+    ann.click("Pull in D")
+    wait(2s)
+    expect not ann.is_visible("Pull a task into Sprint 1")
+    expect bo.texts(css("td:has(.badge)")) == ["D Extra"] and bo.is_visible("8 of 21 points done")
+    bo.click("Download CSV")
+    expect bo.downloads()[0].text().lines()[1..]
+      == ["1,A,8,8,Done,No", "2,B,5,5,Not done,No", "3,C,3,3,Not done,No", "4,D,5,5,Not done,Yes"]
+  })
+}
+
+test "a press from a screen that hasn't caught up with a new size is refused" with test_tabs {
+  play(() => {
+    crew = sprinting_owls()
+    crew.mark(1, [1])
+    crew.ann.send(Server.membership.set_facilitator(crew.team_id, crew.id_of("Cy"), true))
+    ann = crew.ann.open_tab(crew.path("/sprints"))
+    ann.click("Pull in a task…")
+    ann.set_network(:offline)
+    crew.cy.send(Server.explaining.start_next_round(Seen.of(crew.task(4).id)))
+    crew.round(4, [:size(2)])
+    expect ann.texts(css("dialog .size-chip")) == ["5", "8"]
+    ann.click("Pull in D")
+    ann.set_network(:ok)
+    wait(5s)
+    expect ann.has_text(css("body"), "wording or size has changed")
+    expect listed(crew, 1) == ["A", "B", "C"]
   })
 }

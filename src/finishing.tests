@@ -159,10 +159,10 @@ test "a facilitator is asked first, and then everyone sees the record" with test
 
     bo.click("Download CSV")
     expect bo.downloads()[0].text().lines() == [
-      "Task,Title,Size,Points,Status",
-      "1,A,8,8,Done",
-      "2,B,5,5,Carried over",
-      "3,C,3,3,Carried over",
+      "Task,Title,Size,Points,Status,Extra",
+      "1,A,8,8,Done,No",
+      "2,B,5,5,Carried over,No",
+      "3,C,3,3,Carried over,No",
     ]
 
     bo.click("A")

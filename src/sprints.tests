@@ -75,7 +75,7 @@ test "a team plans two sprints, reads them back, and undoes one" with test_tabs 
     expect bo.texts(css("tbody .size-chip")) == ["13", "5"] and not bo.is_visible("Put Login back")
     bo.click("Download CSV")
     expect bo.downloads()[0].text().lines()[1..]
-      == ["1,Search,13,13,Not done", "3,Login,5,5,Not done"]
+      == ["1,Search,13,13,Not done,No", "3,Login,5,5,Not done,No"]
 
     ann.click("Estimate")
     expect ann.texts(css("h1")) == ["Export"] and ann.is_visible("8 of 20 points")

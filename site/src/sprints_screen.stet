@@ -5,6 +5,7 @@ import locale
 import extra/data_table
 import ../../src/sprints { PlannedTask, SprintView }
 import ../../src/teams { Summary }
+import ./extras_button { ExtrasButton }
 import ./finish_button { FinishButton }
 import ./team_layout { TeamLayout }
 
@@ -23,7 +24,10 @@ view Sprints(team_id: Text, number: Int? = none) at "/teams/{team_id}/sprints" i
       </dl>
       <PointsDone sprint={sprint}/>
       if @team.is_facilitator and sprint.finished_at is none {
-        <div class="row"><FinishButton team_id={team_id} sprint={sprint}/></div>
+        <div class="row">
+          <ExtrasButton key={sprint.number} team={@team} sprint={sprint}/>
+          <FinishButton team_id={team_id} sprint={sprint}/>
+        </div>
       }
       <PlannedTasks team={@team} sprint={sprint}/>
     } else {
@@ -69,9 +73,10 @@ view PointsDone(sprint: SprintView) {
 
 fn download(sprint: SprintView) {
   var sheet = csv.Writer.for_people(',', [:general, :words])
-  sheet.write_row(["Task", "Title", "Size", "Points", "Status"])
+  sheet.write_row(["Task", "Title", "Size", "Points", "Status", "Extra"])
   for it in sprint.tasks {
-    sheet.write_row(["{it.number}", it.title, it.size, "{it.points}", status(sprint, it)])
+    extra = if it.is_extra { "Yes" } else { "No" }
+    sheet.write_row(["{it.number}", it.title, it.size, "{it.points}", status(sprint, it), extra])
   }
 
   text: Text = "\u{feff}{sheet.take_text()}"  // Excel needs this mark to read accents.
@@ -90,7 +95,10 @@ view PlannedTasks(team: Summary, sprint: SprintView) {
   <data_table.Table table={@table} label="Planned tasks" style.max-height="70vh">
     view cell(planned, field) {
       match field {
-        "title" => <a href="/teams/{team.id}?task={planned.number}">{planned.title}</a>
+        "title" => <span>
+          <a href="/teams/{team.id}?task={planned.number}">{planned.title}</a>
+          if planned.is_extra { " " <span class="badge primary">"Extra"</span> }
+        </span>
         "size" => <span class="size-chip">{planned.size}</span>
         "is_done" => if @is_open {
           <DoneBox team_id={team.id} sprint={sprint} planned={planned}/>
