@@ -154,7 +154,7 @@ const only_for_facilitators = """
   /_calls/queue/* /_calls/wording/* /_calls/rounds/* /_calls/explaining/* /_calls/sprints/*
   /_calls/teams/* /_calls/membership/replace_link /_calls/membership/set_facilitator
   except /_calls/queue/show /_calls/rounds/play /_calls/explaining/explain /_calls/sprints/show
-  /_calls/sprints/mark /_calls/teams/mine /_calls/teams/summary /_calls/teams/create
+  /_calls/sprints/list /_calls/sprints/mark /_calls/teams/mine /_calls/teams/summary /_calls/teams/create
   """
 
 // Leaves the team with a task at each stage, and shows the test calls that work.

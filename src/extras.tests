@@ -158,7 +158,8 @@ test "a facilitator picks an extra on the sprint's screen, and everyone sees it"
     ann.click("Pull in D")
     wait(2s)
     expect not ann.is_visible("Pull a task into Sprint 1")
-    expect bo.texts(css("td:has(.badge)")) == ["D Extra"] and bo.is_visible("8 of 21 points done")
+    expect bo.texts(css(".planned-tasks td:has(.badge)")) == ["D Extra"]
+      and bo.is_visible("8 of 21 points done")
     bo.click("Download CSV")
     expect bo.downloads()[0].text().lines()[1..]
       == ["1,A,8,8,Done,No", "2,B,5,5,Not done,No", "3,C,3,3,Not done,No", "4,D,5,5,Not done,Yes"]

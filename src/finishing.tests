@@ -150,10 +150,11 @@ test "a facilitator is asked first, and then everyone sees the record" with test
     wait(2s)
     for tab in [ann, bo] {
       expect tab.has_text(css("hgroup"), "Finished Mar 3, 2027")
-      expect tab.texts(css("tbody a")) == ["A", "B", "C"]
-      expect tab.texts(css("tbody .size-chip")) == ["8", "5", "3"]
-      expect tab.texts(css("tbody .badge")) == ["Done", "Carried over", "Carried over"]
-      expect tab.count(css("tbody input, tbody button")) == 0
+      expect tab.texts(css(".planned-tasks tbody a")) == ["A", "B", "C"]
+      expect tab.texts(css(".planned-tasks tbody .size-chip")) == ["8", "5", "3"]
+      expect tab.texts(css(".planned-tasks tbody .badge"))
+        == ["Done", "Carried over", "Carried over"]
+      expect tab.count(css(".planned-tasks tbody input, .planned-tasks tbody button")) == 0
       expect tab.is_visible("8 of 16 points done") and not tab.is_visible("Finish the sprint…")
     }
 

@@ -51,6 +51,30 @@ export query show(user: User, db: State, team_id: Text, number: Int?) -> SprintV
   }
 }
 
+// A sprint's points. `planned` leaves out the extras, and `done` includes them.
+pub data Totals { key number: Int, is_finished: Bool, planned: Int, extra: Int, done: Int }
+
+pub Totals is fields.Fields
+
+// The newest comes first.
+export query list(user: User, db: State, team_id: Text) -> List<Totals> {
+  claim if succeeds { db.members.has((team_id, user.id)) }
+
+  viewer = access.viewer(db, user, team_id)
+  scale = viewer.team.scale
+  db.sprints.all().under(team_id).reversed().map(row => {
+    record = db.records.get(row.key())
+    tasks = record?.tasks else standings(db, viewer, row.value())
+    Totals {
+      number: row.key().1,
+      is_finished: record is not none,
+      planned: tasks.sum(task => if task.is_extra { 0 } else { Int(scale.points(task.size)) }),
+      extra: tasks.sum(task => if task.is_extra { Int(scale.points(task.size)) } else { 0 }),
+      done: tasks.sum(task => if task.is_done { Int(scale.points(task.size)) } else { 0 }),
+    }
+  })
+}
+
 fn sprint_numbers(db: State, viewer: Viewer) -> List<Int> {
   db.sprints.all().under(viewer.team_id).keys().map(key => key.1)
 }

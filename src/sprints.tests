@@ -71,8 +71,9 @@ test "a team plans two sprints, reads them back, and undoes one" with test_tabs 
     ann.click("Plan it")
     wait(2s)
     expect bo.texts(css("h1")) == ["Sprint 1"] and bo.texts(css(".stats dd")) == ["2", "18", "20"]
-    expect bo.texts(css("tbody a")) == ["Search", "Login"]
-    expect bo.texts(css("tbody .size-chip")) == ["13", "5"] and not bo.is_visible("Put Login back")
+    expect bo.texts(css(".planned-tasks tbody a")) == ["Search", "Login"]
+    expect bo.texts(css(".planned-tasks tbody .size-chip")) == ["13", "5"]
+      and not bo.is_visible("Put Login back")
     bo.click("Download CSV")
     expect bo.downloads()[0].text().lines()[1..]
       == ["1,Search,13,13,Not done,No", "3,Login,5,5,Not done,No"]
@@ -133,5 +134,31 @@ test "a tick shows at once, and goes back if its task has left the sprint" with 
     wait(5s)
     expect bo.has_text(css("body"), "no longer in this sprint")
     expect bo.is_visible("0 of 11 points done")
+  })
+}
+
+test "every sprint is listed with its points, newest first, even on a phone" with test_tabs {
+  play(() => {
+    crew = sprinting_owls()
+    crew.mark(1, [1, 3])
+    crew.ann.send(crew.pulling(1, 4))
+    crew.ann.send(crew.finishing(1))
+    crew.round(6, [:size(0)])
+    crew.ann.send(crew.planning())
+    crew.ann.send(Server.sprints.put_back(crew.team_id, 2, 6))
+    crew.ann.send(crew.pulling(2, 6))
+    bo = crew.bo.open_tab(crew.path("/sprints"))
+    crew.mark(2, [2, 6])
+    wait(2s)
+    expect bo.texts(css(".sprint-list tbody td")).chunks(5).map(row => row.join(", "))
+      == ["Sprint 2, Open, 18, 1, 6", "Sprint 1, Finished, 16, 5, 11"]
+
+    bo.resize(320, 640)
+    bo.scroll_by(css("html"), 0.0, 2_000.0)
+    bo.click(css(".sprint-list a", text: "Sprint 1"))
+    expect bo.texts(css("h1")) == ["Sprint 1"] and bo.is_visible("11 of 21 points done")
+    expect 0.0 <= bo.bounding_box(css("h1")).y < 640.0
+    expect not bo.overflows_horizontally(css("html"))
+    for cell in bo.bounding_boxes(css("tbody td")) { expect cell.x + cell.width <= 320.0 }
   })
 }

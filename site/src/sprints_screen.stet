@@ -1,4 +1,4 @@
-// The sprints that a team has planned, one at a time.
+// The sprints that a team has planned. One is shown in full, above a list of them all.
 import csv
 import icons { Icon }
 import locale
@@ -7,11 +7,13 @@ import ../../src/sprints { PlannedTask, SprintView }
 import ../../src/teams { Summary }
 import ./extras_button { ExtrasButton }
 import ./finish_button { FinishButton }
+import ./sprint_list { SprintList }
 import ./team_layout { TeamLayout }
 
 view Sprints(team_id: Text, number: Int? = none) at "/teams/{team_id}/sprints" in TeamLayout {
   live team = await Server.teams.summary(team_id)
   live sprint = await Server.sprints.show(team_id, number)
+  live listed = await Server.sprints.list(team_id)
 
   <title>"The sprints of {@team.name}"</title>
   <main class="flow narrow">
@@ -30,6 +32,7 @@ view Sprints(team_id: Text, number: Int? = none) at "/teams/{team_id}/sprints" i
         </div>
       }
       <PlannedTasks team={@team} sprint={sprint}/>
+      <SprintList team_id={team_id} listed={@listed} open={sprint.number}/>
     } else {
       <div class="empty">
         <Icon name={icons.flag}/>
@@ -92,7 +95,7 @@ view PlannedTasks(team: Summary, sprint: SprintView) {
   live is_open = sprint.finished_at is none
   live table = data_table.table(sprint.tasks, it => "{it.number}", columns(team, @is_open), is_paged: false)
 
-  <data_table.Table table={@table} label="Planned tasks" style.max-height="70vh">
+  <data_table.Table class="planned-tasks" table={@table} label="Planned tasks" style.max-height="70vh">
     view cell(planned, field) {
       match field {
         "title" => <span>
