@@ -12,6 +12,7 @@ import ./room { RoundId, TaskView }
 import ./rounds
 import ./sprints { SprintView }
 import ./teams
+import ./velocity
 import ./wording { Wording }
 
 // Ann facilitates the Owls, who have a capacity of 20.
@@ -115,6 +116,11 @@ pub fn Crew.pulling(self, sprint: Int, task: Int) -> calls.ExportCall<()> {
 // Finishes a sprint as it stands now.
 pub fn Crew.finishing(self, sprint: Int) -> calls.ExportCall<()> {
   Server.finishing.finish(@team_id, sprint, Seen.of(@sprint(sprint).tasks))
+}
+
+// The velocity as Bo sees it, and how many sprints it comes from.
+pub fn Crew.velocity(self) -> (Int, Int)? {
+  @bo.send(Server.velocity.show(@team_id)).map(it => (it.points, it.sprints))
 }
 
 // The queue's titles, in order.

@@ -24,6 +24,9 @@ test "what isn't done goes to the top of the queue, in order, and the sprint is 
     crew.ann.send(finishing)
     expect crew.titles() == ["B", "C", "D", "E", "F"] and crew.sizes() == [3, 2, 3, 4, none]
     expect crew.queue().points_used == 13 and crew.queue().on_table == 6
+    expect crew.velocity() == (8, 1)
+    expect crew.bo.send(Server.sprints.list(crew.team_id))
+      == [sprints.Totals { number: 1, is_finished: true, planned: 16, extra: 0, done: 8 }]
 
     for call in [
       Server.sprints.mark(crew.team_id, 1, 2, true),
@@ -58,7 +61,7 @@ test "nothing that becomes of a carried task changes the record" {
     crew.mark(2, [2, 4])
     crew.ann.send(crew.finishing(2))
     expect listed(crew, 2) == ["B2 13 ✓", "D 5 ✓"] and listed(crew, 1) == ["A 8 ✓", "B 5", "C 3"]
-    expect crew.sprint(1).finished_at == record.finished_at
+    expect crew.sprint(1).finished_at == record.finished_at and crew.velocity() == (13, 2)
   })
 }
 

@@ -16,6 +16,7 @@ import ./sprints
 import ./state { database }
 import ./takeover
 import ./teams
+import ./velocity
 import ./wording
 
 // To keep one user from filling the server, add `calls_per_tenant` (`stet doc OVERLOAD`).
@@ -40,6 +41,7 @@ pub fn add(edit router: backend.Router) {
   sprints.add_routes(edit router)
   takeover.add_routes(edit router)
   teams.add_routes(edit router)
+  velocity.add_routes(edit router)
   wording.add_routes(edit router)
   backend.add_sign_out(edit router, database)
   router.background(() => account_mail.send_codes(database))

@@ -1,11 +1,13 @@
 // How much of the queue fits the team's capacity.
+import calls
 import editing { Draft }
 import widgets/dialog
 import ../../src/queue { Queue }
-import ../../src/teams { Summary }
+import ../../src/teams { Capacity, Summary }
+import ../../src/velocity { Velocity }
 import ./layout { Field }
 
-pub view CapacityMeter(team: Summary, queued: Queue) {
+pub view CapacityMeter(team: Summary, queued: Queue, pace: Velocity?) {
   live fitting = queued.entries.filter(entry => entry.fit is :fits)
   live settled = queued.entries.count(entry => entry.size is not none)
   live unsized = queued.entries.size - @settled
@@ -29,10 +31,30 @@ pub view CapacityMeter(team: Summary, queued: Queue) {
     <p class="muted tally">
       "Fitting: {@fitting.size} · Left out: {@settled - @fitting.size} · To size: {@unsized}"
     </p>
+    if pace is some(known) { <VelocityRow team={team} capacity={queued.capacity} pace={known}/> }
   </div>
   if @is_editing {
     <CapacityEditor team_id={team.id} queued={queued} on.close={@is_editing = false}/>
   }
+}
+
+view VelocityRow(team: Summary, capacity: Capacity, pace: Velocity) {
+  // A velocity can be larger than any capacity, and the button then offers the largest.
+  live offered: Capacity = Capacity.of(pace.points) else 9_999
+
+  <div class="row">
+    <p class="velocity">
+      "Velocity: "<strong>"{pace.points}"</strong>", from {pace.sprints.with_noun("sprint", "sprints")}"
+    </p>
+    if team.is_facilitator and @offered != capacity {
+      <button
+        class="ghost small end"
+        on.click={_ = await Server.teams.set_capacity(team.id, calls.Edit.of(capacity, @offered))}
+      >
+        "Use {@offered} as capacity"
+      </button>
+    }
+  </div>
 }
 
 view CapacityEditor(team_id: Text, queued: Queue, on.close) {

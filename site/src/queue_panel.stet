@@ -3,18 +3,19 @@ import storage
 import extra/sortable { Sortable }
 import ../../src/queue { Entry, Queue }
 import ../../src/teams { Summary }
+import ../../src/velocity { Velocity }
 import ./capacity { CapacityMeter }
 import ./plan_button { PlanButton }
 import ./queue_entry { EntryRow }
 
 // `open` is the task that's shown beside it.
-pub view QueuePanel(team: Summary, queued: Queue, open: Int?) {
+pub view QueuePanel(team: Summary, queued: Queue, pace: Velocity?, open: Int?) {
   <aside class="card stack" aria-label="Queue">
     <div class="row">
       <h2>"Queue"</h2>
       if team.is_facilitator { <PlanButton team_id={team.id} queued={queued}/> }
     </div>
-    <CapacityMeter team={team} queued={queued}/>
+    <CapacityMeter team={team} queued={queued} pace={pace}/>
     if queued.entries.is_empty() {
       <p class="empty">"The queue is empty."</p>
     } else if team.is_facilitator {

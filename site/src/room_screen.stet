@@ -4,6 +4,7 @@ import ../../src/queue
 import ../../src/room
 import ../../src/takeover
 import ../../src/teams { Summary }
+import ../../src/velocity
 import ./hand { SharingSwitch }
 import ./queue_panel { QueuePanel }
 import ./task_panel { TaskPanel }
@@ -13,6 +14,7 @@ import ./team_layout { TeamLayout }
 view Room(team_id: Text, task: Int? = none) at "/teams/{team_id}" in TeamLayout {
   live team = await Server.teams.summary(team_id)
   live queued = await Server.queue.show(team_id)
+  live pace = await Server.velocity.show(team_id)
   live shown = await Server.room.task(team_id, task)
   live is_stuck = await Server.takeover.is_offered(team_id)
 
@@ -31,7 +33,7 @@ view Room(team_id: Text, task: Int? = none) at "/teams/{team_id}" in TeamLayout 
       }
       <SharingSwitch/>
     </div>
-    <QueuePanel team={@team} queued={@queued} open={@shown?.id.task}/>
+    <QueuePanel team={@team} queued={@queued} pace={@pace} open={@shown?.id.task}/>
   </main>
 }
 
