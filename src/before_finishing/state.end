@@ -1,0 +1,2 @@
+
+3923311316 17854 33 2 5155
