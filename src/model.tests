@@ -4,35 +4,47 @@ import calls { Edit, Seen }
 import random
 import server/scenarios
 import ../share/cards { Card }
+import ../share/scale
 import ./crew { Crew, owls }
 import ./explaining
+import ./extras { Candidate }
+import ./finishing
 import ./main
 import ./membership
 import ./queue
 import ./room { RoundId }
 import ./rounds
 import ./rows { Explanation }
-import ./sprints
+import ./sprints { Totals }
 import ./wording { Wording }
 
 test "the server agrees with a plain model" (seed: u32) with scenarios {
   set_time_limit(5m)
-  main.play(() => {
-    crew = owls()
-    var model = Model {}, rng = random.new(seed)
-    for _ in 0..120 {
-      step = draw_step(model, edit rng)
-      status = send(crew, step)
-      if model.allows(step) {
-        expect status == 200
-        model.apply(step)
-        expect_same_queue(crew, model)
-        expect_same_task(crew, model, step.task, rng.below(3))
-      } else {
-        expect status is 400..=499
-      }
+  main.play(() => compare(seed, draw_step))
+}
+
+test "the server agrees with a plain model, through several sprints" (seed: u32) with scenarios {
+  set_time_limit(5m)
+  main.play(() => compare(seed, draw_sprint_step))
+}
+
+fn compare(seed: u32, draw: fn(Model, edit random.Rng) -> Step) {
+  crew = owls()
+  var model = Model {}, rng = random.new(seed)
+  for _ in 0..120 {
+    step = draw(model, edit rng)
+    status = send(crew, model, step)
+    if model.allows(step) {
+      expect status == 200
+
+      model.apply(step)
+      expect_same_queue(crew, model)
+      expect_same_task(crew, model, step.task, rng.below(3))
+      if not model.sprints.is_empty() { expect_same_sprints(crew, model, step.sprint) }
+    } else {
+      expect status is 400..=499
     }
-  })
+  }
 }
 
 // People are numbered in this order, so 0 is the facilitator.
@@ -51,6 +63,9 @@ type Action =
   | move_to_end
   | plan
   | put_back
+  | mark(Bool)
+  | pull_in
+  | finish
 
 // `round` and `sprint` are the ones that the person was looking at, which may be out of date.
 data Step { who: Int, action: Action, task: Int, round: Int, sprint: Int }
@@ -82,8 +97,40 @@ fn draw_step(model: Model, edit rng: random.Rng) -> Step {
     action,
     task,
     round: if rng.below(4) == 0 { 1 + rng.below(rounds_begun) } else { rounds_begun },
-    sprint: model.planned.get(task) else 1,
+    sprint: model.sprint_of(task) else 1,
   }
+}
+
+// Here tasks settle at once, so that most steps are on sprints.
+fn draw_sprint_step(model: Model, edit rng: random.Rng) -> Step {
+  if model.queue.first_where(it => model.size_of(it) is none) is some(task) {
+    is_played = model.tasks[task].last() is some(present) and present.cards[0] is not none
+    card: Card = [Card.size(2), :size(3), :size(4), :size(5)][rng.below(4)]
+    action: Action = if is_played { :turn_over([1, 2]) } else { :play(card) }
+    return Step { who: 0, action, task, round: model.tasks[task].size, sprint: 1 }
+  }
+
+  action: Action = match rng.below(16) {
+    _ if model.queue.size < 2 => :add
+    0 => :remove
+    1 => :reword("B")
+    2..=3 => :plan
+    4 => :put_back
+    5..=7 => :pull_in
+    8..=9 => :finish
+    else => :mark(rng.below(4) > 0)
+  }
+
+  // It's usually an open sprint, and a task that's in the right place for the action.
+  open = model.sprints.keys().filter(it => not model.sprints[it].is_finished)
+  is_fair = not open.is_empty() and rng.below(6) > 0
+  sprint = if is_fair { open[rng.below(open.size)] } else { 1 + rng.below(model.sprints.size + 1) }
+  listed = model.sprints.get(sprint)?.lines.map(line => line.task) else []
+  places = if (action is :mark(_) | :put_back) == (rng.below(8) > 0) { listed } else { model.queue }
+  known = places.filter(it => model.tasks.has(it))
+  task = if known.is_empty() { model.queue.first() else 1 } else { known[rng.below(known.size)] }
+  who = if action is :mark(_) or rng.below(10) == 0 { rng.below(3) } else { 0 }
+  Step { who, action, task, round: model.tasks.get(task)?.size else 1, sprint }
 }
 
 // ## The model
@@ -123,15 +170,45 @@ fn Round.is_unheard(self) -> Bool {
   @size() is none and not [low, high].all(end => heard.any(person => @played(person, end)))
 }
 
+// A task's title and points can't change while it's in a sprint, so they're noted as it goes in.
+data Line { task: Int, title: Text, points: Int, is_extra: Bool, is_done: Bool = false }
+
+data Sprint { lines: List<Line>, is_finished: Bool = false }
+
+fn Sprint.points(self, counts: fn(Line) -> Bool) -> Int {
+  @lines.filter(counts).sum(line => line.points)
+}
+
 data Model {
   tasks: Map<Int, List<Round>> = Map(),
   queue: List<Int> = [],
-  planned: Map<Int, Int> = Map(),  // Each planned task's sprint.
+  sprints: Map<Int, Sprint> = Map(),
+  carried_from: Map<Int, Int> = Map(),
   is_watching: List<Bool> = [false, false, false],
   tasks_added: Int = 0,
 }
 
 fn Model.size_of(self, task: Int) -> Int? { @tasks[task].last()?.size() }
+
+fn Model.line_for(self, task: Int, is_extra: Bool) -> Line? {
+  present = try @tasks[task].last()
+  Line { task, title: present.title, points: [1, 2, 3, 5, 8, 13, 21][try present.size()], is_extra }
+}
+
+// The sprint that a task is in now.
+fn Model.sprint_of(self, task: Int) -> Int? {
+  @sprints.keys().first_where(number => {
+    sprint = @sprints[number]
+    sprint.lines.any(line => line.task == task and (line.is_done or not sprint.is_finished))
+  })
+}
+
+fn Model.velocity(self) -> (Int, Int)? {
+  var finished = @sprints.keys().filter(it => @sprints[it].is_finished).sorted().reversed()
+  finished.truncate(3)
+  if finished.is_empty() { return none }
+  (finished.sum(it => @sprints[it].points(line => line.is_done)) / finished.size, finished.size)
+}
 
 fn Model.fitting(self) -> List<Int> {
   var fitting = List<Int>(), points_left = 20
@@ -145,12 +222,30 @@ fn Model.fitting(self) -> List<Int> {
 }
 
 fn Model.allows(self, step: Step) -> Bool {
-  if step.who != 0 and step.action is not (:play(_) | :explain | :watch(_)) { return false }
+  if step.who != 0 and step.action is not (:play(_) | :explain | :watch(_) | :mark(_)) {
+    return false
+  }
+
   match step.action {
     :add | :watch(_) => true
     :plan => not @fitting().is_empty()
-    :put_back => @planned.has(step.task)
+    :put_back | :mark(_) | :pull_in | :finish => @allows_on_sprint(step)
     else => @queue.has(step.task) and @allows_on_queued_task(step)
+  }
+}
+
+fn Model.allows_on_sprint(self, step: Step) -> Bool {
+  sprint = @sprints.get(step.sprint) else return false
+  line = sprint.lines.first_where(it => it.task == step.task)
+  not sprint.is_finished and match step.action {
+    :put_back => line?.is_done == false
+    :mark(_) => line is not none
+    :pull_in => {
+      @queue.has(step.task)
+        and @line_for(step.task, true) is some(extra)
+        and sprint.points(it => not it.is_done) + extra.points <= 20
+    }
+    else => true
   }
 }
 
@@ -208,13 +303,29 @@ fn Model.apply(edit self, step: Step) {
     :watch(is_watching) => @is_watching[who] = is_watching
     :move_to_end => @queue = @queue.filter(it => it != task) + [task]
     :plan => {
-      sprint = (@planned.values().max() else 0) + 1
-      for number in @fitting() { @planned[number] = sprint }
-      @queue.retain(it => not @planned.has(it))
+      fitting = @fitting()
+      lines = fitting.filter_map(it => @line_for(it, false))
+      @sprints[(@sprints.keys().max() else 0) + 1] = Sprint { lines }
+      @queue.retain(it => not fitting.has(it))
     }
     :put_back => {
-      _ = @planned.swap_remove(task)
+      @sprints[step.sprint].lines.retain(line => line.task != task)
+      if @sprints[step.sprint].lines.is_empty() { _ = @sprints.swap_remove(step.sprint) }
       @queue.insert(0, task)
+    }
+    :mark(is_done) => for edit line in @sprints[step.sprint].lines {
+      if line.task == task { line.is_done = is_done }
+    }
+    :pull_in => {
+      extra = @line_for(task, true) else panic("it's settled")
+      @sprints[step.sprint].lines.push(extra)
+      @queue.retain(it => it != task)
+    }
+    :finish => {
+      @sprints[step.sprint].is_finished = true
+      carried = @sprints[step.sprint].lines.filter(it => not it.is_done).map(it => it.task)
+      @queue = carried + @queue
+      for number in carried { @carried_from[number] = step.sprint }
     }
   }
 }
@@ -226,7 +337,7 @@ fn client(crew: Crew, person: Int) -> scenarios.TestClient {
 }
 
 // Returns the reply's status.
-fn send(crew: Crew, step: Step) -> Int {
+fn send(crew: Crew, model: Model, step: Step) -> Int {
   (team_id, task) = (copy crew.team_id, step.task)
   (sender, seen) = (client(crew, step.who), Seen.of(RoundId { team_id, task, round: step.round }))
   call = match step.action {
@@ -247,6 +358,16 @@ fn send(crew: Crew, step: Step) -> Int {
     :plan =>
       Server.sprints.plan(team_id, Seen.of(crew.queue().entries.filter(it => it.fit is :fits)))
     :put_back => Server.sprints.put_back(team_id, step.sprint, task)
+    :mark(is_done) => Server.sprints.mark(team_id, step.sprint, task, is_done)
+    :pull_in => {
+      size = scale.Step.of(model.size_of(task) else 0) else panic("it's on the scale")
+      candidate = Candidate { number: task, wording: crew.task(task).wording, size }
+      Server.extras.pull_in(team_id, step.sprint, Seen.of(candidate))
+    }
+    :finish => {
+      shown = crew.ann.send(Server.sprints.show(team_id, step.sprint))?.tasks else []
+      Server.finishing.finish(team_id, step.sprint, Seen.of(shown))
+    }
   }
 
   sender.post_call(call).status()
@@ -258,6 +379,28 @@ fn expect_same_queue(crew: Crew, model: Model) {
   expect entries.map(it => it.size.map(size => Int(size)))
     == model.queue.map(task => model.size_of(task))
   expect entries.filter(it => it.fit is :fits).map(it => it.number) == model.fitting()
+  expect entries.map(it => it.carried_from) == model.queue.map(task => model.carried_from.get(task))
+}
+
+fn expect_same_sprints(crew: Crew, model: Model, number: Int) {
+  expect crew.velocity() == model.velocity()
+  totals = model.sprints.keys().sorted().reversed().map(it => Totals {
+    number: it,
+    is_finished: model.sprints[it].is_finished,
+    planned: model.sprints[it].points(line => not line.is_extra),
+    extra: model.sprints[it].points(line => line.is_extra),
+    done: model.sprints[it].points(line => line.is_done),
+  })
+
+  expect crew.cy.send(Server.sprints.list(crew.team_id)) == totals
+  sprint = model.sprints.get(number) else return
+  expect sprint.lines == crew.sprint(number).tasks.map(it => Line {
+    task: it.number,
+    title: it.title,
+    points: it.points,
+    is_extra: it.is_extra,
+    is_done: it.is_done,
+  })
 }
 
 fn expect_same_task(crew: Crew, model: Model, task: Int, viewer: Int) {
@@ -287,7 +430,7 @@ fn expect_same_task(crew: Crew, model: Model, task: Int, viewer: Int) {
     }
   }
 
-  if model.planned.get(task) is some(sprint) {
+  if model.sprint_of(task) is some(sprint) {
     listed = crew.bo.send(Server.sprints.show(crew.team_id, sprint))?.tasks else []
     expect listed.count(it => it.number == task) == 1
   }
