@@ -6,6 +6,8 @@ import ./account { joined, signed_in }
 import ./addresses { second_cy }
 import ./crew { Crew, owls }
 import ./explaining
+import ./extras
+import ./finishing
 import ./main { play }
 import ./membership
 import ./people { invited }
@@ -15,6 +17,7 @@ import ./rounds
 import ./sprints
 import ./takeover
 import ./teams
+import ./velocity
 import ./wording { Wording }
 
 // This fails if a user can see or change what's another's, or use what's only for staff. It finds
@@ -153,6 +156,7 @@ fn set_up_users(name: Str) -> Customer {
 const only_for_facilitators = """
   /_calls/queue/* /_calls/wording/* /_calls/rounds/* /_calls/explaining/* /_calls/sprints/*
   /_calls/teams/* /_calls/membership/replace_link /_calls/membership/set_facilitator
+  /_calls/extras/* /_calls/finishing/*
   except /_calls/queue/show /_calls/rounds/play /_calls/explaining/explain /_calls/sprints/show
   /_calls/sprints/list /_calls/sprints/mark /_calls/teams/mine /_calls/teams/summary /_calls/teams/create
   """
@@ -165,7 +169,8 @@ fn use_every_feature(crew: Crew, name: Str) {
   _ = ann.send(Server.teams.set_capacity(team_id, Edit.of(20, 20)))
 
   crew.add("{name} planned\n{name} settled\n{name} split\n{name} open\n{name} put back")
-  for number in [1, 2, 5] { crew.play(number, [:size(1), :size(1), :size(1)]) }
+  crew.add("{name} extra")
+  for number in [1, 2, 5, 6] { crew.play(number, [:size(1), :size(1), :size(1)]) }
   crew.play(3, [:size(1), :size(5), :size(3)])
   (own_id, open_wording) = (crew.id_of(name), crew.task(4).wording)
   [planned, settled, split, put_back] =
@@ -187,7 +192,18 @@ fn use_every_feature(crew: Crew, name: Str) {
   ann.send(Server.sprints.mark(team_id, 1, 1, true))
   ann.send(Server.sprints.put_back(team_id, 1, 5))
   ann.send(Server.explaining.start_next_round(put_back))
+  finish_a_sprint(crew)
   ann.send(Server.teams.delete(ann.send(Server.teams.create(name, :shirts, 5)), name))
+}
+
+// Sprint 2 ends with an extra, and carries both its tasks over.
+fn finish_a_sprint(crew: Crew) {
+  crew.ann.send(crew.planning())
+  extra = room.RoundId { team_id: crew.team_id, task: 6, round: 1 }
+  crew.ann.send(Server.rounds.reveal_cards(Seen.of(extra), []))
+  crew.ann.send(crew.pulling(2, 6))
+  crew.ann.send(crew.finishing(2))
+  _ = crew.ann.send(Server.velocity.show(crew.team_id))
 }
 
 fn take_over_a_team(user: TestClient, name: Str) {

@@ -100,6 +100,7 @@ test "anyone in the team marks a task done, which keeps it in its sprint" with t
     expect ["A", "B", "C"].map(title => ann.is_checked("{title} is done")) == [true, false, false]
     expect crew.ann.send(Server.sprints.put_back(crew.team_id, 1, 1)) fails e
       and e.message.contains("marked done")
+    expect crew.velocity() is none
 
     cy.click("A is done")
     wait(1s)

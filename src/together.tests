@@ -2,7 +2,7 @@
 import calls { Edit, Seen }
 import tasks
 import server/scenarios
-import ./crew { owls }
+import ./crew { owls, sprinting_owls }
 import ./main { play }
 import ./rounds
 import ./sprints
@@ -102,5 +102,47 @@ test "a reveal happens whole or not at all, even if the server crashes or its di
     }
 
     expect crew.sizes() == [3] and crew.task(1).revealed?.votes.size == 2
+  })
+}
+
+test "when marks race a finish, the record has just those that were accepted" {
+  set_time_limit(2m)
+  play(() => {
+    crew = sprinting_owls()
+    crew.mark(1, [1])
+    racers = [
+      (copy crew.bo, Server.sprints.mark(crew.team_id, 1, 2, true)),
+      (copy crew.ann, crew.finishing(1)),
+      (copy crew.cy, Server.sprints.mark(crew.team_id, 1, 1, false)),
+    ]
+
+    accepted = simulate(only: [], () => {
+      tasks.map_index(3, i => racers[i].0.post_call(racers[i].1).status() == 200)
+    })
+
+    // Either mark stops the finish, and the finish stops both marks.
+    is_finished = accepted[1]
+    expect accepted == [not is_finished, is_finished, not is_finished]
+    expect crew.sprint(1).tasks.map(it => it.is_done) == [is_finished, not is_finished, false]
+    expect crew.velocity() == if is_finished { some((8, 1)) } else { none }
+  })
+}
+
+test "a finish happens whole or not at all, even if the server crashes or its disk fails" {
+  set_time_limit(2m)
+  play(() => {
+    crew = sprinting_owls()
+    crew.mark(1, [1])
+    finishing = crew.finishing(1)
+    _ = simulate(() => crew.ann.post_call(finishing))
+
+    scenarios.wait(30s)  // A slow disk may still be saving it.
+    if crew.sprint(1).finished_at is none {
+      expect crew.titles() == ["D", "E", "F"] and crew.velocity() is none
+      crew.ann.send(finishing)
+    }
+
+    expect crew.titles() == ["B", "C", "D", "E", "F"] and crew.velocity() == (8, 1)
+    expect crew.queue().entries.map(it => it.carried_from) == [1, 1, none, none, none]
   })
 }
