@@ -6,8 +6,6 @@ import ./account { joined, signed_in }
 import ./addresses { second_cy }
 import ./crew { Crew, owls }
 import ./explaining
-import ./extras
-import ./finishing
 import ./main { play }
 import ./membership
 import ./people { invited }

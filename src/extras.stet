@@ -2,9 +2,11 @@
 import calls { Seen }
 import server/backend { User }
 import ../share/scale { Step }
-import ./access
+import ./access { Viewer }
+import ./places
 import ./queue
-import ./rows { Wording, max_sprint_size }
+import ./rules
+import ./rows { Sprint, Wording, max_sprint_size }
 import ./sprints
 import ./state { State }
 
@@ -29,6 +31,24 @@ export mutation pull_in(
   sprint_number: Int,
   seen: Seen<Candidate>,
 ) {
+  spec wanted = seen.value
+  spec is_as_seen = (old db).teams.row(team_id)?.queue.has(wanted.number) == true
+    and (old db).tasks.row((team_id, wanted.number))?.wording == wanted.wording
+    and (old db).size_of(team_id, wanted.number) == wanted.size
+  spec has_room = (old db).open_sprint(team_id, sprint_number) is some(was)
+    and was.tasks.size < 200
+    and points_to_do(old db, team_id, was) + places.points(old db, team_id, wanted.number)
+      <= was.capacity
+
+  claim succeeds == (rules.facilitates(old db, user.id, team_id) and is_as_seen and has_room)
+  claim if succeeds and (old db).open_sprint(team_id, sprint_number) is some(was) {
+    db.open_sprint(team_id, sprint_number)?.tasks == was.tasks + [wanted.number]
+  }
+
+  claim if succeeds and places.are_sound(old db) { places.all_sprints_fit(db) }
+  claim if succeeds and places.are_in_order(old db) { places.are_in_order(db) }
+  claim if succeeds and places.are_in_order(old db) { rules.extras_came_later(old db, db) }
+
   number = seen.value.number
   viewer = access.facilitator(db, user, team_id)
   var sprint = access.open_sprint(db, viewer, sprint_number)
@@ -43,17 +63,40 @@ export mutation pull_in(
     fail calls.invalid("A sprint holds up to {max_sprint_size} tasks.")
   }
 
-  scale = viewer.team.scale
-  not_done = sprints.standings(db, viewer, sprint).filter(task => not task.is_done)
-  to_do = not_done.sum(task => Int(scale.points(task.size))) + scale.points(size)
+  to_do = points_left(db, viewer, sprint) + viewer.team.scale.points(size)
   if to_do > sprint.capacity {
     fail calls.invalid(
       "That would leave {to_do} points to do, and the sprint's capacity is {sprint.capacity}."
     )
   }
 
+  spec earlier = sprint
   sprint.tasks.push(number)
   sprint.extras.push(number)
   db.sprints.put((team_id, sprint_number), sprint)
   db.teams.put(team_id, queue.team_without(db, viewer, [number]))
+  prove if places.are_in_order(old db) {
+    not earlier.tasks.has(number) and places.are_in_order(db)
+  } by {
+    places.queued_is_unplanned(old db, team_id, number)
+    places.moving_keeps_order(old db, db, (team_id, sprint_number))
+  }
+
+  prove if places.are_sound(old db) { places.all_sprints_fit(db) } by {
+    places.extra_still_fits(old db, team_id, earlier, number)
+    places.sprints_still_fit(old db, db)
+  }
+}
+
+fn points_left(db: State, viewer: Viewer, sprint: Sprint) -> Int {
+  claim if db.teams.row(viewer.team_id) == viewer.team {
+    result == points_to_do(db, viewer.team_id, sprint)
+  }
+
+  tasks = sprints.standings(db, viewer, sprint)
+  tasks.sum(task => if task.is_done { 0 } else { Int(viewer.team.scale.points(task.size)) })
+}
+
+spec fn points_to_do(db: State, team_id: Text, sprint: Sprint) -> Int {
+  sprint.tasks.sum(task => if sprint.done.has(task) { 0 } else { places.points(db, team_id, task) })
 }

@@ -92,29 +92,62 @@ pub spec fn are_sound(db: State) -> Bool { are_in_order(db) and all_sprints_fit(
 
 pub spec fn all_sprints_fit(db: State) -> Bool {
   every key: (Text, Int) {
-    if db.sprints.row(key) is some(sprint) { is_plan(db, key.0, sprint.tasks, sprint.extras, sprint.capacity) }
+    if db.sprints.row(key) is some(sprint) {
+      is_plan(db, key.0, sprint.tasks, sprint.extras, sprint.capacity)
+    }
   }
 }
 
 pub spec fn is_plan(db: State, team_id: Text, tasks: [Int], extras: [Int], capacity: Int) -> Bool {
   db.teams.has(team_id)
     and (every number in tasks { db.size_of(team_id, number) is not none })
-    and tasks.sum(number => if extras.has(number) { 0 } else { points(db, team_id, number) }) <= capacity
+    and tasks.sum(number => if extras.has(number) { 0 } else { points(db, team_id, number) })
+      <= capacity
 }
 
-spec fn points(db: State, team_id: Text, number: Int) -> Int {
+pub spec fn points(db: State, team_id: Text, number: Int) -> Int {
   team = db.teams.row(team_id) else return 0
   size = db.size_of(team_id, number) else return 0
   team.scale.points(size)
 }
 
-// Each task still has one place if a new sprint has just those that left its team's queue.
-pub proof fn planning_keeps_order(before: State, after: State, sprint: (Text, Int)) {
+pub spec fn all_finished_hold_done(db: State) -> Bool {
+  every key: (Text, Int) {
+    if db.records.row(key) is some(record) { db.sprints.row(key)?.tasks == record.done() }
+  }
+}
+
+// No task's points are counted as done twice, in one record or in two. A task that's counted isn't
+// in the queue or another sprint either, so it can't be done again.
+pub proof fn done_counts_once(db: State, team_id: Text, number: Int, sprint: Int, other: Int) {
+  require are_in_order(db) and all_finished_hold_done(db)
+  require sprint != other and times_done(db, team_id, sprint, number) > 0
+  claim times_done(db, team_id, sprint, number) == 1 and times_done(db, team_id, other, number) == 0
+  claim times_queued(db, team_id, number) == 0 and times_planned(db, team_id, other, number) == 0
+
+  done_is_held(db, team_id, sprint, number)
+  done_is_held(db, team_id, other, number)
+}
+
+proof fn done_is_held(db: State, team_id: Text, sprint: Int, number: Int) {
+  require all_finished_hold_done(db)
+  claim times_done(db, team_id, sprint, number) <= times_planned(db, team_id, sprint, number)
+}
+
+spec fn times_done(db: State, team_id: Text, sprint: Int, number: Int) -> Int {
+  record = db.records.row((team_id, sprint)) else return 0
+  record.tasks.count(task => task.is_done and task.number == number)
+}
+
+// Each task still has one place if one sprint gains just those that left its team's queue, and
+// loses just those that joined it.
+pub proof fn moving_keeps_order(before: State, after: State, sprint: (Text, Int)) {
   require are_in_order(before) and identical(after.tasks, before.tasks)
-  require not before.sprints.has(sprint) and after.sprints.differs_only_at(before.sprints, sprint)
+  require after.sprints.differs_only_at(before.sprints, sprint)
   require every key: (Text, Int) {
-    moved = if key.0 == sprint.0 { times_planned(after, key.0, sprint.1, key.1) } else { 0 }
-    times_queued(after, key.0, key.1) + moved == times_queued(before, key.0, key.1)
+    gained =
+      times_planned(after, key.0, sprint.1, key.1) - times_planned(before, key.0, sprint.1, key.1)
+    times_queued(after, key.0, key.1) + gained == times_queued(before, key.0, key.1)
   }
 
   claim are_in_order(after)
@@ -166,9 +199,25 @@ pub proof fn sprints_ignore_queued(before: State, after: State, task: (Text, Int
   sprints_still_fit(before, after)
 }
 
-proof fn queued_is_unplanned(db: State, team_id: Text, number: Int) {
+pub proof fn queued_is_unplanned(db: State, team_id: Text, number: Int) {
   require are_in_order(db) and times_queued(db, team_id, number) > 0
   claim every key: (Text, Int) {
     if key.0 == team_id and db.sprints.row(key) is some(sprint) { not sprint.tasks.has(number) }
   }
+}
+
+// Fewer tasks still fit.
+pub proof fn fewer_still_fit(db: State, team_id: Text, sprint: Sprint, leaving: [Int]) {
+  spec rest = sprint.without(leaving)
+
+  require is_plan(db, team_id, sprint.tasks, sprint.extras, sprint.capacity)
+
+  claim is_plan(db, team_id, rest.tasks, rest.extras, rest.capacity)
+}
+
+// An extra takes up none of the capacity.
+pub proof fn extra_still_fits(db: State, team_id: Text, sprint: Sprint, extra: Int) {
+  require is_plan(db, team_id, sprint.tasks, sprint.extras, sprint.capacity)
+  require db.size_of(team_id, extra) is not none
+  claim is_plan(db, team_id, sprint.tasks + [extra], sprint.extras + [extra], sprint.capacity)
 }

@@ -124,7 +124,7 @@ pub data Sprint {
   planned_at: Moment,
   capacity: Capacity,
   tasks: List<Int>,
-  done: List<Int> = [],  // Those of its tasks that are marked done.
+  done: List<Int> = [],    // Those of its tasks that are marked done.
   extras: List<Int> = [],  // Those that were pulled in later, and weren't part of the plan.
 }
 
@@ -145,4 +145,6 @@ pub data Standing { number: Int, title: Title, size: Step, is_done: Bool, is_ext
 // All that a sprint had when it was finished. The tasks that weren't done were carried over.
 pub data Record { finished_at: Moment, tasks: List<Standing> }
 
-pub fn Record.done(self) -> List<Int> { @tasks.filter(task => task.is_done).map(task => task.number) }
+pub fn Record.done(self) -> List<Int> {
+  @tasks.filter(task => task.is_done).map(task => task.number)
+}

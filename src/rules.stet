@@ -191,8 +191,8 @@ pub fn finish_is_final(before: State, after: State) -> Bool {
   after.records.all_changes(before.records, ((team_id, _), was, now) => {
     was is none or (now is none and not after.teams.has(team_id))
   })
-    and after.sprints.all_changes(before.sprints, (key, _, now) => {
-      not before.records.has(key) or (now is none and not after.teams.has(key.0))
+    and after.sprints.all_changes(before.sprints, (key, was, now) => {
+      was is none or not before.records.has(key) or (now is none and not after.teams.has(key.0))
     })
 }
 

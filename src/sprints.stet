@@ -35,6 +35,15 @@ pub data SprintView {
 export query show(user: User, db: State, team_id: Text, number: Int?) -> SprintView? {
   claim if succeeds { db.members.has((team_id, user.id)) }
 
+  // A finished sprint is shown from its record, whatever has become of its tasks.
+  claim if succeeds
+      and result is some(view)
+      and db.records.row((team_id, view.number)) is some(kept) {
+    view.finished_at == kept.finished_at
+      and db.teams.row(team_id) is some(team)
+      and view.tasks == as_shown(team.scale, kept.tasks)
+  }
+
   viewer = access.viewer(db, user, team_id)
   numbers = sprint_numbers(db, viewer)
   shown = numbers.first_where(it => it == number) else try numbers.last()
@@ -135,7 +144,7 @@ export mutation plan(
 
   db.teams.put(team_id, queue.team_without(db, viewer, tasks))
   prove if places.are_in_order(old db) { places.are_in_order(db) } by {
-    places.planning_keeps_order(old db, db, (team_id, number))
+    places.moving_keeps_order(old db, db, (team_id, number))
   }
 
   prove if places.are_sound(old db) { places.all_sprints_fit(db) } by {
@@ -176,6 +185,7 @@ export mutation put_back(user: User, edit db: State, team_id: Text, sprint_numbe
   rest = sprint.without([task])
   if rest.tasks.is_empty() { db.sprints.remove(key) } else { db.sprints.put(key, rest) }
   prove if places.are_sound(old db) { places.all_sprints_fit(db) } by {
+    places.fewer_still_fit(old db, team_id, sprint, [task])
     places.sprints_still_fit(old db, db)
   }
 }
@@ -189,6 +199,20 @@ export mutation mark(
   task: Int,
   is_done: Bool,
 ) {
+  spec was = (old db).open_sprint(team_id, sprint_number)
+  spec is_in_team = (old db).members.has((team_id, user.id)) and (old db).teams.has(team_id)
+
+  // Neither a role nor the capacity ever stands in its way.
+  claim succeeds == (is_in_team and was?.tasks.has(task) == true)
+  claim if succeeds {
+    every other: Int {
+      db.open_sprint(team_id, sprint_number)?.done.has(other)
+        == if other == task { some(is_done) } else { was?.done.has(other) }
+    }
+  }
+
+  claim db.sprints.differs_only_at((old db).sprints, (team_id, sprint_number))
+
   var sprint = access.open_sprint(db, access.viewer(db, user, team_id), sprint_number)
   check_holds(sprint, task)
   sprint.done.retain(other => other != task)

@@ -80,6 +80,10 @@ pub fn State.size_of(self, team_id: Str, number: Int) -> Step? {
   if revealed.verdict() is :settled(step) { step } else { none }
 }
 
+pub spec fn State.open_sprint(self, team_id: Text, number: Int) -> Sprint? {
+  if @records.has((team_id, number)) { none } else { @sprints.row((team_id, number)) }
+}
+
 // Whether a round is over. One that was split isn't, until someone at each end has been heard.
 pub fn State.may_revote(self, team_id: Str, number: Int, round: Int) -> Bool {
   claim result == match @reveals.row((team_id, number, round))?.verdict() {
@@ -274,11 +278,8 @@ pub State is saved_state.Stored {
       tx.keeps_rule("a task that's done stays in its sprint", rules.done_tasks_stay(before, after))
     proved require kept_done
 
-    kept_extras = tx.keeps_rule(
-      "the extras are just the tasks that joined a sprint later",
-      rules.extras_came_later(before, after),
-    )
-    proved require kept_extras
+    kept_extras = rules.extras_came_later(before, after)
+    tx.guard_rule("the extras are just the tasks that joined a sprint later", kept_extras)
 
     kept_records = tx.keeps_rule(
       "a facilitator finishes a sprint, and its record has just what it had then",
@@ -314,7 +315,11 @@ pub State is saved_state.Stored {
 
       proved require if before.has_no_strays() { after.has_no_strays() }
       proved require if places.are_in_order(before) { places.are_in_order(after) }
+      proved require if places.are_in_order(before) { kept_extras }
       proved require if places.are_sound(before) { places.all_sprints_fit(after) }
+      proved require if places.all_finished_hold_done(before) {
+        places.all_finished_hold_done(after)
+      }
     }
   }
 
@@ -326,6 +331,8 @@ pub State is saved_state.Stored {
     })
 
     checks.guard_rule("a reveal that counts has its task's wording", are_in_step)
+    proved require if before.is_valid() and checks.have_passed() { after.is_valid() }
+
     checks.guard_rule(
       "a task is in the queue or one sprint, once",
       places.each_task_has_one(before, after),
@@ -338,7 +345,6 @@ pub State is saved_state.Stored {
       "a finished sprint holds just its done tasks",
       places.finished_hold_done(before, after),
     )
-    proved require if before.is_valid() and checks.have_passed() { after.is_valid() }
   }
 }
 
@@ -348,6 +354,7 @@ pub proof fn new_state_is_sound() {
     and new.repeats_no_unheard_split()
     and new.has_no_strays()
     and places.are_sound(new)
+    and places.all_finished_hold_done(new)
 }
 
 // However a task came by its wording, every earlier round on those words has been heard.

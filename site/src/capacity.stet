@@ -31,7 +31,9 @@ pub view CapacityMeter(team: Summary, queued: Queue, pace: Velocity?) {
     <p class="muted tally">
       "Fitting: {@fitting.size} · Left out: {@settled - @fitting.size} · To size: {@unsized}"
     </p>
-    if pace is some(known) { <VelocityRow team={team} capacity={queued.capacity} pace={known}/> }
+    if pace is some(known) {
+      <VelocityRow team={team} capacity={queued.capacity} pace={known}/>
+    }
   </div>
   if @is_editing {
     <CapacityEditor team_id={team.id} queued={queued} on.close={@is_editing = false}/>
@@ -44,7 +46,9 @@ view VelocityRow(team: Summary, capacity: Capacity, pace: Velocity) {
 
   <div class="row">
     <p class="velocity">
-      "Velocity: "<strong>"{pace.points}"</strong>", from {pace.sprints.with_noun("sprint", "sprints")}"
+      "Velocity: "
+      <strong>"{pace.points}"</strong>
+      ", from {pace.sprints.with_noun("sprint", "sprints")}"
     </p>
     if team.is_facilitator and @offered != capacity {
       <button

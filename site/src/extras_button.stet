@@ -10,7 +10,9 @@ pub view ExtrasButton(team: Summary, sprint: SprintView) {
   var is_picking = false
 
   <button on.click={@is_picking = true}><Icon name={icons.plus}/>"Pull in a task…"</button>
-  if @is_picking { <ExtrasPicker team={team} sprint={sprint} on.close={@is_picking = false}/> }
+  if @is_picking {
+    <ExtrasPicker team={team} sprint={sprint} on.close={@is_picking = false}/>
+  }
 }
 
 view ExtrasPicker(team: Summary, sprint: SprintView, on.close) {
@@ -21,7 +23,9 @@ view ExtrasPicker(team: Summary, sprint: SprintView, on.close) {
     <div class="stack">
       <hgroup>
         <h2>"Pull a task into Sprint {sprint.number}"</h2>
-        <p>"It has {@to_do.with_noun("point", "points")} to do, and a capacity of {sprint.capacity}."</p>
+        <p>
+          "It has {@to_do.with_noun("point", "points")} to do, and a capacity of {sprint.capacity}."
+        </p>
       </hgroup>
       if @candidates is some(candidates) {
         if candidates.is_empty() { <p class="empty">"No task in the queue has a size."</p> }

@@ -93,9 +93,15 @@ fn status(sprint: SprintView, planned: PlannedTask) -> Text {
 
 view PlannedTasks(team: Summary, sprint: SprintView) {
   live is_open = sprint.finished_at is none
-  live table = data_table.table(sprint.tasks, it => "{it.number}", columns(team, @is_open), is_paged: false)
+  live table =
+    data_table.table(sprint.tasks, it => "{it.number}", columns(team, @is_open), is_paged: false)
 
-  <data_table.Table class="planned-tasks" table={@table} label="Planned tasks" style.max-height="70vh">
+  <data_table.Table
+    class="planned-tasks"
+    table={@table}
+    label="Planned tasks"
+    style.max-height="70vh"
+  >
     view cell(planned, field) {
       match field {
         "title" => <span>
