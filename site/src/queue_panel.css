@@ -8,4 +8,5 @@
 /* A long queue scrolls by itself, so that the table and the capacity stay in view. */
 @media screen and (min-width: 62.01rem) {
   .entries { max-height: max(16rem, 100dvh - 22rem); overflow-y: auto }
+  aside:has(:global(.velocity)) .entries { max-height: max(16rem, 100dvh - 24.5rem) }
 }

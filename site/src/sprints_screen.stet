@@ -126,9 +126,9 @@ view PlannedTasks(team: Summary, sprint: SprintView) {
 fn columns(team: Summary, is_open: Bool) -> List<data_table.Column> {
   var all: List<data_table.Column> = [
     data_table.column("title", "Task", cell_class: "wrap"),
-    data_table.column("size", "Size", sortable: false),
-    data_table.column("points", "Points"),
-    data_table.column("is_done", if is_open { "Done" } else { "Status" }),
+    data_table.column("size", "Size", sortable: false, width: 80),
+    data_table.column("points", "Points", width: 90),
+    data_table.column("is_done", if is_open { "Done" } else { "Status" }, width: 140),
   ]
 
   if team.is_facilitator and is_open { all.push(data_table.actions_column("Actions", width: 110)) }
