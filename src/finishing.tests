@@ -137,10 +137,10 @@ test "a finished sprint goes with its team" {
 test "a facilitator is asked first, and then everyone sees the record" with test_tabs {
   play(() => {
     crew = sprinting_owls()
+    wait(48h)
     (ann, bo) = (crew.ann.open_tab(crew.path("/sprints")), crew.bo.open_tab(crew.path("/sprints")))
     expect not bo.is_visible("Finish the sprint…")
     ann.click("A is done")
-    wait(48h)
     ann.click("Finish the sprint…")
     expect ann.is_visible("Finish Sprint 1?")
       and ann.is_visible(
