@@ -1,8 +1,8 @@
 # Notes
 
 ## Open questions
-- Should a velocity over 9,999 be usable as the capacity? The ticket says "up to 9,999". For now the button offers 9,999, and says so.
-- Should a mark that's put on and taken off again, while the question to finish is open, refuse the answer? For now it doesn't, since all that the question said is still true.
+- Should a reworded task show a range from the cards on its old words? The ticket says "its latest round in which anyone played a size", but rule 2 says that those cards never count. For now rule 2 wins, so the task has no range, and adds nothing to the total, until a size is revealed on its new words.
+- Should a task that's put back to earlier words get their range back? For now it does, since those cards were played on the words that it has. It doesn't get a size back.
 
 ## Rules that must always hold
 1. Nobody sees another person's card before the reveal, not even a facilitator or the site's admin. The team sees only who has played.
@@ -19,6 +19,9 @@
 12. Within a team, only its facilitators are shown another person's email address.
 13. A finished sprint never changes, and only goes when its team is deleted.
 14. The velocity comes only from tasks that were marked done when their sprint was finished, at the sizes that the cards gave them.
+15. A range never gives a task a size, and never changes what fits, what's planned or the velocity.
+16. A range's two ends are cards that were really played on that task, in one round.
+17. The total of the ranges is exactly the sum of those that the queue shows.
 
 ## Other rules
 ### Who may do what
@@ -68,12 +71,18 @@
 - A facilitator can pull any settled task from the queue into an open sprint, as an extra. It leaves the queue and the table as a planned one does, and goes last. A task that was put back is an extra if it's pulled in again.
 - An extra is refused if the tasks that aren't done, with it, would go over the capacity that the sprint was planned with, if its wording or size isn't what the facilitator saw, or if the sprint has 200 tasks.
 
+### Ranges
+- A queued task with no size shows the lowest and highest size from its latest round that had one, as "Cards: 3 to 13", or "Cards: 5" if they're the same. They're written as on the team's cards. That includes a task that's being estimated again, but never a settled one.
+- Only revealed rounds give a range, because of rule 1, so a face-down card changes none. Only rounds on words that read the same as the task's do, because of rule 2.
+- Under the queue's counts, one line adds up the ranges in points, as in "2 tasks to size may add 5 to 21 points". It counts just the tasks that show one, wherever they are in the queue. It gives one figure if the two are equal, and with no ranges there's no line.
+- Everyone in the team, watchers too, sees the same ranges and total.
+
 ### Finishing, and velocity
-- The question before finishing gives the tasks and points that are done and those going back, and says that it can't be undone. The answer is refused if the sprint's tasks or marks are no longer as they were when it appeared.
+- The question before finishing gives the tasks and points that are done and those going back, and says that it can't be undone. The answer is refused if the sprint's tasks or marks are no longer as they were when it appeared. A mark that was put on and taken off again meanwhile doesn't refuse it.
 - The tasks that aren't done go to the top of the queue, in the sprint's order, with their sizes and rounds. If the queue would go past 200, nothing changes, and the refusal says by how many.
 - The queue names the sprint that most recently carried a task over, whatever its number. That stays through a rewording, and through being planned and put back.
 - A finished sprint shows when it was finished, and every task that it had then, with that moment's title and size, as done or carried over. It stays even if nothing was done. Each title links to the task as it is now, with its rounds.
 - A sprint's download ends with the columns Status (Done, Not done or Carried over) and Extra (Yes or No).
 - The Sprints screen lists all the team's sprints, newest first, with their points planned (without extras), extra and done. A task that was put back counts in none of those, and one that was carried over still counts as planned or extra.
 - The velocity is the mean of the points done, extras included, in the three highest-numbered finished sprints, or in as many as there are, rounded down. With no finished sprint there is none.
-- Everyone sees the velocity beside the capacity. A facilitator can make the figure that they see the capacity in one press, which is refused if the capacity isn't the one that they saw. The capacity never changes by itself.
+- Everyone sees the velocity beside the capacity. A facilitator can make the figure that they see the capacity in one press, which is refused if the capacity isn't the one that they saw. For a velocity over 9,999, the button offers 9,999. The capacity never changes by itself.
