@@ -190,6 +190,13 @@ data Model {
 
 fn Model.size_of(self, task: Int) -> Int? { @tasks[task].last()?.size() }
 
+// A task with no size has the ends of its latest round that had any, on the words that it has now.
+fn Model.range_of(self, task: Int) -> (Int, Int)? {
+  if @size_of(task) is not none { return none }
+  on_these_words = @tasks[task].filter(round => round.title == @tasks[task].last()?.title)
+  on_these_words.filter_map(round => round.ends()).last()
+}
+
 fn Model.line_for(self, task: Int, is_extra: Bool) -> Line? {
   present = try @tasks[task].last()
   Line { task, title: present.title, points: [1, 2, 3, 5, 8, 13, 21][try present.size()], is_extra }
@@ -378,6 +385,8 @@ fn expect_same_queue(crew: Crew, model: Model) {
   expect entries.map(it => it.number) == model.queue
   expect entries.map(it => it.size.map(size => Int(size)))
     == model.queue.map(task => model.size_of(task))
+  expect entries.map(it => it.range.map(range => (Int(range.low), Int(range.high))))
+    == model.queue.map(task => model.range_of(task))
   expect entries.filter(it => it.fit is :fits).map(it => it.number) == model.fitting()
   expect entries.map(it => it.carried_from) == model.queue.map(task => model.carried_from.get(task))
 }

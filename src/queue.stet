@@ -5,6 +5,7 @@ import server/backend { User }
 import ../share/fit { Fit }
 import ../share/scale { Points, Step }
 import ./access { Viewer }
+import ./ranges { Range }
 import ./rows { Capacity, Task, Team, Title, Wording, max_queue_size }
 import ./state { State }
 
@@ -13,6 +14,7 @@ pub data Entry {
   title: Text,
   size: Step?,
   points: Points?,
+  range: Range?,  // Only a task with no size has one.
   fit: Fit,
   is_revealed: Bool,
   cards_played: Int,
@@ -71,6 +73,7 @@ fn unfitted_entry(db: State, viewer: Viewer, number: Int) -> Entry {
     title: task.wording.title,
     size,
     points: size.map(step => viewer.team.scale.points(step)),
+    range: if size is none { ranges.latest(db, viewer.team_id, number) } else { none },
     fit: :unsized,
     is_revealed: db.reveals.has((viewer.team_id, number, task.round)),
     cards_played: db.cards_played(viewer.team_id, number, task.round),

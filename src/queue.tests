@@ -194,6 +194,7 @@ test "the queue shows what fits, and follows the capacity" with test_tabs {
     expect bo.texts(css(".entry small")) == [
       "Fits",
       "Needs another round",
+      "Cards: 1 to 21",
       "Fits",
       "Doesn't fit",
       "Would fit if moved up",
@@ -209,7 +210,7 @@ test "the queue shows what fits, and follows the capacity" with test_tabs {
     ann.type("Capacity in points", "26")
     ann.click("Save")
     wait(2s)
-    expect bo.is_visible("26 of 26 points") and bo.texts(css(".entry small"))[4] == "Doesn't fit"
+    expect bo.is_visible("26 of 26 points") and bo.texts(css(".entry small"))[5] == "Doesn't fit"
     expect bo.is_visible("Fitting: 3 · Left out: 1 · To size: 3")
     expect bo.texts(css(".cut-line + a .entry-title")) == ["Two"]
   })

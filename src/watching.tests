@@ -23,7 +23,8 @@ test "a watcher's card counts, and they explain it, but sit out the next round" 
 
     ann.click("Reveal the cards")
     expect ann.is_visible("Far apart, from 3 to 13")
-    expect ann.texts(css(".entry small")) == ["Needs another round", "1 card played"]
+    expect ann.texts(css(".entry small"))
+      == ["Needs another round", "Cards: 3 to 13", "1 card played"]
     bo = crew.bo.open_tab(crew.path())
     bo.type("Your reason", "It needs an index.")
     bo.click("Share")

@@ -2,7 +2,7 @@
 .entry:hover { background: var(--muted) }
 .entry[aria-current] { background: var(--tint) }
 .entry-title { display: block; font-weight: 500; line-height: 1.3; overflow-wrap: anywhere }
-.carried { display: block }
+.range, .carried { display: block }
 .entry .badge { flex: none }
 
 .fits { border-color: var(--fits); color: #fff; background: var(--fits) }

@@ -1,5 +1,7 @@
 // One task's row in the queue.
+import ../../share/scale { Scale }
 import ../../src/queue { Entry, Queue }
+import ../../src/ranges { Range }
 import ../../src/teams { Summary }
 
 pub view EntryRow(team: Summary, queued: Queue, entry: Entry, open: Int?) {
@@ -21,12 +23,20 @@ pub view EntryRow(team: Summary, queued: Queue, entry: Entry, open: Int?) {
     <span>
       <span class="entry-title">{entry.title}</span>
       <small class="muted">{progress(queued, entry)}</small>
+      if entry.range is some(range) {
+        <small class="muted range">"Cards: {ends(team.scale, range)}"</small>
+      }
       if entry.carried_from is some(sprint) {
         <small class="muted carried">"Carried over from Sprint {sprint}"</small>
       }
     </span>
     if @is_on_table { <span class="badge primary end">"On the table"</span> }
   </a>
+}
+
+fn ends(scale: Scale, range: Range) -> Text {
+  (low, high) = (scale.label(range.low), scale.label(range.high))
+  if range.low == range.high { low } else { "{low} to {high}" }
 }
 
 fn progress(queued: Queue, entry: Entry) -> Text {

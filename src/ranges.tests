@@ -1,0 +1,169 @@
+import calls { Edit, Seen }
+import test_tabs { BrowserTab, css }
+import server/scenarios { kill, start, wait }
+import ./crew { Crew, owls }
+import ./explaining
+import ./main { play }
+import ./membership
+import ./wording { Wording }
+
+with scenarios
+
+// A settled at 8 on 5, 8 and 8. B had 3, 5 and 13, and C had 2, 8 and unsure. D has no cards.
+fn estimating_owls() -> Crew {
+  crew = owls()
+  crew.add("A\nB\nC\nD")
+  crew.round(1, [:size(3), :size(4), :size(4)])
+  crew.round(2, [:size(2), :size(3), :size(5)])
+  crew.round(3, [:size(1), :size(4), :unsure])
+  crew
+}
+
+// Hears from anyone who is asked to explain, and starts the task's next round.
+fn revote(crew: Crew, number: Int) {
+  task = crew.task(number)
+  revealed = task.revealed else panic("it has been revealed")
+  for vote in revealed.votes.filter(it => revealed.verdict.asks_about(it.card)) {
+    crew.ann.send(Server.explaining.mark_heard(Seen.of(task.id), vote.player_id, false))
+  }
+
+  crew.ann.send(Server.explaining.start_next_round(Seen.of(task.id)))
+}
+
+// What each row of the queue says under its title, once the tab has caught up.
+fn rows(tab: BrowserTab) -> List<Text> {
+  wait(2s)
+  List.filled_by(tab.count(css(".entry")), i => {
+    tab.texts(css(".entries li:nth-child({i + 1}) small")).join(" / ")
+  })
+}
+
+const b_row = "Needs another round / Cards: 3 to 13"
+const c_row = "Needs another round / Cards: 2 to 8"
+
+test "everyone sees the ranges, and a sprint takes only what's settled" with test_tabs {
+  play(() => {
+    crew = estimating_owls()
+    crew.cy.send(Server.membership.set_watching(crew.team_id, crew.id_of("Cy"), true))
+    tabs = [copy crew.ann, copy crew.bo, copy crew.cy].map(person => person.open_tab(crew.path()))
+    for tab in tabs {
+      expect rows(tab) == ["Fits", b_row, c_row, "No cards yet"]
+      expect tab.is_visible("8 of 20 points")
+    }
+
+    tabs[0].click("Plan a sprint…")
+    tabs[0].click("Plan it")
+    expect crew.sprint(1).tasks.map(task => (task.title, task.points)) == [("A", 8)]
+    expect rows(tabs[2]) == [b_row, c_row, "No cards yet"]
+
+    crew.mark(1, [1])
+    crew.ann.send(crew.finishing(1))
+    expect crew.velocity() == (8, 1)
+  })
+}
+
+test "a range follows each reveal, and goes when the task settles" with test_tabs {
+  play(() => {
+    crew = estimating_owls()
+    bo = crew.bo.open_tab(crew.path())
+    revote(crew, 2)
+    expect rows(bo)[1] == "No cards yet / Cards: 3 to 13"
+
+    crew.round(2, [:size(2), :size(3), :size(4)])
+    expect rows(bo)[1] == "Needs another round / Cards: 3 to 8"
+
+    revote(crew, 2)
+    crew.round(2, [:size(3), :size(3), :size(4)])
+    expect rows(bo) == ["Fits", "Fits", c_row, "No cards yet"] and bo.is_visible("16 of 20 points")
+  })
+}
+
+test "a round of unsure cards gives no range, and takes none away" with test_tabs {
+  play(() => {
+    crew = estimating_owls()
+    crew.round(4, [:unsure, :unsure, :unsure])
+    revote(crew, 3)
+    crew.round(3, [:unsure, :unsure, :unsure])
+    bo = crew.bo.open_tab(crew.path())
+    expect rows(bo) == ["Fits", b_row, c_row, "Needs another round"]
+  })
+}
+
+test "a task that's being estimated again has a range, and can't be planned" with test_tabs {
+  play(() => {
+    crew = estimating_owls()
+    revote(crew, 1)
+    ann = crew.ann.open_tab(crew.path())
+    expect rows(ann) == ["No cards yet / Cards: 5 to 8", b_row, c_row, "No cards yet"]
+    expect ann.is_visible("0 of 20 points") and ann.is_disabled("Plan a sprint…")
+    expect crew.ann.send(crew.planning()) fails e and e.message.starts_with("No settled task fits")
+  })
+}
+
+test "ends that are the same are written once" with test_tabs {
+  play(() => {
+    crew = estimating_owls()
+    bo = crew.bo.open_tab(crew.path())
+    for task in [2, 3] {
+      crew.ann.send(Server.wording.remove_task(Seen.of(crew.task(task).id)))
+    }
+
+    expect rows(bo) == ["Fits", "No cards yet"]
+
+    crew.round(4, [:size(0)])
+    revote(crew, 4)
+    expect rows(bo) == ["Fits", "No cards yet / Cards: 1"]
+  })
+}
+
+test "a range is written as on the team's cards, and lasts through a restart" with test_tabs {
+  play(() => {
+    crew = owls(scale: :shirts)
+    crew.add("A")
+    crew.round(1, [:size(1), :size(3), :size(5)])
+    if each(false, true) {
+      kill()
+      start([])
+    }
+
+    bo = crew.bo.open_tab(crew.path())
+    expect rows(bo) == ["Needs another round / Cards: XS to XL"]
+  })
+}
+
+test "a face-down card neither gives a range nor changes one" with test_tabs {
+  play(() => {
+    crew = estimating_owls()
+    revote(crew, 2)
+    for task in [2, 4] { crew.play(task, [:size(0), :size(6)]) }
+    bo = crew.bo.open_tab(crew.path())
+    expect rows(bo) == ["Fits", "2 cards played / Cards: 3 to 13", c_row, "2 cards played"]
+  })
+}
+
+test "cards on old wording give no range" with test_tabs {
+  play(() => {
+    crew = estimating_owls()
+    bo = crew.bo.open_tab(crew.path())
+    crew.reword(1, "A2")
+    detailed = Edit.of(crew.task(2).wording, Wording { title: "B", details: "With typos" })
+    _ = crew.ann.send(Server.wording.change(crew.team_id, 2, detailed))
+    crew.reword(3, " C ")  // These are the same words.
+    expect rows(bo) == ["No cards yet", "No cards yet", c_row, "No cards yet"]
+
+    crew.round(1, [:size(0), :size(2)])
+    crew.round(2, [:unsure])
+    expect rows(bo)[..2] == ["Needs another round / Cards: 1 to 3", "Needs another round"]
+  })
+}
+
+test "a task that goes back to earlier words has their range, and no size" with test_tabs {
+  play(() => {
+    crew = estimating_owls()
+    crew.reword(1, "A2")
+    if each(false, true) { crew.round(1, [:size(0), :size(6)]) }
+    crew.reword(1, each("A", "A\u{200b} "))
+    bo = crew.bo.open_tab(crew.path())
+    expect rows(bo)[0] == "No cards yet / Cards: 5 to 8" and bo.is_visible("0 of 20 points")
+  })
+}
