@@ -11,7 +11,7 @@ import ./extras { Candidate }
 import ./finishing
 import ./main
 import ./membership
-import ./queue
+import ./queue { Queue }
 import ./room { RoundId }
 import ./rounds
 import ./rows { Explanation }
@@ -195,6 +195,19 @@ fn Model.range_of(self, task: Int) -> (Int, Int)? {
   if @size_of(task) is not none { return none }
   on_these_words = @tasks[task].filter(round => round.title == @tasks[task].last()?.title)
   on_these_words.filter_map(round => round.ends()).last()
+}
+
+// How many tasks have a range, and the points at their low ends and at their high ends.
+fn Model.range_total(self) -> (Int, Int, Int)? {
+  var tasks = 0, least = 0, most = 0
+  for task in @queue {
+    (low, high) = @range_of(task) else continue
+    tasks += 1
+    least += [1, 2, 3, 5, 8, 13, 21][low]
+    most += [1, 2, 3, 5, 8, 13, 21][high]
+  }
+
+  if tasks == 0 { none } else { (tasks, least, most) }
 }
 
 fn Model.line_for(self, task: Int, is_extra: Bool) -> Line? {
@@ -381,12 +394,13 @@ fn send(crew: Crew, model: Model, step: Step) -> Int {
 }
 
 fn expect_same_queue(crew: Crew, model: Model) {
-  entries = crew.queue().entries
+  Queue { entries, range_total, .. } = crew.queue()
   expect entries.map(it => it.number) == model.queue
   expect entries.map(it => it.size.map(size => Int(size)))
     == model.queue.map(task => model.size_of(task))
   expect entries.map(it => it.range.map(range => (Int(range.low), Int(range.high))))
     == model.queue.map(task => model.range_of(task))
+  expect range_total.map(it => (it.tasks, it.low, it.high)) == model.range_total()
   expect entries.filter(it => it.fit is :fits).map(it => it.number) == model.fitting()
   expect entries.map(it => it.carried_from) == model.queue.map(task => model.carried_from.get(task))
 }

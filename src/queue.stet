@@ -5,7 +5,7 @@ import server/backend { User }
 import ../share/fit { Fit }
 import ../share/scale { Points, Step }
 import ./access { Viewer }
-import ./ranges { Range }
+import ./ranges { Range, Total }
 import ./rows { Capacity, Task, Team, Title, Wording, max_queue_size }
 import ./state { State }
 
@@ -21,7 +21,13 @@ pub data Entry {
   carried_from: Int?,  // The sprint that last carried it over.
 }
 
-pub data Queue { entries: List<Entry>, on_table: Int?, capacity: Capacity, points_used: Int }
+pub data Queue {
+  entries: List<Entry>,
+  on_table: Int?,
+  capacity: Capacity,
+  points_used: Int,
+  range_total: Total?,  // This is none if no entry has a range.
+}
 
 export query show(user: User, db: State, team_id: Text) -> Queue {
   claim if succeeds { db.members.has((team_id, user.id)) }
@@ -59,10 +65,11 @@ spec fn points_fitted(entry: Entry) -> Int {
 }
 
 fn fitted(team: Team, unfitted: [Entry]) -> Queue {
-  Team { on_table, capacity, .. } = team
+  Team { on_table, capacity, scale, .. } = team
   fitting = fit.fit(unfitted.map(entry => entry.points), capacity)
   entries = List.filled_by(unfitted.size, i => Entry { ..unfitted[i], fit: fitting.places[i] })
-  Queue { entries, on_table, capacity, points_used: fitting.points_used }
+  range_total = ranges.total(scale, entries.filter_map(entry => entry.range))
+  Queue { entries, on_table, capacity, points_used: fitting.points_used, range_total }
 }
 
 fn unfitted_entry(db: State, viewer: Viewer, number: Int) -> Entry {

@@ -1,5 +1,5 @@
 // A rough range for a task that has no size yet. Like a size, it's read from the reveals.
-import ../share/scale { Step }
+import ../share/scale { Scale, Step }
 import ./rows { Reveal }
 import ./state { State }
 
@@ -22,4 +22,16 @@ pub fn latest(db: State, team_id: Text, number: Int) -> Range? {
 fn ends(revealed: Reveal) -> Range? {
   steps = revealed.votes.filter_map(vote => vote.card.step())
   Range { low: try steps.min(), high: try steps.max() }
+}
+
+// How many points some tasks may add, at the least and at the most.
+pub data Total { tasks: Int, low: Int, high: Int }
+
+pub fn total(scale: Scale, ranges: [Range]) -> Total? {
+  if ranges.is_empty() { return none }
+  Total {
+    tasks: ranges.size,
+    low: ranges.sum(range => Int(scale.points(range.low))),
+    high: ranges.sum(range => Int(scale.points(range.high))),
+  }
 }

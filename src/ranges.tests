@@ -5,6 +5,7 @@ import ./crew { Crew, owls }
 import ./explaining
 import ./main { play }
 import ./membership
+import ./queue
 import ./wording { Wording }
 
 with scenarios
@@ -38,8 +39,11 @@ fn rows(tab: BrowserTab) -> List<Text> {
   })
 }
 
+fn total_line(tab: BrowserTab) -> List<Text> { tab.texts(css(".tally + .range-total")) }
+
 const b_row = "Needs another round / Cards: 3 to 13"
 const c_row = "Needs another round / Cards: 2 to 8"
+const b_and_c = "2 tasks to size may add 5 to 21 points"
 
 test "everyone sees the ranges, and a sprint takes only what's settled" with test_tabs {
   play(() => {
@@ -48,13 +52,13 @@ test "everyone sees the ranges, and a sprint takes only what's settled" with tes
     tabs = [copy crew.ann, copy crew.bo, copy crew.cy].map(person => person.open_tab(crew.path()))
     for tab in tabs {
       expect rows(tab) == ["Fits", b_row, c_row, "No cards yet"]
-      expect tab.is_visible("8 of 20 points")
+      expect total_line(tab) == [b_and_c] and tab.is_visible("8 of 20 points")
     }
 
     tabs[0].click("Plan a sprint…")
     tabs[0].click("Plan it")
     expect crew.sprint(1).tasks.map(task => (task.title, task.points)) == [("A", 8)]
-    expect rows(tabs[2]) == [b_row, c_row, "No cards yet"]
+    expect rows(tabs[2]) == [b_row, c_row, "No cards yet"] and total_line(tabs[2]) == [b_and_c]
 
     crew.mark(1, [1])
     crew.ann.send(crew.finishing(1))
@@ -67,14 +71,16 @@ test "a range follows each reveal, and goes when the task settles" with test_tab
     crew = estimating_owls()
     bo = crew.bo.open_tab(crew.path())
     revote(crew, 2)
-    expect rows(bo)[1] == "No cards yet / Cards: 3 to 13"
+    expect rows(bo)[1] == "No cards yet / Cards: 3 to 13" and total_line(bo) == [b_and_c]
 
     crew.round(2, [:size(2), :size(3), :size(4)])
     expect rows(bo)[1] == "Needs another round / Cards: 3 to 8"
+    expect total_line(bo) == ["2 tasks to size may add 5 to 16 points"]
 
     revote(crew, 2)
     crew.round(2, [:size(3), :size(3), :size(4)])
     expect rows(bo) == ["Fits", "Fits", c_row, "No cards yet"] and bo.is_visible("16 of 20 points")
+    expect total_line(bo) == ["1 task to size may add 2 to 8 points"]
   })
 }
 
@@ -85,7 +91,7 @@ test "a round of unsure cards gives no range, and takes none away" with test_tab
     revote(crew, 3)
     crew.round(3, [:unsure, :unsure, :unsure])
     bo = crew.bo.open_tab(crew.path())
-    expect rows(bo) == ["Fits", b_row, c_row, "Needs another round"]
+    expect rows(bo) == ["Fits", b_row, c_row, "Needs another round"] and total_line(bo) == [b_and_c]
   })
 }
 
@@ -95,6 +101,7 @@ test "a task that's being estimated again has a range, and can't be planned" wit
     revote(crew, 1)
     ann = crew.ann.open_tab(crew.path())
     expect rows(ann) == ["No cards yet / Cards: 5 to 8", b_row, c_row, "No cards yet"]
+    expect total_line(ann) == ["3 tasks to size may add 10 to 29 points"]
     expect ann.is_visible("0 of 20 points") and ann.is_disabled("Plan a sprint…")
     expect crew.ann.send(crew.planning()) fails e and e.message.starts_with("No settled task fits")
   })
@@ -108,11 +115,12 @@ test "ends that are the same are written once" with test_tabs {
       crew.ann.send(Server.wording.remove_task(Seen.of(crew.task(task).id)))
     }
 
-    expect rows(bo) == ["Fits", "No cards yet"]
+    expect rows(bo) == ["Fits", "No cards yet"] and total_line(bo).is_empty()
 
     crew.round(4, [:size(0)])
     revote(crew, 4)
     expect rows(bo) == ["Fits", "No cards yet / Cards: 1"]
+    expect total_line(bo) == ["1 task to size may add 1 point"]
   })
 }
 
@@ -128,6 +136,24 @@ test "a range is written as on the team's cards, and lasts through a restart" wi
 
     bo = crew.bo.open_tab(crew.path())
     expect rows(bo) == ["Needs another round / Cards: XS to XL"]
+    expect total_line(bo) == ["1 task to size may add 2 to 13 points"]
+  })
+}
+
+test "the total counts a range below where the capacity runs out, and suits a phone"
+    with test_tabs {
+  set_time_limit(2m)
+  play(() => {
+    crew = owls(scale: :doubling)
+    crew.add("Too large\n{"Unbroken".repeat(17)}")
+    crew.round(1, [:size(6)])
+    crew.round(2, [:size(4), :size(6)])
+    crew.ann.send(Server.queue.put_on_table(crew.team_id, 2))
+    ann = crew.ann.open_tab(crew.path())
+    ann.resize(360, 800)
+    expect rows(ann) == ["Doesn't fit", "Needs another round / Cards: 16 to 64"]
+    expect total_line(ann) == ["1 task to size may add 16 to 64 points"]
+    expect not ann.overflows_horizontally(css("html, .entry, .capacity"))
   })
 }
 
@@ -138,6 +164,7 @@ test "a face-down card neither gives a range nor changes one" with test_tabs {
     for task in [2, 4] { crew.play(task, [:size(0), :size(6)]) }
     bo = crew.bo.open_tab(crew.path())
     expect rows(bo) == ["Fits", "2 cards played / Cards: 3 to 13", c_row, "2 cards played"]
+    expect total_line(bo) == [b_and_c]
   })
 }
 
@@ -150,6 +177,7 @@ test "cards on old wording give no range" with test_tabs {
     _ = crew.ann.send(Server.wording.change(crew.team_id, 2, detailed))
     crew.reword(3, " C ")  // These are the same words.
     expect rows(bo) == ["No cards yet", "No cards yet", c_row, "No cards yet"]
+    expect total_line(bo) == ["1 task to size may add 2 to 8 points"]
 
     crew.round(1, [:size(0), :size(2)])
     crew.round(2, [:unsure])

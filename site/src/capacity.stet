@@ -3,6 +3,7 @@ import calls
 import editing { Draft }
 import widgets/dialog
 import ../../src/queue { Queue }
+import ../../src/ranges { Total }
 import ../../src/teams { Capacity, Summary }
 import ../../src/velocity { Velocity }
 import ./layout { Field }
@@ -31,6 +32,9 @@ pub view CapacityMeter(team: Summary, queued: Queue, pace: Velocity?) {
     <p class="muted tally">
       "Fitting: {@fitting.size} · Left out: {@settled - @fitting.size} · To size: {@unsized}"
     </p>
+    if queued.range_total is some(total) {
+      <p class="muted range-total">{may_add(total)}</p>
+    }
     if pace is some(known) {
       <VelocityRow team={team} capacity={queued.capacity} pace={known}/>
     }
@@ -39,6 +43,17 @@ pub view CapacityMeter(team: Summary, queued: Queue, pace: Velocity?) {
     <CapacityEditor team_id={team.id} queued={queued} on.close={@is_editing = false}/>
   }
 }
+
+fn may_add(total: Total) -> Text {
+  most = total.high.with_noun("point", "points")
+  points: Text = if total.low == total.high { most } else { "{total.low.with_commas()} to {most}" }
+  "{total.tasks.with_noun("task", "tasks")} to size may add {points}"
+}
+
+expect may_add(Total { tasks: 2, low: 6, high: 6 }) == "2 tasks to size may add 6 points"
+
+expect may_add(Total { tasks: 200, low: 3_200, high: 12_800 })
+  == "200 tasks to size may add 3,200 to 12,800 points"
 
 view VelocityRow(team: Summary, capacity: Capacity, pace: Velocity) {
   // A velocity can be larger than any capacity, and the button then offers the largest.

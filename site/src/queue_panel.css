@@ -7,6 +7,7 @@
 
 /* A long queue scrolls by itself, so that the table and the capacity stay in view. */
 @media screen and (min-width: 62.01rem) {
-  .entries { max-height: max(16rem, 100dvh - 22rem); overflow-y: auto }
-  aside:has(:global(.velocity)) .entries { max-height: max(16rem, 100dvh - 24.5rem) }
+  .entries { max-height: max(16rem, 100dvh - 22rem - var(--velocity-room, 0rem) - var(--total-room, 0rem)); overflow-y: auto }
+  aside:has(:global(.velocity)) { --velocity-room: 2.5rem }
+  aside:has(:global(.range-total)) { --total-room: 1.7rem }
 }
