@@ -14,7 +14,7 @@ pub data Entry {
   title: Text,
   size: Step?,
   points: Points?,
-  range: Range?,  // Only a task with no size has one.
+  range: Range? = none,  // Only a task with no size has one.
   fit: Fit,
   is_revealed: Bool,
   cards_played: Int,
@@ -26,15 +26,27 @@ pub data Queue {
   on_table: Int?,
   capacity: Capacity,
   points_used: Int,
-  range_total: Total?,  // This is none if no entry has a range.
+  range_total: Total? = none,  // This is none if no entry has a range.
 }
 
 export query show(user: User, db: State, team_id: Text) -> Queue {
   claim if succeeds { db.members.has((team_id, user.id)) }
 
-  for_viewer(db, access.viewer(db, user, team_id))
+  viewer = access.viewer(db, user, team_id)
+  with_ranges(db, viewer, for_viewer(db, viewer))
 }
 
+fn with_ranges(db: State, viewer: Viewer, queued: Queue) -> Queue {
+  entries = queued.entries.map(entry => Entry {
+    ..entry,
+    range: if entry.size is none { ranges.latest(db, viewer.team_id, entry.number) } else { none },
+  })
+
+  range_total = ranges.total(viewer.team.scale, entries.filter_map(entry => entry.range))
+  Queue { ..queued, entries, range_total }
+}
+
+// The queue without its ranges, which is all that planning sees.
 pub fn for_viewer(db: State, viewer: Viewer) -> Queue {
   claim result.entries.map(entry => entry.number) == viewer.team.queue
   claim every entry in result.entries {
@@ -65,11 +77,10 @@ spec fn points_fitted(entry: Entry) -> Int {
 }
 
 fn fitted(team: Team, unfitted: [Entry]) -> Queue {
-  Team { on_table, capacity, scale, .. } = team
+  Team { on_table, capacity, .. } = team
   fitting = fit.fit(unfitted.map(entry => entry.points), capacity)
   entries = List.filled_by(unfitted.size, i => Entry { ..unfitted[i], fit: fitting.places[i] })
-  range_total = ranges.total(scale, entries.filter_map(entry => entry.range))
-  Queue { entries, on_table, capacity, points_used: fitting.points_used, range_total }
+  Queue { entries, on_table, capacity, points_used: fitting.points_used }
 }
 
 fn unfitted_entry(db: State, viewer: Viewer, number: Int) -> Entry {
@@ -80,7 +91,6 @@ fn unfitted_entry(db: State, viewer: Viewer, number: Int) -> Entry {
     title: task.wording.title,
     size,
     points: size.map(step => viewer.team.scale.points(step)),
-    range: if size is none { ranges.latest(db, viewer.team_id, number) } else { none },
     fit: :unsized,
     is_revealed: db.reveals.has((viewer.team_id, number, task.round)),
     cards_played: db.cards_played(viewer.team_id, number, task.round),

@@ -13,7 +13,9 @@ pub fn latest(db: State, team_id: Text, number: Int) -> Range? {
   for round in reverse 1..=task.round {
     revealed = db.reveals.get((team_id, number, round)) else continue
     range = ends(revealed) else continue
-    if revealed.wording.reads_as(task.wording) { return range }
+
+    // The words are usually identical, which is far quicker to tell.
+    if revealed.wording == task.wording or revealed.wording.reads_as(task.wording) { return range }
   }
 
   none
