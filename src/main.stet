@@ -16,6 +16,8 @@ import ./account
 import ./join_domains
 import ./people
 import ./privacy
+import ./queue
+import ./ranges
 import ./rounds
 import ./routes
 import ./state { database }
@@ -36,6 +38,10 @@ claim never uses private_rows.Private.new except [rounds.play]
 // Another file's export can't play a card for its caller, or try a reveal on a copy of the data.
 claim never uses rounds.play except [rounds.add_routes]
 claim never uses rounds.reveal_cards except [rounds.add_routes]
+
+// Only the query that shows the queue works out a range, so none can reach a plan or the velocity.
+claim never uses ranges.latest except [queue.show]
+claim never uses queue.show except [queue.add_routes]
 
 // There's no way to sign up that skips JOIN_DOMAINS.
 claim never uses backend.sign_up_with_code except [account.join]

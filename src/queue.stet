@@ -3,7 +3,7 @@ import calls
 import unicode
 import server/backend { User }
 import ../share/fit { Fit }
-import ../share/scale { Points, Step }
+import ../share/scale { Points, Scale, Step }
 import ./access { Viewer }
 import ./ranges { Range, Total }
 import ./rows { Capacity, Task, Team, Title, Wording, max_queue_size }
@@ -32,11 +32,47 @@ pub data Queue {
 export query show(user: User, db: State, team_id: Text) -> Queue {
   claim if succeeds { db.members.has((team_id, user.id)) }
 
+  // A settled task has no range, and any other has that of its latest round that counts.
+  claim if succeeds {
+    every entry in result.entries {
+      if db.size_of(team_id, entry.number) is none {
+        entry.range == ranges.latest(db, team_id, entry.number)
+      } else {
+        entry.range is none
+      }
+    }
+  }
+
+  // The total is exactly the sum of the ranges that are sent with it.
+  claim if succeeds and db.teams.row(team_id) is some(team) {
+    match result.range_total {
+      none => every entry in result.entries { entry.range is none }
+      some(total) => {
+        total.tasks > 0
+          and total.tasks == result.entries.count(entry => entry.range is not none)
+          and total.low == result.entries.sum(entry => points_at(team.scale, entry.range?.low))
+          and total.high == result.entries.sum(entry => points_at(team.scale, entry.range?.high))
+      }
+    }
+  }
+
   viewer = access.viewer(db, user, team_id)
   with_ranges(db, viewer, for_viewer(db, viewer))
 }
 
+spec fn points_at(scale: Scale, end: Step?) -> Int {
+  if end is some(step) { scale.points(step) } else { 0 }
+}
+
 fn with_ranges(db: State, viewer: Viewer, queued: Queue) -> Queue {
+  // A range never gives a task a size, or changes what fits.
+  claim result.entries.size == queued.entries.size
+  claim every i, entry in result.entries {
+    entry == Entry { ..queued.entries[i], range: entry.range }
+  }
+
+  claim result == Queue { ..queued, entries: result.entries, range_total: result.range_total }
+
   entries = queued.entries.map(entry => Entry {
     ..entry,
     range: if entry.size is none { ranges.latest(db, viewer.team_id, entry.number) } else { none },

@@ -9,6 +9,20 @@ pub data Range { low: Step, high: Step }
 // The range of the task's latest round that had a size. Face-down cards are secret, and those on
 // other wording never count, so neither gives one.
 pub fn latest(db: State, team_id: Text, number: Int) -> Range? {
+  spec rounds = db.tasks.row((team_id, number))?.round else 0
+
+  claim (result is none) == every round in 1..=rounds { not counts(db, team_id, number, round) }
+
+  // Both ends were really played in one round that counts, and no later round does.
+  claim if result is some(found) {
+    any round in 1..=rounds {
+      counts(db, team_id, number, round)
+        and db.reveals.row((team_id, number, round)) is some(source)
+        and are_ends(source, found)
+        and every later in round + 1..=rounds { not counts(db, team_id, number, later) }
+    }
+  }
+
   task = try db.tasks.get((team_id, number))
   for round in reverse 1..=task.round {
     revealed = db.reveals.get((team_id, number, round)) else continue
@@ -21,7 +35,23 @@ pub fn latest(db: State, team_id: Text, number: Int) -> Range? {
   none
 }
 
+// Whether this round was revealed on the words that the task has now, and someone played a size.
+spec fn counts(db: State, team_id: Text, number: Int, round: Int) -> Bool {
+  db.tasks.row((team_id, number)) is some(task)
+    and db.reveals.row((team_id, number, round)) is some(revealed)
+    and (revealed.wording == task.wording or revealed.wording.reads_as(task.wording))
+    and any vote in revealed.votes { vote.card is :size(_) }
+}
+
+spec fn are_ends(revealed: Reveal, range: Range) -> Bool {
+  Range { low, high } = range
+  revealed.has_size(low) and revealed.has_size(high) and revealed.is_within(low, high)
+}
+
 fn ends(revealed: Reveal) -> Range? {
+  claim (result is not none) == any vote in revealed.votes { vote.card is :size(_) }
+  claim if result is some(range) { are_ends(revealed, range) }
+
   steps = revealed.votes.filter_map(vote => vote.card.step())
   Range { low: try steps.min(), high: try steps.max() }
 }

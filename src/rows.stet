@@ -101,11 +101,11 @@ pub fn Reveal.asks(self, player_id: Str) -> Bool {
   @votes.any(vote => vote.player_id == player_id and outcome.asks_about(vote.card))
 }
 
-spec fn Reveal.has_size(self, size: Step) -> Bool {
+pub spec fn Reveal.has_size(self, size: Step) -> Bool {
   any vote in @votes { vote.card == :size(size) }
 }
 
-spec fn Reveal.is_within(self, low: Step, high: Step) -> Bool {
+pub spec fn Reveal.is_within(self, low: Step, high: Step) -> Bool {
   every vote in @votes {
     if vote.card is :size(step) { low <= step <= high }
   }
