@@ -1,6 +1,6 @@
 # Estimation Rounds
 
-A web app in which a team sizes its tasks with hidden cards. A facilitator queues tasks, and everyone plays a size or says that they're unsure. The reveal either settles the size, or asks the highest and lowest voters to explain before another round. The queue shows which settled tasks fit the team's capacity, and those can be planned as a sprint and downloaded. The team marks a sprint's tasks done, and a facilitator can pull in extras. Finishing a sprint records it and carries the rest back to the queue, and the finished sprints give the team's velocity. A team's screens follow each other live, though an address or a disabled account can take 2 seconds to show. NOTES.md has the rules, and the questions that the brief left open.
+A web app in which a team sizes its tasks with hidden cards. A facilitator queues tasks, and everyone plays a size or says that they're unsure. The reveal either settles the size, or asks the highest and lowest voters to explain before another round. The queue shows which settled tasks fit the team's capacity, and those can be planned as a sprint and downloaded. A task that has no size yet shows the range of its revealed cards, and the queue adds those up. The team marks a sprint's tasks done, and a facilitator can pull in extras. Finishing a sprint records it and carries the rest back to the queue, and the finished sprints give the team's velocity. A team's screens follow each other live, though an address or a disabled account can take 2 seconds to show. NOTES.md has the rules, and the questions that the brief left open.
 
     stet run --watch       # serves it at http://127.0.0.1:8081, and needs Node 22.15 or later
     stet test --scripts    # runs the tests, some of them in Chromium
@@ -19,6 +19,7 @@ Roles belong to each team. Apart from that, a site can have admins and staff, wh
 | Cards can't be tampered with | For every mutation, people play only their own card. Someone else's is only taken away by a facilitator, along with a rewording, a reveal, the task's removal, or its player's being removed. A switch to or from watching changes no card, and nobody who has left has a face-down one. Only a facilitator reveals, and a reveal has exactly the cards that were played, and never changes. It's of the round that they saw, and only leaves out players whom their request names | That the page names just those whom it warned of |
 | Both ends are heard before a revote | No mutation gives a task another round on words that were split, even by way of other words, until someone at each end has explained or been excused. Just those at the ends are asked. Nobody writes in another's name or replaces what they wrote, and an explanation is only removed with its task | Which words read the same, and that nobody is excused unless a facilitator asks for it |
 | What fits never exceeds the capacity | Exactly which of the queue's tasks are said to fit, that all are settled, and that their total is right and within the capacity. A new sprint has the tasks that the facilitator saw, and its team's capacity. Its tasks stay sized, and those that aren't extras stay within that. Every task is in the queue or one sprint, once | Each scale's points, the order after a move or a put back, and the reply that shows an open sprint |
+| A range is of real cards, and decides nothing | A settled task is sent with no range. Any other has the lowest and highest size of its latest revealed round that had one on its present words, or none if there's no such round. The total is exactly the number of those ranges and the sums of their ends' points. Adding them changes nothing else in the queue's reply, and the compiler checks that only that query works one out | Which words read the same, each scale's points and labels, and how the page words a range and the total |
 | Anyone in the team marks tasks done | A mark is accepted just when its sender is in the team and the task is in that open sprint, and it changes no other mark. No mutation takes a marked task out of its sprint, except by deleting the team | That a new or older sprint starts with nothing done |
 | An extra has to fit | It's accepted just when a facilitator sends a queued task's present wording and size, the sprint is open and has under 200 tasks, and what isn't done would be within its capacity. It goes last. A sprint's extras are just the tasks that joined it after it was planned | Which tasks are offered, what's on the table afterward, and that the page sends back what it showed |
 | A finished sprint never changes | Only a facilitator finishes one. Its record has just the tasks, titles, sizes, marks and extras that it had then, and neither changes or goes unless the team is deleted. The tasks that weren't done go to the top of the queue, in order and with their sizes and rounds, and never take it past 200 | The step from a record to the rows on the screen, which both the reply and the check on what the facilitator saw go through. Also the totals in the list, that the record goes with its team, and which sprint the queue names |
@@ -37,6 +38,7 @@ Where the proofs stop:
 ## Finding your way
 - share/ has the scales, the settling rule and the capacity rule, as plain functions.
 - src/rows.stet is what's saved. src/state.stet and src/rules.stet have what every change must obey, with src/places.stet for where a task may be. src/access.stet says who may do what, and src/join_domains.stet who may create an account.
+- src/ranges.stet reads a task's range from its reveals each time that the queue is shown, so no range is saved.
 - src/face_down.stet is the only way to a face-down card, and src/privacy.stet proves that the queries hide them. The other files in src/ export what the page calls.
 - src/before_finishing/ is a small data folder that an earlier release wrote, for src/older_data.tests.
 - site/src/ is the page. Its main screen is room_screen.stet.
