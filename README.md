@@ -11,29 +11,33 @@ It needs no settings. Create an account, with the code that `stet run` prints in
 Roles belong to each team. Apart from that, a site can have admins and staff, who manage accounts at /people and get no access to teams. Admins can demote or disable each other.
 
 ## What's proved, and what's only tested
+The proofs are about the server. The gaps that several rules share are listed once, under the table.
+
 | Rule | Proved | Only tested |
 |-|-|-|
-| Nobody sees another's card before the reveal | The queries that show a task and the queue give the same answer or refusal whichever card someone else has face down. The compiler also checks that only one module holds such cards, and that one is only opened for its owner, by the reveal, or by the rules | That no other reply depends on the card, that one that a rewording threw away stays secret, and that a shared screen hides its owner's. That module could still compare two of one person's cards, and an export beside the reveal could try it on a copy of the data |
-| A card on an old wording never counts | A card is saved only in the round that it was sent for. It's accepted just when that's a queued task's present round, still face down, and its sender plays in the team. A watcher can only take one back. New wording begins a new round and leaves no card behind, words that read the same are never saved as new, and a task's number is never reused. A task is sent with its own round and wording, and its size comes from a reveal of that wording | Which words read the same, and that the page sends back the round that it showed |
-| A task settles at the larger size when its cards are within one step | For any revealed cards, both when they settle and at which size, and that the queue gives each task that size | The cards and the verdict in the reply that shows a task |
-| Cards can't be tampered with | For every mutation, people play only their own card. Someone else's is only taken away by a facilitator, along with a rewording, a reveal, the task's removal, or its player's being removed. A switch to or from watching changes no card, and nobody who has left has a face-down one. Only a facilitator reveals, and a reveal has exactly the cards that were played, and never changes. It's of the round that they saw, and only leaves out players whom their request names | That the page names just those whom it warned of |
-| Both ends are heard before a revote | No mutation gives a task another round on words that were split, even by way of other words, until someone at each end has explained or been excused. Just those at the ends are asked. Nobody writes in another's name or replaces what they wrote, and an explanation is only removed with its task | Which words read the same, and that nobody is excused unless a facilitator asks for it |
-| What fits never exceeds the capacity | Exactly which of the queue's tasks are said to fit, that all are settled, and that their total is right and within the capacity. A new sprint has the tasks that the facilitator saw, and its team's capacity. Its tasks stay sized, and those that aren't extras stay within that. Every task is in the queue or one sprint, once | Each scale's points, the order after a move or a put back, and the reply that shows an open sprint |
-| A range is of real cards, and decides nothing | A settled task is sent with no range. Any other has the lowest and highest size of its latest revealed round that had one on its present words, or none if there's no such round. The total is exactly the number of those ranges and the sums of their ends' points. Adding them changes nothing else in the queue's reply, and the compiler checks that only that query works one out | Which words read the same, each scale's points and labels, and how the page words a range and the total |
-| Anyone in the team marks tasks done | A mark is accepted just when its sender is in the team and the task is in that open sprint, and it changes no other mark. No mutation takes a marked task out of its sprint, except by deleting the team | That a new or older sprint starts with nothing done |
+| Nobody sees another's card before the reveal | The replies that show a task and the queue are the same whichever card someone else has face down. A card is only opened for its owner, by the reveal, or by the check on a reveal | That no other request gives a card away, that a card thrown away by a rewording stays secret, and that a shared screen hides its owner's |
+| A card on an old wording never counts | A card is saved only in the round that it was sent for. It's accepted just when that round is a queued task's present one and still face down, and its sender plays in the team. A watcher can only take one back. New words begin a new round with no cards, and words that read the same aren't saved as new. A task is shown with its own round's wording, and its size comes from a reveal of that wording. A task's number is never reused | That the page sends back the round that it showed |
+| A task settles at the larger size when its cards are within one step | For any revealed cards, whether they settle and at which size, and that the task then has that size | That the task's screen is sent those cards and that outcome |
+| Cards can't be tampered with | People play only their own card. Only a facilitator takes away someone else's, and only by rewording, revealing or removing the task, or by removing its player. Switching to or from watching changes no card, and someone who has left has none face down. Only a facilitator reveals. A reveal is of the round that they saw, has exactly the cards that were played, and never changes. It goes ahead without a player only if the facilitator's request names them | That the page names just the players whom it warned of |
+| Both ends are heard before a revote | Words whose cards were far apart get no new round, even by way of other words, until someone at each end has explained or been excused. Only those at the ends are asked. Nobody writes or replaces another person's explanation, and one is only removed with its task | That nobody is excused unless a facilitator asks for it |
+| What fits never exceeds the capacity | Exactly which queued tasks fit, that all of them are settled, and that their total is right and within the capacity. A new sprint has the tasks that the facilitator saw, and the team's capacity. Its tasks keep a size, and those that aren't extras stay within that capacity. Every task is in the queue or in one sprint, once | The queue's order after a move or a put back, and the reply that shows an open sprint |
+| A range is of real cards, and decides nothing | A settled task has no range. For any other, it's the lowest and highest size in the latest round that was revealed with a size on the task's present words. With no such round there's no range. The total counts just those ranges, and is their exact sum. Adding ranges changes nothing else in the queue, and nothing but the queue's reply works one out | How the page words a range and the total |
+| Anyone in the team marks tasks done | A mark is accepted just when its sender is in the team and the task is in that open sprint. It changes no other mark. A marked task can't leave its sprint, unless the team is deleted | That a new sprint, or one from an earlier release, starts with nothing done |
 | An extra has to fit | It's accepted just when a facilitator sends a queued task's present wording and size, the sprint is open and has under 200 tasks, and what isn't done would be within its capacity. It goes last. A sprint's extras are just the tasks that joined it after it was planned | Which tasks are offered, what's on the table afterward, and that the page sends back what it showed |
-| A finished sprint never changes | Only a facilitator finishes one. Its record has just the tasks, titles, sizes, marks and extras that it had then, and neither changes or goes unless the team is deleted. The tasks that weren't done go to the top of the queue, in order and with their sizes and rounds, and never take it past 200 | The step from a record to the rows on the screen, which both the reply and the check on what the facilitator saw go through. Also the totals in the list, that the record goes with its team, and which sprint the queue names |
+| A finished sprint never changes | Only a facilitator finishes one. Its record has just the tasks, titles, sizes, marks and extras that it had then, and stays that way unless the team is deleted. The tasks that weren't done go to the top of the queue, in order and with their sizes and rounds, and never take it past 200 | That the record is shown correctly, and so that it's what the facilitator saw. Also the totals in the list of sprints, that the record goes with its team, and which sprint the queue says carried a task over |
 | The velocity counts only what was done, once | It's the mean, rounded down, of the points recorded as done in the three highest-numbered finished sprints, or in as many as there are. A task that's done in one is in no other sprint or the queue, and is never recorded as done twice | The press that makes it the capacity |
-| Only a facilitator runs a team | No mutation lets anyone else change its settings, queue, tasks or sprints, promote anyone or remove someone else, or replace its link except by leaving. The exceptions are a sprint's marks, and a takeover. That's accepted just when its sender is in the team and all its facilitators are disabled, and it changes nothing in any team but their role. A team's scale never changes, and no task is taken past 100 rounds | That a team keeps a facilitator, and that its link is replaced when someone leaves. Both are also checked on every change. When the takeover is offered, and who is marked as disabled |
-| Only a team's people see it | Its summary, people, queue, tasks, sprints and velocity are refused to anyone else. Only a facilitator's list of people has the link, and accepting an invitation takes the present link | That a refusal gives nothing away, each person's list of teams, and that no other export shows a team or lets someone in |
-| Only a team's facilitators see its addresses | The function behind the Team screen's query gives a facilitator the address of each of the team's people and no other, gives a member none, and refuses anyone else | That the query passes it the caller, and that no other reply to a member depends on an address |
-| Only the listed domains can join | The export that creates accounts only queues a code, or accepts one, for an address that has just passed the JOIN_DOMAINS check. No other export uses that sign-up | Which addresses pass that check, how the setting is read, and that an invitation gets round it |
+| Only a facilitator runs a team | Nobody else changes its settings, queue, tasks or sprints, promotes anyone, removes someone else, or replaces its link except by leaving. The exceptions are a sprint's marks, and a takeover. A takeover is accepted just when its sender is in the team and all its facilitators are disabled, and it changes only their role. A team's scale never changes, and no task goes past the limit on rounds | That a team keeps a facilitator, and that its link is replaced when someone leaves, though both are also checked on every change. That the limit is 100 rounds, when the takeover is offered, and who is marked as disabled |
+| Only a team's people see it | Anyone else who asks for its summary, people, queue, tasks, sprints or velocity is refused. The link is only in a facilitator's list of people, and joining takes the present link | That a reply about one team has nothing of another's, and that a refusal gives nothing away. Each person's list of teams, and that no other request shows a team or lets someone in |
+| Within a team, only facilitators see addresses | For the Team screen, a facilitator gets the addresses of just that team's people, a member gets none, and anyone else is refused. The site's staff see every account's address at /people | That no other reply to a member depends on an address |
+| Only the listed domains can create an account | A code to join is only sent or accepted for an address that has just passed the JOIN_DOMAINS check, and there's no other way to sign yourself up | Which addresses pass that check, how the setting is read, and that staff can invite any address |
 
 Where the proofs stop:
-- Apart from playing a card, marking a task, pulling one in and taking over, that a fair request is accepted is only tested. src/model.tests compares random meetings with a plain model of the rules.
-- Some facts are about all the rows. They're proved of a new server, and to stay true through every mutation. A release that starts on older data checks each task's place, each sprint's fit and record, and each reveal's wording. It doesn't look for stray cards or explanations, or for a split that an earlier release let the team vote on again. Such a vote stands, but the split has to be heard before a further one.
-- Nothing about the page is proved. Its figures and lists are read back in tests, which also cover stale screens, races, lost replies and crashes.
-- The proofs say nothing of a call that panics, or of how long a reply takes. They take the word of Stet's libraries for who is signed in and how rows are saved. Whoever can read the server's data folder can read face-down cards.
+- **The page.** Nothing about it is proved. Its figures and lists are read back in tests, which also cover stale screens, races, lost replies and crashes.
+- **Words and points.** Which words read the same, and each scale's points and labels, are only tested.
+- **The last step into a reply.** The queue's sizes, what fits and the addresses are proved where they're worked out. That the reply passes them on unchanged, for the person who asked, is only tested.
+- **That a fair request works.** This is only tested, by comparing random meetings with a plain model of the rules in src/model.tests. Where the table says "accepted just when", the request's own checks are proved to let it through, but not all the checks that then run before it's saved.
+- **Data from an earlier release.** The proofs start from an empty server, and follow every change. On older data, the server checks at startup each task's place, each sprint's fit and record, and each reveal's wording. It doesn't look for stray cards or explanations, or for a split that an earlier release let the team vote on again. Such a vote stands, but the split has to be heard before a further one.
+- **What's taken on trust.** The proofs say nothing of a request that panics, or of how long a reply takes. They rely on Stet's libraries for who is signed in and how rows are saved. Whoever can read the server's data folder can read face-down cards.
 
 ## Finding your way
 - share/ has the scales, the settling rule and the capacity rule, as plain functions.
