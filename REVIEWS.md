@@ -29,3 +29,30 @@ Each of these was seen. The rules allow them or don't say, but they could hurt a
 4. **Earlier rounds can mislead about old wording.** If only the details were changed, a round says "Played on an old wording" and quotes today's title. The old details aren't shown, so nobody can see what changed or go back to it. A task that goes back to "Search" with a stray space has that round's range in the queue, while the round is still labelled as old wording.
 5. **A late tick can land in a later sprint.** An emptied sprint's number is used again. Bo ticked A (2 points) while briefly offline. Ann put A back, reworded it, sized it at 13 and planned a new Sprint 1, and Bo's tick then marked that done. That takes a screen that missed all of this, and the mark can be taken off.
 6. **A list can be queued twice.** If the reply to Add is lost and the page is reloaded, the titles are both in the queue and still in the field, and Add queues them again. The page does say that the last change may not have been saved.
+
+## 2027-01-08, a second review, at 1c80fe0
+One bug was found, with two forms. It needs a slow or lost connection, and can lead to a wrong size. The code is as it was at the review above, so its two bugs are still open.
+
+**What was tried,** on the built server, by direct calls and in Chromium:
+- Changing a card, a tick or the queue's order again before the last change was saved. Dragging while tasks are added or removed.
+- The Reword form while the table moves or its task is planned. Ticking and finishing a sorted sprint.
+- Ten tabs in one browser, Back after signing out, and a second person signing in there. Being demoted or removed, or losing the team, with its screen open.
+- Odd capacities, titles and page addresses, and Enter while composing Japanese.
+- Invitations that are repeated, withdrawn or for an address that's taken. Password resets and changes, and ADMIN_EMAIL on a later start.
+- A mail relay that refuses, defers, hangs or is down over a restart.
+- Each of the store's files cut short or missing, two servers on one folder, DATA_THERE, and an earlier release's data. The server either had the same queue or refused to start.
+- 24 people playing at once, on a queue of 200 tasks with five long rewordings each, and open screens through a restart.
+
+`stet release`, the Dockerfile and out/backup weren't tried.
+
+### Bugs, worst first
+**1. Going back to a card before a change is saved leaves the wrong card, or none.**
+- Input: Ann and Cy have played 3. Bo's connection drops. He presses 13, then 3, then 13 again, 1.5 seconds apart. The connection comes back, and Ann reveals.
+- Right answer: Bo's card is 13, the last that he picked, and the round is far apart. NOTES.md lets people change their card, and the page says "Pick another to change it". If his third press is 21, that's the card that counts.
+- What it did: his last press was dropped, and his card was 3. The task settled at 3, and nobody was asked to explain. Both cards had a spinner while he was offline, and his hand showed the 3 afterward, but nothing said that a press hadn't counted. Staying online with replies that take 2 seconds, 5, 8 and 5 likewise left an 8.
+- The other form: replies take 1 second, and Bo has a 5 face down. He presses 8, and 0.6 seconds later 5. He should have a 5, as he does on a quick connection. He was left with no card, and no message.
+
+### For the owner to decide
+Both were seen. The rules don't say, but they could hurt a team.
+1. **An older press can replace a newer card from another device.** Bo pressed 13 in a tab that was offline, and then played 3 from another session. When the tab came back, his card became 13 again. Someone who gives up on a laptop and plays on a phone has no reason to look again before the reveal.
+2. **A disabled admin's invitations still work.** Bo, an admin, invited a second address as an admin, and was then disabled. That link still set a password, and gave a working admin. The invitation is listed at /people, where it can be deleted, but nothing there says who sent it. Should disabling someone end the invitations that they sent?
