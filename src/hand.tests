@@ -1,0 +1,120 @@
+// What the presses on one screen come to, however slow its connection is.
+import calls { Seen }
+import test_server { NetworkMode }
+import test_tabs { BrowserTab, css }
+import server/scenarios { wait }
+import ./crew { Crew, owls }
+import ./main { play }
+import ./room
+import ./rounds
+
+with scenarios, test_tabs
+
+fn raised(tab: BrowserTab) -> List<Text> { tab.texts(css(".hand [aria-pressed=true]")) }
+
+fn says_unsaved(tab: BrowserTab) -> Bool { tab.has_text(css("article"), "isn't saved") }
+
+// The card that the server has for Bo, as a list of one or none.
+fn saved(crew: Crew) -> List<Text> {
+  card = crew.bo.send(Server.room.task(crew.team_id, 1))?.my_card else return []
+  [card.label(:fibonacci)]
+}
+
+// A mode may only meet one request, so this sets it again and again.
+fn pass_time(tab: BrowserTab, mode: NetworkMode, seconds: Int) {
+  for _ in 0..seconds * 2 {
+    tab.set_network(mode, optional: true)
+    wait(500ms)
+  }
+}
+
+fn press(tab: BrowserTab, mode: NetworkMode, label: Str) {
+  tab.set_network(mode, optional: true)
+  tab.click("Play {label}")
+  pass_time(tab, mode, 1)
+}
+
+fn reconnect(tab: BrowserTab) {
+  tab.set_network(:ok)
+  wait(15s)
+}
+
+// Ann and Cy have played 3. Returns Bo's tab, which is offline, and has pressed 13, 3 and 13.
+fn changing_offline(crew: Crew) -> BrowserTab {
+  crew.add("Search")
+  crew.play(1, [:size(2)])
+  crew.cy.send(Server.rounds.play(Seen.of(crew.task(1).id), :size(2)))
+  bo = crew.bo.open_tab(crew.path())
+  for label in ["13", "3", "13"] { press(bo, :offline, label) }
+  bo
+}
+
+test "the last card that was pressed offline counts, however long the outage lasts" {
+  play(() => {
+    crew = owls()
+    bo = changing_offline(crew)
+    wait(each(0s, 2m))
+    expect raised(bo) == ["13"] and says_unsaved(bo)
+
+    reconnect(bo)
+    expect raised(bo) == ["13"] and not says_unsaved(bo) and bo.count(css("[role=alert]")) == 0
+    crew.round(1, [])
+    expect crew.task(1).revealed?.verdict == :split(2, 5)
+  })
+}
+
+test "presses that arrive after the reveal are refused, with a message" {
+  play(() => {
+    crew = owls()
+    bo = changing_offline(crew)
+    wait(each(0s, 2m))
+    crew.round(1, [])
+    reconnect(bo)
+    expect crew.sizes() == [2] and crew.task(1).revealed?.votes.size == 2
+    expect bo.has_text(css("body"), "The cards have already been revealed.")
+    expect bo.is_visible("Settled at 3") and not says_unsaved(bo)
+  })
+}
+
+test "going back to a card ends the same way on a slow connection as on a quick one" {
+  set_time_limit(2m)
+  play(() => {
+    crew = owls()
+    crew.add("Search")
+    bo = crew.bo.open_tab(crew.path())
+    mode: NetworkMode = each(:ok, :late_request(3s), :late_reply(3s))
+    (has_five, labels, left): (Bool, List<Text>, List<Text>) = each(
+      (false, ["5", "8", "5"], ["5"]),
+      (false, ["5", "5"], []),
+      (true, ["8", "5"], ["5"]),
+      (true, ["5", "5"], ["5"]),
+    )
+
+    if has_five { press(bo, :ok, "5") }
+    for label in labels { press(bo, mode, label) }
+    pass_time(bo, mode, 12)
+    expect saved(crew) == left and raised(bo) == left and not says_unsaved(bo)
+  })
+}
+
+test "a double click or a double tap is one press" {
+  play(() => {
+    crew = owls()
+    crew.add("Search")
+    bo = crew.bo.open_tab(crew.path())
+    mode: NetworkMode = each(:ok, :late_request(3s))
+    is_tapped = each(false, true)
+    after_each: List<List<Text>> = [["5"], []]
+    for left in after_each {
+      bo.set_network(mode)
+      if is_tapped {
+        for _ in 0..2 { bo.tap("Play 5") }
+      } else {
+        bo.double_click("Play 5")
+      }
+
+      wait(5s)
+      expect saved(crew) == left and raised(bo) == left
+    }
+  })
+}
