@@ -1,5 +1,6 @@
 // What the presses on one screen come to, however slow its connection is.
 import calls { Seen }
+import random
 import test_server { NetworkMode }
 import test_tabs { BrowserTab, css }
 import server/scenarios { wait }
@@ -116,5 +117,42 @@ test "a double click or a double tap is one press" {
       wait(5s)
       expect saved(crew) == left and raised(bo) == left
     }
+  })
+}
+
+table Connection | mode: NetworkMode {
+  quick          | :ok
+  offline        | :offline
+  slow_there     | :late_request(3s)
+  slow_back      | :late_reply(3s)
+  lost_there     | :lost_request(1)
+  lost_back      | :lost_reply(1)
+  repeating      | :repeat(4s)
+}
+
+// Few cards are drawn, so that most runs go back to one.
+test "whatever the connection does, the hand shows the latest pick, and that's what is saved" (
+  seed: u32,
+) {
+  set_time_limit(5m)
+  play(() => {
+    crew = owls()
+    crew.add("Search")
+    bo = crew.bo.open_tab(crew.path())
+    var rng = random.new(seed), picked = List<Text>()
+    for _ in 0..8 {
+      mode = Connection.all[rng.below(Connection.all.size)].mode
+      label: Text = ["5", "8", "Unsure"][rng.below(3)]
+      bo.set_network(mode, optional: true)
+      if rng.below(4) == 0 { bo.double_click("Play {label}") } else { bo.click("Play {label}") }
+      picked = if picked == [label] { [] } else { [label] }
+      expect raised(bo) == picked
+
+      pass_time(bo, mode, [1, 1, 1, 2, 5, 45][rng.below(6)])
+      expect raised(bo) == picked and (says_unsaved(bo) or saved(crew) == picked)
+    }
+
+    reconnect(bo)
+    expect saved(crew) == picked and raised(bo) == picked and not says_unsaved(bo)
   })
 }
