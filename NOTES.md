@@ -22,6 +22,7 @@
 15. A range never gives a task a size, and never changes what fits, what's planned or the velocity.
 16. A range's two ends are cards that were really played on that task, in one round.
 17. The total of the ranges is exactly the sum of those that the queue shows.
+18. Once a screen's presses are saved, its player's card is what the last of them chose.
 
 ## Other rules
 ### Who may do what
@@ -45,6 +46,8 @@
 
 ### Rounds
 - Any queued task that's waiting for cards takes them, so people can play ahead of the meeting. The task "on the table" is the one that everyone's screen follows.
+- Presses on one screen count in order, on any connection. The hand shows the latest pick at once, and says while it isn't saved. Pressing that pick again takes it back. A double click is one press, and so are two taps or keys on one card within half a second.
+- A pick is sent until it's saved or refused, however long an outage lasts, unless its tab is closed or reloaded. One that arrives after the reveal or a rewording is refused, with a message. A facilitator can't press Reveal while their own pick isn't saved.
 - A watcher is on the table only where they have a card. It counts like any other, and they're asked to explain it if it's at an end.
 - Someone who is sharing a tab can have it hide their card, until they turn that off, sign out or close the tab. It then has no cards to press, so they play in another tab or on another device.
 - If a task is reworded on someone's screen, their next press of a card is stopped once, so that they read it first.

@@ -1,13 +1,14 @@
 // What the presses on one screen come to, however slow its connection is.
 import calls { Seen }
 import random
-import test_server { NetworkMode }
+import test_server { NetworkMode, every_time }
 import test_tabs { BrowserTab, css }
 import server/scenarios { wait }
 import ./crew { Crew, owls }
 import ./main { play }
 import ./room
 import ./rounds
+import ./queue
 
 with scenarios, test_tabs
 
@@ -98,20 +99,54 @@ test "going back to a card ends the same way on a slow connection as on a quick 
   })
 }
 
-test "a double click or a double tap is one press" {
+test "a pick outlasts a long run of lost requests or replies" {
+  play(() => {
+    crew = owls()
+    crew.add("Search")
+    bo = crew.bo.open_tab(crew.path())
+    bo.set_network(each(:lost_request(every_time), :lost_reply(every_time)))
+    for label in ["5", "8"] { bo.click("Play {label}") }
+    wait(2m)
+    expect raised(bo) == ["8"] and says_unsaved(bo)
+    reconnect(bo)
+    expect saved(crew) == ["8"] and raised(bo) == ["8"] and not says_unsaved(bo)
+  })
+}
+
+test "an unsaved pick stays with its task, and a facilitator can't reveal ahead of their own" {
+  play(() => {
+    crew = owls()
+    crew.add("Search\nExport")
+    crew.play(1, [:size(2), :size(2), :size(2)])
+    ann = crew.ann.open_tab(crew.path())
+    press(ann, :offline, "13")
+    wait(40s)
+    expect ann.is_disabled("Reveal the cards")
+
+    crew.ann.send(Server.queue.put_on_table(crew.team_id, 2))
+    reconnect(ann)
+    expect ann.texts(css("h1")) == ["Export"] and raised(ann).is_empty()
+    expect crew.task(1).my_card == :size(5) and crew.played(2).is_empty()
+  })
+}
+
+type Input = mouse | finger | keyboard
+
+test "a double click, a double tap or a quick second Enter is one press" {
+  set_time_limit(2m)
   play(() => {
     crew = owls()
     crew.add("Search")
     bo = crew.bo.open_tab(crew.path())
     mode: NetworkMode = each(:ok, :late_request(3s))
-    is_tapped = each(false, true)
+    input = each(Input.all)
     after_each: List<List<Text>> = [["5"], []]
     for left in after_each {
       bo.set_network(mode)
-      if is_tapped {
-        for _ in 0..2 { bo.tap("Play 5") }
-      } else {
-        bo.double_click("Play 5")
+      match input {
+        :mouse => bo.double_click("Play 5")
+        :finger => for _ in 0..2 { bo.tap("Play 5") }
+        :keyboard => for _ in 0..2 { bo.press_in("Play 5", "enter") }
       }
 
       wait(5s)
@@ -148,7 +183,7 @@ test "whatever the connection does, the hand shows the latest pick, and that's w
       picked = if picked == [label] { [] } else { [label] }
       expect raised(bo) == picked
 
-      pass_time(bo, mode, [1, 1, 1, 2, 5, 45][rng.below(6)])
+      wait([1s, 1s, 1s, 2s, 5s, 35s][rng.below(6)])
       expect raised(bo) == picked and (says_unsaved(bo) or saved(crew) == picked)
     }
 

@@ -1,8 +1,8 @@
 // The cards that the user chooses from.
-import calls
+import calls { Seen }
 import storage
-import ../../share/cards { deck }
-import ../../src/room { TaskView }
+import ../../share/cards { Card, deck }
+import ../../src/room { RoundId, TaskView }
 import ../../src/rounds
 import ../../src/teams { Summary }
 
@@ -51,20 +51,53 @@ view KeptCard(team: Summary, shown: TaskView) {
   }
 }
 
+// What the latest press in each round chose, until the server has answered. None takes a card back.
+var unsaved = Map<RoundId, Card?>()
+
+pub fn has_unsaved_pick(id: RoundId) -> Bool { @unsaved.has(id) }
+
+// A tab's mutations go in order, so only the latest pick has to be followed. A mutation gives up in
+// a long outage, so the pick is then sent again. Playing the same card twice does no harm.
+action save_pick(id: RoundId, seen: Seen<RoundId>, card: Card?) {
+  restart if running for id
+
+  @unsaved[id] = card
+  on_exit(() => { _ = @unsaved.swap_remove(id) })
+  loop {
+    await Server.rounds.play(seen, card) catch e {
+      if e.kind is not (:unreachable | :uncertain) { fail e }
+      await sleep(1s)
+      continue
+    }
+
+    return
+  }
+}
+
 view Cards(team: Summary, shown: TaskView) {
   // If the wording changes as they reach for a card, their first press is stopped.
   live decision = calls.deciding_on(shown.id)
+  live picked: Card? = @unsaved.get(shown.id) else shown.my_card
+  var last_press: (Card, F64)? = none
+
+  fn press(card: Card, event: PointerEvent) {
+    is_soon = @last_press is some((last, at)) and last == card and event.time_stamp - at < 500.0
+    @last_press = (card, event.time_stamp)
+
+    // The browser counts a mouse's clicks, but not always a finger's, and never a key's.
+    is_repeat = if event.touch or event.click_count == 0 { is_soon } else { event.click_count > 1 }
+    if not is_repeat { save_pick(shown.id, @decision.seen, if @picked == card { none } else { card }) }
+  }
 
   <div class="hand" role="group" aria-label="Your cards">
     for i, card in deck key i {
-      is_played = shown.my_card == card
       label = card.label(team.scale)
       <button
         class="plain"
         class.unsure={card is :unsure}
         aria-label="Play {label}"
-        aria-pressed={is_played}
-        on.click={await Server.rounds.play(@decision.seen, if is_played { none } else { card })}
+        aria-pressed={@picked == card}
+        on.click={press(card, event)}
       >
         {label}
         if team.scale is :shirts and card is :size(step) {
@@ -73,8 +106,14 @@ view Cards(team: Summary, shown: TaskView) {
       </button>
     }
   </div>
-  <p class="muted hint">
-    if shown.my_card is none {
+  <p class="muted hint" role="status">
+    if has_unsaved_pick(shown.id) {
+      if @picked is none {
+        "You took your card back, but that isn't saved yet."
+      } else {
+        "Your card isn't saved yet."
+      }
+    } else if shown.my_card is none {
       "Pick a card. Nobody else sees it until the reveal."
     } else {
       "Your card is face down. Pick another to change it, or press it again to take it back."

@@ -8,7 +8,7 @@ import ../../src/rounds
 import ../../src/teams { Summary }
 import ./earlier_rounds { EarlierRounds }
 import ./felt { FaceDownCards }
-import ./hand { Hand }
+import ./hand { Hand, has_unsaved_pick }
 import ./outcome { Outcome }
 import ./task_heading { TaskHeading }
 
@@ -93,7 +93,8 @@ view RevealButton(shown: TaskView) {
     await Server.rounds.reveal_cards(@decision.seen, without)
   }
 
-  <button disabled={@waiting.size == shown.seats.size} on.click={turn_over()}>
+  // A reveal could overtake the facilitator's own card, if that had to be sent again.
+  <button disabled={@waiting.size == shown.seats.size or has_unsaved_pick(shown.id)} on.click={turn_over()}>
     "Reveal the cards"
   </button>
 }
