@@ -10,6 +10,7 @@ import server/compression
 import server/config
 import server/earlier_pages
 import server/http
+import server/members
 import server/private_rows
 import server/saved_state
 import ./account
@@ -42,6 +43,9 @@ claim never uses rounds.reveal_cards except [rounds.add_routes]
 // Only the query that shows the queue works out a range, so none can reach a plan or the velocity.
 claim never uses ranges.latest except [queue.show]
 claim never uses queue.show except [queue.add_routes]
+
+// There's no way to disable an account that leaves its teams' links working.
+claim never uses members.disable except [people.set_disabled]
 
 // There's no way to sign up that skips JOIN_DOMAINS.
 claim never uses backend.sign_up_with_code except [account.join]

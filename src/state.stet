@@ -60,6 +60,10 @@ pub spec fn State.is_same_except_members(self, other: State) -> Bool {
   identical(self, State { ..other, members: @members })
 }
 
+pub spec fn State.is_same_except_teams(self, other: State) -> Bool {
+  identical(self, State { ..other, teams: @teams })
+}
+
 // A size isn't saved, so nobody can set one. It's whatever the task's present round settled on.
 pub fn State.size_of(self, team_id: Str, number: Int) -> Step? {
   claim if @is_valid() and result is some(size) {

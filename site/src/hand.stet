@@ -86,7 +86,9 @@ view Cards(team: Summary, shown: TaskView) {
 
     // The browser counts a mouse's clicks, but not always a finger's, and never a key's.
     is_repeat = if event.touch or event.click_count == 0 { is_soon } else { event.click_count > 1 }
-    if not is_repeat { save_pick(shown.id, @decision.seen, if @picked == card { none } else { card }) }
+    if not is_repeat {
+      save_pick(shown.id, @decision.seen, if @picked == card { none } else { card })
+    }
   }
 
   <div class="hand" role="group" aria-label="Your cards">

@@ -94,7 +94,10 @@ view RevealButton(shown: TaskView) {
   }
 
   // A reveal could overtake the facilitator's own card, if that had to be sent again.
-  <button disabled={@waiting.size == shown.seats.size or has_unsaved_pick(shown.id)} on.click={turn_over()}>
+  <button
+    disabled={@waiting.size == shown.seats.size or has_unsaved_pick(shown.id)}
+    on.click={turn_over()}
+  >
     "Reveal the cards"
   </button>
 }
