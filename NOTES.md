@@ -12,8 +12,8 @@
 5. A reveal shows exactly the cards that were played in that round, and they never change afterward.
 6. When the cards are far apart, the same wording isn't voted on again until both ends have been heard or excused. Nobody writes an explanation in someone else's name, or replaces what they wrote, and it's only removed with its task.
 7. The tasks that are shown to fit are all settled, and never add up to more than the capacity.
-8. Only a team's own people see or change anything of it.
-9. Only a facilitator changes the team, its queue or its sprints, or reveals cards, except that anyone in the team can mark an open sprint's tasks. Someone makes themselves a facilitator of an existing team only if they're in it and all its facilitators are disabled.
+8. Only a team's own people see or change anything of it, except that staff replace its link by disabling one of them.
+9. Only a facilitator changes the team, its queue or its sprints, or reveals cards, except that anyone in the team can mark an open sprint's tasks, and that its link is replaced when someone leaves or is disabled. Someone makes themselves a facilitator of an existing team only if they're in it and all its facilitators are disabled.
 10. A team always has a facilitator, and its scale never changes.
 11. Each task is in exactly one place, once: queued, in one open sprint, or done in one finished sprint. So no task's points are counted as done twice. A sprint's tasks all have a size, and those that aren't extras stay within the capacity that it was planned with.
 12. Within a team, only its facilitators are shown another person's email address.
@@ -23,6 +23,7 @@
 16. A range's two ends are cards that were really played on that task, in one round.
 17. The total of the ranges is exactly the sum of those that the queue shows.
 18. Once a screen's presses are saved, its player's card is what the last of them chose.
+19. Disabling someone ends the present links of all their teams, and of no others.
 
 ## Other rules
 ### Who may do what
@@ -33,7 +34,7 @@
 - A member sees the team's queue, rounds, sprints and people. They play, change or take back their own card, explain it when asked, mark tasks done, switch to watching, and leave.
 - A facilitator is a member who also queues, rewords, orders and removes tasks, reveals cards, starts rounds, states the capacity, plans and finishes sprints, pulls in extras, manages the people and the link, and can delete the team.
 - Someone who is watching can't play or change a card, and isn't waited for. They can see a card that they had played, and take it back. A facilitator can be watching.
-- The site's staff and admins manage accounts. That gives them nothing in any team.
+- The site's staff and admins manage accounts. Outside a team, that shows them nothing of it, and changes only its link. Staff who are in a team can disable its facilitators, if their rank allows, and then take over.
 
 ### Teams
 - A team's scale is Fibonacci (1 to 21), doubling (1 to 64) or T-shirts (XXS to XXL, which count as the Fibonacci points).
@@ -41,7 +42,7 @@
 - Facilitators see each person's address on the Team screen, and in the question before removing them.
 - The Team screen marks disabled people. They keep their role, seat and cards until a facilitator changes that, and a disabled facilitator counts for rule 10.
 - While all of a team's facilitators are disabled, its main screen says so, and offers everyone else in it "Take over as facilitator". That includes watchers, and people who have joined since. The first to press it becomes a facilitator, and nothing else changes.
-- Only facilitators see the invitation link. It's replaced whenever someone leaves or is removed, so that they can't come back by it.
+- Only facilitators see the invitation link. It's replaced whenever someone leaves, is removed or is disabled, so that they can't come back by it. That includes disabling an account that's disabled already. Enabling changes no link, and nor does upgrading the server.
 - When someone leaves or is removed, their face-down cards are thrown away unseen, as both confirmations say. Their revealed cards stay.
 
 ### Rounds

@@ -1,5 +1,6 @@
 // What disabling an account does to the links of its teams.
 import calls { Seen }
+import tasks
 import test_tabs
 import server/scenarios { TestClient, kill, start, wait }
 import ./account { joined, signed_in }
@@ -71,5 +72,48 @@ test "disabling a member ends the links of just his teams, and he keeps his seat
     expect crew.task(1) == before
     crew.round(1, [])
     expect crew.sizes() == [4]
+  })
+}
+
+test "staff outside a team are shown nothing of it, and a refused request changes no link" {
+  play(() => {
+    crew = owls()
+    (kept, cy_id, (clerk, _)) = (crew.code(), crew.id_of("Cy"), people.invited("clerk", :staff))
+    signed_in("admin").send(Server.people.set_role(cy_id, :staff))
+    for (sender, id) in [
+      (copy clerk, copy cy_id),
+      (copy clerk, "nobody"),
+      (copy crew.bo, crew.id_of("Ann")),
+    ] {
+      expect sender.post_call(Server.people.set_disabled(id, true)).status() is 403 | 404
+    }
+
+    expect crew.code() == kept
+    replies = [crew.id_of("Bo"), people.invited("loner").1].map(id => {
+      clerk.post_call(Server.people.set_disabled(id, true))
+    })
+
+    expect replies[0].status() == 200 and replies[0].body == replies[1].body
+    expect clerk.send(Server.membership.roster(crew.team_id)) fails e and e.kind is :not_found
+    expect crew.code() != kept
+  })
+}
+
+test "when someone joins just as another is disabled, the link still ends" {
+  set_time_limit(2m)
+  play(() => {
+    crew = owls()
+    (kept, di, admin) = (crew.code(), joined("Di"), signed_in("admin"))
+    disabling = Server.people.set_disabled(crew.id_of("Cy"), true)
+    statuses = simulate(only: [], () => {
+      tasks.map_index(2, i => if i == 0 {
+        admin.post_call(disabling).status()
+      } else {
+        di.post_call(Server.membership.accept(kept)).status()
+      })
+    })
+
+    has_joined = not di.send(Server.teams.mine()).is_empty()
+    expect statuses == [200, if has_joined { 200 } else { 404 }] and not works(kept, di)
   })
 }

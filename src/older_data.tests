@@ -49,3 +49,7 @@ test "cards that an earlier release revealed give a range" with scenarios {
     expect crew.queue().range_total == Total { tasks: 1, low: 5, high: 5 }
   })
 }
+
+test "an upgrade changes no link" with scenarios {
+  play_on_older_data(crew => { expect crew.code() == "0668a13e0a0b8989f8cc6cdedd372da7" })
+}

@@ -10,16 +10,26 @@ pub fn facilitates(db: State, actor: Str, team_id: Str) -> Bool {
 
 // ## Teams
 
-// The one exception is the link, which is replaced when a member leaves.
-pub fn facilitator_changes_team(before: State, after: State, actor: Str) -> Bool {
+// The one exception is the link, which is replaced when a member leaves, or staff disable one.
+pub fn facilitator_changes_team(
+  before: State,
+  after: State,
+  actor: Str,
+  is_staff: Bool,
+  accounts: Members,
+) -> Bool {
   after.teams.all_changes(before.teams, (team_id, old_team, new_team) => {
     previous = old_team else return true
     if facilitates(before, actor, team_id) { return true }
     is_leaving = before.members.has((team_id, actor)) and not after.members.has((team_id, actor))
-    is_leaving
+    (is_leaving or (is_staff and has_disabled_member(after, accounts, team_id)))
       and new_team is some(team)
       and Team { ..team, invitation_code: previous.invitation_code } == previous
   })
+}
+
+fn has_disabled_member(db: State, accounts: Members, team_id: Str) -> Bool {
+  db.members.keys_in(:under(team_id)).any(key => accounts.get(key.1)?.disabled == true)
 }
 
 // People only promote themselves by starting a team, or by taking over a stuck one that they're in.

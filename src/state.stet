@@ -181,16 +181,14 @@ pub State is saved_state.Stored {
     } = after
 
     actor = copy tx.user_id
+    is_staff = tx.role >= Role.staff.rank()
 
     only_own_name = names.all_changes(before.names, (member_id, _, _) => member_id == actor)
-    tx.guard_rule(
-      "only staff can set someone else's name",
-      only_own_name or tx.role >= Role.staff.rank(),
-    )
+    tx.guard_rule("only staff can set someone else's name", only_own_name or is_staff)
 
     kept_teams = tx.keeps_rule(
       "only a facilitator changes a team",
-      rules.facilitator_changes_team(before, after, actor),
+      rules.facilitator_changes_team(before, after, actor, is_staff, tx.members),
     )
     proved require kept_teams
 

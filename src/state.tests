@@ -50,6 +50,29 @@ test "only a facilitator changes a team" {
     .contains("changes a team")
 }
 
+test "staff outside a team change only its link, and only if someone in it is disabled" {
+  role = each(Role.all)
+  var tx = saved_state.fake_tx("staff", Moment.epoch(), role.rank())
+  [bo, stranger] = ["bo", "di"].map(name => {
+    copy members.add_account(edit tx, name, members.no_password(), database).id
+  }) else panic("there are two")
+
+  var before = sample()
+  before.members.insert(("owls", bo), plain_member)
+  disabled = each(copy bo, copy stranger)
+  members.disable(edit tx, disabled, members.allowed_by_app(), database)
+
+  var after = copy before
+  capacity: rows.Capacity = each(20, 99)
+  after.teams.put("owls", Team { ..owls, invitation_code: "new", capacity })
+  saved_state.run_rules(before, after, edit tx)
+  if role is not :member and disabled == bo and capacity == owls.capacity {
+    expect tx.broken_rule is none
+  } else {
+    expect tx.broken_rule is some(rule) and "{rule.text()}".contains("changes a team")
+  }
+}
+
 test "a team's scale never changes" {
   in_shirts = Team { ..owls, scale: :shirts }
   expect broken(sample(), "ann", db => db.teams.put("owls", in_shirts)).contains("scale")
