@@ -1,0 +1,88 @@
+// The press that's stopped after a rewording, so that its player reads the new words.
+import calls { Seen }
+import test_tabs { BrowserTab, css }
+import server/scenarios { wait }
+import ./crew { Crew, owls }
+import ./explaining
+import ./main { play }
+
+with scenarios, test_tabs
+
+fn says_stopped(tab: BrowserTab) -> Bool { tab.has_text(css("body"), "has changed since") }
+
+fn revote(crew: Crew) {
+  crew.ann.send(Server.explaining.start_next_round(Seen.of(crew.task(1).id)))
+}
+
+test "a rewording after a reveal stops one press, for those who had the task on their screen" {
+  play(() => {
+    crew = owls()
+    crew.add("Search")
+    bo = crew.bo.open_tab(crew.path())
+    crew.round(1, each([:size(0), :size(5)], [:size(3), :size(3)]))
+    wait(2s)
+    if each(false, true) { bo.reload() }
+    crew.reword(1, "Search and replace")
+    wait(2s)
+
+    if each(false, true) { bo.double_click("Play 5") } else { bo.click("Play 5") }
+    wait(1s)
+    expect crew.played(1).is_empty() and says_stopped(bo)
+    expect bo.texts(css(".hand [aria-pressed=true]")).is_empty()
+    bo.click("Play 5")
+    expect crew.played(1) == ["Bo"] and not says_stopped(bo)
+    crew.cy.open_tab(crew.path()).click("Play 5")
+    expect crew.played(1) == ["Bo", "Cy"]
+  })
+}
+
+test "a new round on the same words stops nothing, even on a screen that missed the reveal" {
+  play(() => {
+    crew = owls()
+    crew.add("Search")
+    bo = crew.bo.open_tab(crew.path())
+    if each(false, true) { bo.hide() }
+    crew.round(1, [:size(3), :size(3)])
+    wait(2s)
+    revote(crew)
+    bo.show()
+    wait(2s)
+    bo.click("Play 5")
+    expect crew.played(1) == ["Bo"]
+  })
+}
+
+test "whoever rewords a task isn't stopped by their own words" {
+  play(() => {
+    crew = owls()
+    crew.add("Search")
+    if each(false, true) { crew.round(1, [:size(3)]) }
+    ann = crew.ann.open_tab(crew.path())
+    for title in ["Find", each("Find ", "Search")] {
+      ann.click("Reword")
+      ann.type("Title", title)
+      ann.click("Save")
+      wait(1s)
+    }
+
+    ann.click("Play 5")
+    expect crew.played(1) == ["Ann"]
+  })
+}
+
+test "a press that a rewording overtook is the one that's stopped" {
+  play(() => {
+    crew = owls()
+    crew.add("Search")
+    bo = crew.bo.open_tab(crew.path())
+    bo.set_network(each(:offline, :late_request(1s), :late_request(3s)))
+    bo.click("Play 5")
+    crew.reword(1, "Find")
+    wait(500ms)
+    bo.set_network(:ok)
+    wait(8s)
+    expect crew.played(1).is_empty() and bo.has_text(css("body"), "so that didn't count")
+    bo.click("Play 5")
+    expect crew.played(1) == ["Bo"]
+  })
+}
