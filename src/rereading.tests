@@ -1,5 +1,6 @@
 // The press that's stopped after a rewording, so that its player reads the new words.
 import calls { Seen }
+import random
 import test_tabs { BrowserTab, css }
 import server/scenarios { wait }
 import ./crew { Crew, owls }
@@ -84,5 +85,44 @@ test "a press that a rewording overtook is the one that's stopped" {
     expect crew.played(1).is_empty() and bo.has_text(css("body"), "so that didn't count")
     bo.click("Play 5")
     expect crew.played(1) == ["Bo"]
+  })
+}
+
+// Ann and Bo only ever play 5, so that no split has to be heard.
+test "a press is stopped just when the words have changed on that screen since the last" (
+  seed: u32,
+) {
+  set_time_limit(5m)
+  play(() => {
+    crew = owls()
+    crew.add("Search")
+    bo = crew.bo.open_tab(crew.path())
+    var rng = random.new(seed), is_unread = false
+    for _ in 0..16 {
+      task = crew.task(1)
+      match rng.below(8) {
+        0..=1 => {
+          title: Text = ["Search", "Find"][rng.below(2)]
+          crew.reword(1, title)
+          if title != task.wording.title { is_unread = true }
+        }
+        2 if rng.below(2) == 0 => {
+          bo.reload()
+          is_unread = false
+        }
+        2 => for _ in 0..2 { bo.click("Hide my card while I share this screen") }
+        _ if task.revealed is not none => revote(crew)
+        3..=4 => crew.round(1, [:size(3)])
+        else => {
+          had_card = crew.played(1).has("Bo")
+          bo.click("Play 5")
+          expect says_stopped(bo) == is_unread
+          expect crew.played(1).has("Bo") == if is_unread { had_card } else { not had_card }
+          is_unread = false
+        }
+      }
+
+      wait(2s)
+    }
   })
 }
