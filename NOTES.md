@@ -51,7 +51,7 @@
 - A pick is sent until it's saved or refused, however long an outage lasts, unless its tab is closed or reloaded. One that arrives after the reveal or a rewording is refused, with a message. A facilitator can't press Reveal while their own pick isn't saved.
 - A watcher is on the table only where they have a card. It counts like any other, and they're asked to explain it if it's at an end.
 - Someone who is sharing a tab can have it hide their card, until they turn that off, sign out or close the tab. It then has no cards to press, so they play in another tab or on another device.
-- If a task is reworded on someone's screen, their next press of a card is stopped once, so that they read it first.
+- If a task is reworded on someone's screen, their next press of a card is stopped once, so that they read it first. That holds whether its cards were face down or revealed, and even if the words have changed back. A press that the rewording overtook counts as that one. The tab that saved the rewording isn't stopped, and a new round on the same words stops nothing.
 - A card that's pressed just as the table moves is played on the task that's then on the screen, where its player can see it and change it.
 - "Next task" goes to the next one down the queue that has no size, and then back to the top.
 - A reveal needs at least one card. It's refused if a player's card is missing that the facilitator wasn't warned of. It doesn't wait for a watcher, even one who has only just taken back their card.

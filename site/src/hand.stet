@@ -5,6 +5,7 @@ import ../../share/cards { Card, deck }
 import ../../src/room { RoundId, TaskView }
 import ../../src/rounds
 import ../../src/teams { Summary }
+import ./reading { reading }
 
 // This outlasts a reload, but is only for this tab, so that they can play in another.
 live is_screen_shared = storage.slot("is_screen_shared", false, area: :session)
@@ -22,12 +23,12 @@ pub view SharingSwitch() {
 }
 
 // A shared screen has no cards, since the pointer or the focus would show which one is picked.
-pub view Hand(team: Summary, shown: TaskView) {
+pub view Hand(team: Summary, shown: TaskView, reader: reading) {
   if not @is_screen_shared.value {
     if team.is_watching {
       <KeptCard team={team} shown={shown}/>
     } else {
-      <Cards team={team} shown={shown}/>
+      <Cards team={team} shown={shown} reader={reader}/>
     }
   } else if shown.my_card is not none {
     <p class="muted hint">"Your card is face down, and isn't shown here."</p>
@@ -58,13 +59,15 @@ pub fn has_unsaved_pick(id: RoundId) -> Bool { @unsaved.has(id) }
 
 // A tab's mutations go in order, so only the latest pick has to be followed. A mutation gives up in
 // a long outage, so the pick is then sent again. Playing the same card twice does no harm.
-action save_pick(id: RoundId, seen: Seen<RoundId>, card: Card?) {
+action save_pick(id: RoundId, card: Card?, reader: reading) {
   restart if running for id
 
   @unsaved[id] = card
   on_exit(() => { _ = @unsaved.swap_remove(id) })
   loop {
-    await Server.rounds.play(seen, card) catch e {
+    await Server.rounds.play(Seen.of(id), card) catch e {
+      // This refusal tells them to read the task again, so their next press needn't.
+      if e.code == "changed_elsewhere" { reader.catch_up() }
       if e.kind is not (:unreachable | :uncertain) { fail e }
       await sleep(1s)
       continue
@@ -74,11 +77,10 @@ action save_pick(id: RoundId, seen: Seen<RoundId>, card: Card?) {
   }
 }
 
-view Cards(team: Summary, shown: TaskView) {
-  // If the wording changes as they reach for a card, their first press is stopped.
-  live decision = calls.deciding_on(shown.id)
+view Cards(team: Summary, shown: TaskView, reader: reading) {
   live picked: Card? = @unsaved.get(shown.id) else shown.my_card
   var last_press: (Card, F64)? = none
+  var was_stopped = false
 
   fn press(card: Card, event: PointerEvent) {
     is_soon = @last_press is some((last, at)) and last == card and event.time_stamp - at < 500.0
@@ -86,8 +88,12 @@ view Cards(team: Summary, shown: TaskView) {
 
     // The browser counts a mouse's clicks, but not always a finger's, and never a key's.
     is_repeat = if event.touch or event.click_count == 0 { is_soon } else { event.click_count > 1 }
-    if not is_repeat {
-      save_pick(shown.id, @decision.seen, if @picked == card { none } else { card })
+    if is_repeat { return }
+    @was_stopped = reader.is_behind
+    if @was_stopped {
+      reader.catch_up()
+    } else {
+      save_pick(shown.id, if @picked == card { none } else { card }, reader)
     }
   }
 
@@ -108,6 +114,12 @@ view Cards(team: Summary, shown: TaskView) {
       </button>
     }
   </div>
+  if @was_stopped {
+    <p class="alert warning" role="alert">
+      "That wasn't saved, because the wording has changed since you opened this task. "
+      "Please read it and try again."
+    </p>
+  }
   <p class="muted hint" role="status">
     if has_unsaved_pick(shown.id) {
       if @picked is none {

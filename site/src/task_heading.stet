@@ -8,7 +8,7 @@ import ../../src/room { TaskView }
 import ../../src/wording
 import ./layout { Field }
 
-pub view TaskHeading(shown: TaskView, may_edit: Bool) {
+pub view TaskHeading(shown: TaskView, may_edit: Bool, on.reword) {
   live decision = calls.deciding_on(shown.id)
   var is_editing = false
 
@@ -40,11 +40,11 @@ pub view TaskHeading(shown: TaskView, may_edit: Bool) {
     if not shown.wording.details.is_blank() { <p class="details">{shown.wording.details}</p> }
   </header>
   if @is_editing {
-    <WordingEditor shown={shown} on.close={@is_editing = false}/>
+    <WordingEditor shown={shown} on.save={on.reword()} on.close={@is_editing = false}/>
   }
 }
 
-view WordingEditor(shown: TaskView, on.close) {
+view WordingEditor(shown: TaskView, on.save, on.close) {
   var draft = Draft.of(shown.wording)
 
   <dialog.AlertDialog aria-label="Reword the task" on.close={on.close()}>
@@ -53,6 +53,7 @@ view WordingEditor(shown: TaskView, on.close) {
       key={shown.id.task}
       on.submit={
         await Server.wording.change(shown.id.team_id, shown.id.task, form)
+        on.save()
         on.close()
       }
     >

@@ -10,18 +10,20 @@ import ./earlier_rounds { EarlierRounds }
 import ./felt { FaceDownCards }
 import ./hand { Hand, has_unsaved_pick }
 import ./outcome { Outcome }
+import ./reading { reading }
 import ./task_heading { TaskHeading }
 
 pub view TaskPanel(team: Summary, queued: Queue, shown: TaskView) {
   live next = next_unsized(queued, shown.id.task)
+  live reader = reading(shown.wording)
 
   <article class="stack" tabindex="-1">
     if queued.on_table != shown.id.task { <AwayFromTable team={team} shown={shown}/> }
-    <TaskHeading shown={shown} may_edit={team.is_facilitator and shown.is_queued}/>
+    <TaskHeading shown={shown} may_edit={team.is_facilitator and shown.is_queued} on.reword={@reader.catch_up()}/>
     if shown.revealed is some(revealed) {
       <Outcome team={team} shown={shown} revealed={revealed} next={@next}/>
     } else {
-      <OpenRound team={team} shown={shown}/>
+      <OpenRound team={team} shown={shown} reader={@reader}/>
     }
     if not shown.earlier.is_empty() { <EarlierRounds team={team} shown={shown}/> }
   </article>
@@ -58,14 +60,14 @@ view AwayFromTable(team: Summary, shown: TaskView) {
   </div>
 }
 
-view OpenRound(team: Summary, shown: TaskView) {
+view OpenRound(team: Summary, shown: TaskView, reader: reading) {
   if shown.was_reworded {
     <p class="alert warning">"This task was reworded, so the earlier cards no longer count."</p>
   }
   <FaceDownCards seats={shown.seats}>
     if team.is_facilitator { <RevealButton shown={shown}/> }
   </FaceDownCards>
-  <Hand team={team} shown={shown}/>
+  <Hand team={team} shown={shown} reader={reader}/>
   if team.is_watching {
     <p class="muted">
       "You're only watching. You can change that under "
