@@ -41,3 +41,52 @@ test "an earlier round shows the details that it had, and isn't old once its wor
     expect bo.texts(css(".entry .range")) == ["Cards: 3 to 5"]
   })
 }
+
+// Each way of typing something, and how it reads.
+const titles: List<(Text, Text)> = [
+  ("Search", "Search"),
+  (" Search\u{a0}", "Search"),
+  ("Find", "Find"),
+]
+
+const texts: List<(Text, Text)> = [
+  ("", ""),
+  ("\u{a0}\n\u{200b}", ""),
+  ("In files", "In files"),
+  ("In\u{a0}files \n", "In files"),
+  ("In titles", "In titles"),
+]
+
+// The same words wouldn't be saved, so this goes by way of others.
+fn retype(crew: Crew, title: Str, text: Str) {
+  reword(crew, "Something else", "")
+  reword(crew, title, text)
+}
+
+test "for any two wordings, a round is old just when they read differently, and shows how" {
+  set_time_limit(2m)
+  play(() => {
+    crew = owls()
+    crew.add("Search")
+    wordings = titles.flat_map(title => texts.map(text => (title, text)))
+    for (title, text) in wordings {
+      retype(crew, title.0, text.0)
+      crew.round(1, [:size(2)])
+    }
+
+    bo = crew.bo.open_tab(crew.path())
+    for (title, text) in wordings {
+      retype(crew, title.0, text.0)
+      for i, remark in remarks(bo).reversed() {
+        ((_, old_title), (_, old_text)) = wordings[i]
+        expect remark.is_empty() == (old_title == title.1 and old_text == text.1)
+        expect remark.is_empty() or remark.contains(old_title)
+        expect remark.contains("no details") == (old_text != text.1 and old_text.is_empty())
+        expect remark.contains("Its details") == (old_text != text.1 and not old_text.is_empty())
+        expect not remark.contains("Its details") or remark.contains(old_text)
+      }
+
+      expect bo.count(css(".earlier-round")) == wordings.size
+    }
+  })
+}
