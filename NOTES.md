@@ -63,6 +63,7 @@
 - The wording is the title and the details. Rewording a settled task takes away its size, even for a typo.
 - Words that read differently can be voted on at once, even if only a full stop was added, and so can a new task with the same words. But a task can't go back to words whose cards were far apart until both ends have been heard or excused, which can still be done under "Earlier rounds".
 - Words are the same if they differ only in spaces that don't show, in blank space around the details, or in how an accent is encoded. A new line or indent inside the details is a rewording.
+- An earlier round is called old just when its words read differently from the task's. It then shows its title. If its details read differently from today's, it shows those too, or says that it had none.
 - A facilitator can have a settled task estimated again. It has no size until it settles again.
 
 ### The queue and sprints

@@ -10,6 +10,7 @@ import ./rows { Wording }
 import ./state { CardKey, State }
 
 pub type Explanation = rows.Explanation
+pub type Difference = rows.Difference
 
 // Names one round of a task. A page sends this back with what its user does, so that nothing that
 // was meant for one round can land in a later one.
@@ -33,6 +34,7 @@ pub data ShownVote {
 pub data Revealed {
   key round: Int,
   wording: Wording,
+  difference: Difference,  // From the task's present wording.
   votes: List<ShownVote>,
   verdict: Verdict,
   may_revote: Bool,
@@ -71,8 +73,8 @@ export query task(user: User, db: State, team_id: Text, number: Int?) -> TaskVie
     was_reworded: saved.was_reworded,
     seats: seats(db, viewer, id),
     my_card: db.own_card(user, id.card_key(user.id)),
-    revealed: revealed(db, viewer, id),
-    earlier: earlier_rounds(db, viewer, id),
+    revealed: revealed(db, viewer, id, saved.wording),
+    earlier: earlier_rounds(db, viewer, id, saved.wording),
   }
 }
 
@@ -87,7 +89,7 @@ fn seats(db: State, viewer: Viewer, id: RoundId) -> List<Seat> {
   everyone.filter(seat => seat.has_played or not seat.is_watching)
 }
 
-fn revealed(db: State, viewer: Viewer, id: RoundId) -> Revealed? {
+fn revealed(db: State, viewer: Viewer, id: RoundId, today: Wording) -> Revealed? {
   saved = try db.reveals.get(id.key())
   votes = saved.votes.sorted_by(vote => vote.card.step() else step_count).map(vote => ShownVote {
     player_id: vote.player_id,
@@ -100,13 +102,15 @@ fn revealed(db: State, viewer: Viewer, id: RoundId) -> Revealed? {
   Revealed {
     round: id.round,
     wording: saved.wording,
+    difference: saved.wording.difference_from(today),
     votes,
     verdict: saved.verdict(),
     may_revote: db.may_revote(id.team_id, id.task, id.round),
   }
 }
 
-fn earlier_rounds(db: State, viewer: Viewer, id: RoundId) -> List<Revealed> {
+fn earlier_rounds(db: State, viewer: Viewer, id: RoundId, today: Wording) -> List<Revealed> {
   keys = db.reveals.all().under((id.team_id, id.task)).keys().filter(key => key != id.key())
-  keys.reversed().filter_map(((_, _, round)) => revealed(db, viewer, RoundId { ..id, round }))
+  keys.reversed()
+    .filter_map(((_, _, round)) => revealed(db, viewer, RoundId { ..id, round }, today))
 }

@@ -41,6 +41,20 @@ pub data Wording { title: Title, details: Details = "" }
 // Whether someone who read both would see the same words.
 pub fn Wording.reads_as(self, other: Wording) -> Bool { @as_read() == other.as_read() }
 
+// `details` and `had_no_details` say nothing of the title, which may differ too.
+pub type Difference = same | only_title | details | had_no_details
+
+// How these words read beside the ones that a task has today.
+pub fn Wording.difference_from(self, today: Wording) -> Difference {
+  claim (result is :same) == (self == today or @reads_as(today))
+
+  if self == today { return :same }  // This is usual, and far quicker to tell.
+  (was, now) = (@as_read(), today.as_read())
+  if was == now { return :same }
+  if was.1 == now.1 { return :only_title }
+  if was.1.is_empty() { :had_no_details } else { :details }
+}
+
 // A page runs a title's spaces together, but keeps the details' lines and their indents.
 fn Wording.as_read(self) -> (Text, Text) {
   (title, details) = (as_drawn(@title), as_drawn(@details))

@@ -18,9 +18,7 @@ view EarlierRound(team: Summary, shown: TaskView, revealed: Revealed) {
 
   <div class="earlier-round" tabindex="-1">
     <h3>{headline(team.scale, revealed.verdict)}</h3>
-    if revealed.wording != shown.wording {
-      <p class="muted">"Played on an old wording: “{revealed.wording.title}”"</p>
-    }
+    if revealed.difference is not :same { <OldWording revealed={revealed}/> }
     <div class="row">
       for vote in revealed.votes {
         <span class="person">
@@ -42,4 +40,13 @@ view EarlierRound(team: Summary, shown: TaskView, revealed: Revealed) {
       }
     }
   </div>
+}
+
+view OldWording(revealed: Revealed) {
+  <p class="muted">"Played on an old wording: “{revealed.wording.title}”"</p>
+  if revealed.difference is :details {
+    <p class="muted old-details">"Its details were: “{revealed.wording.details.trim()}”"</p>
+  } else if revealed.difference is :had_no_details {
+    <p class="muted">"It had no details."</p>
+  }
 }
