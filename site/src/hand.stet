@@ -65,6 +65,7 @@ action save_pick(id: RoundId, card: Card?, reader: reading) {
   @unsaved[id] = card
   on_exit(() => { _ = @unsaved.swap_remove(id) })
   loop {
+    // allow(unchecked-edit): `reader` has stopped the press if the words changed on this screen.
     await Server.rounds.play(Seen.of(id), card) catch e {
       // This refusal tells them to read the task again, so their next press needn't.
       if e.code == "changed_elsewhere" { reader.catch_up() }
@@ -77,6 +78,9 @@ action save_pick(id: RoundId, card: Card?, reader: reading) {
   }
 }
 
+const stop_message =
+  "That wasn't saved, because the wording has changed since you opened it. Please read it again."
+
 view Cards(team: Summary, shown: TaskView, reader: reading) {
   live picked: Card? = @unsaved.get(shown.id) else shown.my_card
   var last_press: (Card, F64)? = none
@@ -88,13 +92,17 @@ view Cards(team: Summary, shown: TaskView, reader: reading) {
 
     // The browser counts a mouse's clicks, but not always a finger's, and never a key's.
     is_repeat = if event.touch or event.click_count == 0 { is_soon } else { event.click_count > 1 }
-    if is_repeat { return }
-    @was_stopped = reader.is_behind
-    if @was_stopped {
-      reader.catch_up()
-    } else {
-      save_pick(shown.id, if @picked == card { none } else { card }, reader)
+    if not is_repeat {
+      @was_stopped = reader.is_behind
+      if @was_stopped {
+        reader.catch_up()
+      } else {
+        save_pick(shown.id, if @picked == card { none } else { card }, reader)
+      }
     }
+
+    // Any click clears the notice, so the second half of a double click has to give it again.
+    if @was_stopped { fail calls.invalid(stop_message) }
   }
 
   <div class="hand" role="group" aria-label="Your cards">
@@ -114,12 +122,6 @@ view Cards(team: Summary, shown: TaskView, reader: reading) {
       </button>
     }
   </div>
-  if @was_stopped {
-    <p class="alert warning" role="alert">
-      "That wasn't saved, because the wording has changed since you opened this task. "
-      "Please read it and try again."
-    </p>
-  }
   <p class="muted hint" role="status">
     if has_unsaved_pick(shown.id) {
       if @picked is none {
