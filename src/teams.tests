@@ -47,3 +47,21 @@ test "only a facilitator renames or deletes a team, and other teams stay"
     expect bo.is_visible("That team doesn't exist, or you aren't in it.")
   })
 }
+
+test "a team is deleted by typing the name that the question shows" with scenarios, test_tabs {
+  play(() => {
+    (saved, typed) = each(("Web  Team", "Web Team"), ("Web\u{a0}", "Web"), ("Cafe\u{301}", "Café"))
+    ann = joined("Ann")
+    tab = ann.open_tab("/teams/{ann.send(Server.teams.create(saved, :fibonacci, 20))}/people")
+    tab.click("Delete the team…")
+    for wrong in ["web team", "WebTeam", "Cafe"] {
+      tab.type("Type the team's name", wrong)
+      tab.click("Delete for good")
+      expect tab.is_visible("That isn't the team's name.")
+    }
+
+    tab.type("Type the team's name", typed)
+    tab.click("Delete for good")
+    expect ann.send(Server.teams.mine()).is_empty()
+  })
+}
