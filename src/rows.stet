@@ -55,14 +55,20 @@ pub fn Wording.difference_from(self, today: Wording) -> Difference {
   if was.1.is_empty() { :had_no_details } else { :details }
 }
 
-// A page runs a title's spaces together, but keeps the details' lines and their indents.
+// A page keeps the details' lines and their indents.
 fn Wording.as_read(self) -> (Text, Text) {
-  (title, details) = (as_drawn(@title), as_drawn(@details))
+  details = as_drawn(@details)
   lines = unicode.trim(details).lines()
   (
-    unicode.words(title).join(" "),
+    title_as_read(@title),
     lines.map(line => unicode.split_suffix_where(line, c => c.is_space()).0).join("\n"),
   )
+}
+
+// A page runs together the spaces in a title, or in a team's name.
+pub fn title_as_read(title: Str) -> Text {
+  drawn = as_drawn(title)
+  unicode.words(drawn).join(" ")
 }
 
 // Pasted text can have spaces of no width, no-break spaces, and accents apart from their letters.

@@ -3,7 +3,7 @@ import calls { Edit }
 import server/backend { Tx, User }
 import ../share/scale { Scale }
 import ./access { Viewer }
-import ./rows { Member, Team }
+import ./rows { Member, Team, title_as_read }
 import ./state { State }
 
 pub type TeamName = rows.TeamName
@@ -80,6 +80,13 @@ export mutation set_capacity(
 
 // The facilitator types the team's name, since this can't be undone.
 export mutation delete(user: User, edit db: State, team_id: Text, name: Text) {
+  // A facilitator's request is accepted just when the name reads the same, as a title would.
+  spec is_facilitator = (old db).members.row((team_id, user.id))?.is_facilitator == true
+  spec is_named =
+    (old db).teams.row(team_id) is some(team) and title_as_read(team.name) == title_as_read(name)
+  claim succeeds == (is_facilitator and is_named)
+  claim if succeeds { not db.teams.has(team_id) }
+
   if access.facilitator(db, user, team_id).team.name.trim() != name.trim() {
     fail calls.invalid("That isn't the team's name.", field: "name")
   }

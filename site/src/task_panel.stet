@@ -19,7 +19,11 @@ pub view TaskPanel(team: Summary, queued: Queue, shown: TaskView) {
 
   <article class="stack" tabindex="-1">
     if queued.on_table != shown.id.task { <AwayFromTable team={team} shown={shown}/> }
-    <TaskHeading shown={shown} may_edit={team.is_facilitator and shown.is_queued} on.reword={@reader.catch_up()}/>
+    <TaskHeading
+      shown={shown}
+      may_edit={team.is_facilitator and shown.is_queued}
+      on.reword={@reader.catch_up()}
+    />
     if shown.revealed is some(revealed) {
       <Outcome team={team} shown={shown} revealed={revealed} next={@next}/>
     } else {
