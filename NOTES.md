@@ -38,7 +38,7 @@
 
 ### Teams
 - A team's scale is Fibonacci (1 to 21), doubling (1 to 64) or T-shirts (XXS to XXL, which count as the Fibonacci points).
-- Deleting a team removes all that it has, and takes typing its name.
+- Deleting a team removes all that it has, and takes typing its name. That's accepted just when it reads the same, by the rule for a task's title.
 - Facilitators see each person's address on the Team screen, and in the question before removing them.
 - The Team screen marks disabled people. They keep their role, seat and cards until a facilitator changes that, and a disabled facilitator counts for rule 10.
 - While all of a team's facilitators are disabled, its main screen says so, and offers everyone else in it "Take over as facilitator". That includes watchers, and people who have joined since. The first to press it becomes a facilitator, and nothing else changes.

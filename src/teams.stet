@@ -87,7 +87,7 @@ export mutation delete(user: User, edit db: State, team_id: Text, name: Text) {
   claim succeeds == (is_facilitator and is_named)
   claim if succeeds { not db.teams.has(team_id) }
 
-  if access.facilitator(db, user, team_id).team.name.trim() != name.trim() {
+  if title_as_read(access.facilitator(db, user, team_id).team.name) != title_as_read(name) {
     fail calls.invalid("That isn't the team's name.", field: "name")
   }
 
