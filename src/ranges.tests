@@ -195,3 +195,19 @@ test "a task that goes back to earlier words has their range, and no size" with 
     expect rows(bo)[0] == "No cards yet / Cards: 5 to 8" and bo.is_visible("0 of 20 points")
   })
 }
+
+test "a row with a range says that there are no cards yet this round" with test_tabs {
+  play(() => {
+    crew = owls()
+    crew.add("Search")
+    bo = crew.bo.open_tab(crew.path())
+    expect rows(bo) == ["No cards yet"]
+    crew.round(1, [:size(3)])
+    revote(crew, 1)
+    expect rows(bo) == ["No cards yet this round / Cards: 5"]
+    bo.click("Play 8")
+    expect rows(bo) == ["1 card played / Cards: 5"]
+    crew.reword(1, "Find")
+    expect rows(bo) == ["No cards yet"]
+  })
+}
