@@ -1,6 +1,8 @@
 import calls { Edit, Seen }
+import random
 import test_tabs { BrowserTab, css }
 import server/scenarios { kill, start, wait }
+import ../share/cards { Card }
 import ./crew { Crew, owls }
 import ./explaining
 import ./main { play }
@@ -209,5 +211,31 @@ test "a row with a range says that there are no cards yet this round" with test_
     expect rows(bo) == ["1 card played / Cards: 5"]
     crew.reword(1, "Find")
     expect rows(bo) == ["No cards yet"]
+  })
+}
+
+test "whatever has happened to a task, its row never denies the cards that it shows" (seed: u32)
+    with test_tabs {
+  set_time_limit(2m)
+  play(() => {
+    crew = owls()
+    crew.add("Search")
+    bo = crew.bo.open_tab(crew.path())
+    var rng = random.new(seed)
+    for _ in 0..10 {
+      card: Card = [Card.size(3), :unsure][rng.below(2)]
+      match rng.below(4) {
+        0 => crew.reword(1, ["Search", "Find"][rng.below(2)])
+        _ if crew.task(1).revealed is not none => revote(crew, 1)
+        1 => crew.play(1, [card])
+        else => crew.round(1, [card])
+      }
+
+      row = copy rows(bo)[0]
+      is_unplayed = crew.task(1).revealed is none and crew.played(1).is_empty()
+      has_range = row.contains("Cards:")
+      expect row.starts_with("No cards yet") == is_unplayed
+      expect row.contains("this round") == (is_unplayed and has_range)
+    }
   })
 }
