@@ -78,6 +78,7 @@
 
 ### Ranges
 - A queued task with no size shows the lowest and highest size from its latest round that had one, as "Cards: 3 to 13", or "Cards: 5" if they're the same. They're written as on the team's cards. That includes a task that's being estimated again, but never a settled one.
+- Until someone plays in its present round, a row with a range says "No cards yet this round", and one without says "No cards yet".
 - Only revealed rounds give a range, because of rule 1, so a face-down card changes none. Only rounds on words that read the same as the task's do, because of rule 2.
 - Under the queue's counts, one line adds up the ranges in points, as in "2 tasks to size may add 5 to 21 points". It counts just the tasks that show one, wherever they are in the queue. It gives one figure if the two are equal, and with no ranges there's no line.
 - Everyone in the team, watchers too, sees the same ranges and total.

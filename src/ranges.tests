@@ -73,7 +73,7 @@ test "a range follows each reveal, and goes when the task settles" with test_tab
     crew = estimating_owls()
     bo = crew.bo.open_tab(crew.path())
     revote(crew, 2)
-    expect rows(bo)[1] == "No cards yet / Cards: 3 to 13" and total_line(bo) == [b_and_c]
+    expect rows(bo)[1] == "No cards yet this round / Cards: 3 to 13" and total_line(bo) == [b_and_c]
 
     crew.round(2, [:size(2), :size(3), :size(4)])
     expect rows(bo)[1] == "Needs another round / Cards: 3 to 8"
@@ -102,7 +102,7 @@ test "a task that's being estimated again has a range, and can't be planned" wit
     crew = estimating_owls()
     revote(crew, 1)
     ann = crew.ann.open_tab(crew.path())
-    expect rows(ann) == ["No cards yet / Cards: 5 to 8", b_row, c_row, "No cards yet"]
+    expect rows(ann) == ["No cards yet this round / Cards: 5 to 8", b_row, c_row, "No cards yet"]
     expect total_line(ann) == ["3 tasks to size may add 10 to 29 points"]
     expect ann.is_visible("0 of 20 points") and ann.is_disabled("Plan a sprint…")
     expect crew.ann.send(crew.planning()) fails e and e.message.starts_with("No settled task fits")
@@ -121,7 +121,7 @@ test "ends that are the same are written once" with test_tabs {
 
     crew.round(4, [:size(0)])
     revote(crew, 4)
-    expect rows(bo) == ["Fits", "No cards yet / Cards: 1"]
+    expect rows(bo) == ["Fits", "No cards yet this round / Cards: 1"]
     expect total_line(bo) == ["1 task to size may add 1 point"]
   })
 }
@@ -194,7 +194,8 @@ test "a task that goes back to earlier words has their range, and no size" with 
     if each(false, true) { crew.round(1, [:size(0), :size(6)]) }
     crew.reword(1, each("A", "A\u{200b} "))
     bo = crew.bo.open_tab(crew.path())
-    expect rows(bo)[0] == "No cards yet / Cards: 5 to 8" and bo.is_visible("0 of 20 points")
+    expect rows(bo)[0] == "No cards yet this round / Cards: 5 to 8"
+      and bo.is_visible("0 of 20 points")
   })
 }
 

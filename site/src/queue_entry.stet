@@ -47,6 +47,7 @@ fn progress(queued: Queue, entry: Entry) -> Text {
     :left_out => "Doesn't fit"
     :unsized if entry.is_revealed => "Needs another round"
     :unsized if entry.cards_played > 0 => "{entry.cards_played.with_noun("card", "cards")} played"
+    :unsized if entry.range is not none => "No cards yet this round"
     :unsized => "No cards yet"
   }
 }
