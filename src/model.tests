@@ -447,6 +447,7 @@ fn expect_same_task(crew: Crew, model: Model, task: Int, viewer: Int) {
 
     expect (revealed is not none) == round.is_revealed
     votes = revealed?.votes else continue
+    expect revealed?.difference == if round.title == present.title { :same } else { :only_title }
     for person, name in names {
       vote = votes.first_where(it => it.name == name)
       expect vote?.card == round.cards[person] and vote?.explanation == round.explanations[person]
