@@ -1,8 +1,7 @@
 # Notes
 
 ## Open questions
-- Should a reworded task show a range from the cards on its old words? The ticket says "its latest round in which anyone played a size", but rule 2 says that those cards never count. For now rule 2 wins, so the task has no range, and adds nothing to the total, until a size is revealed on its new words.
-- Should a task that's put back to earlier words get their range back? For now it does, since those cards were played on the words that it has. It doesn't get a size back.
+None.
 
 ## Rules that must always hold
 1. Nobody sees another person's card before the reveal, not even a facilitator or the site's admin. The team sees only who has played.
@@ -79,7 +78,7 @@
 ### Ranges
 - A queued task with no size shows the lowest and highest size from its latest round that had one, as "Cards: 3 to 13", or "Cards: 5" if they're the same. They're written as on the team's cards. That includes a task that's being estimated again, but never a settled one.
 - Until someone plays in its present round, a row with a range says "No cards yet this round", and one without says "No cards yet".
-- Only revealed rounds give a range, because of rule 1, so a face-down card changes none. Only rounds on words that read the same as the task's do, because of rule 2.
+- Only revealed rounds give a range, because of rule 1, so a face-down card changes none. Only rounds on words that read the same as the task's do, because of rule 2. So a reworded task has no range until a size is revealed on its new words, and one that goes back to earlier words gets their range back, but not their size.
 - Under the queue's counts, one line adds up the ranges in points, as in "2 tasks to size may add 5 to 21 points". It counts just the tasks that show one, wherever they are in the queue. It gives one figure if the two are equal, and with no ranges there's no line.
 - Everyone in the team, watchers too, sees the same ranges and total.
 
