@@ -153,6 +153,21 @@ pub proof fn moving_keeps_order(before: State, after: State, sprint: (Text, Int)
   claim are_in_order(after)
 }
 
+// Each task still has one place if a team goes with all its tasks and sprints.
+pub proof fn deleting_keeps_order(before: State, after: State, team_id: Text) {
+  require are_in_order(before)
+  require not after.teams.has(team_id) and after.teams.differs_only_at(before.teams, team_id)
+  require every key: (Text, Int) {
+    after.tasks.has(key) == (key.0 != team_id and before.tasks.has(key))
+      and identical(
+        after.sprints.row(key),
+        if key.0 == team_id { none } else { before.sprints.row(key) },
+      )
+  }
+
+  claim are_in_order(after)
+}
+
 // A sprint still fits if its list of tasks would have before, and none of their sizes has changed.
 pub proof fn sprints_still_fit(before: State, after: State) {
   require every key: (Text, Int) {

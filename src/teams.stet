@@ -3,6 +3,7 @@ import calls { Edit }
 import server/backend { Tx, User }
 import ../share/scale { Scale }
 import ./access { Viewer }
+import ./places
 import ./rows { Member, Team, title_as_read }
 import ./state { State }
 
@@ -86,6 +87,8 @@ export mutation delete(user: User, edit db: State, team_id: Text, name: Text) {
     (old db).teams.row(team_id) is some(team) and title_as_read(team.name) == title_as_read(name)
   claim succeeds == (is_facilitator and is_named)
   claim if succeeds { not db.teams.has(team_id) }
+  claim if succeeds and places.are_in_order(old db) { places.are_in_order(db) }
+  claim if succeeds and places.are_sound(old db) { places.all_sprints_fit(db) }
 
   if title_as_read(access.facilitator(db, user, team_id).team.name) != title_as_read(name) {
     fail calls.invalid("That isn't the team's name.", field: "name")
@@ -100,4 +103,15 @@ export mutation delete(user: User, edit db: State, team_id: Text, name: Text) {
   _ = db.sprints.remove_range(:under(team_id))
   _ = db.records.remove_range(:under(team_id))
   _ = db.carried_from.remove_range(:under(team_id))
+  prove if places.are_in_order(old db) { places.are_in_order(db) } by {
+    places.deleting_keeps_order(old db, db, team_id)
+  }
+
+  prove every key: (Text, Int) {
+    key.0 == team_id or db.size_of(key.0, key.1) == (old db).size_of(key.0, key.1)
+  }
+
+  prove if places.are_sound(old db) { places.all_sprints_fit(db) } by {
+    places.sprints_still_fit(old db, db)
+  }
 }
