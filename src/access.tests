@@ -4,11 +4,11 @@ import server/scenarios { TestClient, anonymous }
 import server/two_worlds
 import ./account { joined, signed_in }
 import ./addresses { second_cy }
-import ./crew { Crew, owls }
+import ./crew { Crew, code_of, owls }
 import ./explaining
 import ./main { play }
 import ./membership
-import ./people { invited }
+import ./people { disable, invited }
 import ./queue
 import ./room
 import ./rounds
@@ -54,11 +54,7 @@ test "no reply to a member has a teammate's address, even if they used to facili
   two_worlds.run(play, worlds => {
     crew = owls()
     crew.add("Search")
-    for is_facilitator in [true, false] {
-      crew.ann.send(
-        Server.membership.set_facilitator(crew.team_id, crew.id_of("Bo"), is_facilitator)
-      )
-    }
+    for is_facilitator in [true, false] { crew.set_facilitator("Bo", is_facilitator) }
 
     _ = worlds.secretly_either(
       owner: crew.ann,
@@ -73,7 +69,7 @@ test "no reply to a member has a teammate's address, even if they used to facili
 
 fn join_and_play(crew: Crew, newcomer: TestClient) -> scenarios.Reply {
   _ = newcomer.send(Server.membership.accept(crew.code()))
-  newcomer.post_call(Server.rounds.play(Seen.of(crew.task(1).id), :size(5)))
+  newcomer.post_call(crew.playing(1, :size(5)))
 }
 
 test "nobody can tell which card someone else has played" with scenarios {
@@ -207,9 +203,7 @@ fn finish_a_sprint(crew: Crew) {
 fn take_over_a_team(user: TestClient, name: Str) {
   (founder, founder_id) = invited("founder-{name}")
   team_id = founder.send(Server.teams.create("{name} stuck", :fibonacci, 20))
-  code =
-    founder.send(Server.membership.roster(team_id)).invitation_code else panic("they facilitate")
-  _ = user.send(Server.membership.accept(code))
-  signed_in("admin").send(Server.people.set_disabled(founder_id, true))
+  _ = user.send(Server.membership.accept(code_of(founder, team_id)))
+  disable(founder_id)
   user.send(Server.takeover.accept(team_id))
 }

@@ -4,24 +4,14 @@ import tasks
 import test_tabs
 import server/scenarios { TestClient, kill, start, wait }
 import ./account { joined, signed_in }
-import ./crew { owls }
+import ./crew { code_of, owls }
 import ./main { play }
 import ./membership
-import ./people
+import ./people { disable, enable }
 import ./takeover
 import ./teams
-import ./rounds
 
 with scenarios
-
-fn set_disabled(id: Str, is_disabled: Bool) {
-  signed_in("admin").send(Server.people.set_disabled(id, is_disabled))
-}
-
-fn link(facilitator: TestClient, team_id: Str) -> Text {
-  roster = facilitator.send(Server.membership.roster(team_id))
-  roster.invitation_code else panic("they facilitate")
-}
 
 fn works(code: Str, visitor: TestClient) -> Bool {
   visitor.post_call(Server.membership.invitation(code)).status() == 200
@@ -33,7 +23,7 @@ test "a disabled facilitator can't come back by the link that she kept" with tes
     (kept, ann_id, taking_over) =
       (crew.code(), crew.id_of("Ann"), Server.takeover.accept(crew.team_id))
     ann = crew.ann.open_tab(crew.path("/people"))
-    set_disabled(ann_id, true)
+    disable(ann_id)
 
     alias = joined("Anna")
     expect alias.send(Server.membership.accept(kept)) fails e
@@ -41,15 +31,15 @@ test "a disabled facilitator can't come back by the link that she kept" with tes
     expect alias.send(taking_over) fails e and e.kind is :not_found
 
     crew.bo.send(taking_over)
-    fresh = link(crew.bo, crew.team_id)
+    fresh = code_of(crew.bo, crew.team_id)
     expect fresh != kept and joined("Di").send(Server.membership.accept(fresh)) == crew.team_id
 
     // The Team screen that she left open isn't sent the new link.
     wait(5s)
     expect ann.received_text().contains(kept) and not ann.received_text().contains(fresh)
 
-    set_disabled(ann_id, false)
-    expect link(signed_in("Ann"), crew.team_id) == fresh
+    enable(ann_id)
+    expect code_of(signed_in("Ann"), crew.team_id) == fresh
     expect not works(kept, alias) and works(fresh, alias)
   })
 }
@@ -58,13 +48,13 @@ test "disabling a member ends the links of just his teams, and he keeps his seat
   play(() => {
     crew = owls()
     crew.add("Search")
-    crew.cy.send(Server.rounds.play(Seen.of(crew.task(1).id), :size(4)))
+    crew.cy.send(crew.playing(1, :size(4)))
     others = ["Larks", "Bats"].map(name => crew.ann.send(Server.teams.create(name, :fibonacci, 20)))
-    codes = [crew.code(), link(crew.ann, others[0]), link(crew.ann, others[1])]
+    codes = [crew.code(), code_of(crew.ann, others[0]), code_of(crew.ann, others[1])]
     _ = crew.cy.send(Server.membership.accept(codes[1]))
     (before, di) = (crew.task(1), joined("Di"))
 
-    set_disabled(crew.id_of("Cy"), true)
+    disable(crew.id_of("Cy"))
     expect codes.map(code => works(code, di)) == [false, false, true]
     kill()
     start([])

@@ -5,16 +5,13 @@ import server/scenarios { wait }
 import ./crew { Crew, owls, sprinting_owls }
 import ./explaining
 import ./main { play }
-import ./membership
 import ./room
 import ./rounds
-import ./teams
-import ./wording
 
 with scenarios
 
 // A sprint's titles, with a plus on each extra.
-fn listed(crew: Crew, sprint: Int) -> List<Text> {
+fn titles_in(crew: Crew, sprint: Int) -> List<Text> {
   crew.sprint(sprint).tasks.map(it => if it.is_extra { "+{it.title}" } else { it.title })
 }
 
@@ -39,14 +36,14 @@ test "an extra has to fit beside what isn't done, but a mark can always be taken
 
     crew.mark(1, [1, 2, 3, 4, 5])
     crew.ann.send(crew.finishing(1))
-    expect listed(crew, 1) == ["A", "B", "C", "+D", "+E"] and crew.titles() == ["F"]
+    expect titles_in(crew, 1) == ["A", "B", "C", "+D", "+E"] and crew.titles() == ["F"]
   })
 }
 
 test "an extra may fill the capacity that the sprint was planned with, whatever the team's is now" {
   play(() => {
     crew = sprinting_owls()
-    _ = crew.ann.send(Server.teams.set_capacity(crew.team_id, Edit.of(20, each(0, 99))))
+    crew.set_capacity(each(0, 99))
     crew.add("G\nH")
     for (number, step) in [(6, 2), (7, 0), (8, 0)] { crew.round(number, [:size(step)]) }
     for number in [6, 7] { crew.ann.send(crew.pulling(1, number)) }
@@ -66,7 +63,7 @@ test "an extra leaves the table as a planned task does, and can be put back like
     }
 
     crew.ann.send(crew.pulling(1, 1))
-    expect listed(crew, 1) == ["B", "C", "+A"] and crew.titles() == ["E", "D", "F"]
+    expect titles_in(crew, 1) == ["B", "C", "+A"] and crew.titles() == ["E", "D", "F"]
   })
 }
 
@@ -79,12 +76,9 @@ test "an extra is refused if its wording or size isn't what the facilitator saw"
     stale = crew.pulling(1, 4)
     change = each(Change.size, :title, :details)
     match change {
-      :size => crew.ann.send(Server.explaining.start_next_round(Seen.of(crew.task(4).id)))
+      :size => crew.revote(4)
       :title => crew.reword(4, "D2")
-      :details => {
-        edited = Edit.of(crew.task(4).wording, Wording { title: "D", details: "On phones too" })
-        _ = crew.ann.send(Server.wording.change(crew.team_id, 4, edited))
-      }
+      :details => crew.reword(4, "D", details: "On phones too")
     }
 
     crew.round(4, [:size(if change is :size { 2 } else { 3 })])
@@ -97,7 +91,7 @@ test "a sprint holds up to 200 tasks" {
   set_time_limit(3m)
   play(() => {
     crew = owls()
-    _ = crew.ann.send(Server.teams.set_capacity(crew.team_id, Edit.of(20, 999)))
+    crew.set_capacity(999)
     crew.add("Small\n".repeat(199))
     for number in 1..=201 {
       if number == 200 {
@@ -123,7 +117,7 @@ test "the queue names the sprint that carried a task over last, and not the high
     crew.mark(1, [1, 2, 3])
     crew.ann.send(crew.pulling(1, 5))
     crew.ann.send(crew.finishing(1))
-    expect crew.titles() == ["E", "D", "F"] and listed(crew, 1) == ["A", "B", "C", "+E"]
+    expect crew.titles() == ["E", "D", "F"] and titles_in(crew, 1) == ["A", "B", "C", "+E"]
     expect crew.queue().entries.map(it => it.carried_from) == [1, 2, none]
   })
 }
@@ -137,7 +131,7 @@ test "when two extras race for the last of the capacity, just one gets in" {
     replies = simulate(only: [], () => tasks.map_index(2, i => crew.ann.post_call(pulls[i])))
     winner = replies.find_where(reply => reply.status() == 200) else panic("neither got in")
     expect replies[1 - winner].contains("21 points")
-    expect listed(crew, 1) == ["A", "B", "C", if winner == 0 { "+D" } else { "+E" }]
+    expect titles_in(crew, 1) == ["A", "B", "C", if winner == 0 { "+D" } else { "+E" }]
   })
 }
 
@@ -170,7 +164,7 @@ test "a press from a screen that hasn't caught up with a new size is refused" wi
   play(() => {
     crew = sprinting_owls()
     crew.mark(1, [1])
-    crew.ann.send(Server.membership.set_facilitator(crew.team_id, crew.id_of("Cy"), true))
+    crew.set_facilitator("Cy", true)
     ann = crew.ann.open_tab(crew.path("/sprints"))
     ann.click("Pull in a task…")
     ann.set_network(:offline)
@@ -181,6 +175,6 @@ test "a press from a screen that hasn't caught up with a new size is refused" wi
     ann.set_network(:ok)
     wait(5s)
     expect ann.has_text(css("body"), "wording or size has changed")
-    expect listed(crew, 1) == ["A", "B", "C"]
+    expect titles_in(crew, 1) == ["A", "B", "C"]
   })
 }

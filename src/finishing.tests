@@ -2,16 +2,13 @@ import tasks
 import test_tabs { css }
 import server/scenarios { stored_rows, wait }
 import ./crew { Crew, sprinting_owls }
-import ./explaining
 import ./main { play }
-import ./membership
 import ./teams
-import ./wording
 
 with scenarios
 
 // A sprint's tasks, each with its points and a tick if it's done.
-fn listed(crew: Crew, sprint: Int) -> List<Text> {
+fn points_and_marks(crew: Crew, sprint: Int) -> List<Text> {
   crew.sprint(sprint).tasks.map(it => "{it.title} {it.points}{if it.is_done { " ✓" } else { "" }}")
 }
 
@@ -39,7 +36,7 @@ test "what isn't done goes to the top of the queue, in order, and the sprint is 
       expect crew.ann.send(call) fails e and e.message.contains("has been finished")
     }
 
-    expect listed(crew, 1) == ["A 8 ✓", "B 5", "C 3"]
+    expect points_and_marks(crew, 1) == ["A 8 ✓", "B 5", "C 3"]
     expect crew.reword(1, "A2") fails e and e.message.contains("no longer in the queue")
     expect crew.task(1).revealed?.votes.size == 1
   })
@@ -54,13 +51,14 @@ test "nothing that becomes of a carried task changes the record" {
     wait(1h)
     crew.reword(2, "B2")
     crew.round(2, [:size(5)])
-    crew.ann.send(Server.explaining.start_next_round(Seen.of(crew.task(3).id)))
+    crew.revote(3)
     expect crew.sprint(1) == record
-    crew.ann.send(Server.wording.remove_task(Seen.of(crew.task(3).id)))
+    crew.remove_task(3)
     crew.ann.send(crew.planning())
     crew.mark(2, [2, 4])
     crew.ann.send(crew.finishing(2))
-    expect listed(crew, 2) == ["B2 13 ✓", "D 5 ✓"] and listed(crew, 1) == ["A 8 ✓", "B 5", "C 3"]
+    expect points_and_marks(crew, 2) == ["B2 13 ✓", "D 5 ✓"]
+      and points_and_marks(crew, 1) == ["A 8 ✓", "B 5", "C 3"]
     expect crew.sprint(1).finished_at == record.finished_at and crew.velocity() == (13, 2)
   })
 }
@@ -70,7 +68,8 @@ test "a sprint with nothing done stays, and keeps its number" {
     crew = sprinting_owls()
     crew.ann.send(crew.finishing(1))
     crew.ann.send(crew.planning())
-    expect listed(crew, 1) == ["A 8", "B 5", "C 3"] and listed(crew, 2) == listed(crew, 1)
+    expect points_and_marks(crew, 1) == ["A 8", "B 5", "C 3"]
+      and points_and_marks(crew, 2) == points_and_marks(crew, 1)
     expect crew.sprint(1).finished_at is not none and crew.sprint(2).finished_at is none
   })
 }
@@ -103,7 +102,7 @@ test "a finish that would overfill the queue changes nothing, and says by how mu
     expect crew.ann.send(crew.finishing(1)) fails e and e.message.contains("1 task too many")
     expect (crew.sprint(1), crew.queue()) == before
 
-    crew.ann.send(Server.wording.remove_task(Seen.of(crew.task(6).id)))
+    crew.remove_task(6)
     crew.ann.send(crew.finishing(1))
     expect crew.titles().size == 200 and crew.titles()[..3] == ["B", "C", "D"]
   })
@@ -113,7 +112,7 @@ test "when two facilitators finish a sprint at once, one is refused" {
   set_time_limit(2m)
   play(() => {
     crew = sprinting_owls()
-    crew.ann.send(Server.membership.set_facilitator(crew.team_id, crew.id_of("Cy"), true))
+    crew.set_facilitator("Cy", true)
     crew.mark(1, [1, 2])
     (racers, finishing) = ([copy crew.ann, copy crew.cy], crew.finishing(1))
     replies = simulate(only: [], () => tasks.map_index(2, i => racers[i].post_call(finishing)))
@@ -213,7 +212,7 @@ test "the queue names the sprint that last carried a task over" with test_tabs {
     expect crew.titles() == ["C", "D", "B2", "E", "F"]
     expect crew.queue().entries.map(it => it.carried_from) == [2, 2, 1, none, none]
 
-    crew.ann.send(Server.wording.remove_task(Seen.of(crew.task(3).id)))
+    crew.remove_task(3)
     expect stored_rows("carried_from").size == 2
   })
 }

@@ -4,15 +4,12 @@ import random
 import test_server { NetworkMode, every_time }
 import test_tabs { BrowserTab, css }
 import server/scenarios { wait }
-import ./crew { Crew, owls }
+import ./crew { Crew, owls, raised }
 import ./main { play }
 import ./room
-import ./rounds
 import ./queue
 
 with scenarios, test_tabs
-
-fn raised(tab: BrowserTab) -> List<Text> { tab.texts(css(".hand [aria-pressed=true]")) }
 
 fn says_unsaved(tab: BrowserTab) -> Bool { tab.has_text(css("article"), "isn't saved") }
 
@@ -45,7 +42,7 @@ fn reconnect(tab: BrowserTab) {
 fn changing_offline(crew: Crew) -> BrowserTab {
   crew.add("Search")
   crew.play(1, [:size(2)])
-  crew.cy.send(Server.rounds.play(Seen.of(crew.task(1).id), :size(2)))
+  crew.cy.send(crew.playing(1, :size(2)))
   bo = crew.bo.open_tab(crew.path())
   for label in ["13", "3", "13"] { press(bo, :offline, label) }
   bo

@@ -63,7 +63,7 @@ test "a member can watch or leave, but can't promote themselves or change anyone
 test "when two facilitators step down at once, one has to stay" {
   play(() => {
     crew = owls()
-    crew.ann.send(Server.membership.set_facilitator(crew.team_id, crew.id_of("Bo"), true))
+    crew.set_facilitator("Bo", true)
     both = [(copy crew.ann, crew.id_of("Ann")), (copy crew.bo, crew.id_of("Bo"))]
     replies = tasks.map_index(2, i => {
       both[i].0.post_call(Server.membership.set_facilitator(crew.team_id, both[i].1, false))

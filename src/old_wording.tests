@@ -1,17 +1,10 @@
 // What an earlier round says of the words that it was played on.
-import calls { Edit, Seen }
 import test_tabs { BrowserTab, css }
 import server/scenarios { wait }
 import ./crew { Crew, owls }
 import ./main { play }
-import ./wording { Wording }
 
 with scenarios, test_tabs
-
-fn reword(crew: Crew, title: Str, details: Str) {
-  edited = Edit.of(crew.task(1).wording, Wording { title, details })
-  _ = crew.ann.send(Server.wording.change(crew.team_id, 1, edited))
-}
 
 // What each earlier round says, latest first, once the tab has caught up.
 fn remarks(tab: BrowserTab) -> List<Text> {
@@ -27,16 +20,16 @@ test "an earlier round shows the details that it had, and isn't old once its wor
     crew.add("Search")
     bo = crew.bo.open_tab(crew.path())
     crew.round(1, [:size(2), :size(3)])
-    reword(crew, "Search", "Also in attachments")
+    crew.reword(1, "Search", details: "Also in attachments")
     first = "Played on an old wording: “Search” / It had no details."
     expect remarks(bo) == [first]
 
     crew.round(1, [:size(4)])
-    reword(crew, "Search", "Only in titles")
+    crew.reword(1, "Search", details: "Only in titles")
     second = "Played on an old wording: “Search” / Its details were: “Also in attachments”"
     expect remarks(bo) == [second, first]
 
-    reword(crew, "Search ", "")
+    crew.reword(1, "Search ")
     expect remarks(bo) == [second, ""]
     expect bo.texts(css(".entry .range")) == ["Cards: 3 to 5"]
   })
@@ -59,8 +52,8 @@ const texts: List<(Text, Text)> = [
 
 // The same words wouldn't be saved, so this goes by way of others.
 fn retype(crew: Crew, title: Str, text: Str) {
-  reword(crew, "Something else", "")
-  reword(crew, title, text)
+  crew.reword(1, "Something else")
+  crew.reword(1, title, details: text)
 }
 
 test "for any two wordings, a round is old just when they read differently, and shows how" {

@@ -4,7 +4,6 @@ import calls { Seen }
 import server/scenarios { stored_rows, wait }
 import ./account { signed_in }
 import ./crew { Crew }
-import ./explaining
 import ./main { play_on }
 import ./ranges { Range, Total }
 import ./sprints { Totals }
@@ -44,7 +43,7 @@ test "a sprint from an earlier release is open, with nothing done, and can be fi
 test "cards that an earlier release revealed give a range" with scenarios {
   play_on_older_data(crew => {
     expect crew.queue().range_total is none
-    crew.ann.send(Server.explaining.start_next_round(Seen.of(crew.task(4).id)))
+    crew.revote(4)
     expect crew.queue().entries.map(it => it.range) == [Range { low: 3, high: 3 }, none, none]
     expect crew.queue().range_total == Total { tasks: 1, low: 5, high: 5 }
   })

@@ -4,11 +4,8 @@ import test_tabs { BrowserTab, css }
 import server/scenarios { kill, start, wait }
 import ../share/cards { Card }
 import ./crew { Crew, owls }
-import ./explaining
 import ./main { play }
-import ./membership
 import ./queue
-import ./wording { Wording }
 
 with scenarios
 
@@ -20,17 +17,6 @@ fn estimating_owls() -> Crew {
   crew.round(2, [:size(2), :size(3), :size(5)])
   crew.round(3, [:size(1), :size(4), :unsure])
   crew
-}
-
-// Hears from anyone who is asked to explain, and starts the task's next round.
-fn revote(crew: Crew, number: Int) {
-  task = crew.task(number)
-  revealed = task.revealed else panic("it has been revealed")
-  for vote in revealed.votes.filter(it => revealed.verdict.asks_about(it.card)) {
-    crew.ann.send(Server.explaining.mark_heard(Seen.of(task.id), vote.player_id, false))
-  }
-
-  crew.ann.send(Server.explaining.start_next_round(Seen.of(task.id)))
 }
 
 // What each row of the queue says under its title, once the tab has caught up.
@@ -50,7 +36,7 @@ const b_and_c = "2 tasks to size may add 5 to 21 points"
 test "everyone sees the ranges, and a sprint takes only what's settled" with test_tabs {
   play(() => {
     crew = estimating_owls()
-    crew.cy.send(Server.membership.set_watching(crew.team_id, crew.id_of("Cy"), true))
+    crew.cy.send(crew.watching("Cy", true))
     tabs = [copy crew.ann, copy crew.bo, copy crew.cy].map(person => person.open_tab(crew.path()))
     for tab in tabs {
       expect rows(tab) == ["Fits", b_row, c_row, "No cards yet"]
@@ -72,14 +58,14 @@ test "a range follows each reveal, and goes when the task settles" with test_tab
   play(() => {
     crew = estimating_owls()
     bo = crew.bo.open_tab(crew.path())
-    revote(crew, 2)
+    crew.revote(2)
     expect rows(bo)[1] == "No cards yet this round / Cards: 3 to 13" and total_line(bo) == [b_and_c]
 
     crew.round(2, [:size(2), :size(3), :size(4)])
     expect rows(bo)[1] == "Needs another round / Cards: 3 to 8"
     expect total_line(bo) == ["2 tasks to size may add 5 to 16 points"]
 
-    revote(crew, 2)
+    crew.revote(2)
     crew.round(2, [:size(3), :size(3), :size(4)])
     expect rows(bo) == ["Fits", "Fits", c_row, "No cards yet"] and bo.is_visible("16 of 20 points")
     expect total_line(bo) == ["1 task to size may add 2 to 8 points"]
@@ -90,7 +76,7 @@ test "a round of unsure cards gives no range, and takes none away" with test_tab
   play(() => {
     crew = estimating_owls()
     crew.round(4, [:unsure, :unsure, :unsure])
-    revote(crew, 3)
+    crew.revote(3)
     crew.round(3, [:unsure, :unsure, :unsure])
     bo = crew.bo.open_tab(crew.path())
     expect rows(bo) == ["Fits", b_row, c_row, "Needs another round"] and total_line(bo) == [b_and_c]
@@ -100,7 +86,7 @@ test "a round of unsure cards gives no range, and takes none away" with test_tab
 test "a task that's being estimated again has a range, and can't be planned" with test_tabs {
   play(() => {
     crew = estimating_owls()
-    revote(crew, 1)
+    crew.revote(1)
     ann = crew.ann.open_tab(crew.path())
     expect rows(ann) == ["No cards yet this round / Cards: 5 to 8", b_row, c_row, "No cards yet"]
     expect total_line(ann) == ["3 tasks to size may add 10 to 29 points"]
@@ -113,14 +99,11 @@ test "ends that are the same are written once" with test_tabs {
   play(() => {
     crew = estimating_owls()
     bo = crew.bo.open_tab(crew.path())
-    for task in [2, 3] {
-      crew.ann.send(Server.wording.remove_task(Seen.of(crew.task(task).id)))
-    }
-
+    for task in [2, 3] { crew.remove_task(task) }
     expect rows(bo) == ["Fits", "No cards yet"] and total_line(bo).is_empty()
 
     crew.round(4, [:size(0)])
-    revote(crew, 4)
+    crew.revote(4)
     expect rows(bo) == ["Fits", "No cards yet this round / Cards: 1"]
     expect total_line(bo) == ["1 task to size may add 1 point"]
   })
@@ -162,7 +145,7 @@ test "the total counts a range below where the capacity runs out, and suits a ph
 test "a face-down card neither gives a range nor changes one" with test_tabs {
   play(() => {
     crew = estimating_owls()
-    revote(crew, 2)
+    crew.revote(2)
     for task in [2, 4] { crew.play(task, [:size(0), :size(6)]) }
     bo = crew.bo.open_tab(crew.path())
     expect rows(bo) == ["Fits", "2 cards played / Cards: 3 to 13", c_row, "2 cards played"]
@@ -175,8 +158,7 @@ test "cards on old wording give no range" with test_tabs {
     crew = estimating_owls()
     bo = crew.bo.open_tab(crew.path())
     crew.reword(1, "A2")
-    detailed = Edit.of(crew.task(2).wording, Wording { title: "B", details: "With typos" })
-    _ = crew.ann.send(Server.wording.change(crew.team_id, 2, detailed))
+    crew.reword(2, "B", details: "With typos")
     crew.reword(3, " C ")  // These are the same words.
     expect rows(bo) == ["No cards yet", "No cards yet", c_row, "No cards yet"]
     expect total_line(bo) == ["1 task to size may add 2 to 8 points"]
@@ -206,7 +188,7 @@ test "a row with a range says that there are no cards yet this round" with test_
     bo = crew.bo.open_tab(crew.path())
     expect rows(bo) == ["No cards yet"]
     crew.round(1, [:size(3)])
-    revote(crew, 1)
+    crew.revote(1)
     expect rows(bo) == ["No cards yet this round / Cards: 5"]
     bo.click("Play 8")
     expect rows(bo) == ["1 card played / Cards: 5"]
@@ -227,7 +209,7 @@ test "whatever has happened to a task, its row never denies the cards that it sh
       card: Card = [Card.size(3), :unsure][rng.below(2)]
       match rng.below(4) {
         0 => crew.reword(1, ["Search", "Find"][rng.below(2)])
-        _ if crew.task(1).revealed is not none => revote(crew, 1)
+        _ if crew.task(1).revealed is not none => crew.revote(1)
         1 => crew.play(1, [card])
         else => crew.round(1, [card])
       }

@@ -1,19 +1,13 @@
 // The press that's stopped after a rewording, so that its player reads the new words.
-import calls { Seen }
 import random
 import test_tabs { BrowserTab, css }
 import server/scenarios { wait }
-import ./crew { Crew, owls }
-import ./explaining
+import ./crew { Crew, owls, raised }
 import ./main { play }
 
 with scenarios, test_tabs
 
 fn says_stopped(tab: BrowserTab) -> Bool { tab.has_text(css("body"), "has changed since") }
-
-fn revote(crew: Crew) {
-  crew.ann.send(Server.explaining.start_next_round(Seen.of(crew.task(1).id)))
-}
 
 test "a rewording after a reveal stops one press, for those who had the task on their screen" {
   play(() => {
@@ -29,7 +23,7 @@ test "a rewording after a reveal stops one press, for those who had the task on 
     if each(false, true) { bo.double_click("Play 5") } else { bo.click("Play 5") }
     wait(1s)
     expect crew.played(1).is_empty() and says_stopped(bo)
-    expect bo.texts(css(".hand [aria-pressed=true]")).is_empty()
+    expect raised(bo).is_empty()
     bo.click("Play 5")
     expect crew.played(1) == ["Bo"] and not says_stopped(bo)
     crew.cy.open_tab(crew.path()).click("Play 5")
@@ -45,7 +39,7 @@ test "a new round on the same words stops nothing, even on a screen that missed 
     if each(false, true) { bo.hide() }
     crew.round(1, [:size(3), :size(3)])
     wait(2s)
-    revote(crew)
+    crew.revote(1)
     bo.show()
     wait(2s)
     bo.click("Play 5")
@@ -111,7 +105,7 @@ test "a press is stopped just when the words have changed on that screen since t
           is_unread = false
         }
         2 => for _ in 0..2 { bo.click("Hide my card while I share this screen") }
-        _ if task.revealed is not none => revote(crew)
+        _ if task.revealed is not none => crew.revote(1)
         3..=4 => crew.round(1, [:size(3)])
         else => {
           had_card = crew.played(1).has("Bo")

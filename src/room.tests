@@ -57,7 +57,7 @@ test "a card that's taken back as the facilitator presses isn't left out unasked
     ann = crew.ann.open_tab(crew.path())
     ann.set_network(:late_request(3s))
     ann.click("Reveal the cards")
-    crew.cy.send(Server.rounds.play(Seen.of(crew.task(1).id), none))
+    crew.cy.send(crew.playing(1, none))
     ann.set_network(:ok)
     wait(5s)
     expect crew.sizes() == [none] and ann.has_text(css("body"), "Someone else is still to play")
@@ -76,7 +76,7 @@ test "agreeing to go without one person's card doesn't cover another's" with tes
     crew.play(1, [:size(1), :size(6)])
     ann = crew.ann.open_tab(crew.path())
     ann.click("Reveal the cards")
-    crew.bo.send(Server.rounds.play(Seen.of(crew.task(1).id), none))
+    crew.bo.send(crew.playing(1, none))
     wait(2s)
     expect ann.is_visible("Still to play: Cy.")
     ann.click("Reveal anyway")
@@ -128,7 +128,7 @@ test "earlier rounds show their cards, reasons and old wording, latest first" wi
     crew.bo.send(Server.explaining.explain(Seen.of(crew.task(1).id), "Titles only?"))
     crew.reword(1, "Search by title")
     crew.round(1, [:unsure])
-    crew.ann.send(Server.explaining.start_next_round(Seen.of(crew.task(1).id)))
+    crew.revote(1)
     crew.round(1, [:size(1)])
 
     cy = crew.cy.open_tab(crew.path())
@@ -160,7 +160,7 @@ test "a long name is shown whole at each stage of a round, even on a phone" with
     crew.add("Search")
     newcomer = joined("Christopher_Fotheringham")
     _ = newcomer.send(Server.membership.accept(crew.code()))
-    newcomer.send(Server.rounds.play(Seen.of(crew.task(1).id), :size(6)))
+    newcomer.send(crew.playing(1, :size(6)))
     (is_revealed, is_earlier) = each((false, false), (true, false), (true, true))
     if is_revealed { crew.round(1, [:size(0), :size(3), :unsure]) }
     if is_earlier { crew.reword(1, "Fuzzy search") }

@@ -1,6 +1,6 @@
 import test_tabs { css }
 import server/scenarios { kill, start, wait }
-import ./crew { owls }
+import ./crew { owls, raised }
 import ./main
 import ./membership
 import ./wording
@@ -11,7 +11,7 @@ test "a card that arrives after a rewording is refused, even if the words were c
   main.play(() => {
     crew = owls()
     crew.add("Search")
-    late_card = Server.rounds.play(Seen.of(crew.task(1).id), :size(2))
+    late_card = crew.playing(1, :size(2))
     crew.reword(1, "Fuzzy search")
     expect crew.bo.send(late_card) fails e and e.message.contains("didn't count")
     crew.reword(1, "Search")
@@ -49,14 +49,14 @@ test "someone who leaves takes their cards with them, but someone who starts wat
     crew = owls()
     crew.add("Search")
     crew.play(1, [:size(1), :size(5), :size(6)])
-    crew.bo.send(Server.membership.set_watching(crew.team_id, crew.id_of("Bo"), true))
+    crew.bo.send(crew.watching("Bo", true))
     crew.ann.send(Server.membership.remove(crew.team_id, crew.id_of("Cy")))
-    card = Server.rounds.play(Seen.of(crew.task(1).id), :size(2))
+    card = crew.playing(1, :size(2))
     expect crew.bo.send(card) fails e and e.message.contains("only watching")
     expect crew.cy.send(card) fails e and e.kind is :not_found
 
     _ = crew.cy.send(Server.membership.accept(crew.code()))
-    crew.bo.send(Server.membership.set_watching(crew.team_id, crew.id_of("Bo"), false))
+    crew.bo.send(crew.watching("Bo", false))
     expect crew.played(1) == ["Ann", "Bo"]
   })
 }
@@ -71,8 +71,8 @@ test "a member plays, changes and takes back a card that nobody else sees" with 
     bo.click("Play 3")
     bo.click("Play 13")
     wait(2s)
-    expect bo.texts(css(".hand [aria-pressed=true]")) == ["13"]
-    expect ann.texts(css(".hand [aria-pressed=true]")).is_empty()
+    expect raised(bo) == ["13"]
+    expect raised(ann).is_empty()
     expect ann.texts(css(".seat small")) == ["Thinking", "Played", "Thinking"]
     expect ann.is_visible("1 of 3 cards played") and not ann.has_text(css(".felt"), "13")
 
@@ -95,7 +95,7 @@ test "a rewording clears the cards, and overtakes one that's on its way" with te
     wait(5s)
     expect bo.has_text(css("body"), "The task has been reworded, so that didn't count.")
     expect bo.has_text(css(".alert"), "reworded") and bo.is_visible("0 of 3 cards played")
-    expect bo.texts(css(".hand [aria-pressed=true]")).is_empty()
+    expect raised(bo).is_empty()
   })
 }
 
@@ -103,12 +103,12 @@ test "a shared screen doesn't show its owner's card, and a watcher has no cards"
   main.play(() => {
     crew = owls()
     crew.add("Search")
-    crew.ann.send(Server.membership.set_watching(crew.team_id, crew.id_of("Cy"), true))
+    crew.ann.send(crew.watching("Cy", true))
     ann = crew.ann.open_tab(crew.path())
     ann.click("Hide my card while I share this screen")
     crew.ann.open_tab(crew.path()).click("Play 8")
     wait(2s)
-    expect ann.count(css(".hand [aria-pressed=true]")) == 0 and crew.task(1).my_card == :size(4)
+    expect raised(ann).is_empty() and crew.task(1).my_card == :size(4)
     expect ann.is_visible("1 of 2 cards played")
     expect not crew.cy.open_tab(crew.path()).is_visible("Play 8")
   })

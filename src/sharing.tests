@@ -3,11 +3,9 @@ import calls { Seen }
 import test_tabs { css }
 import server/scenarios { wait }
 import ../share/cards { deck }
-import ./crew { owls }
+import ./crew { owls, raised }
 import ./main { play }
-import ./membership
 import ./queue
-import ./rounds
 
 with scenarios, test_tabs
 
@@ -21,9 +19,9 @@ test "a shared screen still hides the card after a reload" {
     ann = crew.ann.open_tab(crew.path())
     ann.click(switch)
     ann.reload()
-    expect ann.count(css(".hand [aria-pressed=true]")) == 0
+    expect raised(ann).is_empty()
     ann.click(switch)
-    expect ann.texts(css(".hand [aria-pressed=true]")) == ["8"]
+    expect raised(ann) == ["8"]
   })
 }
 
@@ -55,7 +53,7 @@ test "whatever happens, a shared screen has no card to point at, and is the same
     }
 
     screens = deck.map(card => {
-      crew.ann.send(Server.rounds.play(Seen.of(crew.task(number).id), card))
+      crew.ann.send(crew.playing(number, card))
       wait(2s)
       ann.screen()
     })
@@ -81,14 +79,13 @@ test "a watcher's shared screen hides the card that they kept" {
   play(() => {
     crew = owls()
     crew.add("Search")
-    ann_id = crew.id_of("Ann")
-    crew.ann.send(Server.membership.set_watching(crew.team_id, ann_id, true))
+    crew.ann.send(crew.watching("Ann", true))
     ann = crew.ann.open_tab(crew.path())
     ann.click(switch)
     screens = deck.map(card => {
-      crew.ann.send(Server.membership.set_watching(crew.team_id, ann_id, false))
+      crew.ann.send(crew.watching("Ann", false))
       crew.play(1, [card])
-      crew.ann.send(Server.membership.set_watching(crew.team_id, ann_id, true))
+      crew.ann.send(crew.watching("Ann", true))
       wait(2s)
       ann.screen()
     })

@@ -5,8 +5,6 @@ import ./account { signed_in }
 import ./crew { Crew, owls, sprinting_owls }
 import ./explaining
 import ./main { play }
-import ./membership
-import ./teams
 import ./wording
 
 with scenarios
@@ -53,7 +51,7 @@ test "a sprint keeps the capacity that it was planned with" {
   play(() => {
     crew = sized_crew()
     crew.ann.send(crew.planning())
-    _ = crew.ann.send(Server.teams.set_capacity(crew.team_id, Edit.of(20, 3)))
+    crew.set_capacity(3)
     expect crew.bo.send(Server.sprints.show(crew.team_id, none))?.capacity == 20
   })
 }
@@ -90,7 +88,7 @@ test "a team plans two sprints, reads them back, and undoes one" with test_tabs 
 test "anyone in the team marks a task done, which keeps it in its sprint" with test_tabs {
   play(() => {
     crew = sprinting_owls()
-    crew.bo.send(Server.membership.set_watching(crew.team_id, crew.id_of("Bo"), true))
+    crew.bo.send(crew.watching("Bo", true))
     path = crew.path("/sprints")
     (ann, bo, cy) = (crew.ann.open_tab(path), crew.bo.open_tab(path), crew.cy.open_tab(path))
     expect ann.is_visible("0 of 16 points done")

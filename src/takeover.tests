@@ -6,20 +6,12 @@ import ./account { signed_in }
 import ./crew { Crew, owls }
 import ./main { play }
 import ./membership
-import ./people
+import ./people { disable, enable }
 import ./queue
 
 with scenarios
 
 const offer = "Take over as facilitator"
-
-fn disable(id: Str) {
-  signed_in("admin").send(Server.people.set_disabled(id, true))
-}
-
-fn enable(id: Str) {
-  signed_in("admin").send(Server.people.set_disabled(id, false))
-}
 
 test "a team whose facilitator is disabled can still reveal its cards" with test_tabs {
   play(() => {
@@ -81,7 +73,7 @@ test "a takeover waits until the last facilitator is disabled, and a watcher goe
     crew = owls()
     (cy_id, taking_over) = (crew.id_of("Cy"), Server.takeover.accept(crew.team_id))
     is_watching = each(false, true)
-    crew.ann.send(Server.membership.set_watching(crew.team_id, crew.id_of("Bo"), is_watching))
+    crew.ann.send(crew.watching("Bo", is_watching))
     crew.ann.send(Server.membership.set_facilitator(crew.team_id, cy_id, true))
     disable(crew.id_of("Ann"))
     expect crew.bo.send(taking_over) fails e and e.kind is :forbidden
@@ -130,7 +122,7 @@ test "whatever becomes of its facilitators, a member can take over just when non
     crew = owls()
     (team_id, ann_id, cy_id) = (crew.team_id, crew.id_of("Ann"), crew.id_of("Cy"))
     crew.ann.send(Server.membership.set_facilitator(team_id, cy_id, true))
-    crew.bo.send(Server.membership.set_watching(team_id, crew.id_of("Bo"), each(false, true)))
+    crew.bo.send(crew.watching("Bo", each(false, true)))
     bo = crew.bo.open_tab(crew.path())
     cy_runs_it = meet(each(Fate.all), crew.cy, team_id, cy_id)
     ann_runs_it = meet(each(Fate.all), crew.ann, team_id, ann_id)

@@ -4,9 +4,7 @@ import tasks
 import server/scenarios
 import ./crew { owls, sprinting_owls }
 import ./main { play }
-import ./rounds
 import ./sprints
-import ./wording { Wording }
 
 with scenarios
 
@@ -16,11 +14,10 @@ test "when cards race a reveal, just those that were accepted are shown" {
     crew = owls()
     crew.add("Search")
     crew.play(1, [:size(2)])
-    seen = Seen.of(crew.task(1).id)
     racers = [
-      (copy crew.bo, Server.rounds.play(seen, :size(6))),
-      (copy crew.ann, crew.revealing(seen)),
-      (copy crew.cy, Server.rounds.play(seen, :size(3))),
+      (copy crew.bo, crew.playing(1, :size(6))),
+      (copy crew.ann, crew.revealing(Seen.of(crew.task(1).id))),
+      (copy crew.cy, crew.playing(1, :size(3))),
     ]
 
     accepted = simulate(only: [], () => {
@@ -38,10 +35,8 @@ test "when a card races a rewording, it never counts" {
   play(() => {
     crew = owls()
     crew.add("Search")
-    task = crew.task(1)
-    edited = Edit.of(task.wording, Wording { title: "Search", details: "With typos" })
-    card = Server.rounds.play(Seen.of(task.id), :size(6))
-    rewording = Server.wording.change(crew.team_id, 1, edited)
+    card = crew.playing(1, :size(6))
+    rewording = crew.rewording(1, "Search", details: "With typos")
 
     simulate(only: [], () => {
       _ = tasks.map_index(2, i => if i == 0 {
@@ -62,9 +57,7 @@ test "when planning races a rewording, just one of them happens" {
     crew = owls()
     crew.add("Search")
     crew.round(1, [:size(2)])
-    planning = Server.sprints.plan(crew.team_id, Seen.of(crew.queue().entries))
-    edited = Edit.of(crew.task(1).wording, Wording { title: "Fuzzy search" })
-    rewording = Server.wording.change(crew.team_id, 1, edited)
+    (planning, rewording) = (crew.planning(), crew.rewording(1, "Fuzzy search"))
 
     replies = simulate(only: [], () => {
       tasks.map_index(2, i => if i == 0 {

@@ -10,10 +10,6 @@ import ./teams
 
 with scenarios
 
-fn set_capacity(crew: Crew, points: teams.Capacity) {
-  _ = crew.ann.send(Server.teams.set_capacity(crew.team_id, Edit.of(crew.queue().capacity, points)))
-}
-
 test "the velocity is the mean of the three highest-numbered finished sprints, rounded down" {
   play(() => {
     crew = owls()
@@ -93,7 +89,7 @@ test "a late press sets the figure that was seen, but doesn't undo a newer capac
     ann.set_network(:late_request(5s))
     ann.click("Use 8 as capacity")
     meanwhile = each(Meanwhile.finish, :capacity)
-    if meanwhile is :finish { crew.ann.send(crew.finishing(2)) } else { set_capacity(crew, 30) }
+    if meanwhile is :finish { crew.ann.send(crew.finishing(2)) } else { crew.set_capacity(30) }
     wait(10s)
     expect (crew.queue().capacity, crew.velocity())
       == if meanwhile is :finish { (8, some((4, 2))) } else { (30, some((8, 1))) }
@@ -105,7 +101,7 @@ test "a velocity above the largest capacity is shown, and the button offers that
   set_time_limit(3m)
   play(() => {
     crew = owls(scale: :doubling)
-    set_capacity(crew, 9_999)
+    crew.set_capacity(9_999)
     crew.add("Large\n".repeat(157))
     for task in 1..=157 {
       seen = Seen.of(RoundId { team_id: crew.team_id, task, round: 1 })
@@ -120,7 +116,7 @@ test "a velocity above the largest capacity is shown, and the button offers that
     }
 
     crew.ann.send(crew.finishing(1))
-    set_capacity(crew, 20)
+    crew.set_capacity(20)
     ann = crew.ann.open_tab(crew.path())
     expect ann.is_visible("Velocity: 10048, from 1 sprint")
     ann.click("Use 9999 as capacity")

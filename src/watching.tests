@@ -2,11 +2,9 @@
 import calls { Seen }
 import test_tabs { css }
 import server/scenarios { wait }
-import ./crew { owls }
+import ./crew { owls, raised }
 import ./main { play }
-import ./membership
 import ./room
-import ./rounds
 
 with scenarios, test_tabs
 
@@ -15,7 +13,7 @@ test "a watcher's card counts, and they explain it, but sit out the next round" 
     crew = owls()
     crew.add("A\nB")
     crew.play(1, [:size(2), :size(5), :size(2)])
-    crew.bo.send(Server.rounds.play(Seen.of(crew.task(2).id), :size(5)))
+    crew.bo.send(crew.playing(2, :size(5)))
     ann = crew.ann.open_tab(crew.path("/people"))
     for step in ["Options for Bo", "Only watch", "Estimate"] { ann.click(step) }
     expect ann.texts(css(".seat .name")) == ["Ann", "Bo", "Cy"]
@@ -31,10 +29,9 @@ test "a watcher's card counts, and they explain it, but sit out the next round" 
     wait(2s)
     for step in ["Ann said it aloud", "Start another round"] { ann.click(step) }
 
-    expect crew.bo.send(Server.rounds.play(Seen.of(crew.task(1).id), :size(5))) fails e
-      and e.message.contains("only watching")
+    expect crew.bo.send(crew.playing(1, :size(5))) fails e and e.message.contains("only watching")
     crew.play(1, [:size(2)])
-    crew.cy.send(Server.rounds.play(Seen.of(crew.task(1).id), :size(2)))
+    crew.cy.send(crew.playing(1, :size(2)))
     wait(2s)
     expect ann.texts(css(".seat .name")) == ["Ann", "Cy"] and not bo.is_visible("Play 13")
     ann.click("Reveal the cards")
@@ -46,8 +43,7 @@ test "a watcher sees their own card and takes it back, but can't play or change 
   play(() => {
     crew = owls()
     crew.add("A\nB")
-    (a, b) = (Seen.of(crew.task(1).id), Seen.of(crew.task(2).id))
-    for seen in [a, b] { crew.bo.send(Server.rounds.play(seen, :size(4))) }
+    for number in 1..=2 { crew.bo.send(crew.playing(number, :size(4))) }
     bo = crew.bo.open_tab(crew.path("/people"))
     for step in ["Options for Bo", "Only watch", "Estimate"] { bo.click(step) }
     expect bo.texts(css(".kept-card .size-chip")) == ["8"] and not bo.is_visible("Play 5")
@@ -55,16 +51,14 @@ test "a watcher sees their own card and takes it back, but can't play or change 
       expect other.send(Server.room.task(crew.team_id, 1)) is some(shown) and shown.my_card is none
     }
 
-    expect crew.bo.send(Server.rounds.play(a, :size(3))) fails e
-      and e.message.contains("only watching")
+    expect crew.bo.send(crew.playing(1, :size(3))) fails e and e.message.contains("only watching")
     bo.click("Take it back")
     expect bo.texts(css(".seat .name")) == ["Ann", "Cy"] and not bo.is_visible("Take it back")
-    expect crew.bo.send(Server.rounds.play(a, :size(4))) fails e
-      and e.message.contains("only watching")
+    expect crew.bo.send(crew.playing(1, :size(4))) fails e and e.message.contains("only watching")
 
     for step in ["Team", "Options for Bo", "Play cards"] { bo.click(step) }
     bo.visit(crew.path("?task=2"))
-    expect bo.texts(css(".hand [aria-pressed=true]")) == ["8"] and crew.played(1).is_empty()
+    expect raised(bo) == ["8"] and crew.played(1).is_empty()
   })
 }
 
@@ -72,13 +66,10 @@ test "a watcher's card goes with a rewording, or with them, after a warning" {
   play(() => {
     crew = owls()
     crew.add("A\nB")
-    for number in 1..=2 {
-      crew.bo.send(Server.rounds.play(Seen.of(crew.task(number).id), :size(5)))
-    }
-
-    crew.ann.send(Server.membership.set_watching(crew.team_id, crew.id_of("Bo"), true))
+    for number in 1..=2 { crew.bo.send(crew.playing(number, :size(5))) }
+    crew.ann.send(crew.watching("Bo", true))
     crew.reword(1, "A2")
-    crew.cy.send(Server.rounds.play(Seen.of(crew.task(1).id), :size(2)))
+    crew.cy.send(crew.playing(1, :size(2)))
     crew.round(1, [:size(2)])
     expect crew.sizes() == [2, none] and crew.task(1).revealed?.votes.size == 2
     expect crew.played(2) == ["Bo"]

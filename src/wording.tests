@@ -9,10 +9,8 @@ test "a member can't reword or remove a task, and nor can a screen that's out of
   play(() => {
     crew = owls()
     crew.add("Search")
-    seen = crew.task(1)
-    rewording =
-      Server.wording.change(crew.team_id, 1, Edit.of(seen.wording, Wording { title: "X" }))
-    removal = Server.wording.remove_task(Seen.of(seen.id))
+    rewording = crew.rewording(1, "X")
+    removal = Server.wording.remove_task(Seen.of(crew.task(1).id))
     expect crew.bo.send(rewording) fails e and e.kind is :forbidden
     expect crew.bo.send(removal) fails e and e.kind is :forbidden
 
