@@ -1,4 +1,4 @@
-// What the presses on one screen come to, however slow its connection is.
+// The hand of cards, and what the presses on one screen come to, however slow its connection is.
 import calls { Seen }
 import random
 import test_server { NetworkMode, every_time }
@@ -46,6 +46,38 @@ fn changing_offline(crew: Crew) -> BrowserTab {
   bo = crew.bo.open_tab(crew.path())
   for label in ["13", "3", "13"] { press(bo, :offline, label) }
   bo
+}
+
+test "a member plays, changes and takes back a card that nobody else sees" {
+  play(() => {
+    crew = owls()
+    crew.add("Search")
+    (ann, bo) = (crew.ann.open_tab(crew.path()), crew.bo.open_tab(crew.path()))
+    bo.click("Play 3")
+    bo.click("Play 13")
+    wait(2s)
+    expect raised(bo) == ["13"]
+    expect raised(ann).is_empty()
+    expect ann.texts(css(".seat small")) == ["Thinking", "Played", "Thinking"]
+    expect ann.is_visible("1 of 3 cards played") and not ann.has_text(css(".felt"), "13")
+
+    bo.click("Play 13")
+    wait(2s)
+    expect ann.is_visible("0 of 3 cards played")
+  })
+}
+
+test "a T-shirt size says how many points it takes up" {
+  play(() => {
+    crew = owls(:shirts)
+    crew.add("Search")
+    ann = crew.ann.open_tab(crew.path())
+    ann.click("Play L")
+    expect ann.texts(css(".hand [aria-pressed=true] small")) == ["8 points"]
+    crew.round(1, [])
+    wait(2s)
+    expect ann.is_visible("Settled at L") and ann.is_visible("8 of 20 points")
+  })
 }
 
 test "the last card that was pressed offline counts, however long the outage lasts" {

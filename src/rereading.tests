@@ -9,6 +9,20 @@ with scenarios, test_tabs
 
 fn says_stopped(tab: BrowserTab) -> Bool { tab.has_text(css("body"), "has changed since") }
 
+test "the first press after the wording changes on screen is stopped" {
+  play(() => {
+    crew = owls()
+    crew.add("Search")
+    bo = crew.bo.open_tab(crew.path())
+    crew.reword(1, "Fuzzy search")
+    wait(2s)
+    bo.click("Play 5")
+    expect crew.played(1).is_empty() and bo.has_text(css("body"), "has changed since")
+    bo.click("Play 5")
+    expect crew.played(1) == ["Bo"]
+  })
+}
+
 test "a rewording after a reveal stops one press, for those who had the task on their screen" {
   play(() => {
     crew = owls()
@@ -62,6 +76,23 @@ test "whoever rewords a task isn't stopped by their own words" {
 
     ann.click("Play 5")
     expect crew.played(1) == ["Ann"]
+  })
+}
+
+test "a rewording clears the cards, and overtakes one that's on its way" {
+  play(() => {
+    crew = owls()
+    crew.add("Search")
+    crew.play(1, [:size(1)])
+    bo = crew.bo.open_tab(crew.path())
+    bo.set_network(:late_request(3s))
+    bo.click("Play 5")
+    crew.reword(1, "Fuzzy search")
+    bo.set_network(:ok)
+    wait(5s)
+    expect bo.has_text(css("body"), "The task has been reworded, so that didn't count.")
+    expect bo.has_text(css(".alert"), "reworded") and bo.is_visible("0 of 3 cards played")
+    expect raised(bo).is_empty()
   })
 }
 

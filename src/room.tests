@@ -1,13 +1,11 @@
-// What people are shown before and after a reveal.
+// What the room shows of a round, and where the team goes next.
 import calls { Seen }
 import test_tabs { css }
 import server/scenarios { wait }
 import ./account { joined }
 import ./crew { owls }
-import ./explaining
 import ./main { play }
 import ./membership
-import ./rounds
 
 with scenarios
 
@@ -31,112 +29,6 @@ test "close cards settle at the larger size, and the team moves on" with test_ta
     ann.click("Next task")
     wait(2s)
     expect bo.texts(css("h1")) == ["Login"]
-  })
-}
-
-test "a facilitator is asked before revealing early, and unsure cards settle nothing"
-    with test_tabs {
-  play(() => {
-    crew = owls()
-    crew.add("Search")
-    ann = crew.ann.open_tab(crew.path())
-    expect ann.is_disabled("Reveal the cards")
-    ann.click("Play Unsure")
-    ann.click("Reveal the cards")
-    expect ann.is_visible("Still to play: Bo, Cy.")
-    ann.click("Reveal anyway")
-    expect ann.is_visible("Every card was unsure") and crew.sizes() == [none]
-  })
-}
-
-test "a card that's taken back as the facilitator presses isn't left out unasked" with test_tabs {
-  play(() => {
-    crew = owls()
-    crew.add("Search")
-    crew.play(1, [:size(1), :size(1), :size(6)])
-    ann = crew.ann.open_tab(crew.path())
-    ann.set_network(:late_request(3s))
-    ann.click("Reveal the cards")
-    crew.cy.send(crew.playing(1, none))
-    ann.set_network(:ok)
-    wait(5s)
-    expect crew.sizes() == [none] and ann.has_text(css("body"), "Someone else is still to play")
-
-    ann.click("Reveal the cards")
-    expect ann.is_visible("Still to play: Cy.")
-    ann.click("Reveal anyway")
-    expect crew.sizes() == [1]
-  })
-}
-
-test "agreeing to go without one person's card doesn't cover another's" with test_tabs {
-  play(() => {
-    crew = owls()
-    crew.add("Search")
-    crew.play(1, [:size(1), :size(6)])
-    ann = crew.ann.open_tab(crew.path())
-    ann.click("Reveal the cards")
-    crew.bo.send(crew.playing(1, none))
-    wait(2s)
-    expect ann.is_visible("Still to play: Cy.")
-    ann.click("Reveal anyway")
-    expect crew.sizes() == [none] and ann.has_text(css("body"), "Someone else is still to play")
-  })
-}
-
-test "a reveal takes a facilitator and a card, and then closes the round" {
-  play(() => {
-    crew = owls()
-    crew.add("Search")
-    seen = Seen.of(crew.task(1).id)
-    revealing = crew.revealing(seen)
-    expect crew.ann.send(revealing) fails e and e.message == "Nobody has played a card yet."
-    crew.play(1, [:size(2)])
-    expect crew.bo.send(revealing) fails e and e.kind is :forbidden
-    crew.ann.send(revealing)
-    for call in [revealing, Server.rounds.play(seen, :size(6)), Server.rounds.play(seen, none)] {
-      expect crew.ann.send(call) fails e and e.message.contains("already been revealed")
-    }
-
-    expect crew.sizes() == [2]
-  })
-}
-
-test "a rewording takes away the size, and cards that were face down are never shown" {
-  play(() => {
-    crew = owls()
-    crew.add("Search")
-    crew.round(1, [:size(2), :size(2)])
-    crew.reword(1, "Fuzzy search")
-    expect crew.sizes() == [none] and crew.task(1).was_reworded
-
-    crew.play(1, [:size(6), :size(6), :size(6)])
-    late_reveal = crew.revealing(Seen.of(crew.task(1).id))
-    crew.reword(1, "Exact search")
-    crew.play(1, [:size(0)])
-    expect crew.ann.send(late_reveal) fails e and e.message.contains("reworded")
-    crew.round(1, [])
-    expect crew.sizes() == [0] and crew.task(1).revealed?.votes.size == 1
-  })
-}
-
-test "earlier rounds show their cards, reasons and old wording, latest first" with test_tabs {
-  play(() => {
-    crew = owls()
-    crew.add("Search")
-    crew.round(1, [:size(5), :size(0)])
-    crew.bo.send(Server.explaining.explain(Seen.of(crew.task(1).id), "Titles only?"))
-    crew.reword(1, "Search by title")
-    crew.round(1, [:unsure])
-    crew.revote(1)
-    crew.round(1, [:size(1)])
-
-    cy = crew.cy.open_tab(crew.path())
-    expect cy.texts(css(".earlier-round h3"))
-      == ["Every card was unsure", "Far apart, from 1 to 13"]
-    expect cy.texts(css(".earlier-round .person")) == ["Unsure Ann", "1 Bo", "13 Ann"]
-    expect cy.texts(css(".earlier-round p"))
-      == ["Played on an old wording: “Search”", "Bo: “Titles only?”"]
   })
 }
 

@@ -11,6 +11,21 @@ with scenarios, test_tabs
 
 const switch = "Hide my card while I share this screen"
 
+test "a shared screen doesn't show its owner's card, and a watcher has no cards" {
+  play(() => {
+    crew = owls()
+    crew.add("Search")
+    crew.ann.send(crew.watching("Cy", true))
+    ann = crew.ann.open_tab(crew.path())
+    ann.click("Hide my card while I share this screen")
+    crew.ann.open_tab(crew.path()).click("Play 8")
+    wait(2s)
+    expect raised(ann).is_empty() and crew.task(1).my_card == :size(4)
+    expect ann.is_visible("1 of 2 cards played")
+    expect not crew.cy.open_tab(crew.path()).is_visible("Play 8")
+  })
+}
+
 test "a shared screen still hides the card after a reload" {
   play(() => {
     crew = owls()

@@ -4,9 +4,27 @@ import test_tabs { css }
 import server/scenarios { wait }
 import ./crew { owls, raised }
 import ./main { play }
+import ./membership
 import ./room
 
 with scenarios, test_tabs
+
+test "someone who leaves takes their cards with them, but someone who starts watching doesn't" {
+  play(() => {
+    crew = owls()
+    crew.add("Search")
+    crew.play(1, [:size(1), :size(5), :size(6)])
+    crew.bo.send(crew.watching("Bo", true))
+    crew.ann.send(Server.membership.remove(crew.team_id, crew.id_of("Cy")))
+    card = crew.playing(1, :size(2))
+    expect crew.bo.send(card) fails e and e.message.contains("only watching")
+    expect crew.cy.send(card) fails e and e.kind is :not_found
+
+    _ = crew.cy.send(Server.membership.accept(crew.code()))
+    crew.bo.send(crew.watching("Bo", false))
+    expect crew.played(1) == ["Ann", "Bo"]
+  })
+}
 
 test "a watcher's card counts, and they explain it, but sit out the next round" {
   play(() => {

@@ -20,6 +20,24 @@ test "a member can't reword or remove a task, and nor can a screen that's out of
   })
 }
 
+test "a rewording takes away the size, and cards that were face down are never shown" {
+  play(() => {
+    crew = owls()
+    crew.add("Search")
+    crew.round(1, [:size(2), :size(2)])
+    crew.reword(1, "Fuzzy search")
+    expect crew.sizes() == [none] and crew.task(1).was_reworded
+
+    crew.play(1, [:size(6), :size(6), :size(6)])
+    late_reveal = crew.revealing(Seen.of(crew.task(1).id))
+    crew.reword(1, "Exact search")
+    crew.play(1, [:size(0)])
+    expect crew.ann.send(late_reveal) fails e and e.message.contains("reworded")
+    crew.round(1, [])
+    expect crew.sizes() == [0] and crew.task(1).revealed?.votes.size == 1
+  })
+}
+
 test "a stray space costs no size or card, and doesn't get round a split" {
   play(() => {
     crew = owls()

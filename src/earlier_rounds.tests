@@ -1,7 +1,9 @@
-// What an earlier round says of the words that it was played on.
+// What an earlier round shows: its cards, its reasons and the words that it was played on.
+import calls { Seen }
 import test_tabs { BrowserTab, css }
 import server/scenarios { wait }
 import ./crew { Crew, owls }
+import ./explaining
 import ./main { play }
 
 with scenarios, test_tabs
@@ -11,6 +13,26 @@ fn remarks(tab: BrowserTab) -> List<Text> {
   wait(2s)
   List.filled_by(tab.count(css(".earlier-round")), i => {
     tab.texts(css(".earlier-round:nth-of-type({i + 1}) p")).join(" / ")
+  })
+}
+
+test "earlier rounds show their cards, reasons and old wording, latest first" {
+  play(() => {
+    crew = owls()
+    crew.add("Search")
+    crew.round(1, [:size(5), :size(0)])
+    crew.bo.send(Server.explaining.explain(Seen.of(crew.task(1).id), "Titles only?"))
+    crew.reword(1, "Search by title")
+    crew.round(1, [:unsure])
+    crew.revote(1)
+    crew.round(1, [:size(1)])
+
+    cy = crew.cy.open_tab(crew.path())
+    expect cy.texts(css(".earlier-round h3"))
+      == ["Every card was unsure", "Far apart, from 1 to 13"]
+    expect cy.texts(css(".earlier-round .person")) == ["Unsure Ann", "1 Bo", "13 Ann"]
+    expect cy.texts(css(".earlier-round p"))
+      == ["Played on an old wording: “Search”", "Bo: “Titles only?”"]
   })
 }
 
