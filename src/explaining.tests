@@ -2,6 +2,7 @@ import test_tabs { css }
 import server/scenarios { wait }
 import ./crew { owls }
 import ./main { play }
+import ./membership
 
 with scenarios
 
@@ -143,5 +144,28 @@ test "an earlier round is heard on the page, and its words come back" with test_
     expect ann.texts(css("h1")) == ["A"] and not ann.is_visible("Hear both ends")
     expect ann.texts(css(".earlier-round p"))
       == ["Ann: Explained aloud", "Bo: “It needs an index.”"]
+  })
+}
+
+test "someone who was removed after the reveal still has to be heard or excused" with test_tabs {
+  play(() => {
+    crew = owls()
+    crew.add("Search")
+    crew.round(1, [:size(0), :size(3), :size(5)])
+    crew.ann.send(Server.membership.remove(crew.team_id, crew.id_of("Cy")))
+    ann = crew.ann.open_tab(crew.path())
+    expect ann.texts(css(".voice strong")) == ["Ann", "Cy"]
+    expect ann.texts(css(".voice p")) == ["Asked to explain…"]
+
+    ann.click("Ann said it aloud")
+    expect ann.is_disabled("Start another round")
+    expect crew.ann.send(Server.explaining.start_next_round(Seen.of(crew.task(1).id))) fails e
+      and e.message.starts_with("First hear")
+
+    for step in ["Excuse Cy", "Start another round"] { ann.click(step) }
+    expect ann.texts(css(".seat .name")) == ["Ann", "Bo"]
+    expect ann.texts(css(".earlier-round .person")) == ["1 Ann", "5 Bo", "13 Cy"]
+    expect ann.texts(css(".earlier-round p")) == ["Ann: Explained aloud", "Cy: Excused"]
+    expect ann.texts(css(".entry .range")) == ["Cards: 1 to 13"]
   })
 }

@@ -107,6 +107,40 @@ test "presses that arrive after the reveal are refused, with a message" {
   })
 }
 
+test "a press that arrives in a later round is refused, with a message" {
+  play(() => {
+    crew = owls()
+    crew.add("Search")
+    bo = crew.bo.open_tab(crew.path())
+    press(bo, :offline, "13")
+    wait(1m)
+    crew.round(1, [:size(2)])
+    crew.revote(1)
+    reconnect(bo)
+    refusal = "The task has changed, so that didn't count. Please look at it again."
+    expect bo.has_text(css("body"), refusal)
+    expect crew.played(1).is_empty() and raised(bo).is_empty()
+  })
+}
+
+test "a card that's taken back offline stays on the table until that's saved" {
+  play(() => {
+    crew = owls()
+    crew.add("Search")
+    (ann, bo) = (crew.ann.open_tab(crew.path()), crew.bo.open_tab(crew.path()))
+    press(bo, :ok, "5")
+    expect saved(crew) == ["5"]
+    press(bo, :offline, "5")
+    expect raised(bo).is_empty()
+    expect bo.is_visible("You took your card back, but that isn't saved yet.")
+    expect ann.texts(css(".seat small")) == ["Thinking", "Played", "Thinking"]
+
+    reconnect(bo)
+    expect saved(crew).is_empty() and raised(bo).is_empty() and not says_unsaved(bo)
+    expect ann.is_visible("0 of 3 cards played")
+  })
+}
+
 test "going back to a card ends the same way on a slow connection as on a quick one" {
   set_time_limit(2m)
   play(() => {

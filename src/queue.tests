@@ -215,3 +215,41 @@ test "the queue shows what fits, and follows the capacity" with test_tabs {
     expect bo.texts(css(".cut-line + a .entry-title")) == ["Two"]
   })
 }
+
+test "with a capacity of 0, nothing fits and nothing can be planned" with test_tabs {
+  play(() => {
+    crew = owls()
+    crew.add("Search")
+    crew.round(1, [:size(3)])
+    ann = crew.ann.open_tab(crew.path())
+    ann.click("Change capacity")
+    ann.type("Capacity in points", "0")
+    ann.click("Save")
+    expect ann.is_visible("0 of 0 points")
+    expect ann.is_visible("Fitting: 0 · Left out: 1 · To size: 0")
+    expect ann.texts(css(".cut-line")) == ["Capacity runs out here"]
+    expect ann.texts(css(".cut-line + a small")) == ["Doesn't fit"]
+    expect ann.is_disabled("Plan a sprint…")
+  })
+}
+
+test "the table passes over a settled task, and takes a new one when it's empty" with test_tabs {
+  play(() => {
+    crew = owls()
+    crew.add("A\nB\nC")
+    crew.round(2, [:size(3)])
+    bo = crew.bo.open_tab(crew.path())
+    expect bo.texts(css("h1")) == ["A"]
+    crew.remove_task(1)
+    wait(2s)
+    expect bo.texts(css("h1")) == ["C"]
+
+    crew.remove_task(3)
+    wait(2s)
+    expect bo.texts(css("h1")) == ["Nothing is on the table"]
+    expect bo.texts(css(".entry-title")) == ["B"]
+    crew.add("D")
+    wait(2s)
+    expect bo.texts(css("h1")) == ["D"] and crew.queue().on_table == 4
+  })
+}

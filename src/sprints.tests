@@ -1,4 +1,5 @@
 import calls { Edit }
+import csv
 import test_tabs { css }
 import server/scenarios { wait }
 import ./account { signed_in }
@@ -47,6 +48,16 @@ test "a planned task can't be changed until it's put back, which happens once" {
   })
 }
 
+test "a task can't be put back in a queue that's full" {
+  play(() => {
+    crew = sprinting_owls()
+    crew.add("More\n".repeat(197))
+    expect crew.ann.send(Server.sprints.put_back(crew.team_id, 1, 1)) fails e
+      and e.message == "A queue holds up to 200 tasks. Plan or remove some first."
+    expect crew.sprint(1).tasks.map(it => it.title) == ["A", "B", "C"] and crew.titles().size == 200
+  })
+}
+
 test "a sprint keeps the capacity that it was planned with" {
   play(() => {
     crew = sized_crew()
@@ -82,6 +93,23 @@ test "a team plans two sprints, reads them back, and undoes one" with test_tabs 
     expect ann.texts(css("h1")) == ["Sprint 2"]
     ann.click("Put Billing back")
     expect ann.texts(css("h1")) == ["Sprint 1"] and not ann.is_visible("Later")
+  })
+}
+
+test "a download keeps a title whole, and doesn't let it run as a formula" with test_tabs {
+  play(() => {
+    crew = owls(:shirts)
+    crew.add("Import, \"fast\"\n=SUM(A1)")
+    for (number, step) in [(1, 3), (2, 4)] { crew.round(number, [:size(step)]) }
+    crew.ann.send(crew.planning())
+    crew.mark(1, [2])
+    bo = crew.bo.open_tab(crew.path("/sprints"))
+    expect bo.is_visible("8 of 13 points done")
+    bo.click("Download CSV")
+    expect csv.rows(bo.downloads()[0].text(), ',')[1..] == [
+      ["1", `Import, "fast"`, "M", "5", "Not done", "No"],
+      ["2", "'=SUM(A1)", "L", "8", "Done", "No"],
+    ]
   })
 }
 

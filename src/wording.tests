@@ -100,3 +100,27 @@ test "saving the same words closes the editor, and keeps the size" with test_tab
     expect not ann.is_visible("Save") and ann.is_visible("Settled at 3")
   })
 }
+
+test "the warning begins with a rewording that costs a card, and lasts until a revote"
+    with test_tabs {
+  play(() => {
+    warning = "This task was reworded, so the earlier cards no longer count."
+    crew = owls()
+    crew.add("Search")
+    crew.reword(1, "Find")
+    bo = crew.bo.open_tab(crew.path())
+    expect bo.texts(css("h1")) == ["Find"] and not bo.is_visible(warning)
+
+    crew.play(1, [:size(2)])
+    for title in ["Seek", "Look"] {
+      crew.reword(1, title)
+      wait(2s)
+      expect bo.texts(css("h1")) == [title] and bo.is_visible(warning)
+    }
+
+    crew.round(1, [:unsure])
+    crew.revote(1)
+    wait(2s)
+    expect bo.is_visible("0 of 3 cards played") and not bo.is_visible(warning)
+  })
+}
