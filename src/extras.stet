@@ -7,7 +7,7 @@ import ./places
 import ./queue
 import ./rules
 import ./rows { Sprint, Wording, max_sprint_size }
-import ./sprints
+import ./standings
 import ./state { State }
 
 // A settled task in the queue.
@@ -93,8 +93,7 @@ fn points_left(db: State, viewer: Viewer, sprint: Sprint) -> Int {
     result == points_to_do(db, viewer.team_id, sprint)
   }
 
-  tasks = sprints.standings(db, viewer, sprint)
-  tasks.sum(task => if task.is_done { 0 } else { Int(viewer.team.scale.points(task.size)) })
+  standings.points(viewer.team.scale, standings.of_open(db, viewer, sprint)).to_do
 }
 
 spec fn points_to_do(db: State, team_id: Text, sprint: Sprint) -> Int {

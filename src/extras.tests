@@ -7,6 +7,7 @@ import ./explaining
 import ./main { play }
 import ./room
 import ./rounds
+import ./sprints
 
 with scenarios
 

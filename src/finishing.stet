@@ -5,6 +5,7 @@ import ./access
 import ./places
 import ./rows { Record, Sprint, Team, max_queue_size }
 import ./sprints { PlannedTask }
+import ./standings
 import ./state { State }
 
 // `seen` has the tasks and marks that the facilitator was asked about.
@@ -40,7 +41,7 @@ export mutation finish(
 
   viewer = access.facilitator(db, user, team_id)
   sprint = access.open_sprint(db, viewer, sprint_number)
-  record = Record { finished_at: tx.now, tasks: sprints.standings(db, viewer, sprint) }
+  record = Record { finished_at: tx.now, tasks: standings.of_open(db, viewer, sprint) }
   seen.check_unchanged(
     sprints.as_shown(viewer.team.scale, record.tasks),
     message: "The sprint's tasks or marks have changed. Please look again.",

@@ -3,10 +3,12 @@ import calls { Seen }
 import fields
 import server/backend { Tx, User }
 import ../share/scale { Scale }
+import ../share/sprint_points { SprintPoints }
 import ./access { Viewer }
 import ./places
 import ./queue { Entry }
 import ./rows { Sprint, Standing }
+import ./standings
 import ./state { State }
 
 pub data PlannedTask {
@@ -48,13 +50,13 @@ export query show(user: User, db: State, team_id: Text, number: Int?) -> SprintV
   numbers = sprint_numbers(db, viewer)
   shown = numbers.first_where(it => it == number) else try numbers.last()
   sprint = try db.sprints.get((team_id, shown))
-  record = db.records.get((team_id, shown))
+  standing = standings.of(db, viewer, shown, sprint)
   SprintView {
     number: shown,
     planned_at: sprint.planned_at,
-    finished_at: record?.finished_at,
+    finished_at: standing.finished_at,
     capacity: sprint.capacity,
-    tasks: as_shown(viewer.team.scale, record?.tasks else standings(db, viewer, sprint)),
+    tasks: as_shown(viewer.team.scale, standing.tasks),
     earlier: numbers.last_where(it => it < shown),
     later: numbers.first_where(it => it > shown),
   }
@@ -70,34 +72,16 @@ export query list(user: User, db: State, team_id: Text) -> List<Totals> {
   claim if succeeds { db.members.has((team_id, user.id)) }
 
   viewer = access.viewer(db, user, team_id)
-  scale = viewer.team.scale
   db.sprints.all().under(team_id).reversed().map(row => {
-    record = db.records.get(row.key())
-    tasks = record?.tasks else standings(db, viewer, row.value())
-    Totals {
-      number: row.key().1,
-      is_finished: record is not none,
-      planned: tasks.sum(task => if task.is_extra { 0 } else { Int(scale.points(task.size)) }),
-      extra: tasks.sum(task => if task.is_extra { Int(scale.points(task.size)) } else { 0 }),
-      done: tasks.sum(task => if task.is_done { Int(scale.points(task.size)) } else { 0 }),
-    }
+    number = row.key().1
+    standing = standings.of(db, viewer, number, row.value())
+    SprintPoints { planned, extra, done, .. } = standings.points(viewer.team.scale, standing.tasks)
+    Totals { number, is_finished: standing.finished_at is not none, planned, extra, done }
   })
 }
 
 fn sprint_numbers(db: State, viewer: Viewer) -> List<Int> {
   db.sprints.all().under(viewer.team_id).keys().map(key => key.1)
-}
-
-// An open sprint's tasks, as they stand now.
-pub fn standings(db: State, viewer: Viewer, sprint: Sprint) -> List<Standing> {
-  sprint.tasks.map(number => Standing {
-    number,
-    title: db.tasks.get((viewer.team_id, number))?.wording.title
-      else panic("a planned task exists"),
-    size: db.size_of(viewer.team_id, number) else panic("a planned task keeps its size"),
-    is_done: sprint.done.has(number),
-    is_extra: sprint.extras.has(number),
-  })
 }
 
 pub fn as_shown(scale: Scale, tasks: [Standing]) -> List<PlannedTask> {

@@ -2,6 +2,7 @@
 import server/backend { User }
 import ../share/scale { Scale }
 import ./access
+import ./standings
 import ./state { State }
 
 const sprints_counted = 3
@@ -44,7 +45,7 @@ fn latest_finished(db: State, team_id: Text) -> List<(Text, Int)> {
 
 fn points_done(db: State, scale: Scale, key: (Text, Int)) -> Int {
   record = db.records.get(key) else panic("a finished sprint has a record")
-  record.tasks.sum(task => if task.is_done { Int(scale.points(task.size)) } else { 0 })
+  standings.points(scale, record.tasks).done
 }
 
 spec fn recorded_done(db: State, scale: Scale, key: (Text, Int)) -> Int {

@@ -5,6 +5,7 @@ import widgets/dialog
 import ../../src/extras { Candidate }
 import ../../src/sprints { SprintView }
 import ../../src/teams { Summary }
+import ./sprint_figures { points_of }
 
 pub view ExtrasButton(team: Summary, sprint: SprintView) {
   var is_picking = false
@@ -17,7 +18,7 @@ pub view ExtrasButton(team: Summary, sprint: SprintView) {
 
 view ExtrasPicker(team: Summary, sprint: SprintView, on.close) {
   live candidates = Server.extras.candidates(team.id)
-  live to_do = sprint.tasks.filter(it => not it.is_done).sum(it => it.points)
+  live to_do = points_of(sprint).to_do
 
   <dialog.Dialog aria-label="Pull in a task" on.close={on.close()}>
     <div class="stack">

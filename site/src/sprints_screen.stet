@@ -7,6 +7,7 @@ import ../../src/sprints { PlannedTask, SprintView }
 import ../../src/teams { Summary }
 import ./extras_button { ExtrasButton }
 import ./finish_button { FinishButton }
+import ./sprint_figures { points_of }
 import ./sprint_list { SprintList }
 import ./team_layout { TeamLayout }
 
@@ -21,7 +22,7 @@ view Sprints(team_id: Text, number: Int? = none) at "/teams/{team_id}/sprints" i
       <SprintHeader team_id={team_id} sprint={sprint}/>
       <dl class="stats">
         <div><dt>"Tasks"</dt><dd>"{sprint.tasks.size}"</dd></div>
-        <div><dt>"Points"</dt><dd>"{sprint.tasks.sum(it => it.points)}"</dd></div>
+        <div><dt>"Points"</dt><dd>"{points_of(sprint).total()}"</dd></div>
         <div><dt>"Capacity"</dt><dd>"{sprint.capacity}"</dd></div>
       </dl>
       <PointsDone sprint={sprint}/>
@@ -65,12 +66,11 @@ view SprintHeader(team_id: Text, sprint: SprintView) {
 }
 
 view PointsDone(sprint: SprintView) {
-  live points = sprint.tasks.sum(it => it.points)
-  live done = sprint.tasks.filter(it => it.is_done).sum(it => it.points)
+  live points = points_of(sprint)
 
   <label>
-    <span>"{@done} of {@points.with_noun("point", "points")} done"</span>
-    <progress value="{@done}" max="{@points}"></progress>
+    <span>"{@points.done} of {@points.total().with_noun("point", "points")} done"</span>
+    <progress value="{@points.done}" max="{@points.total()}"></progress>
   </label>
 }
 
