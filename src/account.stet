@@ -2,6 +2,7 @@
 import calls
 import settings { Given }
 import server/backend { Password, Session, User }
+import server/members { Members }
 import ../share/joining { anyone_may_join }
 import ./account_mail
 import ./join_domains { JoinDomains }
@@ -12,6 +13,10 @@ import ./state { database, State }
 pub type UserName = rows.UserName
 
 pub fn name_of(db: State, user_id: Str) -> Text { db.names.get(user_id) else "" }
+
+pub fn is_disabled(accounts: Members, user_id: Str) -> Bool {
+  accounts.get(user_id)?.disabled == true
+}
 
 export query my_name(user: User, db: State) -> Text { name_of(db, user.id) }
 

@@ -3,7 +3,8 @@ import server/backend { Request, Tx, User }
 import server/members { Members }
 import ./access
 import ./account
-import ./rows { Member, Team }
+import ./links
+import ./rows { Member }
 import ./state { database, State }
 
 pub data Teammate { key id: Text, name: Text, is_facilitator: Bool, is_watching: Bool, is_me: Bool }
@@ -64,7 +65,7 @@ fn accounts_shown(db: State, accounts: Members, user: User, team_id: Text) -> Li
   viewer = access.viewer(db, user, team_id)
   db.members.keys_in(:under(team_id)).map(((_, id)) => Account {
     id,
-    is_disabled: accounts.get(id)?.disabled == true,
+    is_disabled: account.is_disabled(accounts, id),
     email: viewer.email_of(accounts, id),
   })
 }
@@ -95,8 +96,8 @@ export mutation accept(user: User, edit db: State, code: Text) -> Text {
 }
 
 export mutation replace_link(user: User, edit db: State, edit tx: Tx, team_id: Text) {
-  viewer = access.facilitator(db, user, team_id)
-  db.teams.put(team_id, Team { ..viewer.team, invitation_code: tx.new_id() })
+  _ = access.facilitator(db, user, team_id)
+  links.replace(edit db, edit tx, team_id)
 }
 
 // ## Changing and removing people
@@ -126,9 +127,8 @@ export mutation set_watching(
 
 // People leave by removing themselves. The link is replaced, so that they can't come back by it.
 export mutation remove(user: User, edit db: State, edit tx: Tx, team_id: Text, person_id: Text) {
-  viewer = access.viewer(db, user, team_id)
-  _ = access.member_to_change(db, viewer, person_id)
+  _ = access.member_to_change(db, access.viewer(db, user, team_id), person_id)
   db.members.remove((team_id, person_id))
   db.remove_player_cards(team_id, person_id)
-  db.teams.put(team_id, Team { ..viewer.team, invitation_code: tx.new_id() })
+  links.replace(edit db, edit tx, team_id)
 }

@@ -7,37 +7,11 @@ import ./main { play }
 
 with scenarios
 
-test "only a facilitator sees the link, and an old one lets nobody in" {
-  play(() => {
-    crew = owls()
-    expect crew.bo.send(Server.membership.roster(crew.team_id)).invitation_code is none
-    expect crew.bo.send(Server.membership.replace_link(crew.team_id)) fails e
-      and e.kind is :forbidden
-
-    (old_code, di) = (crew.code(), joined("Di"))
-    crew.ann.send(Server.membership.replace_link(crew.team_id))
-    expect di.send(Server.membership.accept(old_code)) fails e and e.message.contains("new one")
-    expect di.send(Server.membership.accept(crew.code())) == crew.team_id
-  })
-}
-
 test "a facilitator who opens their own link stays one" {
   play(() => {
     crew = owls()
     _ = crew.ann.send(Server.membership.accept(crew.code()))
     expect crew.ann.send(Server.membership.roster(crew.team_id)).people[0].is_facilitator
-  })
-}
-
-test "someone who was removed is a stranger, as the site's admin is" {
-  play(() => {
-    crew = owls()
-    code = crew.code()
-    crew.ann.send(Server.membership.remove(crew.team_id, crew.id_of("Bo")))
-    expect crew.bo.send(Server.membership.accept(code)) fails e and e.kind is :not_found
-    for stranger in [copy crew.bo, signed_in("admin")] {
-      expect stranger.send(Server.membership.roster(crew.team_id)) fails e and e.kind is :not_found
-    }
   })
 }
 

@@ -10,9 +10,9 @@ import server/password_reset
 import ./account
 import ./account { UserName }
 import ./account_mail
+import ./links
 import ./roles
 import ./roles { Role }
-import ./rows { Team }
 import ./state { database, State }
 
 // If the role went to whoever joined first, a stranger could take over a new server. If no admin
@@ -90,7 +90,7 @@ export mutation set_disabled(
   is_disabled: Bool,
 ) {
   // Disabling someone ends the links of all their teams, and of no others. Enabling ends none.
-  claim if succeeds and is_disabled { ends_links_of(id, old db, db) }
+  claim if succeeds and is_disabled { links.ends_links_of(id, old db, db) }
   claim if not is_disabled { identical(db.teams, (old db).teams) }
   claim db.is_same_except_teams(old db)
 
@@ -98,51 +98,9 @@ export mutation set_disabled(
     members.disable(edit tx, id, members.as_staff(staff), database)
 
     // The rule on teams needs this, and the library makes no claim about it.
-    if tx.members.get(id)?.disabled != true { panic("the account wasn't disabled") }
-    replace_links(edit db, edit tx, id)
+    if not account.is_disabled(tx.members, id) { panic("the account wasn't disabled") }
+    links.replace_all_of(edit db, edit tx, id)
   } else {
     members.enable(edit tx, id, members.as_staff(staff), database)
-  }
-}
-
-fn replace_links(edit db: State, edit tx: Tx, person_id: Text) {
-  claim ends_links_of(person_id, old db, db) and db.is_same_except_teams(old db)
-  claim identical(tx.members, (old tx).members)
-
-  keys = db.members.all_with_key(it => it.user, person_id).keys()
-  for done, (team_id, _) in keys {
-    invariant db.is_same_except_teams(old db) and identical(tx.members, (old tx).members)
-    invariant every i in 0..done { has_new_link(keys[i].0, old db, db) }
-    invariant every other: Text {
-      keys[..done].has((other, person_id))
-        or identical(db.teams.row(other), (old db).teams.row(other))
-    }
-
-    team = db.teams.get(team_id) else continue
-    invitation_code = tx.new_id()
-    if invitation_code == team.invitation_code { panic("a new id has been used before") }
-    db.teams.put(team_id, Team { ..team, invitation_code })
-  }
-}
-
-// Each of this person's teams has a new link, and every other team is as it was.
-spec fn ends_links_of(person_id: Text, before: State, after: State) -> Bool {
-  every team_id: Text {
-    if before.members.has((team_id, person_id)) {
-      has_new_link(team_id, before, after)
-    } else {
-      identical(after.teams.row(team_id), before.teams.row(team_id))
-    }
-  }
-}
-
-// The team's link has changed, and nothing else about it has.
-spec fn has_new_link(team_id: Text, before: State, after: State) -> Bool {
-  match (before.teams.row(team_id), after.teams.row(team_id)) {
-    (some(was), some(now)) => {
-      now.invitation_code != was.invitation_code
-        and identical(Team { ..now, invitation_code: was.invitation_code }, was)
-    }
-    (was, now) => was is none and now is none
   }
 }

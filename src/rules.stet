@@ -1,6 +1,7 @@
 // What each of the rules in `State.rules` means. Each compares the State before a change with the
 // State after it, and `actor` is whoever made the change. Those on cards are in face_down.stet.
 import server/members { Members }
+import ./account
 import ./rows { Sprint, Team, max_rounds }
 import ./state { State }
 
@@ -29,7 +30,7 @@ pub fn facilitator_changes_team(
 }
 
 fn has_disabled_member(db: State, accounts: Members, team_id: Str) -> Bool {
-  db.members.keys_in(:under(team_id)).any(key => accounts.get(key.1)?.disabled == true)
+  db.members.keys_in(:under(team_id)).any(key => account.is_disabled(accounts, key.1))
 }
 
 // People only promote themselves by starting a team, or by taking over a stuck one that they're in.

@@ -9,6 +9,7 @@ import server/saved_state
 import server/store
 import ../share/cards { Card }
 import ../share/scale { Step }
+import ./account
 import ./places
 import ./roles { Role }
 import ./rows { Explanation, Member, Record, Reveal, Sprint, Task, Team, UserName, Vote, Wording }
@@ -53,7 +54,7 @@ pub fn State.is_stuck(self, accounts: Members, team_id: Str) -> Bool {
   }
 
   facilitators = @members.all_with_key(it => it.facilitated, team_id).keys()
-  facilitators.all(key => accounts.get(key.1)?.disabled == true)
+  facilitators.all(key => account.is_disabled(accounts, key.1))
 }
 
 pub spec fn State.is_same_except_members(self, other: State) -> Bool {

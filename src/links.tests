@@ -1,4 +1,4 @@
-// What disabling an account does to the links of its teams.
+// When a team's link is replaced: by a facilitator, or as someone is removed or disabled.
 import calls { Seen }
 import tasks
 import test_tabs
@@ -15,6 +15,32 @@ with scenarios
 
 fn works(code: Str, visitor: TestClient) -> Bool {
   visitor.post_call(Server.membership.invitation(code)).status() == 200
+}
+
+test "only a facilitator sees the link, and an old one lets nobody in" {
+  play(() => {
+    crew = owls()
+    expect crew.bo.send(Server.membership.roster(crew.team_id)).invitation_code is none
+    expect crew.bo.send(Server.membership.replace_link(crew.team_id)) fails e
+      and e.kind is :forbidden
+
+    (old_code, di) = (crew.code(), joined("Di"))
+    crew.ann.send(Server.membership.replace_link(crew.team_id))
+    expect di.send(Server.membership.accept(old_code)) fails e and e.message.contains("new one")
+    expect di.send(Server.membership.accept(crew.code())) == crew.team_id
+  })
+}
+
+test "someone who was removed is a stranger, as the site's admin is" {
+  play(() => {
+    crew = owls()
+    code = crew.code()
+    crew.ann.send(Server.membership.remove(crew.team_id, crew.id_of("Bo")))
+    expect crew.bo.send(Server.membership.accept(code)) fails e and e.kind is :not_found
+    for stranger in [copy crew.bo, signed_in("admin")] {
+      expect stranger.send(Server.membership.roster(crew.team_id)) fails e and e.kind is :not_found
+    }
+  })
 }
 
 test "a disabled facilitator can't come back by the link that she kept" with test_tabs {
