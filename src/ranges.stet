@@ -2,6 +2,7 @@
 import ../share/scale { Scale, Step }
 import ./rows { Reveal }
 import ./state { State }
+import ./words
 
 // The lowest and the highest size that were played in one round.
 pub data Range { low: Step, high: Step }
@@ -27,9 +28,7 @@ pub fn latest(db: State, team_id: Text, number: Int) -> Range? {
   for round in reverse 1..=task.round {
     revealed = db.reveals.get((team_id, number, round)) else continue
     range = ends(revealed) else continue
-
-    // The words are usually identical, which is far quicker to tell.
-    if revealed.wording == task.wording or revealed.wording.reads_as(task.wording) { return range }
+    if words.read_the_same(revealed.wording, task.wording) { return range }
   }
 
   none
@@ -39,7 +38,7 @@ pub fn latest(db: State, team_id: Text, number: Int) -> Range? {
 spec fn counts(db: State, team_id: Text, number: Int, round: Int) -> Bool {
   db.tasks.row((team_id, number)) is some(task)
     and db.reveals.row((team_id, number, round)) is some(revealed)
-    and (revealed.wording == task.wording or revealed.wording.reads_as(task.wording))
+    and words.read_the_same(revealed.wording, task.wording)
     and any vote in revealed.votes { vote.card is :size(_) }
 }
 

@@ -8,9 +8,10 @@ import ./account
 import ./membership
 import ./rows { Wording }
 import ./state { CardKey, State }
+import ./words
 
 pub type Explanation = rows.Explanation
-pub type Difference = rows.Difference
+pub type Difference = words.Difference
 
 // Names one round of a task. A page sends this back with what its user does, so that nothing that
 // was meant for one round can land in a later one.
@@ -102,7 +103,7 @@ fn revealed(db: State, viewer: Viewer, id: RoundId, today: Wording) -> Revealed?
   Revealed {
     round: id.round,
     wording: saved.wording,
-    difference: saved.wording.difference_from(today),
+    difference: words.difference(saved.wording, today),
     votes,
     verdict: saved.verdict(),
     may_revote: db.may_revote(id.team_id, id.task, id.round),

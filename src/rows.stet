@@ -1,5 +1,4 @@
 // The rows that the server saves. A form shows the message that follows each `where`.
-import unicode
 import ../share/cards { Card, Verdict }
 import ../share/scale { Scale, Step }
 
@@ -38,50 +37,12 @@ pub type Details = Text where it.char_count() <= 2_000, "Keep the details to 2,0
 
 pub data Wording { title: Title, details: Details = "" }
 
-// Whether someone who read both would see the same words.
-pub fn Wording.reads_as(self, other: Wording) -> Bool { @as_read() == other.as_read() }
-
-// `details` and `had_no_details` say nothing of the title, which may differ too.
-pub type Difference = same | only_title | details | had_no_details
-
-// How these words read beside the ones that a task has today.
-pub fn Wording.difference_from(self, today: Wording) -> Difference {
-  claim (result is :same) == (self == today or @reads_as(today))
-
-  if self == today { return :same }  // This is usual, and far quicker to tell.
-  (was, now) = (@as_read(), today.as_read())
-  if was == now { return :same }
-  if was.1 == now.1 { return :only_title }
-  if was.1.is_empty() { :had_no_details } else { :details }
-}
-
-// A page keeps the details' lines and their indents.
-fn Wording.as_read(self) -> (Text, Text) {
-  details = as_drawn(@details)
-  lines = unicode.trim(details).lines()
-  (
-    title_as_read(@title),
-    lines.map(line => unicode.split_suffix_where(line, c => c.is_space()).0).join("\n"),
-  )
-}
-
-// A page runs together the spaces in a title, or in a team's name.
-pub fn title_as_read(title: Str) -> Text {
-  drawn = as_drawn(title)
-  unicode.words(drawn).join(" ")
-}
-
-// Pasted text can have spaces of no width, no-break spaces, and accents apart from their letters.
-fn as_drawn(text: Str) -> Text {
-  visible = text.replace("\u{200b}", "").replace("\u{2060}", "").replace("\u{feff}", "")
-  unicode.nfc(visible.replace("\u{a0}", " "))
-}
-
 // A task is sent with all its earlier rounds, so this limits what one request can cost.
 pub const max_rounds = 100
 
-// `round` goes up at each revote, and whenever the wording changes. `was_reworded` says that this
-// round began with a rewording that cost someone their card.
+// `round` goes up at each revote, and whenever the wording changes. `was_reworded` is set by a
+// rewording that cost someone their card, face down or revealed. It stays set through later
+// rewordings, even ones that cost nobody a card, until a revote clears it.
 pub data Task { wording: Wording, round: Size = 1, was_reworded: Bool = false }
 
 // ## Rounds

@@ -4,6 +4,7 @@ import server/members { Members }
 import ./account
 import ./rows { Sprint, Team, max_rounds }
 import ./state { State }
+import ./words
 
 pub fn facilitates(db: State, actor: Str, team_id: Str) -> Bool {
   db.members.get((team_id, actor))?.is_facilitator == true
@@ -91,7 +92,7 @@ pub fn wording_begins_round(before: State, after: State) -> Bool {
 pub fn rewording_shows(before: State, after: State) -> Bool {
   after.tasks.all_changes(before.tasks, (_, old_task, new_task) => {
     (some(was), some(now)) = (old_task, new_task) else return true
-    now.wording == was.wording or not now.wording.reads_as(was.wording)
+    now.wording == was.wording or not words.read_the_same(now.wording, was.wording)
   })
 }
 

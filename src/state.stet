@@ -14,6 +14,7 @@ import ./places
 import ./roles { Role }
 import ./rows { Explanation, Member, Record, Reveal, Sprint, Task, Team, UserName, Vote, Wording }
 import ./rules
+import ./words
 
 pub type State {
   // By user id. Show these to others, since email addresses are for facilitators and staff.
@@ -116,13 +117,15 @@ spec fn State.was_heard(self, team_id: Str, number: Int, round: Int, size: Step)
 pub fn State.may_vote_on(self, team_id: Str, number: Int, wording: Wording) -> Bool {
   claim result == every round: Int {
     if @reveals.row((team_id, number, round)) is some(earlier)
-        and earlier.wording.reads_as(wording) {
+        and words.read_the_same(earlier.wording, wording) {
       @may_revote(team_id, number, round)
     }
   }
 
   @reveals.keys_in(:under((team_id, number))).all(key => {
-    @may_revote(team_id, number, key.2) or @reveals.get(key)?.wording.reads_as(wording) != true
+    if @may_revote(team_id, number, key.2) { return true }
+    earlier = @reveals.get(key) else return true
+    not words.read_the_same(earlier.wording, wording)
   })
 }
 

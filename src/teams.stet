@@ -4,8 +4,9 @@ import server/backend { Tx, User }
 import ../share/scale { Scale }
 import ./access { Viewer }
 import ./places
-import ./rows { Member, Team, title_as_read }
+import ./rows { Member, Team }
 import ./state { State }
+import ./words
 
 pub type TeamName = rows.TeamName
 pub type Capacity = rows.Capacity
@@ -83,14 +84,15 @@ export mutation set_capacity(
 export mutation delete(user: User, edit db: State, team_id: Text, name: Text) {
   // A facilitator's request is accepted just when the name reads the same, as a title would.
   spec is_facilitator = (old db).members.row((team_id, user.id))?.is_facilitator == true
-  spec is_named =
-    (old db).teams.row(team_id) is some(team) and title_as_read(team.name) == title_as_read(name)
+  spec is_named = (old db).teams.row(team_id) is some(team)
+    and words.as_one_line(team.name) == words.as_one_line(name)
   claim succeeds == (is_facilitator and is_named)
   claim if succeeds { not db.teams.has(team_id) }
   claim if succeeds and places.are_in_order(old db) { places.are_in_order(db) }
   claim if succeeds and places.are_sound(old db) { places.all_sprints_fit(db) }
 
-  if title_as_read(access.facilitator(db, user, team_id).team.name) != title_as_read(name) {
+  viewer = access.facilitator(db, user, team_id)
+  if words.as_one_line(viewer.team.name) != words.as_one_line(name) {
     fail calls.invalid("That isn't the team's name.", field: "name")
   }
 

@@ -8,6 +8,7 @@ import ./queue
 import ./room { RoundId }
 import ./rows { Task }
 import ./state { State }
+import ./words
 
 pub type Wording = rows.Wording
 
@@ -23,7 +24,7 @@ export mutation change(
 
   task = access.queued_task(db, access.facilitator(db, user, team_id), number)
   wording = edited.over(task.wording)
-  if wording.reads_as(task.wording) { return task.wording }
+  if words.read_the_same(wording, task.wording) { return task.wording }
   round = task.round + 1
   explaining.check_may_begin(db, RoundId { team_id, task: number, round }, wording)
 

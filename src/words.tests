@@ -22,25 +22,25 @@ test "no amount of unseen padding makes new words" (added: List<(Place, Padding)
     details: "{pads[3]}Show:{pads[4]}\n  a price{pads[5]}",
   }
 
-  expect padded.reads_as(menu) and menu.reads_as(padded)
+  expect read_the_same(padded, menu) and read_the_same(menu, padded)
 }
 
 test "the same words read the same, however they were typed" {
   for title in ["Cafe\u{301} menu", "Café\nmenu", "Ca\u{200b}fé menu"] {
-    expect Wording { ..menu, title }.reads_as(menu)
+    expect read_the_same(Wording { ..menu, title }, menu)
   }
 
   for details in ["Show:\r\n  a price\n\n", "Show:\n  a\u{a0}price"] {
-    expect Wording { ..menu, details }.reads_as(menu)
+    expect read_the_same(Wording { ..menu, details }, menu)
   }
 }
 
 test "any change that shows makes new words" {
   for title in ["Cafe menu", "café menu", "Cafémenu", "Café menu."] {
-    expect not Wording { ..menu, title }.reads_as(menu)
+    expect not read_the_same(Wording { ..menu, title }, menu)
   }
 
   for details in ["", "Show: a price", "Show:\na price", "Show:\n\n  a price", "Show:\n  a prize"] {
-    expect not Wording { ..menu, details }.reads_as(menu)
+    expect not read_the_same(Wording { ..menu, details }, menu)
   }
 }
