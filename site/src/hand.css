@@ -1,7 +1,5 @@
 .hand { display: grid; grid-template-columns: repeat(8, minmax(0, 4.9rem)); justify-content: center; gap: .9rem .6rem; padding-top: .7rem }
 .hint { text-align: center }
-.kept-card { justify-content: center }
-.sharing { width: fit-content; margin-inline: auto; font-weight: 400 }
 
 .hand button { display: grid; place-content: center; justify-items: center; height: auto; aspect-ratio: 5 / 7; padding: 0; border: 2px solid var(--border); border-radius: 11px; color: var(--primary-text); background: var(--card); box-shadow: 0 2px 6px #0000001a; font-size: 1.6rem; font-weight: 700; transition: translate .15s }
 .hand button:hover { border-color: var(--primary); translate: 0 -.2rem }

@@ -5,8 +5,8 @@ import ../../src/room
 import ../../src/takeover
 import ../../src/teams { Summary }
 import ../../src/velocity
-import ./hand { SharingSwitch }
 import ./queue_panel { QueuePanel }
+import ./sharing { SharingSwitch }
 import ./task_panel { TaskPanel }
 import ./team_layout { TeamLayout }
 

@@ -8,9 +8,12 @@ import ../../src/rounds
 import ../../src/teams { Summary }
 import ./earlier_rounds { EarlierRounds }
 import ./felt { FaceDownCards }
-import ./hand { Hand, has_unsaved_pick }
+import ./hand { Hand }
+import ./kept_card { KeptCard }
 import ./outcome { Outcome }
-import ./reading { reading }
+import ./picks
+import ./rereading { reading }
+import ./sharing { UnlessShared }
 import ./task_heading { TaskHeading }
 
 pub view TaskPanel(team: Summary, queued: Queue, shown: TaskView) {
@@ -27,7 +30,15 @@ pub view TaskPanel(team: Summary, queued: Queue, shown: TaskView) {
     if shown.revealed is some(revealed) {
       <Outcome team={team} shown={shown} revealed={revealed} next={@next}/>
     } else {
-      <OpenRound team={team} shown={shown} reader={@reader}/>
+      <OpenRound team={team} shown={shown}/>
+      <UnlessShared team={team} shown={shown}>
+        if team.is_watching {
+          <KeptCard team={team} shown={shown}/>
+        } else {
+          <Hand team={team} shown={shown} reader={@reader}/>
+        }
+      </UnlessShared>
+      if team.is_watching { <WatchingNote team_id={team.id}/> }
     }
     if not shown.earlier.is_empty() { <EarlierRounds team={team} shown={shown}/> }
   </article>
@@ -64,21 +75,21 @@ view AwayFromTable(team: Summary, shown: TaskView) {
   </div>
 }
 
-view OpenRound(team: Summary, shown: TaskView, reader: reading) {
+view OpenRound(team: Summary, shown: TaskView) {
   if shown.was_reworded {
     <p class="alert warning">"This task was reworded, so the earlier cards no longer count."</p>
   }
   <FaceDownCards seats={shown.seats}>
     if team.is_facilitator { <RevealButton shown={shown}/> }
   </FaceDownCards>
-  <Hand team={team} shown={shown} reader={reader}/>
-  if team.is_watching {
-    <p class="muted">
-      "You're only watching. You can change that under "
-      <a href="/teams/{team.id}/people">"your team's people"</a>
-      "."
-    </p>
-  }
+}
+
+view WatchingNote(team_id: Text) {
+  <p class="muted">
+    "You're only watching. You can change that under "
+    <a href="/teams/{team_id}/people">"your team's people"</a>
+    "."
+  </p>
 }
 
 view RevealButton(shown: TaskView) {
@@ -101,7 +112,7 @@ view RevealButton(shown: TaskView) {
 
   // A reveal could overtake the facilitator's own card, if that had to be sent again.
   <button
-    disabled={@waiting.size == shown.seats.size or has_unsaved_pick(shown.id)}
+    disabled={@waiting.size == shown.seats.size or picks.is_unsaved(shown.id)}
     on.click={turn_over()}
   >
     "Reveal the cards"

@@ -1,0 +1,1 @@
+.kept-card { justify-content: center }
