@@ -46,8 +46,8 @@ export mutation pull_in(
   }
 
   claim if succeeds and places.are_sound(old db) { places.all_sprints_fit(db) }
-  claim if succeeds and places.are_in_order(old db) { places.are_in_order(db) }
-  claim if succeeds and places.are_in_order(old db) { rules.extras_came_later(old db, db) }
+  claim if succeeds and places.all_placed_once(old db) { places.all_placed_once(db) }
+  claim if succeeds and places.all_placed_once(old db) { rules.extras_came_later(old db, db) }
 
   number = seen.value.number
   viewer = access.facilitator(db, user, team_id)
@@ -75,11 +75,11 @@ export mutation pull_in(
   sprint.extras.push(number)
   db.sprints.put((team_id, sprint_number), sprint)
   db.teams.put(team_id, queue.team_without(db, viewer, [number]))
-  prove if places.are_in_order(old db) {
-    not earlier.tasks.has(number) and places.are_in_order(db)
+  prove if places.all_placed_once(old db) {
+    not earlier.tasks.has(number) and places.all_placed_once(db)
   } by {
     places.queued_is_unplanned(old db, team_id, number)
-    places.moving_keeps_order(old db, db, (team_id, sprint_number))
+    places.moving_keeps_one_place(old db, db, (team_id, sprint_number))
   }
 
   prove if places.are_sound(old db) { places.all_sprints_fit(db) } by {

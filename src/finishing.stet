@@ -36,7 +36,7 @@ export mutation finish(
 
   claim identical(db.tasks, (old db).tasks) and identical(db.reveals, (old db).reveals)
   claim if succeeds and places.are_sound(old db) { places.all_sprints_fit(db) }
-  claim if succeeds and places.are_in_order(old db) { places.are_in_order(db) }
+  claim if succeeds and places.all_placed_once(old db) { places.all_placed_once(db) }
   claim if succeeds and places.all_finished_hold_done(old db) { places.all_finished_hold_done(db) }
 
   viewer = access.facilitator(db, user, team_id)
@@ -60,13 +60,13 @@ export mutation finish(
   proof record_has_done(sprint, record, carried)
   db.records.insert(key, record)
   for task in carried { db.carried_from.put((team_id, task), sprint_number) }
-  prove if places.are_in_order(old db) { places.are_in_order(db) } by {
+  prove if places.all_placed_once(old db) { places.all_placed_once(db) } by {
     prove every number: Int {
       sprint.without(carried).tasks.count(it => it == number) + carried.count(it => it == number)
         == sprint.tasks.count(it => it == number)
     }
 
-    places.moving_keeps_order(old db, db, key)
+    places.moving_keeps_one_place(old db, db, key)
   }
 
   prove if places.are_sound(old db) { places.all_sprints_fit(db) } by {

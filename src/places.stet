@@ -61,11 +61,12 @@ fn holds_done(db: State, key: (Text, Int)) -> Bool {
 // ## For proofs
 // These say the same of all the rows at once. `State.rules` proves that every change keeps them.
 
-pub spec fn are_in_order(db: State) -> Bool {
-  every key: (Text, Int) { is_placed(db, key.0, key.1) }
+// Each task is listed once, in its team's queue or in one sprint.
+pub spec fn all_placed_once(db: State) -> Bool {
+  every key: (Text, Int) { is_placed_once(db, key.0, key.1) }
 }
 
-spec fn is_placed(db: State, team_id: Text, number: Int) -> Bool {
+spec fn is_placed_once(db: State, team_id: Text, number: Int) -> Bool {
   queued = times_queued(db, team_id, number)
   if queued == if db.tasks.has((team_id, number)) { 1 } else { 0 } {
     every sprint: Int { times_planned(db, team_id, sprint, number) == 0 }
@@ -88,7 +89,7 @@ spec fn times_planned(db: State, team_id: Text, sprint: Int, number: Int) -> Int
   planned.tasks.count(it => it == number)
 }
 
-pub spec fn are_sound(db: State) -> Bool { are_in_order(db) and all_sprints_fit(db) }
+pub spec fn are_sound(db: State) -> Bool { all_placed_once(db) and all_sprints_fit(db) }
 
 pub spec fn all_sprints_fit(db: State) -> Bool {
   every key: (Text, Int) {
@@ -120,7 +121,7 @@ pub spec fn all_finished_hold_done(db: State) -> Bool {
 // No task's points are counted as done twice, in one record or in two. A task that's counted isn't
 // in the queue or another sprint either, so it can't be done again.
 pub proof fn done_counts_once(db: State, team_id: Text, number: Int, sprint: Int, other: Int) {
-  require are_in_order(db) and all_finished_hold_done(db)
+  require all_placed_once(db) and all_finished_hold_done(db)
   require sprint != other and times_done(db, team_id, sprint, number) > 0
   claim times_done(db, team_id, sprint, number) == 1 and times_done(db, team_id, other, number) == 0
   claim times_queued(db, team_id, number) == 0 and times_planned(db, team_id, other, number) == 0
@@ -141,8 +142,8 @@ spec fn times_done(db: State, team_id: Text, sprint: Int, number: Int) -> Int {
 
 // Each task still has one place if one sprint gains just those that left its team's queue, and
 // loses just those that joined it.
-pub proof fn moving_keeps_order(before: State, after: State, sprint: (Text, Int)) {
-  require are_in_order(before) and identical(after.tasks, before.tasks)
+pub proof fn moving_keeps_one_place(before: State, after: State, sprint: (Text, Int)) {
+  require all_placed_once(before) and identical(after.tasks, before.tasks)
   require after.sprints.differs_only_at(before.sprints, sprint)
   require every key: (Text, Int) {
     gained =
@@ -150,12 +151,12 @@ pub proof fn moving_keeps_order(before: State, after: State, sprint: (Text, Int)
     times_queued(after, key.0, key.1) + gained == times_queued(before, key.0, key.1)
   }
 
-  claim are_in_order(after)
+  claim all_placed_once(after)
 }
 
 // Each task still has one place if a team goes with all its tasks and sprints.
-pub proof fn deleting_keeps_order(before: State, after: State, team_id: Text) {
-  require are_in_order(before)
+pub proof fn deleting_keeps_one_place(before: State, after: State, team_id: Text) {
+  require all_placed_once(before)
   require not after.teams.has(team_id) and after.teams.differs_only_at(before.teams, team_id)
   require every key: (Text, Int) {
     after.tasks.has(key) == (key.0 != team_id and before.tasks.has(key))
@@ -165,7 +166,7 @@ pub proof fn deleting_keeps_order(before: State, after: State, team_id: Text) {
       )
   }
 
-  claim are_in_order(after)
+  claim all_placed_once(after)
 }
 
 // A sprint still fits if its list of tasks would have before, and none of their sizes has changed.
@@ -215,7 +216,7 @@ pub proof fn sprints_ignore_queued(before: State, after: State, task: (Text, Int
 }
 
 pub proof fn queued_is_unplanned(db: State, team_id: Text, number: Int) {
-  require are_in_order(db) and times_queued(db, team_id, number) > 0
+  require all_placed_once(db) and times_queued(db, team_id, number) > 0
   claim every key: (Text, Int) {
     if key.0 == team_id and db.sprints.row(key) is some(sprint) { not sprint.tasks.has(number) }
   }

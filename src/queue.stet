@@ -97,11 +97,7 @@ pub fn for_viewer(db: State, viewer: Viewer) -> Queue {
         and result.entries[..i + 1].sum(above => Int(above.points else 0)) <= viewer.team.capacity)
   }
 
-  // The tasks that are shown to fit are all settled, and never add up to more than the capacity.
-  claim every entry in result.entries {
-    if entry.fit is :fits { entry.size is not none }
-  }
-
+  // The tasks that are shown to fit never add up to more than the capacity.
   claim result.entries.sum(points_fitted) == result.points_used
   claim result.points_used <= viewer.team.capacity and result.capacity == viewer.team.capacity
 

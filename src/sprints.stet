@@ -111,7 +111,7 @@ export mutation plan(
   }
 
   claim if succeeds and places.are_sound(old db) { places.all_sprints_fit(db) }
-  claim if succeeds and places.are_in_order(old db) { places.are_in_order(db) }
+  claim if succeeds and places.all_placed_once(old db) { places.all_placed_once(db) }
 
   viewer = access.facilitator(db, user, team_id)
   fitting = tasks_that_fit(db, viewer)
@@ -127,8 +127,8 @@ export mutation plan(
   })
 
   db.teams.put(team_id, queue.team_without(db, viewer, tasks))
-  prove if places.are_in_order(old db) { places.are_in_order(db) } by {
-    places.moving_keeps_order(old db, db, (team_id, number))
+  prove if places.all_placed_once(old db) { places.all_placed_once(db) } by {
+    places.moving_keeps_one_place(old db, db, (team_id, number))
   }
 
   prove if places.are_sound(old db) { places.all_sprints_fit(db) } by {
@@ -152,6 +152,7 @@ fn tasks_that_fit(db: State, viewer: Viewer) -> List<Entry> {
 // Returns a task to the top of the queue, with its size.
 export mutation put_back(user: User, edit db: State, team_id: Text, sprint_number: Int, task: Int) {
   claim if succeeds and places.are_sound(old db) { places.all_sprints_fit(db) }
+  claim if succeeds and places.all_placed_once(old db) { places.all_placed_once(db) }
 
   viewer = access.facilitator(db, user, team_id)
   var team = copy viewer.team
@@ -168,6 +169,10 @@ export mutation put_back(user: User, edit db: State, team_id: Text, sprint_numbe
   db.teams.put(team_id, team)
   rest = sprint.without([task])
   if rest.tasks.is_empty() { db.sprints.remove(key) } else { db.sprints.put(key, rest) }
+  prove if places.all_placed_once(old db) { places.all_placed_once(db) } by {
+    places.moving_keeps_one_place(old db, db, key)
+  }
+
   prove if places.are_sound(old db) { places.all_sprints_fit(db) } by {
     places.fewer_still_fit(old db, team_id, sprint, [task])
     places.sprints_still_fit(old db, db)

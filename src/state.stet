@@ -68,7 +68,7 @@ pub spec fn State.is_same_except_teams(self, other: State) -> Bool {
 
 // A size isn't saved, so nobody can set one. It's whatever the task's present round settled on.
 pub fn State.size_of(self, team_id: Str, number: Int) -> Step? {
-  claim if @is_valid() and result is some(size) {
+  claim if @has_reveals_in_step() and result is some(size) {
     @tasks.row((team_id, number)) is some(sized)
       and @reveals.row((team_id, number, sized.round)) is some(deciding)
       and deciding.wording == sized.wording
@@ -187,8 +187,12 @@ pub State is saved_state.Stored {
     actor = copy tx.user_id
     is_staff = tx.role >= Role.staff.rank()
 
+    // ## Names
+
     only_own_name = names.all_changes(before.names, (member_id, _, _) => member_id == actor)
     tx.guard_rule("only staff can set someone else's name", only_own_name or is_staff)
+
+    // ## Teams
 
     kept_teams = tx.keeps_rule(
       "only a facilitator changes a team",
@@ -216,19 +220,21 @@ pub State is saved_state.Stored {
       rules.leaving_replaces_link(before, after),
     )
 
+    // ## Tasks
+
     kept_tasks = tx.keeps_rule(
       "only a facilitator changes a task",
       rules.facilitator_changes_tasks(before, after, actor),
     )
     proved require kept_tasks
 
-    kept_wording =
+    kept_new_round =
       tx.keeps_rule("new wording begins a new round", rules.wording_begins_round(before, after))
-    proved require kept_wording
+    proved require kept_new_round
 
-    kept_words =
+    kept_rewording_visible =
       tx.keeps_rule("a rewording changes what people read", rules.rewording_shows(before, after))
-    proved require kept_words
+    proved require kept_rewording_visible
 
     kept_limit = tx.keeps_rule(
       "a task has a limited number of rounds",
@@ -239,6 +245,8 @@ pub State is saved_state.Stored {
     kept_numbers =
       tx.keeps_rule("a task's number is used once", rules.numbers_are_used_once(before, after))
     proved require kept_numbers
+
+    // ## Face-down cards
 
     kept_own_cards =
       tx.keeps_rule("people play only their own cards", cards_are_own(before, after, actor))
@@ -254,6 +262,8 @@ pub State is saved_state.Stored {
       tx.keeps_rule("a card goes only in the open round", cards_go_in_open_round(before, after))
     proved require kept_open_round
 
+    // ## Reveals
+
     kept_reveals = tx.keeps_rule(
       "a facilitator reveals the open round, once and for all",
       rules.reveal_is_final(before, after, actor),
@@ -264,15 +274,19 @@ pub State is saved_state.Stored {
       tx.keeps_rule("a reveal shows exactly what was played", reveal_is_exact(before, after))
     proved require kept_votes
 
-    kept_own_words = tx.keeps_rule(
+    // ## Explanations
+
+    kept_own_reasons = tx.keeps_rule(
       "people write only their own reasons",
       rules.reasons_are_own(before, after, actor),
     )
-    proved require kept_own_words
+    proved require kept_own_reasons
 
     kept_hearing =
       tx.keeps_rule("both ends are heard before a revote", rules.revote_waits(before, after))
     proved require kept_hearing
+
+    // ## Sprints
 
     kept_sprints = tx.keeps_rule(
       "only a facilitator changes a sprint, apart from its marks",
@@ -308,20 +322,21 @@ pub State is saved_state.Stored {
     )
     proved require kept_capacity
 
-    kept_plans =
+    kept_planned_tasks =
       tx.keeps_rule("only a queued task changes", rules.only_queued_tasks_change(before, after))
-    proved require kept_plans
+    proved require kept_planned_tasks
 
-    // These are about all the rows, and never run. Each is true of a new State, and stays true.
+    // ## All the rows at once
+    // These never run. Each is true of a new State, and stays true.
     if not tx.skips_proof {
       proved require if before.has_only_live_cards() { after.has_only_live_cards() }
-      proved require if before.is_valid() and before.repeats_no_unheard_split() {
+      proved require if before.has_reveals_in_step() and before.repeats_no_unheard_split() {
         after.repeats_no_unheard_split()
       }
 
       proved require if before.has_no_strays() { after.has_no_strays() }
-      proved require if places.are_in_order(before) { places.are_in_order(after) }
-      proved require if places.are_in_order(before) { kept_extras }
+      proved require if places.all_placed_once(before) { places.all_placed_once(after) }
+      proved require if places.all_placed_once(before) { kept_extras }
       proved require if places.are_sound(before) { places.all_sprints_fit(after) }
       proved require if places.all_finished_hold_done(before) {
         places.all_finished_hold_done(after)
@@ -337,7 +352,9 @@ pub State is saved_state.Stored {
     })
 
     checks.guard_rule("a reveal that counts has its task's wording", are_in_step)
-    proved require if before.is_valid() and checks.have_passed() { after.is_valid() }
+    proved require if before.has_reveals_in_step() and checks.have_passed() {
+      after.has_reveals_in_step()
+    }
 
     checks.guard_rule(
       "a task is in the queue or one sprint, once",
@@ -404,7 +421,8 @@ spec fn State.has_no_strays(self) -> Bool {
     }
 }
 
-spec fn State.is_valid(self) -> Bool {
+// No reveal gives its task a size unless it was played on the wording that the task has now.
+spec fn State.has_reveals_in_step(self) -> Bool {
   every key: (Text, Int, Int) {
     if @reveals.row(key) is some(revealed) { @is_in_step(key, revealed) }
   }

@@ -88,7 +88,7 @@ export mutation delete(user: User, edit db: State, team_id: Text, name: Text) {
     and words.as_one_line(team.name) == words.as_one_line(name)
   claim succeeds == (is_facilitator and is_named)
   claim if succeeds { not db.teams.has(team_id) }
-  claim if succeeds and places.are_in_order(old db) { places.are_in_order(db) }
+  claim if succeeds and places.all_placed_once(old db) { places.all_placed_once(db) }
   claim if succeeds and places.are_sound(old db) { places.all_sprints_fit(db) }
 
   viewer = access.facilitator(db, user, team_id)
@@ -105,8 +105,8 @@ export mutation delete(user: User, edit db: State, team_id: Text, name: Text) {
   _ = db.sprints.remove_range(:under(team_id))
   _ = db.records.remove_range(:under(team_id))
   _ = db.carried_from.remove_range(:under(team_id))
-  prove if places.are_in_order(old db) { places.are_in_order(db) } by {
-    places.deleting_keeps_order(old db, db, team_id)
+  prove if places.all_placed_once(old db) { places.all_placed_once(db) } by {
+    places.deleting_keeps_one_place(old db, db, team_id)
   }
 
   prove every key: (Text, Int) {
