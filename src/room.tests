@@ -1,8 +1,8 @@
 // What the room shows of a round, and where the team goes next.
 import calls { Seen }
-import test_tabs { css }
+import test_tabs { css, open_tab }
 import server/scenarios { wait }
-import ./account { joined }
+import ./account { join_by_form, joined }
 import ./crew { owls }
 import ./main { play }
 import ./membership
@@ -62,6 +62,34 @@ test "a long name is shown whole at each stage of a round, even on a phone" with
     for width in [1280, 700, 360] {
       ann.resize(width, 800)
       expect not ann.overflows_horizontally(css("html, .name, .voice, .earlier-round"))
+    }
+  })
+}
+
+test "the example in README.md works as it's written" with test_tabs {
+  play(() => {
+    ann = open_tab("/")
+    join_by_form(ann, "Ann")
+    ann.type("Team name", "Owls")
+    ann.type("Capacity in points", "20")
+    for step in ["Start the team", "Invite your team", "Copy the link"] { ann.click(step) }
+    link = ann.copied() else panic("she copied it")
+    code = link.cut_last('/').1 else panic("it ends in a code")
+    bo = open_tab("/join/{code}", browser: "private")
+    join_by_form(bo, "Bo")
+    bo.click("Join the team")
+
+    ann.click("Estimate")
+    ann.type("New tasks", "Search")
+    for step in ["Add", "Play 3"] { ann.click(step) }
+    wait(2s)
+    bo.click("Play 5")
+    wait(2s)
+    ann.click("Reveal the cards")
+    wait(2s)
+    for tab in [ann, bo] {
+      expect tab.is_visible("Settled at 5") and tab.is_visible("5 of 20 points")
+      expect tab.texts(css(".entry small")) == ["Fits"]
     }
   })
 }
